@@ -1,0 +1,16 @@
+# Notes
+
+## Open questions about the spec
+- **Is an upside-down factor refused?** `19.3 g / 1 cm³` is true whichever way up it is, and every valid chain earns credit. So a true factor is always accepted, and the tutor says that it's upside down. One whose numbers are swapped, such as `100 m / 1 cm`, is false and is refused. Unsquared lengths are split the same way.
+- **Does a rounded factor follow from the table?** It's taken not to: `1.609 km / 1 mi` is refused, and the tutor gives the exact number.
+- **Who writes the first term?** The tutor does. The chain starts with the amount that the question asks about, and the student types the factors.
+
+## Rules that must always hold
+1. A factor gets into my chain only if it follows from the unit table or this question's facts.
+2. A factor that does follow is never refused, and any chain that reaches the units asked for earns one credit, however long it is.
+3. Every finished chain for a question has the same answer, and it's the right one.
+4. Nothing is rounded until the answer is displayed, and then it's rounded correctly.
+5. A unit is struck out only against the same unit on the other side of the bar, and what isn't struck out is exactly what's left.
+6. Every question can be finished, and the short chain that I'm shown is one that the tutor would accept from me.
+
+## Other rules
