@@ -1,0 +1,61 @@
+// The units that the tutor knows, and the unit table that relates them.
+
+// Each line of the unit table defines its unit by one that's higher up, so there's exactly one way
+// to get from a unit to another of its kind. A unit with no line is a base unit.
+pub table Unit | symbol: Str | plural: Str | other_names: Str           | line: Str? {
+  meter        | "m"         | "m"         | "meter metre"              | none
+  kilometer    | "km"        | "km"        | "kilometer kilometre"      | "1 km = 1,000 m"
+  centimeter   | "cm"        | "cm"        | "centimeter centimetre"    | "1 m = 100 cm"
+  millimeter   | "mm"        | "mm"        | "millimeter millimetre"    | "1 m = 1,000 mm"
+  micrometer   | "µm"        | "µm"        | "um μm micrometer micron"  | "1 m = 10⁶ µm"
+  nanometer    | "nm"        | "nm"        | "nanometer nanometre"      | "1 m = 10⁹ nm"
+  inch         | "in"        | "in"        | "inch inches"              | "1 in = 2.54 cm"
+  foot         | "ft"        | "ft"        | "foot feet"                | "1 ft = 12 in"
+  yard         | "yd"        | "yd"        | "yard"                     | "1 yd = 3 ft"
+  mile         | "mi"        | "mi"        | "mile"                     | "1 mi = 5,280 ft"
+  hectare      | "ha"        | "ha"        | "hectare"                  | "1 ha = 10,000 m²"
+  milliliter   | "mL"        | "mL"        | "ml milliliter millilitre" | "1 mL = 1 cm³"
+  liter        | "L"         | "L"         | "l liter litre"            | "1 L = 1,000 mL"
+  gallon       | "gal"       | "gal"       | "gallon"                   | "1 gal = 231 in³"
+  gram         | "g"         | "g"         | "gram"                     | none
+  kilogram     | "kg"        | "kg"        | "kilogram"                 | "1 kg = 1,000 g"
+  milligram    | "mg"        | "mg"        | "milligram"                | "1 g = 1,000 mg"
+  tonne        | "t"         | "t"         | "tonne"                    | "1 t = 1,000 kg"
+  pound        | "lb"        | "lb"        | "lbs pound"                | "1 lb = 453.59237 g"
+  second       | "s"         | "s"         | "sec second"               | none
+  minute       | "min"       | "min"       | "minute"                   | "1 min = 60 s"
+  hour         | "h"         | "h"         | "hr hrs hour"              | "1 h = 60 min"
+  day          | "day"       | "days"      | "d"                        | "1 day = 24 h"
+  week         | "week"      | "weeks"     | "wk"                       | "1 week = 7 days"
+  year         | "yr"        | "yr"        | "year"                     | "1 yr = 365.25 days"
+  joule        | "J"         | "J"         | "joule"                    | none
+  kilojoule    | "kJ"        | "kJ"        | "kj kilojoule"             | "1 kJ = 1,000 J"
+  calorie      | "kcal"      | "kcal"      | "Cal kilocalorie"          | "1 kcal = 4,184 J"
+  kwh          | "kWh"       | "kWh"       | "kwh"                      | "1 kWh = 3,600 kJ"
+  mole         | "mol"       | "mol"       | "mole"                     | none
+  atom         | "atom"      | "atoms"     | ""                         | none
+  beat         | "beat"      | "beats"     | "heartbeat"                | none
+  breath       | "breath"    | "breaths"   | ""                         | none
+  dollar       | "dollar"    | "dollars"   | "$ USD"                    | none
+  drop         | "drop"      | "drops"     | "drip"                     | none
+  sheet        | "sheet"     | "sheets"    | ""                         | none
+  stair        | "stair"     | "stairs"    | ""                         | none
+  stride       | "stride"    | "strides"   | ""                         | none
+}
+
+// Every way to write the unit. Only whole words take an s, so that "ms" isn't read as meters.
+pub fn Unit.names(self) -> List<Text> {
+  var names: List<Text> = [@symbol]
+  names.push_unique(@plural)
+  for name in @other_names.words() {
+    names.push(name)
+    if name.size > 3 and not name.ends_with("s") { names.push("{name}s") }
+  }
+
+  names
+}
+
+// Case matters, since Mg isn't mg.
+pub fn Unit.named(name: Str) -> Unit? {
+  Unit.all.first_where(unit => unit.names().any(known => known == name))
+}
