@@ -1,0 +1,116 @@
+// Decimal numbers as people write them, and the rounding of an answer to one.
+import big { Nat }
+import ./fraction { Fraction }
+
+// This stands for digits × 10^exponent. Zeros that were written are kept, so 3.50 isn't 3.5.
+pub data Numeral { digits: Nat, exponent: Int } where not digits.is_zero()
+
+pub const superscript_digits = ['⁰', '¹', '²', '³', '⁴', '⁵', '⁶', '⁷', '⁸', '⁹']
+
+const answer_digits = 3
+
+pub fn Numeral.one() -> Numeral { Numeral { digits: Nat.from_u64(1), exponent: 0 } }
+
+pub fn Numeral.is_one(self) -> Bool { @value().compare(Fraction.one()) == 0 }
+
+pub fn Numeral.pow(self, power: Size) -> Numeral {
+  Numeral { digits: @digits.pow(power), exponent: @exponent * power }
+}
+
+pub fn Numeral.value(self) -> Fraction {
+  claim result.top.value() == @digits.value() * big.power(10, @exponent)
+  claim result.bottom.value() == big.power(10, -@exponent)
+
+  Fraction(@digits, Nat.from_u64(1)).times(power_of_ten(@exponent))
+}
+
+// In a claim, `big.power` is 1 for a negative exponent.
+fn power_of_ten(exponent: Int) -> Fraction {
+  claim result.top.value() == big.power(10, exponent)
+  claim result.bottom.value() == big.power(10, -exponent)
+
+  ten = Nat.from_u64(10)
+  Fraction(ten.pow(max(exponent, 0)), ten.pow(max(-exponent, 0)))
+}
+
+// Rounds to three significant figures.
+pub fn rounded(number: Fraction) -> Numeral {
+  // The result is off by at most half of its last digit.
+  claim fraction.is_nearest(
+    result.digits.value(),
+    number.top.value() * big.power(10, -result.exponent),
+    number.bottom.value() * big.power(10, result.exponent),
+  )
+
+  // This leaves three or four digits before the point, and rounding may carry into one more.
+  var exponent = number.top.decimal().size - number.bottom.decimal().size - answer_digits
+  loop {
+    digits = number.over(power_of_ten(exponent)).nearest_whole()
+    if digits.decimal().size <= answer_digits { return Numeral { digits, exponent } }
+    exponent += 1
+  }
+}
+
+// Returns the number as a decimal, or none if its digits would repeat forever.
+pub fn exact_decimal(number: Fraction) -> Numeral? {
+  reduced = number.in_lowest_terms()
+
+  // A bottom has fewer twos, and fewer fives, than it has bits.
+  places = reduced.bottom.bit_length()
+  shifted = reduced.times(power_of_ten(places)).in_lowest_terms()
+  if shifted.bottom != Nat.from_u64(1) { return none }
+
+  written = shifted.top.decimal()
+  zeros = written.size - without_final_zeros(written).size
+  digits = shifted.over(power_of_ten(zeros)).nearest_whole()
+  Numeral { digits, exponent: zeros - places }
+}
+
+// Writes the number with nothing lost, as in "2.54" or "10/193".
+pub fn exact_text(number: Fraction) -> Text {
+  if exact_decimal(number) is some(decimal) { return decimal.text() }
+  reduced = number.in_lowest_terms()
+  "{whole_text(reduced.top)}/{whole_text(reduced.bottom)}"
+}
+
+fn whole_text(whole: Nat) -> Text {
+  if whole.decimal().ends_with("000000") {
+    "({scientific_text(without_final_zeros(whole.decimal()), whole.decimal().size - 1)})"
+  } else {
+    whole.decimal().with_commas()
+  }
+}
+
+// As in "5,280", "0.35" and "3.00×10⁸". It's scientific only where that saves a run of zeros.
+pub fn Numeral.text(self) -> Text {
+  digits = @digits.decimal()
+  whole_size = digits.size + @exponent
+  significant = without_final_zeros(digits)
+  if whole_size <= -4 or (whole_size > 6 and whole_size - significant.size >= 4) {
+    return scientific_text(if @exponent == 0 { significant } else { digits }, whole_size - 1)
+  }
+
+  if @exponent >= 0 { return (digits + "0".repeat(@exponent)).with_commas() }
+  if whole_size <= 0 { return "0.{"0".repeat(-whole_size)}{digits}" }
+  "{digits[..whole_size].with_commas()}.{digits[whole_size..]}"
+}
+
+fn scientific_text(digits: Str, exponent: Int) -> Text {
+  power = "10{superscript(exponent)}"
+  if digits == "1" { return power }
+  if digits.size == 1 { "{digits}×{power}" } else { "{digits[..1]}.{digits[1..]}×{power}" }
+}
+
+fn without_final_zeros(digits: Str) -> Str {
+  last = digits.bytes.find_last_where(digit => digit != '0') else panic("the number isn't zero")
+  digits[..last + 1]
+}
+
+pub fn superscript(number: Int) -> Text {
+  var text = ""
+  for byte in "{number}".bytes {
+    text.push_char(if byte == '-' { '⁻' } else { superscript_digits[byte - '0'] })
+  }
+
+  text
+}
