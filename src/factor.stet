@@ -1,0 +1,106 @@
+// A fraction with units, as it's written, and what a chain of them multiplies out to.
+import big
+import ./fraction { Fraction }
+import ./numeral { Numeral }
+import ./powers { Power, Powers, Term }
+import ./units { Unit }
+
+pub data Side { number: Numeral = Numeral.one(), terms: List<Term> = [] }
+
+// This stands for (top / bottom)^power.
+pub data Factor { top: Side, bottom: Side = Side {}, power: Power = 1 }
+
+pub fn Factor.flipped(self) -> Factor { Factor { top: @bottom, bottom: @top, power: @power } }
+
+// Returns the same fraction with this power in place of its own. A negative power flips it.
+pub fn Factor.with_power(self, power: Int) -> Factor {
+  require power != 0
+
+  if power > 0 { Factor { ..self, power } } else { Factor { ..@flipped(), power: -power } }
+}
+
+pub fn Factor.value(self) -> Fraction {
+  claim result.top.value() == numerator(self) and result.bottom.value() == denominator(self)
+
+  @top.number.value().over(@bottom.number.value()).pow(@power)
+}
+
+pub fn Factor.units(self) -> Powers {
+  claim every unit: Unit { result.of(unit) == power_in(self, unit) }
+
+  Powers.new().times(Powers.from_terms(@top.terms).over(Powers.from_terms(@bottom.terms)), @power)
+}
+
+pub fn value_of(factors: [Factor]) -> Fraction {
+  claim result.top.value() == numerator_of(factors)
+  claim result.bottom.value() == denominator_of(factors)
+
+  var value = Fraction.one()
+  for at, factor in factors {
+    invariant value.top.value() == numerator_of(factors[..at])
+    invariant value.bottom.value() == denominator_of(factors[..at])
+
+    value = value.times(factor.value())
+  }
+
+  value
+}
+
+pub fn units_of(factors: [Factor]) -> Powers {
+  claim every unit: Unit { result.of(unit) == power_in_all(factors, unit) }
+
+  var product = Powers.new()
+  for at, factor in factors {
+    invariant every unit: Unit { product.of(unit) == power_in_all(factors[..at], unit) }
+
+    product = product.times(factor.units())
+  }
+
+  product
+}
+
+// As in "2.54 cm" and "72 beats".
+pub fn Side.text(self) -> Text {
+  if @terms.is_empty() { return @number.text() }
+  "{@number.text()} {powers.terms_text(@terms, is_plural: not @number.is_one())}"
+}
+
+// As in "1 in / 2.54 cm" and "(1 m / 100 cm)³".
+pub fn Factor.text(self) -> Text {
+  fraction = if @bottom == Side {} { @top.text() } else { "{@top.text()} / {@bottom.text()}" }
+  if @power == 1 { fraction } else { "({fraction}){numeral.superscript(@power)}" }
+}
+
+// What factors mean, in whole numbers of any size.
+
+spec fn cross_product(upper: Numeral, lower: Numeral) -> Int {
+  upper.digits.value() * big.power(10, upper.exponent) * big.power(10, -lower.exponent)
+}
+
+pub spec fn numerator(factor: Factor) -> Int {
+  big.power(cross_product(factor.top.number, factor.bottom.number), factor.power)
+}
+
+pub spec fn denominator(factor: Factor) -> Int {
+  big.power(cross_product(factor.bottom.number, factor.top.number), factor.power)
+}
+
+pub spec fn numerator_of(factors: [Factor]) -> Int {
+  last = factors.last() else return 1
+  numerator_of(factors[..factors.size - 1]) * numerator(last)
+}
+
+pub spec fn denominator_of(factors: [Factor]) -> Int {
+  last = factors.last() else return 1
+  denominator_of(factors[..factors.size - 1]) * denominator(last)
+}
+
+pub spec fn power_in(factor: Factor, unit: Unit) -> Int {
+  above = powers.total_power(factor.top.terms, unit)
+  below = powers.total_power(factor.bottom.terms, unit)
+  (above - below) * factor.power
+}
+
+pub spec fn power_in_all(factors: [Factor], unit: Unit) -> Int {
+  factors.sum(factor => power_in(factor, unit))
+}

@@ -1,0 +1,78 @@
+// A product of units such as g/cm³, kept as the power of each unit.
+import ./numeral
+import ./units { Unit }
+
+pub type Power = Int where it >= 1
+pub data Term { unit: Unit, power: Power }
+
+const unit_count = Unit.all.size
+
+pub type Powers { by_unit: [Int; unit_count] }
+
+pub fn Powers.new() -> Powers {
+  claim every unit: Unit { result.of(unit) == 0 }
+
+  Powers { by_unit: [0; unit_count] }
+}
+
+pub fn Powers.from_terms(terms: [Term]) -> Powers {
+  claim every unit: Unit { result.of(unit) == total_power(terms, unit) }
+
+  var powers = Powers.new()
+  for at, term in terms {
+    invariant every unit: Unit { powers.of(unit) == total_power(terms[..at], unit) }
+
+    powers.by_unit[Int(term.unit)] += term.power
+  }
+
+  powers
+}
+
+pub spec fn total_power(terms: [Term], unit: Unit) -> Int {
+  terms.sum(term => if term.unit == unit { term.power } else { 0 })
+}
+
+// This is negative for a unit that's below the bar.
+pub fn Powers.of(self, unit: Unit) -> Int { @by_unit[Int(unit)] }
+
+pub fn Powers.is_empty(self) -> Bool { self == Powers.new() }
+
+// Multiplies by `other` raised to `power`.
+pub fn Powers.times(self, other: Powers, power: Int = 1) -> Powers {
+  claim every unit: Unit { result.of(unit) == @of(unit) + other.of(unit) * power }
+
+  var product = self
+  for at in 0..unit_count { product.by_unit[at] += other.by_unit[at] * power }
+  product
+}
+
+pub fn Powers.over(self, other: Powers) -> Powers { @times(other, -1) }
+
+pub fn Powers.above(self) -> List<Term> {
+  Unit.all.filter_map(unit => Term { unit, power: try Power.of(@of(unit)) })
+}
+
+pub fn Powers.below(self) -> List<Term> { Powers.new().over(self).above() }
+
+// As in "m²", "km/h" and "cm³/(nm·s)".
+pub fn Powers.text(self) -> Text {
+  above = @above()
+  below = @below()
+  if @is_empty() { return "no units" }
+
+  top = if above.is_empty() { "1" } else { terms_text(above, is_plural: true) }
+  match below.size {
+    0 => top
+    1 => "{top}/{terms_text(below)}"
+    else => "{top}/({terms_text(below)})"
+  }
+}
+
+pub fn Term.text(self, is_plural: Bool = false) -> Text {
+  name = if is_plural { @unit.plural } else { @unit.symbol }
+  if @power == 1 { "{name}" } else { "{name}{numeral.superscript(@power)}" }
+}
+
+pub fn terms_text(terms: [Term], is_plural: Bool = false) -> Text {
+  terms.map(term => term.text(is_plural)).join("·")
+}
