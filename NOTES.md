@@ -14,3 +14,6 @@
 6. Every question can be finished, and the short chain that I'm shown is one that the tutor would accept from me.
 
 ## Other rules
+- In a typed factor the slash is the fraction's bar, so `1/100 nm` is 1 over 100 nm. Numbers are positive, and units are case-sensitive.
+- A typed power goes from 1 to 9, and a number has at most 99 digits and a power of ten up to 99. Otherwise a few keys could hang the tutor. These are the only limits on rule 2.
+- A year is 365.25 days, a gallon is the US one, and the answer has three significant figures, with a half rounded up.

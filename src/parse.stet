@@ -1,0 +1,264 @@
+// Reads a factor as a student would type it, such as "1 cm^3 / 19.3 g" or "(1 m / 100 cm)^2".
+// The slash is the fraction's bar, so "1 / 100 nm" has the 100 and the nm both below it.
+import big { Nat }
+import scan { Scanner }
+import ./factor { Factor, Side }
+import ./numeral { Numeral }
+import ./powers { Power, Term }
+import ./units { Unit }
+
+// Without these limits, a few keys could ask for a number with billions of digits.
+const max_power = 9
+const max_digits = 99
+const max_exponent = 99
+
+const digits = ascii_set("0123456789")
+const digits_and_commas = ascii_set("0123456789,")
+
+pub type Typo =
+  | empty_side
+  | unknown_unit(Text)
+  | unexpected(Text)
+  | second_bar
+  | equals_sign
+  | unclosed
+  | bad_comma
+  | zero
+  | bad_power
+  | too_many_digits
+
+pub fn Typo.message(self) -> Text {
+  match self {
+    :empty_side => "Type a number and a unit on each side of the slash, as in 1 m / 100 cm."
+    :unknown_unit(name) => match Unit.all.first_where(
+      unit => unit.symbol.equals_no_case_ascii(name)
+    ) {
+      some(unit) => "There's no unit called \"{name}\". Did you mean {unit.symbol}?"
+      none => "There's no unit called \"{name}\" in the table or the facts."
+    }
+    :unexpected(rest) => "I can't read the part from \"{rest}\". A factor looks like 1 m / 100 cm."
+    :second_bar => "One factor at a time, please. It has just one slash."
+    :equals_sign => "Write it as a fraction, with a slash. Which side goes on top is up to you."
+    :unclosed => "A parenthesis isn't closed."
+    :bad_comma => "Commas go between thousands, as in 5,280. For decimals use a point, as in 2.54."
+    :zero => "A factor can't have a zero on either side."
+    :bad_power => "A power goes from 1 to {max_power}. To divide by a unit, put it after the slash."
+    :too_many_digits =>
+      "A number can have {max_digits} digits, and a power of ten up to {max_exponent}."
+  }
+}
+
+pub fn factor(typed: Str) -> Factor {
+  text = in_ascii_notation(typed)
+  if text.has('=') { fail Typo.equals_sign }
+  if text.count("/") > 1 { fail Typo.second_bar }
+
+  var scanner = scan.new(text)
+  _ = eat_times_sign(edit scanner)
+  is_wrapped = encloses_bar(text[scanner.offset()..].trim()) and scanner.eat_token("(")
+  top = read_side(edit scanner)
+  has_bar = scanner.eat_token("/") or eat_word(edit scanner, "per")
+  bottom = if has_bar { read_side(edit scanner) } else { Side {} }
+  power = if is_wrapped { read_closing(edit scanner) } else { 1 }
+  if scanner.skip_to_token() is not none { fail unexpected(scanner) }
+
+  Factor { top, bottom, power }
+}
+
+// For factors in the program's own text.
+pub fn known_factor(text: Str) -> Factor {
+  factor(text) catch typo { panic("{text}: {typo.message()}") }
+}
+
+// Rewrites the signs that the tutor displays, so that whatever it shows can be typed or pasted.
+fn in_ascii_notation(typed: Str) -> Text {
+  var text = "", is_raised = false
+  for char in typed.chars {
+    raised = if char == '⁻' { "-" } else { numeral.superscript_digits.find(char).map(n => "{n}") }
+    if raised is some(sign) {
+      text.add(if is_raised { sign } else { "^{sign}" })
+    } else {
+      if is_raised { text.push(' ') }
+      text.push_char(match char {
+        '×' | '·' | '⋅' => '*'
+        '÷' => '/'
+        '−' => '-'
+        else => if char.is_space() { ' ' } else { char }
+      })
+    }
+
+    is_raised = raised is not none
+  }
+
+  text.replace("**", "^")
+}
+
+// Tells "(1 m / 100 cm)" from "(1 m) / (100 cm)".
+fn encloses_bar(text: Str) -> Bool {
+  (before, after) = if text.has('/') { text.cut('/') } else { text.cut_text("per") }
+  after is not none and before.starts_with("(") and before.count("(") > before.count(")")
+}
+
+fn read_side(edit scanner: Scanner) -> Side {
+  if not scanner.eat_token("(") { return read_amount(edit scanner) }
+  amount = read_amount(edit scanner)
+  power = read_closing(edit scanner)
+
+  var terms = List<Term>()
+  for term in amount.terms { add_term(edit terms, term.unit, term.power * power) }
+  Side { number: within_limits(amount.number.pow(power)), terms }
+}
+
+// Reads a closing parenthesis, and returns the power after it.
+fn read_closing(edit scanner: Scanner) -> Power {
+  if not scanner.eat_token(")") {
+    fail if scanner.is_at_end() { Typo.unclosed } else { unexpected(scanner) }
+  }
+
+  if scanner.eat_token("^") { read_power(edit scanner) } else { 1 }
+}
+
+fn read_amount(edit scanner: Scanner) -> Side {
+  var terms = List<Term>()
+  if scanner.eat_token("$") { add_term(edit terms, :dollar, 1) }
+  has_number = is_at_number(scanner)
+  number = if has_number { read_number(edit scanner) } else { Numeral.one() }
+
+  while read_term(edit scanner) is some(term) { add_term(edit terms, term.unit, term.power) }
+  if not has_number and terms.is_empty() {
+    fail if scanner.skip_to_token() is none | some('/') {
+      Typo.empty_side
+    } else {
+      unexpected(scanner)
+    }
+  }
+
+  Side { number, terms }
+}
+
+fn add_term(edit terms: List<Term>, unit: Unit, power: Power) {
+  match terms.find_where(term => term.unit == unit) {
+    some(at) => terms[at].power += power
+    none => terms.push(Term { unit, power })
+  }
+
+  if terms.any(term => term.power > max_power) { fail Typo.bad_power }
+}
+
+// Reads "cm", "cm^3" or "cm3". If there's no unit next, it reads nothing.
+fn read_term(edit scanner: Scanner) -> Term? {
+  var ahead = scanner
+  _ = eat_times_sign(edit ahead)
+  name = read_word(edit ahead)
+  if name.is_empty() or name == "per" { return none }
+
+  unit = Unit.named(name) else fail Typo.unknown_unit(name)
+  has_power =
+    (ahead.peek_byte() is some(next) and (next.is_digit() or next == '-')) or ahead.eat_token("^")
+  power = if has_power { read_power(edit ahead) } else { 1 }
+  scanner = ahead
+  Term { unit, power }
+}
+
+fn read_power(edit scanner: Scanner) -> Power {
+  power = read_integer(edit scanner) else fail Typo.bad_power
+  if not 1 <= power <= max_power { fail Typo.bad_power }
+  power
+}
+
+// Reads a product such as "3.00 x 10^8" or "24 * 3600".
+fn read_number(edit scanner: Scanner) -> Numeral {
+  var product = Numeral.one()
+  loop {
+    next = read_raised_decimal(edit scanner)
+    product = within_limits(Numeral {
+      digits: product.digits.mul(next.digits),
+      exponent: product.exponent + next.exponent,
+    })
+
+    var ahead = scanner
+    if not eat_times_sign(edit ahead) or not is_at_number(ahead) { return product }
+    scanner = ahead
+  }
+}
+
+// Reads "2.54", "1e-9", "10^-9" or "100^2".
+fn read_raised_decimal(edit scanner: Scanner) -> Numeral {
+  base = read_decimal(edit scanner)
+  var ahead = scanner
+  if (ahead.eat("e") or ahead.eat("E")) and read_exponent(edit ahead) is some(exponent) {
+    scanner = ahead
+    return Numeral { ..base, exponent: base.exponent + exponent }
+  }
+
+  if not scanner.eat_token("^") { return base }
+  if base.text() != "10" { return base.pow(read_power(edit scanner)) }
+  Numeral { ..Numeral.one(), exponent: read_exponent(edit scanner) else fail Typo.bad_power }
+}
+
+fn read_exponent(edit scanner: Scanner) -> Int? {
+  exponent = try read_integer(edit scanner)
+
+  // Digits after the point may bring it back in range, so `within_limits` has the last word.
+  if exponent.abs() > max_exponent + max_digits { fail Typo.too_many_digits }
+  exponent
+}
+
+fn read_integer(edit scanner: Scanner) -> Int? {
+  is_negative = scanner.eat_token("-")
+  if not is_negative { _ = scanner.eat_token("+") }
+  written = scanner.eat_word(digits)
+  if written.is_empty() { return none }
+
+  size = written.to_int() else fail Typo.too_many_digits
+  if is_negative { -size } else { size }
+}
+
+fn read_decimal(edit scanner: Scanner) -> Numeral {
+  whole = scanner.eat_word(digits_and_commas)
+  if whole.has(',') and (whole.starts_with("0") or whole != whole.replace(",", "").with_commas()) {
+    fail Typo.bad_comma
+  }
+
+  places = if scanner.eat(".") { scanner.eat_while(digits) } else { "" }
+  written = whole.replace(",", "") + places
+  if written.is_empty() { fail Typo.unexpected(".") }
+  number = Nat.parse_decimal(written, max_digits) else fail Typo.too_many_digits
+  if number.is_zero() { fail Typo.zero }
+
+  Numeral { digits: number, exponent: -places.size }
+}
+
+fn within_limits(take number: Numeral) -> Numeral {
+  if number.digits.decimal().size > max_digits or number.exponent.abs() > max_exponent {
+    fail Typo.too_many_digits
+  }
+
+  number
+}
+
+fn is_at_number(scanner: Scanner) -> Bool {
+  var ahead = copy scanner
+  ahead.skip_to_token() is some('0'..='9' | '.')
+}
+
+fn eat_times_sign(edit scanner: Scanner) -> Bool {
+  scanner.eat_token("*") or eat_word(edit scanner, "x")
+}
+
+fn eat_word(edit scanner: Scanner, word: Str) -> Bool {
+  var ahead = scanner
+  if read_word(edit ahead) != word { return false }
+  scanner = ahead
+  true
+}
+
+fn read_word(edit scanner: Scanner) -> Text {
+  _ = scanner.skip_to_token()
+  scanner.eat_chars_while(char => char is 'a'..='z' | 'A'..='Z' | '$' | 'µ' | 'μ')
+}
+
+fn unexpected(scanner: Scanner) -> Typo {
+  var ahead = copy scanner
+  Typo.unexpected(ahead.eat_until('\n').trim().first_bytes(20))
+}

@@ -1,0 +1,70 @@
+fn reread(typed: Str) -> Text { factor(typed).text() }
+
+test "a factor can be typed in many ways" {
+  typed = each(
+    "1 cm^3 / 19.3 g",
+    "cm3/19.3g",
+    "  1 cm³ ÷ 19.3 grams ",
+    "x (1 cm**3) / (19.3 g)",
+    "* (cm cm*cm per 1.93e1 g)",
+    "(1 cm)^3 / 193 x 10^-1 g",
+  )
+  expect reread(typed) == "1 cm³ / 19.3 g"
+}
+
+test "the slash is the bar of the fraction" {
+  expect reread("1/100 nm") == "1 / 100 nm" and reread("100 nm") == "100 nm"
+  expect reread("4 J / g s") == "4 J / 1 g·s" and reread("$3.50/gal") == "3.50 dollars / 1 gal"
+}
+
+test "a power covers what it's attached to" {
+  expect reread("(1 m / 100 cm)^2") == "(1 m / 100 cm)²"
+  expect reread("((1 m) / (100 cm))²") == "(1 m / 100 cm)²"
+  expect reread("1 m^2 / (100 cm)^2") == "1 m² / 10,000 cm²"
+  expect reread("1 m^2 / 100^2 cm^2") == "1 m² / 10,000 cm²"
+  expect reread("1 m^2 / 100 cm^2") == "1 m² / 100 cm²"
+}
+
+test "numbers" {
+  expect reread("5,280 ft") == "5,280 ft" and reread(".5 L") == "0.5 L"
+  expect reread("3.00x10^8 m") == "3.00×10⁸ m" and reread("1E+9 nm") == "10⁹ nm"
+  expect reread("24 * 3600 s") == "86,400 s" and reread("10⁻⁹ m") == "10⁻⁹ m"
+}
+
+test "typos" {
+  expect factor(each("", "1 m /", "/ 2 s")) fails :empty_side
+  expect factor("1 furlong") fails :unknown_unit("furlong")
+  expect factor(each("-1 m", "1 m 2", "1.2.3 m", "1 m)", ".", "1 m *", "é")) fails :unexpected(_)
+  expect factor("1 m / 2 s / 3 g") fails :second_bar
+  expect factor("1 m = 100 cm") fails :equals_sign
+  expect factor(each("(1 m / 100 cm", "1 / (100 cm")) fails :unclosed
+  expect factor(each("2,54 cm", "0,001 m", "1,0000 m", "1, m")) fails :bad_comma
+  expect factor(each("0 m / 0 cm", "1 m / 0.0 cm")) fails :zero
+  expect factor(each("m^0", "m^-1", "s-1", "m^", "m^10", "m^9 m", "(m^5)^2")) fails :bad_power
+  expect Typo.unknown_unit("KG").message().ends_with("Did you mean kg?")
+}
+
+test "numbers that would take too long are refused" {
+  expect reread("1e99 m / 1e-99 s") == "10⁹⁹ m / 10⁻⁹⁹ s"
+  expect factor(
+    each("1e100", "1e99999999999999999999", "1e99*1e99", "(1e20)^9")
+  ) fails :too_many_digits
+  expect factor("7".repeat(100)) fails :too_many_digits
+}
+
+test "any text is read or refused" (text: Text) {
+  _ = factor(text) catch _ {}
+}
+
+const pieces = [
+  "1", "0", "10", "2.54", "5,280", "e", "-", "9", "^", "²", "(", ")", "/", " ", "*", "x", "m", "cm",
+  "beats", "$", "per", ".",
+]
+
+// A factor that's taken back is put on the input line as its text.
+test "whatever is read can be read again from its text" (choices: [u8; 7], count: u8) {
+  typed = choices[..count % 8].map(choice => pieces[choice % pieces.size]).join("")
+  first = factor(typed) catch _ { return }
+  second = factor(first.text())
+  expect second.value().compare(first.value()) == 0 and second.units() == first.units()
+}
