@@ -1,0 +1,114 @@
+import ./factor { Side }
+import ./numeral
+
+fn knowing(facts: [Str]) -> Knowledge? { Knowledge.of(facts.map(fact => parse.known_factor(fact))) }
+
+fn gold() -> Knowledge {
+  knowing(["100 nm", "19.3 g / cm^3"]) else panic("they're independent")
+}
+
+fn accepts(typed: Str) -> Bool { gold().justify(parse.known_factor(typed)) is not none }
+
+// These are the published sizes, so they check the table as well as the routes through it.
+const in_si_units = [
+  "km / 1000 m",
+  "cm / 0.01 m",
+  "mm / 0.001 m",
+  "um / 1e-6 m",
+  "nm / 1e-9 m",
+  "in / 0.0254 m",
+  "ft / 0.3048 m",
+  "yd / 0.9144 m",
+  "mi / 1609.344 m",
+  "ha / 1e4 m2",
+  "mL / 1e-6 m3",
+  "L / 1e-3 m3",
+  "gal / 0.003785411784 m3",
+  "g / 1e-3 kg",
+  "mg / 1e-6 kg",
+  "t / 1e3 kg",
+  "lb / 0.45359237 kg",
+  "min / 60 s",
+  "h / 3600 s",
+  "day / 86400 s",
+  "week / 604800 s",
+  "yr / 31557600 s",
+  "kJ / 1e3 J",
+  "kcal / 4184 J",
+  "kWh / 3.6e6 J",
+]
+
+test "every unit has its published size" {
+  expect in_si_units.size == table_lines.size
+  for size in in_si_units { expect accepts(size) }
+}
+
+test "whatever follows is accepted" {
+  expect accepts(
+    each(
+      "1 cm^3 / 19.3 g",
+      "19.3 g / 1 cm^3",
+      "19300 kg / m^3",
+      "38.6 g / 2 mL",
+      "1 / 100 nm",
+      "1e7 / m",
+      "(1 m / 100 cm)^3",
+      "1 ft^2 / 144 in^2",
+      "1 m^2 / 1.93 g",
+      "3.6 km s / h m",
+      "7 / 7",
+    )
+  )
+}
+
+test "whatever doesn't follow is refused" {
+  expect not accepts(
+    each(
+      "100 m / 1 cm",
+      "1 m^2 / 100 cm^2",
+      "1.609 km / 1 mi",
+      "1 g / 1 cm^3",
+      "19.3000000000000000000001 g / cm^3",
+      "1 g / 1 s",
+      "1 g",
+      "1 / 1 nm",
+      "2",
+    )
+  )
+}
+
+test "a fact can't be used in part" {
+  fuel = knowing(["1 / 4 m^2"]) else panic("it's independent")
+  expect fuel.justify(parse.known_factor("1 / 4 m")) is none
+  expect fuel.justify(parse.known_factor("1 / 16 m^4")) is not none
+}
+
+test "facts that could contradict each other are turned down" {
+  expect knowing(["19.3 g / cm^3", "5 lb / gal"]) is none
+  expect knowing(["2 m / s", "3 g / s", "5 g / m"]) is none
+  expect knowing(["5 mg / kg"]) is none
+}
+
+// Writes a chain's product as one fraction, with its top multiplied by `error`.
+fn as_one_factor(chain: [Factor], error: Str) -> Factor {
+  value = factor.value_of(chain).times(parse.known_factor(error).value())
+  units = factor.units_of(chain)
+  Factor {
+    top: Side { number: numeral.Numeral { digits: value.top, exponent: 0 }, terms: units.above() },
+    bottom: Side {
+      number: numeral.Numeral { digits: value.bottom, exponent: 0 },
+      terms: units.below(),
+    },
+  }
+}
+
+test "any product of facts and lines follows, and no other number does" (picks: [(u8, Bool); 8]) {
+  knowledge = gold()
+  sources = knowledge.facts + table_lines
+  chain = picks.map(((pick, is_flipped)) => {
+    sources[pick % sources.size].with_power(if is_flipped { -1 } else { 1 })
+  })
+
+  expect knowledge.justify(as_one_factor(chain, "1")) is not none
+  expect knowledge.justify(as_one_factor(chain, "1.000000000000000000001")) is none
+}
