@@ -17,3 +17,5 @@
 - In a typed factor the slash is the fraction's bar, so `1/100 nm` is 1 over 100 nm. Numbers are positive, and units are case-sensitive.
 - A typed power goes from 1 to 9, and a number has at most 99 digits and a power of ten up to 99. Otherwise a few keys could hang the tutor. These are the only limits on rule 2.
 - A year is 365.25 days, a gallon is the US one, and the answer has three significant figures, with a half rounded up.
+- The first question is about gold leaf, and then every topic comes up once before any repeats. Some questions give a fact that isn't needed.
+- A fact with no "per", such as a thickness, is a factor by itself: `100 nm` or `1 / 100 nm`. The starting amount isn't a fact.

@@ -31,7 +31,7 @@ pub table Unit | symbol: Str | plural: Str | other_names: Str           | line: 
   joule        | "J"         | "J"         | "joule"                    | none
   kilojoule    | "kJ"        | "kJ"        | "kj kilojoule"             | "1 kJ = 1,000 J"
   calorie      | "kcal"      | "kcal"      | "Cal kilocalorie"          | "1 kcal = 4,184 J"
-  kwh          | "kWh"       | "kWh"       | "kwh"                      | "1 kWh = 3,600 kJ"
+  kwh          | "kWh"       | "kWh"       | "kwh"                      | "1 kWh = 3.6×10⁶ J"
   mole         | "mol"       | "mol"       | "mole"                     | none
   atom         | "atom"      | "atoms"     | ""                         | none
   beat         | "beat"      | "beats"     | "heartbeat"                | none
