@@ -22,7 +22,7 @@ pub fn Powers.from_terms(terms: [Term]) -> Powers {
   for at, term in terms {
     invariant every unit: Unit { powers.of(unit) == total_power(terms[..at], unit) }
 
-    powers.by_unit[Int(term.unit)] += term.power
+    powers.add(term.unit, term.power)
   }
 
   powers
@@ -36,6 +36,8 @@ pub spec fn total_power(terms: [Term], unit: Unit) -> Int {
 pub fn Powers.of(self, unit: Unit) -> Int { @by_unit[Int(unit)] }
 
 pub fn Powers.is_empty(self) -> Bool { self == Powers.new() }
+
+pub fn Powers.add(edit self, unit: Unit, power: Int) { @by_unit[Int(unit)] += power }
 
 // Multiplies by `other` raised to `power`.
 pub fn Powers.times(self, other: Powers, power: Int = 1) -> Powers {
