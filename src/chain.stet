@@ -1,0 +1,119 @@
+// A student's chain of factors for one question. Its fields can change only here.
+import ./factor { Factor }
+import ./fraction { Fraction }
+import ./knowledge
+import ./powers { Powers }
+import ./question { Question }
+import ./units { Unit }
+
+// `reasons` are the facts and lines of the table that the factor follows from.
+pub data Step { factor: Factor, reasons: List<Factor> }
+
+pub type Chain { pub readonly question: Question, pub readonly steps: List<Step> = [] }
+  // Every factor in a chain follows from the unit table or its question's facts.
+  claim every step in @steps {
+    knowledge.follows(step.factor, step.reasons, @question.known.facts)
+  }
+
+pub fn Chain.new(take question: Question) -> Chain { Chain { question } }
+
+// Returns false if the factor doesn't follow.
+pub fn Chain.add(edit self, typed: Factor) -> Bool {
+  claim result == (@question.known.justify(typed) is not none)
+  claim identical(@question, old @question)
+  claim @steps.map(step => step.factor)
+    == (old @steps).map(step => step.factor) + if result { [typed] } else { [] }
+
+  reasons = @question.known.justify(typed) else return false
+  @steps.push(Step { factor: typed, reasons })
+  true
+}
+
+pub fn Chain.take_back(edit self) -> Factor? { @steps.pop()?.factor }
+
+// The starting amount, and then each factor.
+pub fn Chain.links(self) -> List<Factor> { [@question.start] + @steps.map(step => step.factor) }
+
+pub fn Chain.value(self) -> Fraction {
+  claim result.top.value() == factor.numerator_of(@links())
+  claim result.bottom.value() == factor.denominator_of(@links())
+
+  factor.value_of(@links())
+}
+
+pub fn Chain.units(self) -> Powers { factor.units_of(@links()) }
+
+// The units of a factor that would finish the chain.
+pub fn Chain.still_needed(self) -> Powers { @question.target.over(@units()) }
+
+pub fn Chain.is_finished(self) -> Bool {
+  claim result == every unit: Unit {
+    factor.power_in_all(@links(), unit) == @question.target.of(unit)
+  }
+
+  @still_needed().is_empty()
+}
+
+// Returns facts and lines of the table that would finish the chain, in an order where units cancel
+// as early as they can. Each is needed, so no chain that uses them just as they're given is
+// shorter.
+pub fn Chain.way_to_finish(self) -> List<Factor> {
+  var waiting = @question.known.route(@still_needed()) else panic("every question has a route")
+  var ordered = List<Factor>(), units = @units()
+  while waiting.find_max_by(next => urgency(next, units, @question.known.facts)) is some(at) {
+    next = waiting.remove(at)
+    units = units.times(next.units())
+    ordered.push(next)
+  }
+
+  ordered
+}
+
+// A fact comes as soon as it fits, and then whatever leaves the fewest units loose.
+fn urgency(next: Factor, units: Powers, facts: [Factor]) -> (Int, Int) {
+  cancels = cancelled_by(next.units(), units) > 0
+  has_one_side = next.top.terms.is_empty() or next.bottom.terms.is_empty()
+  rank = if cancels and knowledge.is_among(next, facts) {
+    3
+  } else if has_one_side {
+    2
+  } else if cancels {
+    1
+  } else {
+    0
+  }
+
+  left = units.times(next.units())
+  (rank, -Unit.all.sum(unit => left.of(unit).abs()))
+}
+
+// Counts what a factor with units `added` would strike out, where cm³ counts as three.
+pub fn cancelled_by(added: Powers, units: Powers) -> Int {
+  Unit.all.sum(unit => {
+    (had, brought) = (units.of(unit), added.of(unit))
+    if had.sign() == -brought.sign() { min(had.abs(), brought.abs()) } else { 0 }
+  })
+}
+
+// The tutor's own solution, which goes through the same checks as a student's.
+pub fn short_chain(asked: Question) -> Chain {
+  claim result.is_finished()
+
+  var short = Chain.new(asked)
+  for next in short.way_to_finish() {
+    if not short.add(next) { panic("a fact or a line of the table follows from itself") }
+  }
+
+  if not short.is_finished() { panic("a route has the units that were asked for") }
+  short
+}
+
+// The exact answer of a finished chain.
+pub fn Chain.answer(self) -> Fraction {
+  require @is_finished()
+  claim fraction.is_same_number(result, short_chain(@question).value())
+
+  value = @value()
+  if value.compare(short_chain(@question).value()) != 0 { panic("all valid chains agree") }
+  value
+}
