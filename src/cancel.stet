@@ -1,6 +1,6 @@
 // Decides which units of a chain are struck out.
-import ./factor { Factor, Side }
-import ./powers { Power, Powers, Term }
+import ./factor { Factor }
+import ./powers { Powers, Term }
 import ./units { Unit }
 
 // A term may be struck out in part, as when cm³ meets a single cm.
@@ -69,8 +69,8 @@ spec fn left_in(marked: [Mark], unit: Unit) -> Int {
 // Returns the marks for each factor of a chain.
 pub fn marks_by_factor(chain: [Factor]) -> List<Marks> {
   all = marks(
-    chain.flat_map(link => raised_terms(link.top, link.power)),
-    chain.flat_map(link => raised_terms(link.bottom, link.power)),
+    chain.flat_map(link => link.top.raised_terms(link.power)),
+    chain.flat_map(link => link.bottom.raised_terms(link.power)),
   )
 
   var by_factor = List<Marks>(), above = all.above[..], below = all.below[..]
@@ -81,8 +81,4 @@ pub fn marks_by_factor(chain: [Factor]) -> List<Marks> {
   }
 
   by_factor
-}
-
-fn raised_terms(side: Side, power: Power) -> List<Term> {
-  side.terms.map(term => Term { ..term, power: term.power * power })
 }

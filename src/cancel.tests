@@ -1,3 +1,4 @@
+import ./factor { Side }
 import ./parse
 
 // Writes each factor's units, with what's struck out in brackets.

@@ -10,6 +10,10 @@ pub data Side { number: Numeral = Numeral.one(), terms: List<Term> = [] }
 // This stands for (top / bottom)^power.
 pub data Factor { top: Side, bottom: Side = Side {}, power: Power = 1 }
 
+pub fn Side.raised_terms(self, power: Power) -> List<Term> {
+  @terms.map(term => Term { ..term, power: term.power * power })
+}
+
 pub fn Factor.flipped(self) -> Factor { Factor { top: @bottom, bottom: @top, power: @power } }
 
 // Returns the same fraction with this power in place of its own. A negative power flips it.

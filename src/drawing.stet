@@ -1,0 +1,139 @@
+// Draws a chain as stacked fractions, with the units that cancel struck out in color.
+import extra/tui { Color, Run, Style }
+import ./cancel { Mark }
+import ./factor { Factor, Side }
+import ./numeral
+import ./powers { Power, Powers, Term }
+import ./units { Unit }
+
+pub type Line = List<Run>
+
+// Three lines that stay together when a chain wraps.
+pub data Block { top: Line = [], middle: Line, bottom: Line = [] }
+
+const faint = Style { dim: true }
+const strong = Style { bold: true }
+
+// Units take these in the order that they appear, so adding a factor never changes a color.
+const palette: List<Color> = [
+  :red,
+  :cyan,
+  :yellow,
+  :magenta,
+  :green,
+  :numbered(12),
+  :numbered(208),
+  :numbered(141),
+]
+
+pub fn chain_blocks(chain: [Factor]) -> List<Block> {
+  var seen = List<Unit>(), blocks = List<Block>()
+  for at, marks in cancel.marks_by_factor(chain) {
+    link = chain[at]
+    for mark in marks.above + marks.below { seen.push_unique(mark.unit) }
+
+    top = side_line(link.top, link.power, marks.above, seen)
+    bottom = side_line(link.bottom, link.power, marks.below, seen)
+    block = if link.bottom == Side {} { Block { middle: top } } else { stacked(top, "─", bottom) }
+    blocks.push(if at == 0 { block } else { after_sign("×", block) })
+  }
+
+  blocks
+}
+
+// Shows how the line that's being typed will be read.
+pub fn draft_block(draft: Factor) -> Block {
+  style = Style { italic: true }
+  top = [Run { text: raised_text(draft.top, draft.power), style }]
+  bottom = [Run { text: raised_text(draft.bottom, draft.power), style }]
+  after_sign("×", stacked(top, "┄", bottom))
+}
+
+// An empty place in the chain, with the units that the remaining factors have to supply.
+pub fn needed_block(needed: Powers) -> Block {
+  top = [Run { text: "? {powers.terms_text(needed.above())}".trim(), style: faint }]
+  bottom = [Run { text: "? {powers.terms_text(needed.below())}".trim(), style: faint }]
+  after_sign("×", stacked(top, "┄", bottom))
+}
+
+pub fn result_block(sign: Str, text: Str, style: Style) -> Block {
+  after_sign(sign, Block { middle: [Run { text, style }] })
+}
+
+// Puts the blocks side by side, and starts a new row where the next one wouldn't fit.
+pub fn flow(blocks: [Block], columns: Size) -> List<Line> {
+  var lines = List<Line>(), used = 0
+  for block in blocks {
+    width =
+      max(tui.row_width(block.top), max(tui.row_width(block.middle), tui.row_width(block.bottom)))
+    if lines.is_empty() or used + width > columns {
+      lines.grow_by(3, [])
+      used = 0
+    }
+
+    for row, line in [block.top, block.middle, block.bottom] {
+      lines[lines.size - 3 + row].extend(line + [spaces(width - tui.row_width(line) + 1)])
+    }
+
+    used += width + 1
+  }
+
+  lines
+}
+
+fn side_line(side: Side, power: Power, marks: [Mark], seen: [Unit]) -> Line {
+  var line: Line = [Run { text: number_text(side, power) }]
+  is_plural = not side.number.is_one()
+  for mark in marks {
+    if Power.of(mark.struck) is some(struck) {
+      order = seen.find(mark.unit) else panic("the unit has been seen")
+      style = Style { color: palette[order % palette.size], strike: true }
+      add_unit(edit line, Term { unit: mark.unit, power: struck }.text(is_plural), style)
+    }
+
+    if Power.of(mark.left) is some(left) {
+      add_unit(edit line, Term { unit: mark.unit, power: left }.text(is_plural), strong)
+    }
+  }
+
+  line
+}
+
+fn add_unit(edit line: Line, text: Str, style: Style) {
+  line.push(Run { text: if line.size == 1 { " " } else { "·" } })
+  line.push(Run { text, style })
+}
+
+// A factor's power is shown on each of its parts, as in "100³ cm³".
+fn number_text(side: Side, power: Power) -> Text {
+  text = side.number.text()
+  if power == 1 or side.number.is_one() { return text }
+  base = if text.is_ascii() { text } else { "({text})" }
+  base + numeral.superscript(power)
+}
+
+fn raised_text(side: Side, power: Power) -> Text {
+  terms = powers.terms_text(side.raised_terms(power), is_plural: not side.number.is_one())
+  "{number_text(side, power)} {terms}".trim()
+}
+
+fn stacked(top: Line, stroke: Str, bottom: Line) -> Block {
+  width = max(tui.row_width(top), tui.row_width(bottom))
+  Block {
+    top: centered(top, width),
+    middle: [Run { text: stroke.repeat(width), style: faint }],
+    bottom: centered(bottom, width),
+  }
+}
+
+fn centered(line: Line, width: Size) -> Line { [spaces((width - tui.row_width(line)) / 2)] + line }
+
+fn after_sign(sign: Str, block: Block) -> Block {
+  Block {
+    top: [spaces(2)] + block.top,
+    middle: [Run { text: "{sign} ", style: faint }] + block.middle,
+    bottom: [spaces(2)] + block.bottom,
+  }
+}
+
+fn spaces(count: Size) -> Run { Run { text: " ".repeat(count) } }
