@@ -19,3 +19,5 @@
 - A year is 365.25 days, a gallon is the US one, and the answer has three significant figures, with a half rounded up.
 - The first question is about gold leaf, and then every topic comes up once before any repeats. Some questions give a fact that isn't needed.
 - A fact with no "per", such as a thickness, is a factor by itself: `100 nm` or `1 / 100 nm`. The starting amount isn't a fact.
+- A chain is finished as soon as its units are exactly those asked for, so cm² won't do for m². After that it can't be changed.
+- Nothing is saved. Credit lasts for one sitting.

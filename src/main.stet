@@ -6,18 +6,24 @@ import io
 import screen_io { ScreenIo }
 import terminal
 import extra/term_ui as ui
-import ./view
+import ./view { App }
 
 // Practice unit conversions, one factor at a time.
-data Options is cli.Cli {}
+data Options {
+  seed: Int?,  // get the same questions as anyone else who uses this number
+}
+
+Options is cli.Cli { seed as "--seed NUMBER" }
 
 // How long the program has to finish after a signal such as SIGTERM.
 const time_to_stop = 5s
 
 // Takes over the terminal, runs the view until it ends, and then puts the terminal back.
-fn run_on_screen() -> ui.Ending {
+fn run_on_screen(edit app: App) -> ui.Ending {
   (ending, received) = terminal.full_screen(time_to_stop, screen => with ScreenIo = screen.io() {
-    ui.run_without_undo((edit provider) => with ui.View = edit provider { view.show() })
+    ui.run(edit app, (edit draft, edit provider) => with ui.View = edit provider {
+      view.show(edit draft)
+    })
   })
 
   // If a signal stopped the program, it exits by that signal once main has returned.
@@ -26,8 +32,9 @@ fn run_on_screen() -> ui.Ending {
 }
 
 fn main() -> u8 {
-  _ = cli.read<Options>("cancel-the-units") catch e { return cli.report(e) }
-  ending = run_on_screen() catch e {
+  options = cli.read<Options>("cancel-the-units") catch e { return cli.report(e) }
+  var app = App.new(options.seed else Random.below(Int.max_value()))
+  ending = run_on_screen(edit app) catch e {
     return io.report(1, "cancel-the-units: can't use the terminal: {e}")
   }
 

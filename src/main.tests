@@ -15,7 +15,7 @@ test "Ctrl-Q quits, and the terminal is put back" {
   run_as_written()
   Stdin.after(2s, "\x11")
   expect main() == 0 and Terminal.mode is :normal
-  expect Stdout.out.contains("Unit table")
+  expect Stdout.out.contains("Gold leaf")
 }
 
 test "Ctrl-C isn't a success" {

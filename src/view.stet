@@ -1,14 +1,161 @@
 // What the screen shows, and what each key does.
 import extra/term_ui as ui
-import ./units { Unit }
+import extra/tui { Run, Style }
+import ./chain { Chain }
+import ./drawing { Block, Line }
+import ./numeral
+import ./parse
+import ./question { Question }
+import ./tutor { Tone, Tutor }
 
-pub fn show() {
-  ui.panel("Unit table", height: :fill, () => {
-    for unit in Unit.all {
-      if unit.line is some(line) { ui.label(line) }
-    }
+pub type App { tutor: Tutor, draft: Text = "" }
+
+pub fn App.new(seed: Int) -> App { App { tutor: Tutor.new(seed) } }
+
+const faint = Style { dim: true }
+const strong = Style { bold: true }
+const success = Style { color: :green, bold: true }
+
+table mark_for(tone: Tone) -> (Str, Style) {
+  :neutral => ("›", Style {})
+  :good    => ("✓", Style { color: :green })
+  :warning => ("!", Style { color: :yellow })
+  :refusal => ("✗", Style { color: :red })
+}
+
+// This runs again after every key, so the state changes only inside handlers.
+pub fn show(edit app: App) {
+  if ui.is_pressed(:char('q'), mods: :ctrl) { ui.quit() }
+
+  header(app.tutor)
+  question_panel(app.tutor.work.question)
+  match app.tutor.stage {
+    :working => work_screen(edit app)
+    :solved => result_screen(edit app)
+  }
+}
+
+fn header(sitting: Tutor) {
+  ui.row(padding: (1, 0), () => {
+    ui.styled_text(
+      [
+        Run { text: "Cancel the ", style: strong },
+        Run { text: "Units", style: Style { color: :red, bold: true, strike: true } },
+      ],
+      wraps: false,
+    )
+    ui.spacer()
+    ui.label("Question {sitting.question_number} · Solved {sitting.credit}", style: faint)
+  })
+}
+
+fn question_panel(asked: Question) {
+  ui.panel(asked.topic.title, padding: (1, 0), () => {
+    ui.styled_text([
+      Run { text: "{asked.story} Answer in " },
+      Run { text: asked.target.text(), style: strong },
+      Run { text: "." },
+    ])
+    for fact in asked.facts { ui.text("• {fact.text()}") }
+  })
+}
+
+fn work_screen(edit app: App) {
+  work = app.tutor.work
+  scrolling_panel("Your chain", follows_end: true, columns => {
+    drawing.flow(open_chain(work, app.draft), columns)
   })
 
-  if ui.is_pressed(:char('q'), mods: :ctrl, help: "quit") { ui.quit() }
-  ui.key_help()
+  ui.column(padding: (1, 0), () => {
+    units_line(work)
+    remark(app.tutor.remark.tone, app.tutor.remark.text)
+    ui.row(() => {
+      ui.label("× ", style: Style { color: :cyan, bold: true })
+      if ui.text_input("factor", edit app.draft, placeholder: "number unit / number unit") {
+        if app.tutor.submit(app.draft) { app.draft = "" }
+      }
+    })
+  })
+
+  key_bar([("↑", "undo"), ("Ctrl-Q", "quit")])
+
+  if ui.is_pressed(:escape) { app.draft = "" }
+  if ui.is_pressed(:up) and app.tutor.take_back() is some(last) { app.draft = last.text() }
+}
+
+// The chain so far, and then what's being typed, or else a gap for what's still needed.
+fn open_chain(work: Chain, draft: Str) -> List<Block> {
+  next = drawing.draft_block(parse.factor(draft)) catch _ {
+    drawing.needed_block(work.still_needed())
+  }
+
+  goal = drawing.result_block("=", "? {work.question.target.text()}", faint)
+  drawing.chain_blocks(work.links()) + [next, goal]
+}
+
+fn units_line(work: Chain) {
+  ui.styled_text(
+    [
+      Run { text: "Units left ", style: faint },
+      Run { text: work.units().text(), style: strong },
+      Run { text: "   Still needed ", style: faint },
+      Run { text: work.still_needed().text(), style: strong },
+      Run { text: "   Exact value ", style: faint },
+      Run { text: numeral.exact_text(work.value()) },
+    ],
+    wraps: false,
+  )
+}
+
+fn result_screen(edit app: App) {
+  work = app.tutor.work
+  scrolling_panel("Your chain", follows_end: false, columns => {
+    drawing.flow(drawing.chain_blocks(work.links()), columns)
+  })
+
+  ui.column(padding: (1, 0), () => answer_line(work))
+  key_bar([("Enter", "next question"), ("Ctrl-Q", "quit")])
+
+  if ui.is_pressed(:enter) { app.tutor.next_question() }
+}
+
+// This is the only place where an answer is rounded.
+fn answer_line(finished: Chain) {
+  answer = finished.answer()
+  shown = numeral.rounded(answer)
+  units = finished.question.target.text()
+  is_exact = shown.value().compare(answer) == 0
+  ui.styled_text([
+    Run {
+      text: "Answer: {if is_exact { "" } else { "about " }}{shown.text()} {units}",
+      style: success,
+    },
+    Run { text: if is_exact { "" } else { "   exactly {numeral.exact_text(answer)} {units}" } },
+  ])
+}
+
+// Two rows are kept for a remark, so that the screen doesn't jump with each one.
+fn remark(tone: Tone, text: Str) {
+  (mark, style) = mark_for(tone)
+  ui.row(() => {
+    ui.column(width: :fixed(2), height: :fixed(2), () => ui.label(mark, style: style))
+    ui.text(text, style: style, width: :fill)
+  })
+}
+
+// Page Up, Page Down and the wheel scroll it.
+fn scrolling_panel(title: Str, follows_end: Bool, lines_for: fn(Size) -> List<Line>) {
+  ui.panel(title, height: :fill, padding: (1, 0), () => ui.with_size((columns, _) => {
+    lines = lines_for(max(columns - 1, 0))  // The last column is for the scrollbar.
+    ui.scroll_list(title, lines.size, follows_end: follows_end, takes_focus: false, at => {
+      ui.styled_text(lines[at], wraps: false)
+    })
+  }))
+}
+
+fn key_bar(keys: [(Str, Str)]) {
+  ui.styled_text(keys.flat_map(((key, action)) => {
+    runs: Line = [Run { text: " {key}", style: strong }, Run { text: " {action} ", style: faint }]
+    runs
+  }))
 }

@@ -1,7 +1,51 @@
 // A Session runs the view with no terminal.
 
-test "the screen shows the unit table" {
-  var session = ui.Session.new((80, 24))
-  frame = session.render((edit provider) => with ui.View = edit provider { show() })
-  expect frame.text().contains("1 in = 2.54 cm")
+// With this seed, the first question has 1 g of gold and a leaf of 100 nm.
+const seed = 22
+
+fn frame_after(keys: Str, size: (Int, Int) = (80, 24)) -> tui.Frame {
+  var app = App.new(seed), session = ui.Session.new(size)
+  session.send_keys(keys)
+  session.render((edit provider) => with ui.View = edit provider { show(edit app) })
+}
+
+fn screen_after(keys: Str) -> Text { frame_after(keys).text() }
+
+const up = "\x1b[A"
+const solution = "1 cm3/19.3 g\r1/100 nm\r1e7 nm/cm\r(1 m/100 cm)^2\r"
+
+test "the first screen has the question, its facts and the start of the chain" {
+  screen = screen_after("")
+  expect screen.contains("How much wall will 1 g of gold cover")
+  expect screen.contains("Thickness of the leaf: 100 nm") and screen.contains("1 g × ┄┄┄┄ = ? m²")
+}
+
+test "a factor cancels units, and the rest show what's needed" {
+  frame = frame_after("1 cm3/19.3 g\r")
+  expect frame.text().contains("Units left cm³   Still needed m²/cm³   Exact value 10/193")
+  struck = frame.runs().flat_map(line => line.filter(run => run.style.strike).map(run => run.text))
+  expect struck == ["Units", "g", "g"]
+}
+
+test "a refused factor stays on the line to be mended" {
+  screen = screen_after("1 cm3/19 g\r")
+  expect screen.contains("× 1 cm3/19 g")
+    and screen.contains("✗")
+    and screen.contains("Units left g ")
+}
+
+test "Up takes a factor back to edit" {
+  screen = screen_after("1 cm3/19.3 g\r{up}")
+  expect screen.contains("× 1 cm³ / 19.3 g") and screen.contains("Units left g ")
+  expect screen_after("1 cm3/19.3 g\r{up}\r").contains("Units left cm³")
+}
+
+test "a finished chain shows the answer, and Enter brings the next question" {
+  screen = screen_after(solution)
+  expect screen.contains("Answer: about 0.518 m²   exactly 100/193 m²")
+  expect screen_after(solution + "\r").contains("Question 2 · Solved 1")
+}
+
+test "the screen can be any size" (columns: u8, rows: u8) {
+  expect frame_after(each("1 cm3/19.3 g\r1/1", solution), (columns, rows)).rows == rows
 }

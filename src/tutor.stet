@@ -1,0 +1,76 @@
+// A sitting with the tutor: the current question, the credit so far and the tutor's last remark.
+// This module knows nothing about the screen.
+import ./chain { Chain }
+import ./factor { Factor }
+import ./parse
+import ./question { Deck }
+
+pub type Tone = neutral | good | warning | refusal
+pub data Remark { tone: Tone, text: Text }
+
+pub type Stage = working | solved
+
+pub type Tutor {
+  deck: Deck,
+  pub readonly work: Chain,
+  pub readonly stage: Stage = :working,
+  pub readonly question_number: Size = 1,
+  pub readonly credit: Size = 0,
+  pub readonly remark: Remark,
+}
+  // Credit is never taken away, and no question earns it twice.
+  claim every method { @credit >= old @credit }
+  claim @credit <= @question_number - if @stage == :solved { 0 } else { 1 }
+
+const welcome = Remark {
+  tone: :neutral,
+  text: "Type a fraction that cancels a unit, such as 1 m / 100 cm or (1 ft / 12 in)^2, and press Enter.",
+}
+
+pub fn Tutor.new(seed: Int) -> Tutor {
+  var deck = Deck.new(seed)
+  work = Chain.new(deck.deal())
+  Tutor { deck, work, remark: welcome }
+}
+
+// Returns true if the line was added to the chain.
+pub fn Tutor.submit(edit self, line: Str) -> Bool {
+  typed = parse.factor(line) catch typo {
+    @remark = Remark { tone: :refusal, text: typo.message() }
+    return false
+  }
+
+  @offer(typed)
+}
+
+fn Tutor.offer(edit self, typed: Factor) -> Bool {
+  claim result == (old @stage == :working and (old @work).question.known.justify(typed) is not none)
+
+  // Any chain that reaches the units earns credit, whatever way it went.
+  claim @credit == old @credit + if result and @work.is_finished() { 1 } else { 0 }
+
+  if @stage != :working { return false }
+  if not @work.add(typed) {
+    @remark = Remark { tone: :refusal, text: "That doesn't follow from the table or the facts." }
+    return false
+  }
+
+  @remark = Remark { tone: :good, text: "That's true." }
+  if @work.is_finished() { (@stage, @credit) = (:solved, @credit + 1) }
+  true
+}
+
+// Removes the last factor and returns it, so that it can be edited.
+pub fn Tutor.take_back(edit self) -> Factor? {
+  if @stage != :working { return none }
+  last = try @work.take_back()
+  @remark = Remark { tone: :neutral, text: "Taken back. Edit it, or press Esc to drop it." }
+  last
+}
+
+pub fn Tutor.next_question(edit self) {
+  @work = Chain.new(@deck.deal())
+  @stage = :working
+  @question_number += 1
+  @remark = Remark { tone: :neutral, text: "Which unit has to go first?" }
+}

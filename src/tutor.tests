@@ -1,0 +1,35 @@
+import ./samples
+
+fn on_gold_leaf() -> Tutor { Tutor { ..Tutor.new(1), work: samples.gold_chain([]) } }
+
+test "a long chain earns the same credit as a short one" {
+  var tutor = on_gold_leaf()
+  for _ in 0..each(0, 20) {
+    expect tutor.submit("1000 g / kg") and tutor.submit("kg / 1000 g")
+  }
+
+  expect tutor.credit == 0 and tutor.submit("1 m^2 / 1.93 g")
+  expect tutor.credit == 1 and tutor.stage == :solved
+}
+
+test "the right units with a wrong number earn nothing" {
+  var tutor = on_gold_leaf()
+  expect not tutor.submit(each("1 m^2 / 2 g", "1 m^2 //"))
+  expect tutor.credit == 0 and tutor.work.steps.is_empty() and tutor.remark.tone == :refusal
+}
+
+test "a finished chain can't be changed or finished again" {
+  var tutor = on_gold_leaf()
+  expect tutor.submit("1 m^2 / 1.93 g")
+  expect tutor.take_back() is none and not tutor.submit("2 / 2")
+  expect tutor.credit == 1 and tutor.work.steps.size == 1
+}
+
+test "typing the short chain solves every question" (seed: Int) {
+  var tutor = Tutor.new(seed)
+  for number in 1..=question.Topic.all.size {
+    for next in tutor.work.way_to_finish() { expect tutor.submit(next.text()) }
+    expect tutor.credit == number and tutor.question_number == number
+    tutor.next_question()
+  }
+}
