@@ -2,6 +2,7 @@
 // This module knows nothing about the screen.
 import ./chain { Chain }
 import ./factor { Factor }
+import ./mistake
 import ./parse
 import ./question { Deck }
 
@@ -51,7 +52,7 @@ fn Tutor.offer(edit self, typed: Factor) -> Bool {
 
   if @stage != :working { return false }
   if not @work.add(typed) {
-    @remark = Remark { tone: :refusal, text: "That doesn't follow from the table or the facts." }
+    @remark = Remark { tone: :refusal, text: mistake.explain(typed, @work.question) }
     return false
   }
 

@@ -34,6 +34,10 @@ test "a refused factor stays on the line to be mended" {
     and screen.contains("Units left g ")
 }
 
+test "the tutor says why a factor is refused" {
+  expect screen_after("100 m/1 cm\r").contains("✗ Upside down")
+}
+
 test "Up takes a factor back to edit" {
   screen = screen_after("1 cm3/19.3 g\r{up}")
   expect screen.contains("× 1 cm³ / 19.3 g") and screen.contains("Units left g ")

@@ -1,0 +1,139 @@
+// Works out why a factor is false, and explains it. Nothing here decides what's accepted.
+import ./factor { Factor, Side }
+import ./fraction { Fraction }
+import ./knowledge
+import ./numeral
+import ./parse
+import ./powers { Power, Powers, Term }
+import ./question { Fact, Question }
+import ./units { Unit }
+
+pub type Mistake =
+  | repeats_start
+  | upside_down(Factor)  // The numbers are swapped. This holds the factor that was meant.
+  | uneven_powers        // As in 1 m² / 100 cm.
+  | unsquared(Power)     // As in 1 m² / 100 cm². This holds the power of the length.
+  | rounded
+  | wrong_number
+  | unrelated
+
+const one_percent_more = parse.known_factor("1.01").value()
+
+pub fn diagnose(refused: Factor, asked: Question) -> Mistake {
+  typed = refused.with_power(1)
+  if typed == asked.start or typed == asked.start.flipped() { return :repeats_start }
+  if has_uneven_powers(typed) { return :uneven_powers }
+
+  route = asked.known.route(typed.units()) else return :unrelated
+  swapped = Factor {
+    top: Side { ..typed.top, number: typed.bottom.number },
+    bottom: Side { ..typed.bottom, number: typed.top.number },
+  }
+
+  if asked.known.justify(swapped) is not none { return :upside_down(swapped) }
+
+  facts = route.filter(reason => knowledge.is_among(reason, asked.known.facts))
+  if unraised_power(typed, facts, asked) is some(power) { return :unsquared(power) }
+
+  // Units that fit only if a fact is squared or cubed, as 1 g / 1 m may, fit by coincidence.
+  if facts.any(fact => fact.power > 1) { return :unrelated }
+  if is_close(typed.value(), factor.value_of(route)) { :rounded } else { :wrong_number }
+}
+
+pub fn is_length(unit: Unit) -> Bool {
+  base = knowledge.in_base_units(Powers.from_terms([Term { unit, power: 1 }]))
+  base == Powers.from_terms([Term { unit: :meter, power: 1 }])
+}
+
+fn has_uneven_powers(typed: Factor) -> Bool {
+  ([above], [below]) = (typed.top.terms[..], typed.bottom.terms[..]) else return false
+  is_length(above.unit) and is_length(below.unit) and above.power != below.power
+}
+
+// If the number would be right for lengths to a lower power, returns the power that they have.
+// `facts` are those that the factor draws on.
+fn unraised_power(typed: Factor, facts: [Factor], asked: Question) -> Power? {
+  lengths = (typed.top.terms + typed.bottom.terms).filter(term => is_length(term.unit))
+  highest = try lengths.map(term => term.power).max()
+  for lower in 1..highest {
+    rest = [lowered(typed, lower)] + facts.map(fact => lowered(fact, lower).flipped())
+    route = asked.known.route(factor.units_of(rest)) else continue
+    if factor.value_of(rest).compare(factor.value_of(route)) == 0 { return highest }
+  }
+
+  none
+}
+
+fn lowered(typed: Factor, power: Power) -> Factor {
+  var result = typed
+  for edit term in result.top.terms { lower(edit term, power) }
+  for edit term in result.bottom.terms { lower(edit term, power) }
+  result
+}
+
+fn lower(edit term: Term, power: Power) {
+  if is_length(term.unit) { term.power = min(term.power, power) }
+}
+
+fn is_close(a: Fraction, b: Fraction) -> Bool {
+  a.compare(b.times(one_percent_more)) <= 0 and b.compare(a.times(one_percent_more)) <= 0
+}
+
+pub fn explain(refused: Factor, asked: Question) -> Text {
+  typed = refused.with_power(1)
+  match diagnose(refused, asked) {
+    :repeats_start =>
+      "The chain already starts with {asked.start.text()}. What would cancel its units?"
+    :upside_down(meant) =>
+      "Upside down: each number is with the other's unit. Did you mean {meant.text()}?"
+    :uneven_powers =>
+      "The two lengths have different powers. Raise the whole factor, as in (1 m / 100 cm)^2."
+    :unsquared(power) => {
+      raised = raised_word(power)
+      "The length is {raised}, so its conversion has to be {raised} too. {correction(typed, asked)}"
+    }
+    :rounded => "Close, but factors have to be exact. {correction(typed, asked)}"
+    :wrong_number => "Those units go together, but not with that number. {correction(typed, asked)}"
+    :unrelated if typed.bottom.terms.is_empty() or typed.top.terms.is_empty() =>
+      "{typed.text()} isn't one of the facts. A factor has the same amount above and below."
+    :unrelated =>
+      "Neither the table nor the facts say that {typed.top.text()} goes with {typed.bottom.text()}."
+  }
+}
+
+pub fn raised_word(power: Power) -> Text {
+  match power {
+    2 => "squared"
+    3 => "cubed"
+    else => "raised to the power {power}"
+  }
+}
+
+// Gives the true conversion, or names the facts to look at, which doesn't give the answer away.
+fn correction(typed: Factor, asked: Question) -> Text {
+  route = asked.known.route(typed.units()) else panic("a factor with no route is unrelated")
+  facts = asked.facts.filter(fact => knowledge.is_among(fact.factor, route))
+  if not facts.is_empty() {
+    return "Look again at {facts.map(fact => quoted(fact)).join(" and ")}."
+  }
+
+  if typed.top.terms.is_empty() or typed.bottom.terms.is_empty() {
+    return "The top has to equal the bottom."
+  }
+
+  // One of the bottom's unit is `value` of the top's. The equation is turned to be easy to read.
+  value = factor.value_of(route)
+  inverse = Fraction.one().over(value)
+  is_turned = numeral.exact_decimal(inverse) is not none
+    and (inverse.compare(value) > 0 or numeral.exact_decimal(value) is none)
+  (one, amount, many) = if is_turned {
+    (typed.top, inverse, typed.bottom)
+  } else {
+    (typed.bottom, value, typed.top)
+  }
+
+  units = powers.terms_text(many.terms, is_plural: true)
+  "1 {powers.terms_text(one.terms)} = {numeral.exact_text(amount)} {units}."
+}
+
+fn quoted(fact: Fact) -> Text { "\"{fact.label}\"" }
