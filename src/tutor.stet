@@ -1,5 +1,6 @@
 // A sitting with the tutor: the current question, the credit so far and the tutor's last remark.
 // This module knows nothing about the screen.
+import ./advice
 import ./chain { Chain }
 import ./factor { Factor }
 import ./mistake
@@ -51,12 +52,15 @@ fn Tutor.offer(edit self, typed: Factor) -> Bool {
   claim @credit == old @credit + if result and @work.is_finished() { 1 } else { 0 }
 
   if @stage != :working { return false }
+  before = @work.units()
   if not @work.add(typed) {
     @remark = Remark { tone: :refusal, text: mistake.explain(typed, @work.question) }
     return false
   }
 
-  @remark = Remark { tone: :good, text: "That's true." }
+  verdict = advice.assess(typed, before, @work.question)
+  tone: Tone = if verdict == :on_track { :good } else { :warning }
+  @remark = Remark { tone, text: advice.explain(verdict, typed, before) }
   if @work.is_finished() { (@stage, @credit) = (:solved, @credit + 1) }
   true
 }
@@ -67,6 +71,23 @@ pub fn Tutor.take_back(edit self) -> Factor? {
   last = try @work.take_back()
   @remark = Remark { tone: :neutral, text: "Taken back. Edit it, or press Esc to drop it." }
   last
+}
+
+pub fn Tutor.flip_last(edit self) {
+  if @take_back() is some(last) { @put_back(last.flipped()) }
+}
+
+// Squares the last factor, then cubes it, and then leaves it plain again.
+pub fn Tutor.raise_last(edit self) {
+  if @take_back() is some(last) {
+    @put_back(last.with_power(if last.power < 3 { last.power + 1 } else { 1 }))
+  }
+}
+
+fn Tutor.put_back(edit self, changed: Factor) {
+  if not @offer(changed) {
+    panic("a true factor is true either way up, and to any power")
+  }
 }
 
 pub fn Tutor.next_question(edit self) {

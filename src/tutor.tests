@@ -33,3 +33,12 @@ test "typing the short chain solves every question" (seed: Int) {
     tutor.next_question()
   }
 }
+
+test "raising a factor three times leaves it as it was" {
+  var tutor = on_gold_leaf()
+  expect tutor.submit("m / 100 cm")
+  for power in [2, 3, 1] {
+    tutor.raise_last()
+    expect tutor.work.steps.map(step => step.factor.power) == [power]
+  }
+}

@@ -77,10 +77,19 @@ fn work_screen(edit app: App) {
     })
   })
 
-  key_bar([("↑", "undo"), ("Ctrl-Q", "quit")])
+  key_bar([("↑", "undo"), ("↓", "flip"), ("^", "raise"), ("Ctrl-Q", "quit")])
 
   if ui.is_pressed(:escape) { app.draft = "" }
   if ui.is_pressed(:up) and app.tutor.take_back() is some(last) { app.draft = last.text() }
+  if ui.is_pressed(:down) { app.tutor.flip_last() }
+  ui.intercept_keys(event => {
+    match event {
+      :key(:char('^'), _) if app.draft.is_empty() => app.tutor.raise_last()
+      else => return false
+    }
+
+    true
+  })
 }
 
 // The chain so far, and then what's being typed, or else a gap for what's still needed.

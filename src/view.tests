@@ -12,6 +12,7 @@ fn frame_after(keys: Str, size: (Int, Int) = (80, 24)) -> tui.Frame {
 fn screen_after(keys: Str) -> Text { frame_after(keys).text() }
 
 const up = "\x1b[A"
+const down = "\x1b[B"
 const solution = "1 cm3/19.3 g\r1/100 nm\r1e7 nm/cm\r(1 m/100 cm)^2\r"
 
 test "the first screen has the question, its facts and the start of the chain" {
@@ -42,6 +43,17 @@ test "Up takes a factor back to edit" {
   screen = screen_after("1 cm3/19.3 g\r{up}")
   expect screen.contains("× 1 cm³ / 19.3 g") and screen.contains("Units left g ")
   expect screen_after("1 cm3/19.3 g\r{up}\r").contains("Units left cm³")
+}
+
+test "Down flips an upside-down factor" {
+  expect screen_after("19.3 g/cm3\r").contains("! True, but upside down")
+  expect screen_after("19.3 g/cm3\r{down}").contains("✓ True, and it cancels g.")
+}
+
+test "^ on an empty line squares an unsquared factor" {
+  unsquared = "1 cm3/19.3 g\r1/100 nm\r1e7 nm/cm\r1 m/100 cm\r"
+  expect screen_after(unsquared).contains("cancels only part of cm²")
+  expect screen_after(unsquared + "^").contains("Solved 1")
 }
 
 test "a finished chain shows the answer, and Enter brings the next question" {

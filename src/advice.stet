@@ -1,0 +1,71 @@
+// What the tutor says about a factor that's true. It's in the chain, but it may not be helping.
+import ./chain
+import ./factor { Factor }
+import ./mistake
+import ./powers { Powers, Term }
+import ./question { Question }
+import ./units { Unit }
+
+pub type Advice =
+  | upside_down
+  | unsquared(Term)  // This holds the length that it cancels only in part.
+  | detour
+  | on_track
+
+// `before` is the chain's units before `typed` was added.
+pub fn assess(typed: Factor, before: Powers, asked: Question) -> Advice {
+  added = typed.units()
+  was = distance(before, asked)
+  now = distance(before.times(added), asked)
+  flipped = distance(before.over(added), asked)
+
+  only_flipped_cancels = chain.cancelled_by(added, before) == 0
+    and chain.cancelled_by(typed.flipped().units(), before) > 0
+  if now > was and (flipped < was or only_flipped_cancels) { return :upside_down }
+
+  once = typed.with_power(1).units()
+  for term in before.above() + before.below() {
+    if mistake.is_length(term.unit)
+        and typed.power < term.power <= 3
+        and once.of(term.unit) == -before.of(term.unit).sign()
+        and distance(before.times(once, term.power), asked) < now {
+      return :unsquared(term)
+    }
+  }
+
+  if now > was { :detour } else { :on_track }
+}
+
+// How many facts and lines of the table it would take, one at a time, to finish from these units.
+fn distance(units: Powers, asked: Question) -> Int {
+  route = asked.known.route(asked.target.over(units)) else panic("a valid chain can be finished")
+  route.sum(reason => reason.power)
+}
+
+pub fn explain(advice: Advice, typed: Factor, before: Powers) -> Text {
+  match advice {
+    :upside_down => match piled_up(typed, before) {
+      some(term) => "True, but upside down: {term.unit.symbol} piles up to {term.text()} instead of cancelling. Press ↓ to flip it."
+      none => "True, but upside down: it leads away from the answer's units. Press ↓ to flip it."
+    }
+    :unsquared(term) => "True, but it cancels only part of {term.text()}. The whole factor has to be {mistake.raised_word(term.power)}: press ^ to raise it."
+    :detour => "True, though it's a longer way round. Carry on, or press ↑ to take it back."
+    :on_track => {
+      added = typed.units()
+      cancelled = Unit.all.filter(unit => added.of(unit) * before.of(unit) < 0)
+      names = cancelled.map(unit => "{unit.plural}").join(" and ")
+      if cancelled.is_empty() {
+        "True. Nothing cancels yet."
+      } else {
+        "True, and it cancels {names}."
+      }
+    }
+  }
+}
+
+// Returns a unit that the factor puts on the side of the bar where the chain already had it.
+fn piled_up(typed: Factor, before: Powers) -> Term? {
+  added = typed.units()
+  unit = try Unit.all.first_where(unit => added.of(unit) * before.of(unit) > 0)
+  Term { unit, power: (added.of(unit) + before.of(unit)).abs() }
+}

@@ -1,0 +1,41 @@
+import random
+import ./parse
+import ./question { Topic }
+import ./samples { gold, gold_chain }
+
+fn advice_on(earlier: [Str], typed: Str) -> Advice {
+  assess(parse.known_factor(typed), gold_chain(earlier).units(), gold())
+}
+
+const to_square_cm = ["cm^3 / 19.3 g", "1 / 1e-5 cm"]
+
+test "a true factor can be upside down" {
+  expect advice_on([], each("19.3 g / cm^3", "1000 g / kg")) == :upside_down
+  expect advice_on(["cm^3 / 19.3 g"], "100 nm") == :upside_down
+  expect advice_on(to_square_cm, "(100 cm / m)^2") == :upside_down
+  expect explain(:upside_down, parse.known_factor("19.3 g / cm^3"), gold().start.units())
+    .contains("g piles up to g²")
+}
+
+test "a true factor can leave a length unsquared" {
+  expect advice_on(to_square_cm, "m / 100 cm") == :unsquared(Term { unit: :centimeter, power: 2 })
+  expect advice_on(["cm^3 / 19.3 g"], each("m / 100 cm", "(m / 100 cm)^2"))
+    == :unsquared(Term { unit: :centimeter, power: 3 })
+}
+
+test "cancelling part of a volume is fine where one length is all that has to change" {
+  expect advice_on(["cm^3 / 19.3 g", "1 / 100 nm"], "1e7 nm / cm") == :on_track
+}
+
+expect advice_on([], "1 lb / 453.59237 g") == :detour
+
+test "a short chain draws no warning, and each of its factors does if it's flipped" (seed: u8) {
+  var rng = random.new(seed)
+  asked = question.generate(each(Topic.all), edit rng)
+  var units = asked.start.units()
+  for step in chain.short_chain(asked).steps {
+    expect assess(step.factor, units, asked) == :on_track
+    expect assess(step.factor.flipped(), units, asked) == :upside_down
+    units = units.times(step.factor.units())
+  }
+}
