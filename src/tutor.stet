@@ -2,6 +2,7 @@
 // This module knows nothing about the screen.
 import ./advice
 import ./chain { Chain }
+import ./comparison
 import ./factor { Factor }
 import ./mistake
 import ./parse
@@ -10,7 +11,7 @@ import ./question { Deck }
 pub type Tone = neutral | good | warning | refusal
 pub data Remark { tone: Tone, text: Text }
 
-pub type Stage = working | solved
+pub type Stage = working | solved | given_up
 
 pub type Tutor {
   deck: Deck,
@@ -58,10 +59,15 @@ fn Tutor.offer(edit self, typed: Factor) -> Bool {
     return false
   }
 
+  if @work.is_finished() {
+    (@stage, @credit) = (:solved, @credit + 1)
+    @remark = Remark { tone: :good, text: comparison.compare(@work) }
+    return true
+  }
+
   verdict = advice.assess(typed, before, @work.question)
   tone: Tone = if verdict == :on_track { :good } else { :warning }
   @remark = Remark { tone, text: advice.explain(verdict, typed, before) }
-  if @work.is_finished() { (@stage, @credit) = (:solved, @credit + 1) }
   true
 }
 
@@ -87,6 +93,17 @@ pub fn Tutor.raise_last(edit self) {
 fn Tutor.put_back(edit self, changed: Factor) {
   if not @offer(changed) {
     panic("a true factor is true either way up, and to any power")
+  }
+}
+
+pub fn Tutor.give_up(edit self) {
+  claim @credit == old @credit
+
+  if @stage != :working { return }
+  @stage = :given_up
+  @remark = Remark {
+    tone: :neutral,
+    text: "No credit for this one. Follow how the short chain cancels, and try the next.",
   }
 }
 

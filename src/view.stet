@@ -28,10 +28,10 @@ pub fn show(edit app: App) {
   if ui.is_pressed(:char('q'), mods: :ctrl) { ui.quit() }
 
   header(app.tutor)
-  question_panel(app.tutor.work.question)
+  question_panel(app.tutor.work.question, shows_facts: app.tutor.stage == :working)
   match app.tutor.stage {
     :working => work_screen(edit app)
-    :solved => result_screen(edit app)
+    :solved | :given_up => result_screen(edit app)
   }
 }
 
@@ -49,14 +49,17 @@ fn header(sitting: Tutor) {
   })
 }
 
-fn question_panel(asked: Question) {
+// The facts are left out at the end, to make room for two chains.
+fn question_panel(asked: Question, shows_facts: Bool) {
   ui.panel(asked.topic.title, padding: (1, 0), () => {
     ui.styled_text([
       Run { text: "{asked.story} Answer in " },
       Run { text: asked.target.text(), style: strong },
       Run { text: "." },
     ])
-    for fact in asked.facts { ui.text("• {fact.text()}") }
+    if shows_facts {
+      for fact in asked.facts { ui.text("• {fact.text()}") }
+    }
   })
 }
 
@@ -77,11 +80,12 @@ fn work_screen(edit app: App) {
     })
   })
 
-  key_bar([("↑", "undo"), ("↓", "flip"), ("^", "raise"), ("Ctrl-Q", "quit")])
+  key_bar([("↑", "undo"), ("↓", "flip"), ("^", "raise"), ("Ctrl-G", "give up"), ("Ctrl-Q", "quit")])
 
   if ui.is_pressed(:escape) { app.draft = "" }
   if ui.is_pressed(:up) and app.tutor.take_back() is some(last) { app.draft = last.text() }
   if ui.is_pressed(:down) { app.tutor.flip_last() }
+  if ui.is_pressed(:char('g'), mods: :ctrl) { app.tutor.give_up() }
   ui.intercept_keys(event => {
     match event {
       :key(:char('^'), _) if app.draft.is_empty() => app.tutor.raise_last()
@@ -118,29 +122,53 @@ fn units_line(work: Chain) {
 
 fn result_screen(edit app: App) {
   work = app.tutor.work
-  scrolling_panel("Your chain", follows_end: false, columns => {
-    drawing.flow(drawing.chain_blocks(work.links()), columns)
+  short = chain.short_chain(work.question)
+  scrolling_panel("Your chain, and a short one", follows_end: false, columns => {
+    heading: Line = [Run { text: "A short chain", style: Style { dim: true, underline: true } }]
+    closed_chain(work, columns) + [heading] + closed_chain(short, columns)
   })
 
-  ui.column(padding: (1, 0), () => answer_line(work))
+  ui.column(padding: (1, 0), () => {
+    answer_line(if app.tutor.stage == :solved { work } else { short })
+    remark(app.tutor.remark.tone, app.tutor.remark.text)
+  })
+
   key_bar([("Enter", "next question"), ("Ctrl-Q", "quit")])
 
-  if ui.is_pressed(:enter) { app.tutor.next_question() }
+  if ui.is_pressed(:enter) {
+    app.tutor.next_question()
+    app.draft = ""
+  }
 }
 
-// This is the only place where an answer is rounded.
+fn closed_chain(work: Chain, columns: Size) -> List<Line> {
+  ending = if work.is_finished() {
+    (is_exact, shown) = rounded_answer(work)
+    drawing.result_block(if is_exact { "=" } else { "≈" }, shown, success)
+  } else {
+    drawing.needed_block(work.still_needed())
+  }
+
+  drawing.flow(drawing.chain_blocks(work.links()) + [ending], columns)
+}
+
 fn answer_line(finished: Chain) {
-  answer = finished.answer()
-  shown = numeral.rounded(answer)
-  units = finished.question.target.text()
-  is_exact = shown.value().compare(answer) == 0
+  (is_exact, shown) = rounded_answer(finished)
+  exact = "{numeral.exact_text(finished.answer())} {finished.question.target.text()}"
   ui.styled_text([
     Run {
-      text: "Answer: {if is_exact { "" } else { "about " }}{shown.text()} {units}",
+      text: if is_exact { "Answer: {shown}" } else { "Answer: about {shown}" },
       style: success,
     },
-    Run { text: if is_exact { "" } else { "   exactly {numeral.exact_text(answer)} {units}" } },
+    Run { text: if is_exact { "" } else { "   exactly {exact}" } },
   ])
+}
+
+// This is the only place where a value is rounded. It returns true too if nothing was lost.
+fn rounded_answer(finished: Chain) -> (Bool, Text) {
+  answer = finished.answer()
+  shown = numeral.rounded(answer)
+  (shown.value().compare(answer) == 0, "{shown.text()} {finished.question.target.text()}")
 }
 
 // Two rows are kept for a remark, so that the screen doesn't jump with each one.

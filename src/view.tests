@@ -62,6 +62,22 @@ test "a finished chain shows the answer, and Enter brings the next question" {
   expect screen_after(solution + "\r").contains("Question 2 · Solved 1")
 }
 
+test "a finished chain is shown beside a short one" {
+  screen = screen_after(solution)
+  expect screen.contains("10⁷ nm")
+    and screen.contains("A short chain")
+    and screen.contains("10⁹ nm")
+  expect screen.count("≈ 0.518 m²") == 2 and screen.contains("You did it in 4 factors")
+}
+
+test "giving up shows the short chain and its answer, and earns nothing" {
+  screen = screen_after("1 cm3/19.3 g\rhalf a thought\x07")
+  expect screen.count("≈ 0.518 m²") == 1 and screen.contains("Answer: about 0.518 m²")
+
+  next = screen_after("half a thought\x07\r")
+  expect next.contains("Question 2 · Solved 0") and not next.contains("half a thought")
+}
+
 test "the screen can be any size" (columns: u8, rows: u8) {
   expect frame_after(each("1 cm3/19.3 g\r1/1", solution), (columns, rows)).rows == rows
 }
