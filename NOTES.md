@@ -22,3 +22,4 @@
 - A chain is finished as soon as its units are exactly those asked for, so cm² won't do for m². After that it can't be changed.
 - Nothing is saved. Credit lasts for one sitting.
 - The short chain uses the facts and the table's lines just as they're given, each once, with a power if it needs one. A student can beat it by combining them, as in `1 h / 3600 s`.
+- Hints cost no credit.

@@ -4,6 +4,7 @@ import ./advice
 import ./chain { Chain }
 import ./comparison
 import ./factor { Factor }
+import ./knowledge
 import ./mistake
 import ./parse
 import ./question { Deck }
@@ -93,6 +94,28 @@ pub fn Tutor.raise_last(edit self) {
 fn Tutor.put_back(edit self, changed: Factor) {
   if not @offer(changed) {
     panic("a true factor is true either way up, and to any power")
+  }
+}
+
+// A hint gives the units of a good next factor, and asking again gives its numbers too.
+pub fn Tutor.hint(edit self) {
+  if @stage != :working { return }
+  next = @work.way_to_finish().first() else panic("an unfinished chain needs a factor")
+  source = if knowledge.is_among(next, @work.question.known.facts) {
+    "one of the facts"
+  } else {
+    "the table"
+  }
+
+  nudge = Remark {
+    tone: :neutral,
+    text: "Use {source} to make a factor in {next.units().text()}. Press ? again for its numbers.",
+  }
+
+  @remark = if @remark != nudge {
+    nudge
+  } else {
+    Remark { tone: :neutral, text: "Try {next.text()}" }
   }
 }
 

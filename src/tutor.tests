@@ -42,3 +42,16 @@ test "raising a factor three times leaves it as it was" {
     expect tutor.work.steps.map(step => step.factor.power) == [power]
   }
 }
+
+test "following the hints finishes a chain that went astray" {
+  var tutor = on_gold_leaf()
+  for typed in ["19.3 g / cm^3", "(12 in / ft)^2", "24 h / day"] { expect tutor.submit(typed) }
+  for _ in 0..tutor.work.way_to_finish().size {
+    tutor.hint()
+    tutor.hint()
+    hinted: Text = tutor.remark.text.trim_prefix("Try ")
+    expect tutor.submit(hinted)
+  }
+
+  expect tutor.stage == :solved and tutor.credit == 1
+}

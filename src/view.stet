@@ -80,7 +80,14 @@ fn work_screen(edit app: App) {
     })
   })
 
-  key_bar([("↑", "undo"), ("↓", "flip"), ("^", "raise"), ("Ctrl-G", "give up"), ("Ctrl-Q", "quit")])
+  key_bar([
+    ("↑", "undo"),
+    ("↓", "flip"),
+    ("^", "raise"),
+    ("?", "hint"),
+    ("Ctrl-G", "give up"),
+    ("Ctrl-Q", "quit"),
+  ])
 
   if ui.is_pressed(:escape) { app.draft = "" }
   if ui.is_pressed(:up) and app.tutor.take_back() is some(last) { app.draft = last.text() }
@@ -89,6 +96,7 @@ fn work_screen(edit app: App) {
   ui.intercept_keys(event => {
     match event {
       :key(:char('^'), _) if app.draft.is_empty() => app.tutor.raise_last()
+      :key(:char('?'), _) => app.tutor.hint()
       else => return false
     }
 

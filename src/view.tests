@@ -70,6 +70,11 @@ test "a finished chain is shown beside a short one" {
   expect screen.count("≈ 0.518 m²") == 2 and screen.contains("You did it in 4 factors")
 }
 
+test "? gives a factor's units, and then its numbers" {
+  expect screen_after("?").contains("Use one of the facts to make a factor in cm³/g.")
+  expect screen_after("??").contains("Try 1 cm³ / 19.3 g")
+}
+
 test "giving up shows the short chain and its answer, and earns nothing" {
   screen = screen_after("1 cm3/19.3 g\rhalf a thought\x07")
   expect screen.count("≈ 0.518 m²") == 1 and screen.contains("Answer: about 0.518 m²")
