@@ -11,6 +11,7 @@ pub type Line = List<Run>
 // Three lines that stay together when a chain wraps.
 pub data Block { top: Line = [], middle: Line, bottom: Line = [] }
 
+const gap = 3
 const faint = Style { dim: true }
 const strong = Style { bold: true }
 
@@ -76,6 +77,22 @@ pub fn flow(blocks: [Block], columns: Size) -> List<Line> {
     }
 
     used += width + 1
+  }
+
+  lines
+}
+
+// Lists the table's lines down as many columns as fit.
+pub fn unit_table(columns: Size) -> List<Line> {
+  entries = Unit.all.filter_map(unit => unit.line)
+  width = entries.map(entry => entry.char_count()).max() else panic("the table has lines")
+  across = max((columns + gap) / (width + gap), 1)
+  rows = entries.size.ceil_div(across)
+
+  var lines = List.filled(rows, Line())
+  for at, entry in entries {
+    if at >= rows { lines[at % rows].push(spaces(gap)) }
+    lines[at % rows].push(Run { text: entry.pad_end(width) })
   }
 
   lines

@@ -8,7 +8,7 @@ import ./parse
 import ./question { Question }
 import ./tutor { Tone, Tutor }
 
-pub type App { tutor: Tutor, draft: Text = "" }
+pub type App { tutor: Tutor, draft: Text = "", shows_table: Bool = false }
 
 pub fn App.new(seed: Int) -> App { App { tutor: Tutor.new(seed) } }
 
@@ -63,45 +63,78 @@ fn question_panel(asked: Question, shows_facts: Bool) {
   })
 }
 
+// With this many rows, the chain and the unit table both fit. With fewer, Tab swaps them.
+const rows_for_both = 24
+
+// The columns that a panel's borders, padding and scrollbar take.
+const panel_margin = 5
+
 fn work_screen(edit app: App) {
-  work = app.tutor.work
-  scrolling_panel("Your chain", follows_end: true, columns => {
-    drawing.flow(open_chain(work, app.draft), columns)
-  })
+  ui.with_size((columns, rows) => {
+    has_room = rows >= rows_for_both
+    if has_room or not app.shows_table { chain_panel(app.tutor.work, app.draft) }
+    if has_room or app.shows_table { table_panel(columns, fills: not has_room) }
 
-  ui.column(padding: (1, 0), () => {
-    units_line(work)
-    remark(app.tutor.remark.tone, app.tutor.remark.text)
-    ui.row(() => {
-      ui.label("× ", style: Style { color: :cyan, bold: true })
-      if ui.text_input("factor", edit app.draft, placeholder: "number unit / number unit") {
-        if app.tutor.submit(app.draft) { app.draft = "" }
-      }
+    ui.column(padding: (1, 0), () => {
+      units_line(app.tutor.work)
+      remark(app.tutor.remark.tone, app.tutor.remark.text)
+      input_line(edit app)
     })
-  })
 
-  key_bar([
-    ("↑", "undo"),
-    ("↓", "flip"),
-    ("^", "raise"),
-    ("?", "hint"),
-    ("Ctrl-G", "give up"),
-    ("Ctrl-Q", "quit"),
-  ])
-
-  if ui.is_pressed(:escape) { app.draft = "" }
-  if ui.is_pressed(:up) and app.tutor.take_back() is some(last) { app.draft = last.text() }
-  if ui.is_pressed(:down) { app.tutor.flip_last() }
-  if ui.is_pressed(:char('g'), mods: :ctrl) { app.tutor.give_up() }
-  ui.intercept_keys(event => {
-    match event {
-      :key(:char('^'), _) if app.draft.is_empty() => app.tutor.raise_last()
-      :key(:char('?'), _) => app.tutor.hint()
-      else => return false
+    var keys: List<(Str, Str)> = [
+      ("?", "hint"),
+      ("↑", "undo"),
+      ("↓", "flip"),
+      ("^", "raise"),
+      ("Ctrl-G", "give up"),
+      ("Ctrl-Q", "quit"),
+    ]
+    if not has_room {
+      keys.insert(0, ("Tab", if app.shows_table { "chain" } else { "table" }))
     }
 
-    true
+    key_bar(keys)
   })
+
+  ui.intercept_keys(event => handle_key(edit app, event))
+}
+
+fn input_line(edit app: App) {
+  ui.row(() => {
+    ui.label("× ", style: Style { color: :cyan, bold: true })
+    if ui.text_input("factor", edit app.draft, placeholder: "number unit / number unit")
+        and app.tutor.submit(app.draft) {
+      (app.draft, app.shows_table) = ("", false)
+    }
+  })
+}
+
+// Returns false for a key that the input line should get.
+fn handle_key(edit app: App, event: tui.Event) -> Bool {
+  match event {
+    :key(:tab, _) => app.shows_table = not app.shows_table
+    :key(:char('?'), _) => app.tutor.hint()
+    :key(:char('g'), :ctrl) => app.tutor.give_up()
+    :key(:escape, _) => app.draft = ""
+    :key(:up, _) => if app.tutor.take_back() is some(last) { app.draft = last.text() }
+    :key(:down, _) => app.tutor.flip_last()
+    :key(:char('^'), _) if app.draft.is_empty() => app.tutor.raise_last()
+    else => return false
+  }
+
+  true
+}
+
+fn chain_panel(work: Chain, draft: Str) {
+  scrolling_panel("Your chain", follows_end: true, columns => {
+    drawing.flow(open_chain(work, draft), columns)
+  })
+}
+
+fn table_panel(screen_columns: Size, fills: Bool) {
+  lines = drawing.unit_table(max(screen_columns - panel_margin, 0))
+  height: ui.Length = if fills { :fill } else { :fixed(min(lines.size + 2, rows_for_both / 2)) }
+  ui.column(height: height, () => scrolling_panel("Unit table", follows_end: false, _ => lines))
 }
 
 // The chain so far, and then what's being typed, or else a gap for what's still needed.
@@ -145,7 +178,7 @@ fn result_screen(edit app: App) {
 
   if ui.is_pressed(:enter) {
     app.tutor.next_question()
-    app.draft = ""
+    (app.draft, app.shows_table) = ("", false)
   }
 }
 

@@ -1,4 +1,5 @@
 // A Session runs the view with no terminal.
+import ./units { Unit }
 
 // With this seed, the first question has 1 g of gold and a leaf of 100 nm.
 const seed = 22
@@ -73,6 +74,18 @@ test "a finished chain is shown beside a short one" {
 test "? gives a factor's units, and then its numbers" {
   expect screen_after("?").contains("Use one of the facts to make a factor in cm³/g.")
   expect screen_after("??").contains("Try 1 cm³ / 19.3 g")
+}
+
+test "Tab swaps the chain for the unit table, until a factor is accepted" {
+  table = screen_after("\t1 cm3")
+  for line in Unit.all.filter_map(unit => unit.line) { expect table.contains(line) }
+  expect table.contains("× 1 cm3") and not table.contains("Your chain")
+  expect screen_after(each("\t\t", "\t1 cm3/19.3 g\r")).contains("Your chain")
+}
+
+test "a tall screen has both the chain and the table" {
+  screen = frame_after("", (100, 36)).text()
+  expect screen.contains("Your chain") and screen.contains("1 in = 2.54 cm")
 }
 
 test "giving up shows the short chain and its answer, and earns nothing" {
