@@ -117,7 +117,8 @@ fn handle_key(edit app: App, event: tui.Event) -> Bool {
     :key(:char('g'), :ctrl) => app.tutor.give_up()
     :key(:escape, _) => app.draft = ""
     :key(:up, _) => if app.tutor.take_back() is some(last) { app.draft = last.text() }
-    :key(:down, _) => app.tutor.flip_last()
+    :key(:down, _) if app.draft.is_blank() => app.tutor.flip_last()
+    :key(:down, _) => app.draft = parse.factor(app.draft).flipped().text() catch _ { app.draft }
     :key(:char('^'), _) if app.draft.is_empty() => app.tutor.raise_last()
     else => return false
   }

@@ -51,6 +51,11 @@ test "Down flips an upside-down factor" {
   expect screen_after("19.3 g/cm3\r{down}").contains("✓ True, and it cancels g.")
 }
 
+test "Down flips what's being typed, if there is any, and leaves the chain alone" {
+  screen = screen_after("1 cm3/19.3 g\r100 nm{down}")
+  expect screen.contains("× 1 / 100 nm") and screen.contains("Units left cm³ ")
+}
+
 test "^ on an empty line squares an unsquared factor" {
   unsquared = "1 cm3/19.3 g\r1/100 nm\r1e7 nm/cm\r1 m/100 cm\r"
   expect screen_after(unsquared).contains("cancels only part of cm²")
