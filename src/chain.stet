@@ -32,7 +32,12 @@ pub fn Chain.add(edit self, typed: Factor) -> Bool {
 pub fn Chain.take_back(edit self) -> Factor? { @steps.pop()?.factor }
 
 // The starting amount, and then each factor.
-pub fn Chain.links(self) -> List<Factor> { [@question.start] + @steps.map(step => step.factor) }
+pub fn Chain.links(self) -> List<Factor> {
+  claim result.size == @steps.size + 1 and result[0] == @question.start
+  claim every at, step in @steps { result[at + 1] == step.factor }
+
+  [@question.start] + @steps.map(step => step.factor)
+}
 
 pub fn Chain.value(self) -> Fraction {
   claim result.top.value() == factor.numerator_of(@links())
@@ -41,17 +46,34 @@ pub fn Chain.value(self) -> Fraction {
   factor.value_of(@links())
 }
 
-pub fn Chain.units(self) -> Powers { factor.units_of(@links()) }
+pub fn Chain.units(self) -> Powers {
+  claim every unit: Unit { result.of(unit) == power_in_chain(self, unit) }
+
+  factor.units_of(@links())
+}
 
 // The units of a factor that would finish the chain.
-pub fn Chain.still_needed(self) -> Powers { @question.target.over(@units()) }
-
-pub fn Chain.is_finished(self) -> Bool {
-  claim result == every unit: Unit {
-    factor.power_in_all(@links(), unit) == @question.target.of(unit)
+pub fn Chain.still_needed(self) -> Powers {
+  claim every unit: Unit {
+    power_in_chain(self, unit) + result.of(unit) == @question.target.of(unit)
   }
 
+  @question.target.over(@units())
+}
+
+pub fn Chain.is_finished(self) -> Bool {
+  claim result == has_target_units(self)
+
   @still_needed().is_empty()
+}
+
+pub spec fn has_target_units(work: Chain) -> Bool {
+  every unit: Unit { power_in_chain(work, unit) == work.question.target.of(unit) }
+}
+
+spec fn power_in_chain(work: Chain, unit: Unit) -> Int {
+  factor.power_in(work.question.start, unit)
+    + work.steps.sum(step => factor.power_in(step.factor, unit))
 }
 
 // Returns facts and lines of the table that would finish the chain, in an order where units cancel

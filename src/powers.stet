@@ -35,7 +35,11 @@ pub spec fn total_power(terms: [Term], unit: Unit) -> Int {
 // This is negative for a unit that's below the bar.
 pub fn Powers.of(self, unit: Unit) -> Int { @by_unit[Int(unit)] }
 
-pub fn Powers.is_empty(self) -> Bool { self == Powers.new() }
+pub fn Powers.is_empty(self) -> Bool {
+  claim result == every unit: Unit { @of(unit) == 0 }
+
+  Unit.all.all(unit => @of(unit) == 0)
+}
 
 pub fn Powers.add(edit self, unit: Unit, power: Int) { @by_unit[Int(unit)] += power }
 

@@ -26,6 +26,9 @@ pub type Tutor {
   claim every method { @credit >= old @credit }
   claim @credit <= @question_number - if @stage == :solved { 0 } else { 1 }
 
+  // A question is never called solved while its units are wrong.
+  claim if @stage == :solved { chain.has_target_units(@work) }
+
 const welcome = Remark {
   tone: :neutral,
   text: "Type a fraction that cancels a unit, such as 1 m / 100 cm or (1 ft / 12 in)^2, and press Enter.",
