@@ -13,7 +13,7 @@ data Options {
   seed: Int?,  // get the same questions as anyone else who uses this number
 }
 
-Options is cli.Cli { seed as "--seed NUMBER" }
+Options is cli.Cli { seed as "SEED" }
 
 // How long the program has to finish after a signal such as SIGTERM.
 const time_to_stop = 5s

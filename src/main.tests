@@ -18,6 +18,11 @@ test "Ctrl-Q quits, and the terminal is put back" {
   expect Stdout.out.contains("Gold leaf")
 }
 
+test "a seed that isn't a number is a usage error" {
+  Env.arguments = ["gold"]
+  expect main() == 2
+}
+
 test "Ctrl-C isn't a success" {
   run_as_written()
   Stdin.after(1s, "\x03")

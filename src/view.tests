@@ -1,4 +1,5 @@
 // A Session runs the view with no terminal.
+import ./question
 import ./units { Unit }
 
 // With this seed, the first question has 1 g of gold and a leaf of 100 nm.
@@ -103,4 +104,57 @@ test "giving up shows the short chain and its answer, and earns nothing" {
 
 test "the screen can be any size" (columns: u8, rows: u8) {
   expect frame_after(each("1 cm3/19.3 g\r1/1", solution), (columns, rows)).rows == rows
+}
+
+test "both chains and the answer fit on a standard screen, for every topic" {
+  var app = App.new(each(0..4)), session = ui.Session.new((80, 24))
+  for _ in question.Topic.all {
+    for next in app.tutor.work.way_to_finish() { session.send_keys("{next.text()}\r") }
+    screen =
+      session.render((edit provider) => with ui.View = edit provider { show(edit app) }).text()
+    (_, shown) = rounded_answer(app.tutor.work)
+    expect screen.count("= {shown}") + screen.count("≈ {shown}") == 2
+      and screen.contains("Answer: ")
+
+    session.send_keys("\r")
+    _ = session.render((edit provider) => with ui.View = edit provider { show(edit app) })
+  }
+}
+
+test "the input and the tutor's remark survive on a small screen" {
+  screen = frame_after("100 m/1 cm\r", (50, 16)).text()
+  expect screen.contains("× 100 m/1 cm") and screen.contains("Upside down")
+}
+
+const presses = [
+  "\r",
+  "\t",
+  "?",
+  "^",
+  up,
+  down,
+  "\x07",
+  "\x15",
+  "\x1b[5~",
+  "\x7f",
+  "2",
+  "/",
+  "cm",
+  "(",
+  "g/19.3 cm3",
+  "cm3/19.3 g\r",
+  "100 nm\r",
+  "m/100 cm\r",
+  "m2/1.93 g\r",
+  "60 min/h\r",
+]
+
+test "whatever is pressed, credit is the number of chains that were finished" (choices: [u8; 24]) {
+  var app = App.new(seed), session = ui.Session.new((80, 24)), finished = Set<Int>()
+  for choice in choices {
+    session.send_keys(presses[choice % presses.size])
+    _ = session.render((edit provider) => with ui.View = edit provider { show(edit app) })
+    if app.tutor.work.is_finished() { finished.add(app.tutor.question_number) }
+    expect app.tutor.credit == finished.size
+  }
 }
