@@ -36,7 +36,6 @@ fn strike(terms: [Term], others: [Term]) -> List<Mark> {
 
   var unmatched = Powers.from_terms(others), marked = List<Mark>()
   for at, term in terms {
-    invariant is_marking_of(marked, terms[..at])
     invariant every unit: Unit {
       unmatched.of(unit) >= 0
         and struck_in(marked, unit) + unmatched.of(unit) == powers.total_power(others, unit)

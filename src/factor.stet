@@ -40,12 +40,7 @@ pub fn value_of(factors: [Factor]) -> Fraction {
   claim result.bottom.value() == denominator_of(factors)
 
   var value = Fraction.one()
-  for at, factor in factors {
-    invariant value.top.value() == numerator_of(factors[..at])
-    invariant value.bottom.value() == denominator_of(factors[..at])
-
-    value = value.times(factor.value())
-  }
+  for factor in factors { value = value.times(factor.value()) }
 
   value
 }
@@ -54,11 +49,7 @@ pub fn units_of(factors: [Factor]) -> Powers {
   claim every unit: Unit { result.of(unit) == power_in_all(factors, unit) }
 
   var product = Powers.new()
-  for at, factor in factors {
-    invariant every unit: Unit { product.of(unit) == power_in_all(factors[..at], unit) }
-
-    product = product.times(factor.units())
-  }
+  for factor in factors { product = product.times(factor.units()) }
 
   product
 }

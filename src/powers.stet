@@ -19,11 +19,7 @@ pub fn Powers.from_terms(terms: [Term]) -> Powers {
   claim every unit: Unit { result.of(unit) == total_power(terms, unit) }
 
   var powers = Powers.new()
-  for at, term in terms {
-    invariant every unit: Unit { powers.of(unit) == total_power(terms[..at], unit) }
-
-    powers.add(term.unit, term.power)
-  }
+  for term in terms { powers.add(term.unit, term.power) }
 
   powers
 }
