@@ -1,6 +1,7 @@
 // What the tutor says about a factor that's true. It's in the chain, but it may not be helping.
 import ./chain
 import ./factor { Factor }
+import ./knowledge
 import ./mistake
 import ./powers { Powers, Term }
 import ./question { Question }
@@ -9,6 +10,7 @@ import ./units { Unit }
 pub type Advice =
   | upside_down
   | unsquared(Term)  // This holds the length that it cancels only in part.
+  | unneeded_fact
   | detour
   | on_track
 
@@ -18,6 +20,8 @@ pub fn assess(typed: Factor, before: Powers, asked: Question) -> Advice {
   was = distance(before, asked)
   now = distance(before.times(added), asked)
   flipped = distance(before.over(added), asked)
+
+  if now.0 > was.0 and flipped.0 >= was.0 { return :unneeded_fact }
 
   only_flipped_cancels = chain.cancelled_by(added, before) == 0
     and chain.cancelled_by(typed.flipped().units(), before) > 0
@@ -36,10 +40,13 @@ pub fn assess(typed: Factor, before: Powers, asked: Question) -> Advice {
   if now > was { :detour } else { :on_track }
 }
 
-// How many facts and lines of the table it would take, one at a time, to finish from these units.
-fn distance(units: Powers, asked: Question) -> Int {
+// How many facts, and then how many lines of the table, it would take to finish from these units.
+// The facts count first, since no saving in conversions makes up for a misused fact.
+fn distance(units: Powers, asked: Question) -> (Int, Int) {
   route = asked.known.route(asked.target.over(units)) else panic("a valid chain can be finished")
-  route.sum(reason => reason.power)
+  facts =
+    route.filter(reason => knowledge.is_among(reason, asked.known.facts)).sum(fact => fact.power)
+  (facts, route.sum(reason => reason.power) - facts)
 }
 
 pub fn explain(advice: Advice, typed: Factor, before: Powers) -> Text {
@@ -49,6 +56,7 @@ pub fn explain(advice: Advice, typed: Factor, before: Powers) -> Text {
       none => "True, but upside down: it leads away from the answer's units. Press ↓ to flip it."
     }
     :unsquared(term) => "True, but it cancels only part of {term.text()}. The whole factor has to be {mistake.raised_word(term.power)}: press ^ to raise it."
+    :unneeded_fact => "True, but the answer doesn't need that fact, or doesn't need it again. Press ↑ to take it back."
     :detour => "True, though it's a longer way round. Carry on, or press ↑ to take it back."
     :on_track => {
       added = typed.units()

@@ -27,6 +27,11 @@ test "cancelling part of a volume is fine where one length is all that has to ch
   expect advice_on(["cm^3 / 19.3 g", "1 / 100 nm"], "1e7 nm / cm") == :on_track
 }
 
+test "a fact that's used once too often isn't called upside down, as flipping it wouldn't help" {
+  expect advice_on(["cm^3 / 19.3 g", "1 / 100 nm"], each("19300 kg / m^3", "m^3 / 19300 kg"))
+    == :unneeded_fact
+}
+
 expect advice_on([], "1 lb / 453.59237 g") == :detour
 
 test "a short chain draws no warning, and each of its factors does if it's flipped" (seed: u8) {
