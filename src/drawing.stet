@@ -62,13 +62,13 @@ pub fn result_block(sign: Str, text: Str, style: Style) -> Block {
 }
 
 // Puts the blocks side by side, and starts a new row where the next one wouldn't fit.
-pub fn flow(blocks: [Block], columns: Size) -> List<Line> {
+pub fn flow(blocks: [Block], columns: Size, row_gap: Size = 0) -> List<Line> {
   var lines = List<Line>(), used = 0
   for block in blocks {
     width =
       max(tui.row_width(block.top), max(tui.row_width(block.middle), tui.row_width(block.bottom)))
     if lines.is_empty() or used + width > columns {
-      lines.grow_by(3, [])
+      lines.grow_by(if lines.is_empty() { 3 } else { row_gap + 3 }, [])
       used = 0
     }
 

@@ -127,15 +127,21 @@ fn handle_key(edit app: App, event: tui.Event) -> Bool {
 }
 
 fn chain_panel(work: Chain, draft: Str) {
-  scrolling_panel("Your chain", follows_end: true, columns => {
-    drawing.flow(open_chain(work, draft), columns)
+  // The name changes with the chain, so that a new factor scrolls back into view.
+  ui.component("chain of {work.steps.size}", () => {
+    scrolling_panel("Your chain", follows_end: true, (columns, row_gap) => {
+      drawing.flow(open_chain(work, draft), columns, row_gap)
+    })
   })
 }
 
 fn table_panel(screen_columns: Size, fills: Bool) {
   lines = drawing.unit_table(max(screen_columns - panel_margin, 0))
   height: ui.Length = if fills { :fill } else { :fixed(min(lines.size + 2, rows_for_both / 2)) }
-  ui.column(height: height, () => scrolling_panel("Unit table", follows_end: false, _ => lines))
+  ui.column(
+    height: height,
+    () => scrolling_panel("Unit table", follows_end: false, (_, _) => lines),
+  )
 }
 
 // The chain so far, and then what's being typed, or else a gap for what's still needed.
@@ -165,9 +171,12 @@ fn units_line(work: Chain) {
 fn result_screen(edit app: App) {
   work = app.tutor.work
   short = chain.short_chain(work.question)
-  scrolling_panel("Your chain, and a short one", follows_end: false, columns => {
+  scrolling_panel("Your chain, and a short one", follows_end: false, (columns, row_gap) => {
     heading: Line = [Run { text: "A short chain", style: Style { dim: true, underline: true } }]
-    closed_chain(work, columns) + [heading] + closed_chain(short, columns)
+    closed_chain(work, columns, row_gap)
+      + List.filled(row_gap, Line())
+      + [heading]
+      + closed_chain(short, columns, row_gap)
   })
 
   ui.column(padding: (1, 0), () => {
@@ -183,7 +192,7 @@ fn result_screen(edit app: App) {
   }
 }
 
-fn closed_chain(work: Chain, columns: Size) -> List<Line> {
+fn closed_chain(work: Chain, columns: Size, row_gap: Size) -> List<Line> {
   ending = if work.is_finished() {
     (is_exact, shown) = rounded_answer(work)
     drawing.result_block(if is_exact { "=" } else { "≈" }, shown, success)
@@ -191,7 +200,7 @@ fn closed_chain(work: Chain, columns: Size) -> List<Line> {
     drawing.needed_block(work.still_needed())
   }
 
-  drawing.flow(drawing.chain_blocks(work.links()) + [ending], columns)
+  drawing.flow(drawing.chain_blocks(work.links()) + [ending], columns, row_gap)
 }
 
 fn answer_line(finished: Chain) {
@@ -222,10 +231,13 @@ fn remark(tone: Tone, text: Str) {
   })
 }
 
-// Page Up, Page Down and the wheel scroll it.
-fn scrolling_panel(title: Str, follows_end: Bool, lines_for: fn(Size) -> List<Line>) {
-  ui.panel(title, height: :fill, padding: (1, 0), () => ui.with_size((columns, _) => {
-    lines = lines_for(max(columns - 1, 0))  // The last column is for the scrollbar.
+// Page Up, Page Down and the wheel scroll it. `lines_for` gets the width, and the number of blank
+// lines to leave between rows, which is 1 if there's room.
+fn scrolling_panel(title: Str, follows_end: Bool, lines_for: fn(Size, Size) -> List<Line>) {
+  ui.panel(title, height: :fill, padding: (1, 0), () => ui.with_size((columns, rows) => {
+    width = max(columns - 1, 0)  // The last column is for the scrollbar.
+    spaced = lines_for(width, 1)
+    lines = if spaced.size <= rows { spaced } else { lines_for(width, 0) }
     ui.scroll_list(title, lines.size, follows_end: follows_end, takes_focus: false, at => {
       ui.styled_text(lines[at], wraps: false)
     })

@@ -89,6 +89,12 @@ test "Tab swaps the chain for the unit table, until a factor is accepted" {
   expect screen_after(each("\t\t", "\t1 cm3/19.3 g\r")).contains("Your chain")
 }
 
+test "a new factor is brought into view after the chain was scrolled up" {
+  long = "1000 g/kg\rkg/1000 g\r".repeat(20) + "\x1b[5~".repeat(3)
+  expect screen_after(long).contains("1 g × ")
+  expect screen_after(long + "60 s/min\r").contains("60 s")
+}
+
 test "a tall screen has both the chain and the table" {
   screen = frame_after("", (100, 36)).text()
   expect screen.contains("Your chain") and screen.contains("1 in = 2.54 cm")
