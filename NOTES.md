@@ -23,3 +23,4 @@
 - Nothing is saved. Credit lasts for one sitting.
 - The short chain uses the facts and the table's lines just as they're given, each once, with a power if it needs one. A student can beat it by combining them, as in `1 h / 3600 s`.
 - Hints cost no credit.
+- A true factor that uses a fact the answer doesn't need is accepted with a warning. It has to be taken back or cancelled before the chain can finish.

@@ -23,7 +23,12 @@ pub type Tutor {
   pub readonly remark: Remark,
 }
   // Credit is never taken away, and no question earns it twice.
-  claim every method { @credit >= old @credit }
+  claim every method {
+    @credit == old @credit + if @stage == :solved and old @stage != :solved { 1 } else { 0 }
+  }
+  claim every method {
+    if old @stage != :working and @question_number == old @question_number { @stage == old @stage }
+  }
   claim @credit <= @question_number - if @stage == :solved { 0 } else { 1 }
 
   // A question is never called solved while its units are wrong.
