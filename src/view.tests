@@ -5,14 +5,20 @@ import ./units { Unit }
 // With this seed, the first question has 1 g of gold and a leaf of 100 nm.
 const seed = 22
 
-fn frame_after(keys: Str, size: (Int, Int) = (80, 24)) -> tui.Frame {
-  var app = App.new(seed), session = ui.Session.new(size)
+fn frame_after(keys: Str, size: (Int, Int) = (80, 24), start: Int = seed) -> tui.Frame {
+  var app = App.new(start), session = ui.Session.new(size)
   session.send_keys(keys)
   session.render((edit provider) => with ui.View = edit provider { show(edit app) })
 }
 
 fn screen_after(keys: Str) -> Text { frame_after(keys).text() }
 
+// This screen is wide enough to have any remark on one line.
+fn wide_screen_after(keys: Str, start: Int = seed) -> Text {
+  frame_after(keys, (120, 24), start).text()
+}
+
+const skip = "\x07\r"  // Gives up, and goes on to the next question.
 const up = "\x1b[A"
 const down = "\x1b[B"
 const solution = "1 cm3/19.3 g\r1/100 nm\r1e7 nm/cm\r(1 m/100 cm)^2\r"
@@ -61,6 +67,68 @@ test "^ on an empty line squares an unsquared factor" {
   unsquared = "1 cm3/19.3 g\r1/100 nm\r1e7 nm/cm\r1 m/100 cm\r"
   expect screen_after(unsquared).contains("cancels only part of cm²")
   expect screen_after(unsquared + "^").contains("Solved 1")
+}
+
+test "a conversion that gets rid of the rain's centimeters is right, though m piles up" {
+  typed = skip + "2.4 cm\r1 m / 100 cm\r"
+  screen = wide_screen_after(typed, start: 82)
+  expect screen.contains("✓ True, and it cancels cm.") and screen.contains("Units left m³ ")
+  expect wide_screen_after(typed + "1000 L / 1 m^3\r", start: 82).contains("Answer: 1,440 L")
+}
+
+test "each step from inches of rain to cubic meters gets a tick" {
+  var typed: Text = skip
+  for line in ["2 in", "2.54 cm / 1 in", "1 m / 100 cm"] {
+    typed.add("{line}\r")
+    expect wide_screen_after(typed, start: 120).contains("✓ True")
+  }
+
+  expect wide_screen_after(typed + "1000 L / 1 m^3\r", start: 120)
+    .contains("Answer: about 11,700 L   exactly 11,684 L")
+}
+
+const to_grams_per_cm = "1 / 100 nm\r1e7 nm / 1 cm\r"
+
+test "a conversion that cancels isn't upside down for leading away from the short chain" {
+  screen = wide_screen_after(to_grams_per_cm + each("100 cm / 1 m\r", "1 m / 100 cm\r{down}"))
+  expect screen.contains("! True, though it's a longer way round.")
+    and screen.contains("Units left g/m ")
+}
+
+test "a conversion that only piles up is upside down, even if the short chain has it" {
+  expect wide_screen_after(to_grams_per_cm + "1 m / 100 cm\r").contains(
+    "! True, but upside down: cm piles up to cm² instead of cancelling. Press ↓ to flip it."
+  )
+  expect wide_screen_after(skip + "(1 m / 1000 mm)^2\r", start: 28).contains(
+    "! True, but upside down: m piles up to m⁴ instead of cancelling. Press ↓ to flip it."
+  )
+}
+
+test "a conversion that cancels part of the roof's area is unsquared, and not upside down" {
+  typed = skip + "1000 mm / 1 m\r"
+  expect wide_screen_after(typed, start: 28).contains(
+    "! True, but it cancels only part of m². The whole factor has to be squared: press ^ to raise it."
+  )
+
+  raised = wide_screen_after(typed + "^", start: 28)
+  expect raised.contains("! True, though it's a longer way round.")
+    and raised.contains("Units left mm² ")
+}
+
+test "where either way up gets rid of a unit, the way that leads from the answer is upside down" {
+  unsquared = "1 cm^3 / 19.3 g\r1 / 100 nm\r1e7 nm / 1 cm\r1 m / 100 cm\r"
+  screen = wide_screen_after(unsquared)
+  expect screen.contains("has to be squared") and screen.contains("Units left m·cm ")
+  expect wide_screen_after(unsquared + "100 cm / 1 m\r").contains("! True, but upside down")
+  expect wide_screen_after(unsquared + "100 cm / 1 m\r{down}").contains("Answer: about 0.518 m²")
+}
+
+test "a fact that's used the wrong way up is upside down, even if it cancels" {
+  typed = skip.repeat(7) + "1 / 3.4 m\r"
+  expect wide_screen_after(typed).contains("! True, but upside down")
+
+  flipped = wide_screen_after(typed + down)
+  expect flipped.contains("✓ True") and flipped.contains("Units left m³ ")
 }
 
 test "a finished chain shows the answer, and Enter brings the next question" {
