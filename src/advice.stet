@@ -16,6 +16,19 @@ pub type Advice =
 
 // `before` is the chain's units before `typed` was added.
 pub fn assess(typed: Factor, before: Powers, asked: Question) -> Advice {
+  // When only one way up of a conversion cancels anything, the other is upside down, and never it.
+  claim if knowledge.is_conversion(typed)
+      and cancels_any(typed, before) != cancels_any(typed.flipped(), before) {
+    (result == :upside_down) == cancels_any(typed.flipped(), before)
+  }
+
+  // Nor is the only way up that gets rid of a unit, which draws no warning if it brings in none.
+  claim if knowledge.is_conversion(typed)
+      and removes_any(typed, before)
+      and not removes_any(typed.flipped(), before) {
+    result != :upside_down and (result == :on_track or brings_in_any(typed, before))
+  }
+
   added = typed.units()
   was = distance(before, asked)
   now = distance(before.times(added), asked)
@@ -76,4 +89,25 @@ fn piled_up(typed: Factor, before: Powers) -> Term? {
   added = typed.units()
   unit = try Unit.all.first_where(unit => added.of(unit) * before.of(unit) > 0)
   Term { unit, power: (added.of(unit) + before.of(unit)).abs() }
+}
+
+// What a factor does to a chain whose units were `before`.
+
+spec fn power_after(typed: Factor, before: Powers, unit: Unit) -> Int {
+  before.of(unit) + factor.power_in(typed, unit)
+}
+
+spec fn cancels_any(typed: Factor, before: Powers) -> Bool {
+  any unit: Unit {
+    (before.of(unit) > 0 and power_after(typed, before, unit) < before.of(unit))
+      or (before.of(unit) < 0 and power_after(typed, before, unit) > before.of(unit))
+  }
+}
+
+spec fn removes_any(typed: Factor, before: Powers) -> Bool {
+  any unit: Unit { before.of(unit) != 0 and power_after(typed, before, unit) == 0 }
+}
+
+spec fn brings_in_any(typed: Factor, before: Powers) -> Bool {
+  any unit: Unit { before.of(unit) == 0 and power_after(typed, before, unit) != 0 }
 }

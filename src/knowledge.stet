@@ -55,6 +55,9 @@ pub fn in_base_units(units: Powers) -> Powers {
   rest
 }
 
+// Returns true if a factor that follows does so from the table alone, with none of the facts.
+pub fn is_conversion(typed: Factor) -> Bool { in_base_units(typed.units()).is_empty() }
+
 // Divides `units` by each pivot as many times as it goes, and returns what it divided by.
 fn take_out(edit units: Powers, pivots: [Pivot]) -> List<Factor> {
   var used = List<Factor>()

@@ -1,5 +1,4 @@
-import ./factor { Side }
-import ./numeral
+import ./samples { as_one_factor }
 
 fn knowing(facts: [Str]) -> Knowledge? { Knowledge.of(facts.map(fact => parse.known_factor(fact))) }
 
@@ -89,19 +88,6 @@ test "facts that could contradict each other are turned down" {
   expect knowing(["5 mg / kg"]) is none
 }
 
-// Writes a chain's product as one fraction, with its top multiplied by `error`.
-fn as_one_factor(chain: [Factor], error: Str) -> Factor {
-  value = factor.value_of(chain).times(parse.known_factor(error).value())
-  units = factor.units_of(chain)
-  Factor {
-    top: Side { number: numeral.Numeral { digits: value.top, exponent: 0 }, terms: units.above() },
-    bottom: Side {
-      number: numeral.Numeral { digits: value.bottom, exponent: 0 },
-      terms: units.below(),
-    },
-  }
-}
-
 test "any product of facts and lines follows, and no other number does" (picks: [(u8, Bool); 8]) {
   knowledge = gold()
   sources = knowledge.facts + table_lines
@@ -111,4 +97,14 @@ test "any product of facts and lines follows, and no other number does" (picks: 
 
   expect knowledge.justify(as_one_factor(chain, "1")) is not none
   expect knowledge.justify(as_one_factor(chain, "1.000000000000000000001")) is none
+}
+
+test "a conversion is what follows without the facts" (picks: [(u8, Bool); 3]) {
+  sources = gold().facts + table_lines
+  chain = picks.map(((pick, is_flipped)) => {
+    sources[pick % sources.size].with_power(if is_flipped { -1 } else { 1 })
+  })
+
+  typed = as_one_factor(chain, "1")
+  expect is_conversion(typed) == (knowing([])?.justify(typed) is not none)
 }

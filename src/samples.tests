@@ -1,5 +1,7 @@
 // Questions and chains that several modules' tests share.
 import ./chain { Chain }
+import ./factor { Factor, Side }
+import ./numeral
 import ./parse
 import ./question { Question }
 
@@ -12,4 +14,17 @@ pub fn gold_chain(typed: [Str]) -> Chain {
   var built = Chain.new(gold())
   for text in typed { expect built.add(parse.known_factor(text)) }
   built
+}
+
+// Writes a chain's product as one fraction, with its top multiplied by `error`.
+pub fn as_one_factor(chain: [Factor], error: Str) -> Factor {
+  value = factor.value_of(chain).times(parse.known_factor(error).value())
+  units = factor.units_of(chain)
+  Factor {
+    top: Side { number: numeral.Numeral { digits: value.top, exponent: 0 }, terms: units.above() },
+    bottom: Side {
+      number: numeral.Numeral { digits: value.bottom, exponent: 0 },
+      terms: units.below(),
+    },
+  }
 }

@@ -1,4 +1,8 @@
+import random
+import ./powers { Powers }
+import ./question { Topic }
 import ./samples
+import ./units { Unit }
 
 fn on_gold_leaf() -> Tutor { Tutor { ..Tutor.new(1), work: samples.gold_chain([]) } }
 
@@ -27,7 +31,7 @@ test "a finished chain can't be changed or finished again" {
 
 test "typing the short chain solves every question" (seed: Int) {
   var tutor = Tutor.new(seed)
-  for number in 1..=question.Topic.all.size {
+  for number in 1..=Topic.all.size {
     for next in tutor.work.way_to_finish() { expect tutor.submit(next.text()) }
     expect tutor.credit == number and tutor.question_number == number
     tutor.next_question()
@@ -46,12 +50,99 @@ test "raising a factor three times leaves it as it was" {
 test "following the hints finishes a chain that went astray" {
   var tutor = on_gold_leaf()
   for typed in ["19.3 g / cm^3", "(12 in / ft)^2", "24 h / day"] { expect tutor.submit(typed) }
-  for _ in 0..tutor.work.way_to_finish().size {
-    tutor.hint()
-    tutor.hint()
-    hinted: Text = tutor.remark.text.trim_prefix("Try ")
-    expect tutor.submit(hinted)
-  }
+  for _ in 0..tutor.work.way_to_finish().size { expect tutor.follow_hint() }
 
   expect tutor.stage == :solved and tutor.credit == 1
+}
+
+// Chains that wander, on every topic.
+
+fn on_topic(topic: Topic, edit rng: random.Rng) -> Tutor {
+  Tutor { ..Tutor.new(1), work: Chain.new(question.generate(topic, edit rng)) }
+}
+
+// A fact, a line of the table or two lines as one fraction, either way up and to a small power.
+// Returns true too if it was made from the table alone.
+fn any_true_factor(work: Chain, edit rng: random.Rng) -> (Factor, Bool) {
+  power = rng.choice([1, 1, 1, 2, 3]) else panic("there are choices")
+  if rng.below(4) == 0 {
+    return (either_way_up(work.question.known.facts, edit rng), false)
+  }
+
+  var lines: List<Factor> = [related_line(work.units(), edit rng)]
+  if rng.below(3) == 0 { lines.push(related_line(lines[0].units(), edit rng)) }
+  (samples.as_one_factor(lines, "1").with_power(power), true)
+}
+
+// Picks a line of the table that has one of these units, if there is one.
+fn related_line(units: Powers, edit rng: random.Rng) -> Factor {
+  related = knowledge.table_lines.filter(line => {
+    (line.top.terms + line.bottom.terms).any(term => units.of(term.unit) != 0)
+  })
+
+  either_way_up(if related.is_empty() { knowledge.table_lines } else { related }, edit rng)
+}
+
+fn either_way_up(sources: [Factor], edit rng: random.Rng) -> Factor {
+  sources[rng.below(sources.size)].with_power(if rng.below(2) == 0 { 1 } else { -1 })
+}
+
+// What a student sees when the factor is entered.
+data Outcome { remark: Remark, strikes_out: Bool, removes_unit: Bool, adds_unit: Bool }
+
+fn outcome_of(typed: Factor, take tutor: Tutor) -> Outcome {
+  (before, added) = (tutor.work.units(), typed.units())
+  expect tutor.offer(typed)
+  after = tutor.work.units()
+  Outcome {
+    remark: tutor.remark,
+    strikes_out: Unit.all.any(unit => {
+      after.of(unit).abs() < before.of(unit).abs() + added.of(unit).abs()
+    }),
+    removes_unit: Unit.all.any(unit => before.of(unit) != 0 and after.of(unit) == 0),
+    adds_unit: Unit.all.any(unit => before.of(unit) == 0 and after.of(unit) != 0),
+  }
+}
+
+fn Outcome.is_called_upside_down(self) -> Bool { @remark.text.contains("upside down") }
+
+test "the remark on a conversion agrees with what it cancels" (topic: Topic, seed: Int) {
+  var rng = random.new(seed), tutor = on_topic(topic, edit rng)
+  while tutor.stage == :working and tutor.work.steps.size < 8 {
+    (typed, is_conversion) = any_true_factor(tutor.work, edit rng)
+    if is_conversion {
+      ways = [outcome_of(typed, tutor), outcome_of(typed.flipped(), tutor)]
+      for at, way in ways {
+        other = ways[1 - at]
+        if way.strikes_out and not other.strikes_out {
+          expect not way.is_called_upside_down()
+          expect other.is_called_upside_down() and other.remark.tone == :warning
+        }
+
+        if way.removes_unit and not other.removes_unit {
+          expect not way.is_called_upside_down()
+          expect way.adds_unit or way.remark.tone == :good
+        }
+      }
+    }
+
+    expect tutor.offer(typed)
+  }
+}
+
+// Asks for hints until they give a factor, and types that.
+fn Tutor.follow_hint(edit self) -> Bool {
+  @hint()
+  @hint()
+  hinted: Text = @remark.text.trim_prefix("Try ")
+  @submit(hinted)
+}
+
+test "a hinted factor draws no warning, wherever the chain has got to" (topic: Topic, seed: Int) {
+  var rng = random.new(seed), tutor = on_topic(topic, edit rng)
+  for _ in 0..rng.below(4) {
+    if tutor.stage == :working { expect tutor.offer(any_true_factor(tutor.work, edit rng).0) }
+  }
+
+  while tutor.stage == :working { expect tutor.follow_hint() and tutor.remark.tone == :good }
 }
