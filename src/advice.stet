@@ -29,6 +29,19 @@ pub fn assess(typed: Factor, before: Powers, asked: Question) -> Advice {
     result != :upside_down and (result == :on_track or brings_in_any(typed, before))
   }
 
+  this_way = Effect.of(typed, before)
+  other_way = Effect.of(typed.flipped(), before)
+  only_flipped_cancels = other_way.cancels and not this_way.cancels
+  only_this_cancels = this_way.cancels and not other_way.cancels
+  only_this_removes = this_way.removes_unit and not other_way.removes_unit
+
+  // A fact has one right way up, whatever it cancels. A conversion can help either way up, so what
+  // it cancels counts for more than where it leads.
+  is_conversion = knowledge.is_conversion(typed)
+  if is_conversion and only_flipped_cancels { return :upside_down }
+  if is_conversion and only_this_removes and not this_way.brings_in_unit { return :on_track }
+  is_right_way_up = is_conversion and (only_this_cancels or only_this_removes)
+
   added = typed.units()
   was = distance(before, asked)
   now = distance(before.times(added), asked)
@@ -36,21 +49,42 @@ pub fn assess(typed: Factor, before: Powers, asked: Question) -> Advice {
 
   if now.0 > was.0 and flipped.0 >= was.0 { return :unneeded_fact }
 
-  only_flipped_cancels = chain.cancelled_by(added, before) == 0
-    and chain.cancelled_by(typed.flipped().units(), before) > 0
-  if now > was and (flipped < was or only_flipped_cancels) { return :upside_down }
+  leads_away = now > was and (flipped < was or only_flipped_cancels)
+  if leads_away and not is_right_way_up { return :upside_down }
 
+  // Raising a factor that leads away only leads further, but it's still how to cancel the rest of
+  // a length, unless that would bring back a unit that's gone.
+  is_half_done = leads_away and not this_way.removes_unit
   once = typed.with_power(1).units()
   for term in before.above() + before.below() {
     if mistake.is_length(term.unit)
         and typed.power < term.power <= 3
         and once.of(term.unit) == -before.of(term.unit).sign()
-        and distance(before.times(once, term.power), asked) < now {
+        and (is_half_done or distance(before.times(once, term.power), asked) < now) {
       return :unsquared(term)
     }
   }
 
   if now > was { :detour } else { :on_track }
+}
+
+// What a factor does to a chain's units. It removes a unit if it leaves none of it.
+data Effect { cancels: Bool, removes_unit: Bool, brings_in_unit: Bool }
+
+fn Effect.of(typed: Factor, before: Powers) -> Effect {
+  claim result.cancels == cancels_any(typed, before)
+  claim result.removes_unit == removes_any(typed, before)
+  claim result.brings_in_unit == brings_in_any(typed, before)
+
+  prove every unit: Unit { Unit.all[Int(unit)] == unit }
+  added = typed.units()
+  Effect {
+    cancels: Unit.all.any(
+      unit => before.of(unit) != 0 and added.of(unit).sign() == -before.of(unit).sign()
+    ),
+    removes_unit: Unit.all.any(unit => before.of(unit) != 0 and added.of(unit) == -before.of(unit)),
+    brings_in_unit: Unit.all.any(unit => before.of(unit) == 0 and added.of(unit) != 0),
+  }
 }
 
 // How many facts, and then how many lines of the table, it would take to finish from these units.
@@ -105,9 +139,13 @@ spec fn cancels_any(typed: Factor, before: Powers) -> Bool {
 }
 
 spec fn removes_any(typed: Factor, before: Powers) -> Bool {
-  any unit: Unit { before.of(unit) != 0 and power_after(typed, before, unit) == 0 }
+  any unit: Unit {
+    before.of(unit) != 0 and power_after(typed, before, unit) == 0
+  }
 }
 
 spec fn brings_in_any(typed: Factor, before: Powers) -> Bool {
-  any unit: Unit { before.of(unit) == 0 and power_after(typed, before, unit) != 0 }
+  any unit: Unit {
+    before.of(unit) == 0 and power_after(typed, before, unit) != 0
+  }
 }

@@ -110,7 +110,7 @@ fn urgency(next: Factor, units: Powers, facts: [Factor]) -> (Int, Int) {
 }
 
 // Counts what a factor with units `added` would strike out, where cm³ counts as three.
-pub fn cancelled_by(added: Powers, units: Powers) -> Int {
+fn cancelled_by(added: Powers, units: Powers) -> Int {
   Unit.all.sum(unit => {
     (had, brought) = (units.of(unit), added.of(unit))
     if had.sign() == -brought.sign() { min(had.abs(), brought.abs()) } else { 0 }
