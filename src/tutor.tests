@@ -55,6 +55,13 @@ test "following the hints finishes a chain that went astray" {
   expect tutor.stage == :solved and tutor.credit == 1
 }
 
+test "a hint can be typed, even where the chain needs a higher power than a factor may have" {
+  var tutor = on_gold_leaf()
+  for typed in ["cm^3 / 19.3 g", "1 / 1e-7 m", "(100 cm / m)^9"] { expect tutor.submit(typed) }
+  expect tutor.follow_hint() and tutor.remark.tone == :good
+  expect tutor.follow_hint() and tutor.stage == :solved
+}
+
 // Chains that wander, on every topic.
 
 fn on_topic(topic: Topic, edit rng: random.Rng) -> Tutor {
