@@ -148,7 +148,10 @@ fn Tutor.follow_hint(edit self) -> Bool {
 test "a hinted factor draws no warning, wherever the chain has got to" (topic: Topic, seed: Int) {
   var rng = random.new(seed), tutor = on_topic(topic, edit rng)
   for _ in 0..rng.below(4) {
-    if tutor.stage == :working { expect tutor.offer(any_true_factor(tutor.work, edit rng).0) }
+    if tutor.stage != :working { break }
+    (typed, _) = any_true_factor(tutor.work, edit rng)
+    power = if rng.below(4) == 0 { rng.between(1, 9) } else { typed.power }
+    expect tutor.offer(typed.with_power(power))
   }
 
   while tutor.stage == :working { expect tutor.follow_hint() and tutor.remark.tone == :good }
