@@ -8,7 +8,7 @@ import ./powers { Power, Term }
 import ./units { Unit }
 
 // Without these limits, a few keys could ask for a number with billions of digits.
-const max_power = 9
+pub const max_power = 9
 const max_digits = 99
 const max_exponent = 99
 

@@ -108,7 +108,10 @@ fn Tutor.put_back(edit self, changed: Factor) {
 // A hint gives the units of a good next factor, and asking again gives its numbers too.
 pub fn Tutor.hint(edit self) {
   if @stage != :working { return }
-  next = @work.way_to_finish().first() else panic("an unfinished chain needs a factor")
+  needed = @work.way_to_finish().first() else panic("an unfinished chain needs a factor")
+
+  // A power that's too high to type is given over several hints.
+  next = needed.with_power(min(needed.power, parse.max_power))
   source = if knowledge.is_among(next, @work.question.known.facts) {
     "one of the facts"
   } else {
