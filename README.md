@@ -47,6 +47,7 @@ You can type anything that follows from the table and the facts, such as `19300 
 - A factor earns one credit exactly when it's accepted and leaves the chain with the units asked for. No question earns two, and credit is never taken away.
 - A chain's value is the exact product of its numbers. Rounding it is off by at most half of the last digit that's kept.
 - Given the terms above and below the bars, each unit is struck out equally on both sides, and nothing that could cancel is left.
+- When only one way up of a conversion cancels anything, the other way is judged upside down, and that one isn't. Nor is the only way up that gets rid of a unit, which is judged fine if it brings in no new one. Telling a conversion from a factor that uses a fact is only tested, and so is turning the judgment into words and a color.
 
 ## What's checked as it runs
 Before an answer is shown, it's compared exactly with the short chain's. The short chain goes through the same checks as yours.
@@ -55,6 +56,7 @@ Before an answer is shown, it's compared exactly with the short chain's. The sho
 - That every factor that does follow is accepted, and that every question can be finished.
 - The table, against published sizes, and each topic's answer, against its formula.
 - Reading what you type, writing numbers, and that an answer has three figures.
-- The tutor's remarks and hints, the keys, and the drawing, including which factor each struck unit is drawn on.
+- That a hinted factor is accepted, and draws no warning.
+- The rest of the tutor's remarks and hints, the keys, and the drawing, including which factor each struck unit is drawn on.
 
 NOTES.md has the rules, and the decisions that SPEC.md left open. To add a topic, start in src/question.stet, and for a unit, in src/units.stet.
