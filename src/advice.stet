@@ -1,5 +1,4 @@
 // What the tutor says about a factor that's true. It's in the chain, but it may not be helping.
-import ./chain
 import ./factor { Factor }
 import ./knowledge
 import ./mistake

@@ -1,4 +1,5 @@
 import random
+import ./chain
 import ./parse
 import ./question { Topic }
 import ./samples { gold, gold_chain }
