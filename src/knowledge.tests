@@ -1,3 +1,5 @@
+import random
+import ./question { Topic }
 import ./samples { as_one_factor }
 
 fn knowing(facts: [Str]) -> Knowledge? { Knowledge.of(facts.map(fact => parse.known_factor(fact))) }
@@ -88,23 +90,38 @@ test "facts that could contradict each other are turned down" {
   expect knowing(["5 mg / kg"]) is none
 }
 
-test "any product of facts and lines follows, and no other number does" (picks: [(u8, Bool); 8]) {
-  knowledge = gold()
-  sources = knowledge.facts + table_lines
-  chain = picks.map(((pick, is_flipped)) => {
-    sources[pick % sources.size].with_power(if is_flipped { -1 } else { 1 })
-  })
+// A source to multiply by, which is a fact as often as it's a line of the table.
+data Pick { is_fact: Bool, index: u8, power: SmallPower, is_flipped: Bool }
+type SmallPower = Int where 1 <= it <= 3
 
-  expect knowledge.justify(as_one_factor(chain, "1")) is not none
-  expect knowledge.justify(as_one_factor(chain, "1.000000000000000000001")) is none
+fn known_in(topic: Topic, seed: u8) -> Knowledge {
+  var rng = random.new(seed)
+  question.generate(topic, edit rng).known
 }
 
-test "a conversion is what follows without the facts" (picks: [(u8, Bool); 3]) {
-  sources = gold().facts + table_lines
-  chain = picks.map(((pick, is_flipped)) => {
-    sources[pick % sources.size].with_power(if is_flipped { -1 } else { 1 })
+fn picked(known: Knowledge, picks: [Pick]) -> List<Factor> {
+  picks.map(pick => {
+    sources = if pick.is_fact { known.facts } else { table_lines }
+    power = if pick.is_flipped { -pick.power } else { pick.power }
+    sources[pick.index % sources.size].with_power(power)
   })
+}
 
-  typed = as_one_factor(chain, "1")
-  expect is_conversion(typed) == (knowing([])?.justify(typed) is not none)
+test "any product of facts and lines follows, and no other number does" (
+  seed: u8,
+  picks: [Pick; 8],
+) {
+  for topic in Topic.all {
+    known = known_in(topic, seed)
+    chain = picked(known, picks)
+    expect known.justify(as_one_factor(chain, "1")) is not none
+    expect known.justify(as_one_factor(chain, "1.000000000000000000001")) is none
+  }
+}
+
+test "a conversion is what follows without the facts" (seed: u8, picks: [Pick; 3]) {
+  for topic in Topic.all {
+    typed = as_one_factor(picked(known_in(topic, seed), picks), "1")
+    expect is_conversion(typed) == (knowing([])?.justify(typed) is not none)
+  }
 }
