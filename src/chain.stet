@@ -17,19 +17,29 @@ pub type Chain { pub readonly question: Question, pub readonly steps: List<Step>
 
 pub fn Chain.new(take question: Question) -> Chain { Chain { question } }
 
+// The factors that the student has put in the chain, in order.
+pub spec fn factors_in(work: Chain) -> [Factor] { work.steps.map(step => step.factor) }
+
 // Returns false if the factor doesn't follow.
 pub fn Chain.add(edit self, typed: Factor) -> Bool {
   claim result == (@question.known.justify(typed) is not none)
   claim identical(@question, old @question)
-  claim @steps.map(step => step.factor)
-    == (old @steps).map(step => step.factor) + if result { [typed] } else { [] }
+  claim factors_in(self) == factors_in(old self) + if result { [typed] } else { [] }
 
   reasons = @question.known.justify(typed) else return false
   @steps.push(Step { factor: typed, reasons })
   true
 }
 
-pub fn Chain.take_back(edit self) -> Factor? { @steps.pop()?.factor }
+pub fn Chain.take_back(edit self) -> Factor? {
+  claim result == factors_in(old self).last()
+  claim identical(@question, old @question)
+  claim factors_in(self) == all_but_last(factors_in(old self))
+
+  @steps.pop()?.factor
+}
+
+pub spec fn all_but_last(factors: [Factor]) -> [Factor] { factors[..max(factors.size - 1, 0)] }
 
 // The starting amount, and then each factor.
 pub fn Chain.links(self) -> List<Factor> {

@@ -14,7 +14,12 @@ pub fn Side.raised_terms(self, power: Power) -> List<Term> {
   @terms.map(term => Term { ..term, power: term.power * power })
 }
 
-pub fn Factor.flipped(self) -> Factor { Factor { top: @bottom, bottom: @top, power: @power } }
+pub fn Factor.flipped(self) -> Factor {
+  claim numerator(result) == denominator(self) and denominator(result) == numerator(self)
+  claim every unit: Unit { power_in(result, unit) == -power_in(self, unit) }
+
+  Factor { top: @bottom, bottom: @top, power: @power }
+}
 
 // Returns the same fraction with this power in place of its own. A negative power flips it.
 pub fn Factor.with_power(self, power: Int) -> Factor {

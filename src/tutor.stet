@@ -1,7 +1,7 @@
 // A sitting with the tutor: the current question, the credit so far and the tutor's last remark.
 // This module knows nothing about the screen.
 import ./advice
-import ./chain { Chain }
+import ./chain { Chain, all_but_last, factors_in }
 import ./comparison
 import ./factor { Factor }
 import ./knowledge
@@ -29,6 +29,14 @@ pub type Tutor {
   claim every method {
     if old @stage != :working and @question_number == old @question_number { @stage == old @stage }
   }
+
+  // A question's facts never change, and nor does its chain once it's solved or given up.
+  claim every method {
+    if @question_number == old @question_number {
+      identical(@work.question, old @work.question)
+        and (old @stage == :working or factors_in(@work) == factors_in(old @work))
+    }
+  }
   claim @credit <= @question_number - if @stage == :solved { 0 } else { 1 }
 
   // A question is never called solved while its units are wrong.
@@ -47,6 +55,20 @@ pub fn Tutor.new(seed: Int) -> Tutor {
 
 // Returns true if the line was added to the chain.
 pub fn Tutor.submit(edit self, line: Str) -> Bool {
+  // What's checked and added is the factor that the line reads as, and nothing else ever is.
+  claim if parse.factor(line) returns typed {
+    result == (old @stage == :working and (old @work).question.known.justify(typed) is not none)
+      and (not result or factors_in(@work) == factors_in(old @work) + [typed])
+  }
+
+  claim if result {
+    parse.factor(line) returns _
+  } else {
+    factors_in(@work) == factors_in(old @work)
+  }
+
+  claim @credit == old @credit + if result and chain.has_target_units(@work) { 1 } else { 0 }
+
   typed = parse.factor(line) catch typo {
     @remark = Remark { tone: :refusal, text: typo.message() }
     return false
@@ -57,6 +79,7 @@ pub fn Tutor.submit(edit self, line: Str) -> Bool {
 
 fn Tutor.offer(edit self, typed: Factor) -> Bool {
   claim result == (old @stage == :working and (old @work).question.known.justify(typed) is not none)
+  claim factors_in(@work) == factors_in(old @work) + if result { [typed] } else { [] }
 
   // Any chain that reaches the units earns credit, whatever way it went.
   claim @credit == old @credit + if result and @work.is_finished() { 1 } else { 0 }
@@ -82,6 +105,11 @@ fn Tutor.offer(edit self, typed: Factor) -> Bool {
 
 // Removes the last factor and returns it, so that it can be edited.
 pub fn Tutor.take_back(edit self) -> Factor? {
+  claim result == last_to_change(old self)
+  claim factors_in(@work)
+    == if result is none { factors_in(old @work) } else { all_but_last(factors_in(old @work)) }
+  claim @stage == old @stage
+
   if @stage != :working { return none }
   last = try @work.take_back()
   @remark = Remark { tone: :neutral, text: "Taken back. Edit it, or press Esc to drop it." }
@@ -89,11 +117,31 @@ pub fn Tutor.take_back(edit self) -> Factor? {
 }
 
 pub fn Tutor.flip_last(edit self) {
+  claim factors_in(@work) == match last_to_change(old self) {
+    some(last) => all_but_last(factors_in(old @work))
+      + [Factor { top: last.bottom, bottom: last.top, power: last.power }]
+    none => factors_in(old @work)
+  }
+
   if @take_back() is some(last) { @put_back(last.flipped()) }
 }
 
 // Squares the last factor, then cubes it, and then leaves it plain again.
 pub fn Tutor.raise_last(edit self) {
+  claim factors_in(@work) == match last_to_change(old self) {
+    some(last) => all_but_last(factors_in(old @work)) + [
+      Factor {
+        ..last,
+        power: match last.power {
+          1 => 2
+          2 => 3
+          else => 1
+        },
+      },
+    ]
+    none => factors_in(old @work)
+  }
+
   if @take_back() is some(last) {
     @put_back(last.with_power(if last.power < 3 { last.power + 1 } else { 1 }))
   }
@@ -105,8 +153,15 @@ fn Tutor.put_back(edit self, changed: Factor) {
   }
 }
 
+// The factor that can be taken back, flipped or raised. The starting amount never can.
+spec fn last_to_change(tutor: Tutor) -> Factor? {
+  if tutor.stage == :working { factors_in(tutor.work).last() } else { none }
+}
+
 // A hint gives the units of a good next factor, and asking again gives its numbers too.
 pub fn Tutor.hint(edit self) {
+  claim identical(self, Tutor { ..old self, remark: @remark })
+
   if @stage != :working { return }
   needed = @work.way_to_finish().first() else panic("an unfinished chain needs a factor")
 
@@ -131,7 +186,7 @@ pub fn Tutor.hint(edit self) {
 }
 
 pub fn Tutor.give_up(edit self) {
-  claim @credit == old @credit
+  claim @credit == old @credit and factors_in(@work) == factors_in(old @work)
 
   if @stage != :working { return }
   @stage = :given_up
