@@ -96,6 +96,8 @@ fn distance(units: Powers, asked: Question) -> (Int, Int) {
 }
 
 pub fn explain(advice: Advice, typed: Factor, before: Powers) -> Text {
+  claim says_upside_down(result) == (advice == :upside_down)
+
   match advice {
     :upside_down => match piled_up(typed, before) {
       some(term) => "True, but upside down: {term.unit.symbol} piles up to {term.text()} instead of cancelling. Press ↓ to flip it."
@@ -117,6 +119,8 @@ pub fn explain(advice: Advice, typed: Factor, before: Powers) -> Text {
   }
 }
 
+pub spec fn says_upside_down(text: Str) -> Bool { appears_at(text, "True, but upside down", 0) }
+
 // Returns a unit that the factor puts on the side of the bar where the chain already had it.
 fn piled_up(typed: Factor, before: Powers) -> Term? {
   added = typed.units()
@@ -130,20 +134,20 @@ spec fn power_after(typed: Factor, before: Powers, unit: Unit) -> Int {
   before.of(unit) + factor.power_in(typed, unit)
 }
 
-spec fn cancels_any(typed: Factor, before: Powers) -> Bool {
+pub spec fn cancels_any(typed: Factor, before: Powers) -> Bool {
   any unit: Unit {
     (before.of(unit) > 0 and power_after(typed, before, unit) < before.of(unit))
       or (before.of(unit) < 0 and power_after(typed, before, unit) > before.of(unit))
   }
 }
 
-spec fn removes_any(typed: Factor, before: Powers) -> Bool {
+pub spec fn removes_any(typed: Factor, before: Powers) -> Bool {
   any unit: Unit {
     before.of(unit) != 0 and power_after(typed, before, unit) == 0
   }
 }
 
-spec fn brings_in_any(typed: Factor, before: Powers) -> Bool {
+pub spec fn brings_in_any(typed: Factor, before: Powers) -> Bool {
   any unit: Unit {
     before.of(unit) == 0 and power_after(typed, before, unit) != 0
   }

@@ -62,6 +62,23 @@ pub fn Chain.units(self) -> Powers {
   factor.units_of(@links())
 }
 
+pub fn Chain.last_factor(self) -> Factor {
+  require not @steps.is_empty()
+  claim result == factors_in(self).last()
+
+  @steps[@steps.size - 1].factor
+}
+
+// The units that the chain had before its last factor was added.
+pub fn Chain.units_before_last(self) -> Powers {
+  require not @steps.is_empty()
+  claim every unit: Unit {
+    result.of(unit) + factor.power_in(@last_factor(), unit) == power_in_chain(self, unit)
+  }
+
+  @units().over(@last_factor().units())
+}
+
 // The units of a factor that would finish the chain.
 pub fn Chain.still_needed(self) -> Powers {
   claim every unit: Unit {

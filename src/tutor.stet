@@ -7,6 +7,7 @@ import ./factor { Factor }
 import ./knowledge
 import ./mistake
 import ./parse
+import ./powers { Powers }
 import ./question { Deck }
 
 pub type Tone = neutral | good | warning | refusal
@@ -67,6 +68,12 @@ pub fn Tutor.submit(edit self, line: Str) -> Bool {
     factors_in(@work) == factors_in(old @work)
   }
 
+  claim if result {
+    has_judged_last(self)
+  } else {
+    @remark.tone == :refusal or old @stage != :working
+  }
+
   claim @credit == old @credit + if result and chain.has_target_units(@work) { 1 } else { 0 }
 
   typed = parse.factor(line) catch typo {
@@ -80,12 +87,12 @@ pub fn Tutor.submit(edit self, line: Str) -> Bool {
 fn Tutor.offer(edit self, typed: Factor) -> Bool {
   claim result == (old @stage == :working and (old @work).question.known.justify(typed) is not none)
   claim factors_in(@work) == factors_in(old @work) + if result { [typed] } else { [] }
+  claim if result { has_judged_last(self) }
 
   // Any chain that reaches the units earns credit, whatever way it went.
   claim @credit == old @credit + if result and @work.is_finished() { 1 } else { 0 }
 
   if @stage != :working { return false }
-  before = @work.units()
   if not @work.add(typed) {
     @remark = Remark { tone: :refusal, text: mistake.explain(typed, @work.question) }
     return false
@@ -97,10 +104,41 @@ fn Tutor.offer(edit self, typed: Factor) -> Bool {
     return true
   }
 
-  verdict = advice.assess(typed, before, @work.question)
-  tone: Tone = if verdict == :on_track { :good } else { :warning }
-  @remark = Remark { tone, text: advice.explain(verdict, typed, before) }
+  @remark = remark_on_last(@work)
   true
+}
+
+// The factor is read from the chain, so the one that's judged is the one that's shown.
+fn remark_on_last(work: Chain) -> Remark {
+  require not work.steps.is_empty()
+  claim if knowledge.is_conversion(work.last_factor()) {
+    agrees_with_cancelling(result, work.last_factor(), work.units_before_last())
+  }
+
+  (last, before) = (work.last_factor(), work.units_before_last())
+  verdict = advice.assess(last, before, work.question)
+  tone: Tone = if verdict == :on_track { :good } else { :warning }
+  Remark { tone, text: advice.explain(verdict, last, before) }
+}
+
+// The rules for a remark on a conversion, in the words and the color that the student gets.
+spec fn agrees_with_cancelling(remark: Remark, typed: Factor, before: Powers) -> Bool {
+  is_upside_down = advice.says_upside_down(remark.text)
+  (cancels, flipped_cancels) =
+    (advice.cancels_any(typed, before), advice.cancels_any(typed.flipped(), before))
+  if flipped_cancels and not cancels { return is_upside_down and remark.tone == :warning }
+
+  if advice.removes_any(typed, before) and not advice.removes_any(typed.flipped(), before) {
+    return not is_upside_down and (remark.tone == :good or advice.brings_in_any(typed, before))
+  }
+
+  cancels == flipped_cancels or not is_upside_down
+}
+
+// Unless the chain is finished, the remark is about the factor at its end.
+spec fn has_judged_last(tutor: Tutor) -> Bool {
+  tutor.stage == :solved
+    or (not tutor.work.steps.is_empty() and tutor.remark == remark_on_last(tutor.work))
 }
 
 // Removes the last factor and returns it, so that it can be edited.
@@ -123,6 +161,8 @@ pub fn Tutor.flip_last(edit self) {
     none => factors_in(old @work)
   }
 
+  claim last_to_change(old self) is none or has_judged_last(self)
+
   if @take_back() is some(last) { @put_back(last.flipped()) }
 }
 
@@ -141,6 +181,8 @@ pub fn Tutor.raise_last(edit self) {
     ]
     none => factors_in(old @work)
   }
+
+  claim last_to_change(old self) is none or has_judged_last(self)
 
   if @take_back() is some(last) {
     @put_back(last.with_power(if last.power < 3 { last.power + 1 } else { 1 }))

@@ -1,5 +1,4 @@
 import random
-import ./powers { Powers }
 import ./question { Topic }
 import ./samples
 import ./units { Unit }
