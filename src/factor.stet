@@ -11,6 +11,15 @@ pub data Side { number: Numeral = Numeral.one(), terms: List<Term> = [] }
 pub data Factor { top: Side, bottom: Side = Side {}, power: Power = 1 }
 
 pub fn Side.raised_terms(self, power: Power) -> List<Term> {
+  claim result.size == @terms.size
+  claim every at, term in @terms {
+    result[at].unit == term.unit and result[at].power == term.power * power
+  }
+
+  claim every unit: Unit {
+    powers.total_power(result, unit) == powers.total_power(@terms, unit) * power
+  }
+
   @terms.map(term => Term { ..term, power: term.power * power })
 }
 
