@@ -1,4 +1,6 @@
 // Decimal numbers as people write them, and the rounding of an answer to one.
+part proofs/numeral
+
 import big { Nat }
 import ./fraction { Fraction }
 
@@ -42,13 +44,28 @@ pub fn rounded(number: Fraction) -> Numeral {
     number.bottom.value() * big.power(10, result.exponent),
   )
 
+  // It has three figures, and one more place would have made it four. So 99.6 doesn't become 100.
+  claim 100 <= result.digits.value() <= 999
+  claim needs_four_figures(number, result.exponent - 1)
+
   // This leaves three or four digits before the point, and rounding may carry into one more.
   var exponent = number.top.decimal().size - number.bottom.decimal().size - answer_digits
+  proof first_guess_is_fine(number, exponent)
   loop {
+    invariant needs_four_figures(number, exponent - 1)
+
     digits = number.over(power_of_ten(exponent)).nearest_whole()
+    proof size_of_decimal(digits.value())
+    proof one_place_more(number, exponent)
     if digits.decimal().size <= answer_digits { return Numeral { digits, exponent } }
     exponent += 1
   }
+}
+
+// Rounded to a multiple of 10^exponent, the number would be 1,000 or more of those.
+pub spec fn needs_four_figures(number: Fraction, exponent: Int) -> Bool {
+  2 * number.top.value() * big.power(10, -exponent)
+    >= 1999 * number.bottom.value() * big.power(10, exponent)
 }
 
 // Returns the number as a decimal, or none if its digits would repeat forever.
