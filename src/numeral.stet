@@ -3,6 +3,7 @@ part proofs/numeral
 
 import big { Nat }
 import ./fraction { Fraction }
+import ./spelling
 
 // This stands for digits × 10^exponent. Zeros that were written are kept, so 3.50 isn't 3.5.
 pub data Numeral { digits: Nat, exponent: Int } where not digits.is_zero()
@@ -100,32 +101,60 @@ fn whole_text(whole: Nat) -> Text {
 
 // As in "5,280", "0.35" and "3.00×10⁸". It's scientific only where that saves a run of zeros.
 pub fn Numeral.text(self) -> Text {
+  claim spelling.stands_for(result, @digits.value(), @exponent)
+  claim if @digits.value() <= 999 { spelling.has_figures(result, @digits.value(), @exponent) }
+
   digits = @digits.decimal()
   whole_size = digits.size + @exponent
   significant = without_final_zeros(digits)
+  proof size_of_decimal(@digits.value())
+  proof decimal_back(@digits.value())
+  proof drop_zeros(@digits.value(), digits.size - significant.size)
+  proof add_zeros(@digits.value(), max(@exponent, 0))
   if whole_size <= -4 or (whole_size > 6 and whole_size - significant.size >= 4) {
     return scientific_text(if @exponent == 0 { significant } else { digits }, whole_size - 1)
   }
 
   if @exponent >= 0 { return (digits + "0".repeat(@exponent)).with_commas() }
-  if whole_size <= 0 { return "0.{"0".repeat(-whole_size)}{digits}" }
+  if whole_size <= 0 {
+    proof zeros_after_point(@digits.value(), -@exponent)
+    return "0.{"0".repeat(-whole_size)}{digits}"
+  }
+
+  proof point_among_digits(@digits.value(), -@exponent)
   "{digits[..whole_size].with_commas()}.{digits[whole_size..]}"
 }
 
 fn scientific_text(digits: Str, exponent: Int) -> Text {
+  proved require digits == decimal(value_of_digits(digits, 10))
+  claim spelling.is_scientific(result, value_of_digits(digits, 10), exponent - (digits.size - 1))
+
+  proof if digits.size > 1 {
+    point_among_digits(value_of_digits(digits, 10), digits.size - 1)
+  }
+
+  proof size_of_decimal(value_of_digits(digits, 10))
   power = "10{superscript(exponent)}"
   if digits == "1" { return power }
   if digits.size == 1 { "{digits}×{power}" } else { "{digits[..1]}.{digits[1..]}×{power}" }
 }
 
 fn without_final_zeros(digits: Str) -> Str {
+  claim 0 < result.size <= digits.size and result == digits[..result.size]
+  claim every at in result.size..digits.size { digits[at] == '0' }
+
   last = digits.bytes.find_last_where(digit => digit != '0') else panic("the number isn't zero")
   digits[..last + 1]
 }
 
 pub fn superscript(number: Int) -> Text {
+  claim result == spelling.raised(number)
+
   var text = ""
-  for byte in "{number}".bytes {
+  written = "{number}"
+  for at, byte in written.bytes {
+    invariant text == written.bytes[..at].flat_map(sign => spelling.raised_sign(sign))
+
     text.push_char(if byte == '-' { '⁻' } else { superscript_digits[byte - '0'] })
   }
 

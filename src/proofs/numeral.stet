@@ -33,3 +33,101 @@ proof fn first_guess_is_fine(number: Fraction, exponent: Int) {
     == 1000 * big.power(10, bottom_size) * big.power(10, down)
   prove top * big.power(10, up) >= 1000 * bottom * big.power(10, down)
 }
+
+// Cutting a number's digits in two divides it by a power of ten.
+proof fn cut_digits(whole: Int, places: Int) {
+  require whole >= 0, 0 <= places < decimal(whole).size
+
+  spec at = decimal(whole).size - places
+  claim decimal(whole)[..at] == decimal(whole / big.power(10, places))
+  claim value_of_digits(decimal(whole)[at..], 10) == whole % big.power(10, places)
+
+  decreases places
+
+  if places > 0 {
+    cut_digits(whole / 10, places - 1)
+    lower = big.power(10, places - 1)
+    big.division_is_unique(
+      whole,
+      10 * lower,
+      whole / 10 / lower,
+      whole / 10 % lower * 10 + whole % 10,
+    )
+    prove decimal(whole)[at..] == decimal(whole / 10)[at..] + decimal(whole % 10)
+  }
+}
+
+proof fn point_among_digits(whole: Int, places: Int) {
+  require whole >= 0, 0 < places < decimal(whole).size
+
+  spec at = decimal(whole).size - places
+  spec before = whole / big.power(10, places)
+  claim decimal(whole)[..at] == decimal(before)
+  claim spelling.is_plain(decimal_with_commas(before) + ['.'] + decimal(whole)[at..], whole, places)
+
+  cut_digits(whole, places)
+  text = decimal_with_commas(before) + ['.'] + decimal(whole)[at..]
+  prove text[text.size - places..] == decimal(whole)[at..]
+}
+
+proof fn zeros_after_point(whole: Int, places: Int) {
+  require whole >= 0, places >= decimal(whole).size
+
+  spec after = "0".repeat(places - decimal(whole).size).bytes + decimal(whole)
+  claim spelling.is_plain("0.".bytes + after, whole, places)
+
+  size_of_decimal(whole)
+  decimal_back(whole)
+  big.exponents_add(10, decimal(whole).size, places - decimal(whole).size)
+  prove whole < big.power(10, places)
+  repeated_zeros(places - decimal(whole).size)
+  leading_zeros("0".repeat(places - decimal(whole).size).bytes, decimal(whole))
+  prove ("0.".bytes + after)[2..] == after
+}
+
+proof fn repeated_zeros(count: Int) {
+  require count >= 0
+  claim "0".repeat(count).bytes == repeated_byte('0', count)
+  decreases count
+
+  if count > 0 { repeated_zeros(count - 1) }
+}
+
+proof fn leading_zeros(zeros: [u8], digits: [u8]) {
+  require every byte in zeros { byte == '0' }
+  claim value_of_digits(zeros + digits, 10) == value_of_digits(digits, 10)
+  decreases zeros.size + digits.size
+
+  if digits.size > 0 {
+    leading_zeros(zeros, digits[..digits.size - 1])
+  } else if zeros.size > 0 {
+    leading_zeros(zeros[..zeros.size - 1], digits)
+  }
+}
+
+proof fn add_zeros(whole: Int, count: Int) {
+  require whole > 0, count >= 0
+  claim decimal(whole) + "0".repeat(count).bytes == decimal(whole * big.power(10, count))
+  decreases count
+
+  repeated_zeros(count)
+  if count > 0 {
+    add_zeros(whole, count - 1)
+    repeated_zeros(count - 1)
+    prove whole * big.power(10, count) == 10 * (whole * big.power(10, count - 1))
+  }
+}
+
+proof fn drop_zeros(whole: Int, count: Int) {
+  require whole >= 0, 0 <= count < decimal(whole).size
+  require every at in decimal(whole).size - count..decimal(whole).size { decimal(whole)[at] == '0' }
+
+  spec kept = decimal(whole)[..decimal(whole).size - count]
+  claim whole % big.power(10, count) == 0
+  claim kept == decimal(whole / big.power(10, count))
+  claim value_of_digits(kept, 10) == whole / big.power(10, count)
+
+  cut_digits(whole, count)
+  leading_zeros(decimal(whole)[kept.size..], [])
+  decimal_back(whole / big.power(10, count))
+}
