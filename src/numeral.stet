@@ -71,6 +71,8 @@ pub spec fn needs_four_figures(number: Fraction, exponent: Int) -> Bool {
 
 // Returns the number as a decimal, or none if its digits would repeat forever.
 pub fn exact_decimal(number: Fraction) -> Numeral? {
+  claim if result is some(found) { has_value(found, number) }
+
   reduced = number.in_lowest_terms()
 
   // A bottom has fewer twos, and fewer fives, than it has bits.
@@ -81,22 +83,40 @@ pub fn exact_decimal(number: Fraction) -> Numeral? {
   written = shifted.top.decimal()
   zeros = written.size - without_final_zeros(written).size
   digits = shifted.over(power_of_ten(zeros)).nearest_whole()
+  proof drop_zeros(shifted.top.value(), zeros)
+  prove shifted.bottom.value() == 1
+  proof nearest_is_exact(digits.value(), shifted.top.value(), big.power(10, zeros))
+  prove digits.value() * big.power(10, zeros) == shifted.top.value()
+  prove shifted.top.value() * number.bottom.value() == number.top.value() * big.power(10, places)
+  proof shift_point(digits.value(), zeros, places, number)
   Numeral { digits, exponent: zeros - places }
+}
+
+pub spec fn has_value(written: Numeral, number: Fraction) -> Bool {
+  written.digits.value() * big.power(10, written.exponent) * number.bottom.value()
+    == number.top.value() * big.power(10, -written.exponent)
 }
 
 // Writes the number with nothing lost, as in "2.54" or "10/193".
 pub fn exact_text(number: Fraction) -> Text {
+  claim spelling.is_exactly(result, number)
+
   if exact_decimal(number) is some(decimal) { return decimal.text() }
   reduced = number.in_lowest_terms()
-  "{whole_text(reduced.top)}/{whole_text(reduced.bottom)}"
+  (top, bottom) = (whole_text(reduced.top), whole_text(reduced.bottom))
+  proof join_at_bar(top, bottom, reduced)
+  "{top}/{bottom}"
 }
 
 fn whole_text(whole: Nat) -> Text {
-  if whole.decimal().ends_with("000000") {
-    "({scientific_text(without_final_zeros(whole.decimal()), whole.decimal().size - 1)})"
-  } else {
-    whole.decimal().with_commas()
-  }
+  claim spelling.is_whole(result, whole.value())
+
+  digits = whole.decimal()
+  if not digits.ends_with("000000") { return digits.with_commas() }
+
+  significant = without_final_zeros(digits)
+  proof drop_zeros(whole.value(), digits.size - significant.size)
+  "({scientific_text(significant, digits.size - 1)})"
 }
 
 // As in "5,280", "0.35" and "3.00×10⁸". It's scientific only where that saves a run of zeros.

@@ -1,6 +1,36 @@
 // What a reader takes a written number to mean. Only claims use this, and it shares no code with
 // what writes numbers.
 import big
+import ./fraction { Fraction }
+import ./numeral { Numeral }
+
+// The text has exactly this value, as a decimal or as one whole number over another.
+pub spec fn is_exactly(text: [u8], number: Fraction) -> Bool {
+  (any written: Numeral {
+    numeral.has_value(written, number)
+      and stands_for(text, written.digits.value(), written.exponent)
+  })
+    or (any written: Fraction {
+      fraction.is_same_number(written, number) and is_ratio(text, written)
+    })
+}
+
+// As "100/193" and "1/(1.93×10⁸)" are.
+pub spec fn is_ratio(text: [u8], number: Fraction) -> Bool {
+  any bar in 0..text.size {
+    text[bar] == '/'
+      and is_whole(text[..bar], number.top.value())
+      and is_whole(text[bar + 1..], number.bottom.value())
+  }
+}
+
+pub spec fn is_whole(text: [u8], whole: Int) -> Bool {
+  is_plain(text, whole, 0)
+    or (text.size >= 2
+      and text[0] == '('
+      and text[text.size - 1] == ')'
+      and is_shortened(text[1..text.size - 1], whole))
+}
 
 // The text has the value digits × 10^exponent. A long whole number may have dropped its last zeros.
 pub spec fn stands_for(text: [u8], digits: Int, exponent: Int) -> Bool {

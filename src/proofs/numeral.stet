@@ -131,3 +131,34 @@ proof fn drop_zeros(whole: Int, count: Int) {
   leading_zeros(decimal(whole)[kept.size..], [])
   decimal_back(whole / big.power(10, count))
 }
+
+proof fn shift_point(digits: Int, zeros: Int, places: Int, number: Fraction) {
+  require zeros >= 0, places >= 0
+  require digits * big.power(10, zeros) * number.bottom.value()
+    == number.top.value() * big.power(10, places)
+  claim digits * big.power(10, zeros - places) * number.bottom.value()
+    == number.top.value() * big.power(10, places - zeros)
+
+  if zeros >= places {
+    big.exponents_add(10, places, zeros - places)
+  } else {
+    big.exponents_add(10, zeros, places - zeros)
+  }
+}
+
+proof fn join_at_bar(top: [u8], bottom: [u8], number: Fraction) {
+  require spelling.is_whole(top, number.top.value()),
+    spelling.is_whole(bottom, number.bottom.value())
+  claim spelling.is_ratio(top + ['/'] + bottom, number)
+
+  text = top + ['/'] + bottom
+  prove text[top.size] == '/' and text[..top.size] == top and text[top.size + 1..] == bottom
+}
+
+proof fn nearest_is_exact(whole: Int, top: Int, bottom: Int) {
+  require top >= 0, bottom > 0, top % bottom == 0, fraction.is_nearest(whole, top, bottom)
+  claim whole * bottom == top
+
+  prove top == top / bottom * bottom
+  prove whole == top / bottom
+}
