@@ -160,6 +160,7 @@ pub fn short_chain(asked: Question) -> Chain {
 // The exact answer of a finished chain.
 pub fn Chain.answer(self) -> Fraction {
   require @is_finished()
+  claim result == @value()
   claim fraction.is_same_number(result, short_chain(@question).value())
 
   value = @value()

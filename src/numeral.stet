@@ -38,16 +38,7 @@ fn power_of_ten(exponent: Int) -> Fraction {
 
 // Rounds to three significant figures.
 pub fn rounded(number: Fraction) -> Numeral {
-  // The result is off by at most half of its last digit.
-  claim fraction.is_nearest(
-    result.digits.value(),
-    number.top.value() * big.power(10, -result.exponent),
-    number.bottom.value() * big.power(10, result.exponent),
-  )
-
-  // It has three figures, and one more place would have made it four. So 99.6 doesn't become 100.
-  claim 100 <= result.digits.value() <= 999
-  claim needs_four_figures(number, result.exponent - 1)
+  claim is_rounding_of(result, number)
 
   // This leaves three or four digits before the point, and rounding may carry into one more.
   var exponent = number.top.decimal().size - number.bottom.decimal().size - answer_digits
@@ -61,6 +52,18 @@ pub fn rounded(number: Fraction) -> Numeral {
     if digits.decimal().size <= answer_digits { return Numeral { digits, exponent } }
     exponent += 1
   }
+}
+
+// It's off by at most half of its last digit. It has three figures, and one more place would have
+// made it four, so 99.6 doesn't become 100.
+pub spec fn is_rounding_of(figures: Numeral, number: Fraction) -> Bool {
+  fraction.is_nearest(
+    figures.digits.value(),
+    number.top.value() * big.power(10, -figures.exponent),
+    number.bottom.value() * big.power(10, figures.exponent),
+  )
+    and 100 <= figures.digits.value() <= 999
+    and needs_four_figures(number, figures.exponent - 1)
 }
 
 // Rounded to a multiple of 10^exponent, the number would be 1,000 or more of those.

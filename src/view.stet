@@ -1,6 +1,7 @@
 // What the screen shows, and what each key does.
 import extra/term_ui as ui
 import extra/tui { Run, Style }
+import ./answer { Answer }
 import ./chain { Chain }
 import ./drawing { Block, Line }
 import ./numeral
@@ -194,8 +195,9 @@ fn result_screen(edit app: App) {
 
 fn closed_chain(work: Chain, columns: Size, row_gap: Size) -> List<Line> {
   ending = if work.is_finished() {
-    (is_exact, shown) = rounded_answer(work)
-    drawing.result_block(if is_exact { "=" } else { "≈" }, shown, success)
+    Answer { rounded, exact } = Answer.of(work)
+    shown = "{rounded} {work.question.target.text()}"
+    drawing.result_block(if exact is none { "=" } else { "≈" }, shown, success)
   } else {
     drawing.needed_block(work.still_needed())
   }
@@ -204,22 +206,17 @@ fn closed_chain(work: Chain, columns: Size, row_gap: Size) -> List<Line> {
 }
 
 fn answer_line(finished: Chain) {
-  (is_exact, shown) = rounded_answer(finished)
-  exact = "{numeral.exact_text(finished.answer())} {finished.question.target.text()}"
-  ui.styled_text([
-    Run {
-      text: if is_exact { "Answer: {shown}" } else { "Answer: about {shown}" },
-      style: success,
-    },
-    Run { text: if is_exact { "" } else { "   exactly {exact}" } },
-  ])
-}
+  Answer { rounded, exact } = Answer.of(finished)
+  units = finished.question.target.text()
+  line: Line = match exact {
+    none => [Run { text: "Answer: {rounded} {units}", style: success }]
+    some(value) => [
+      Run { text: "Answer: about {rounded} {units}", style: success },
+      Run { text: "   exactly {value} {units}" },
+    ]
+  }
 
-// This is the only place where a value is rounded. It returns true too if nothing was lost.
-fn rounded_answer(finished: Chain) -> (Bool, Text) {
-  answer = finished.answer()
-  shown = numeral.rounded(answer)
-  (shown.value().compare(answer) == 0, "{shown.text()} {finished.question.target.text()}")
+  ui.styled_text(line)
 }
 
 // Two rows are kept for a remark, so that the screen doesn't jump with each one.

@@ -1,4 +1,5 @@
 // A Session runs the view with no terminal.
+import ./fraction { Fraction }
 import ./question
 import ./units { Unit }
 
@@ -186,9 +187,40 @@ test "both chains and the answer fit on a standard screen, for every topic" {
     for next in app.tutor.work.way_to_finish() { session.send_keys("{next.text()}\r") }
     screen =
       session.render((edit provider) => with ui.View = edit provider { show(edit app) }).text()
-    (_, shown) = rounded_answer(app.tutor.work)
+    shown = "{Answer.of(app.tutor.work).rounded} {app.tutor.work.question.target.text()}"
     expect screen.count("= {shown}") + screen.count("≈ {shown}") == 2
       and screen.contains("Answer: ")
+
+    session.send_keys("\r")
+    _ = session.render((edit provider) => with ui.View = edit provider { show(edit app) })
+  }
+}
+
+// Reads a number from the screen as if a student had typed it.
+fn number_in(text: Str) -> Fraction { parse.known_factor(text).value() }
+
+test "the answer on the screen reads back as the chain's value, for every topic" (start: u8) {
+  var app = App.new(start), session = ui.Session.new((120, 24))
+  for _ in question.Topic.all {
+    session.send_keys("\x07")
+    screen =
+      session.render((edit provider) => with ui.View = edit provider { show(edit app) }).text()
+    value = chain.short_chain(app.tutor.work.question).value()
+    units = app.tutor.work.question.target.text()
+
+    line = screen.lines().first_where(line => line.contains("Answer: ")) else panic("it's shown")
+    (shown, exact) = match line.words().list()[..] {
+      ["Answer:", number, after] if after == units => (number, number)
+      ["Answer:", "about", number, after, "exactly", full, last]
+        if after == units and last == units => (number, full)
+      else => panic("an answer doesn't look like {line}")
+    }
+
+    expect number_in(exact).compare(value) == 0
+    expect number_in(shown).compare(numeral.rounded(value).value()) == 0
+    is_exact = number_in(shown).compare(value) == 0
+    expect line.contains("about") != is_exact
+    expect screen.contains("{if is_exact { "=" } else { "≈" }} {shown} {units}")
 
     session.send_keys("\r")
     _ = session.render((edit provider) => with ui.View = edit provider { show(edit app) })
