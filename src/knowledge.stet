@@ -24,8 +24,12 @@ pub const table_lines: List<Factor> = table_pivots.reversed().map(pivot => pivot
 pub type Knowledge { pub readonly facts: List<Factor>, fact_pivots: List<Pivot> }
 
 // Returns none unless the facts can be put in an order where each has a base unit that the later
-// ones lack. Such facts can't contradict each other or the table.
+// ones lack. Such facts can't contradict each other or the table. A fact can't have a power,
+// since a route gives it one.
 pub fn Knowledge.of(facts: [Factor]) -> Knowledge? {
+  claim if result is some(known) { known.facts == facts }
+
+  if facts.any(fact => fact.power != 1) { return none }
   var waiting = copy facts, fact_pivots = List<Pivot>()
   while not waiting.is_empty() {
     (at, pivot) = try find_pivot(waiting)

@@ -90,6 +90,9 @@ test "facts that could contradict each other are turned down" {
   expect knowing(["5 mg / kg"]) is none
 }
 
+// A route gives a fact a power in place of its own, so it would use the wrong amount of this one.
+expect knowing(["(2 m / s)^2"]) is none
+
 // A source to multiply by, which is a fact as often as it's a line of the table.
 data Pick { is_fact: Bool, index: u8, power: SmallPower, is_flipped: Bool }
 type SmallPower = Int where 1 <= it <= 3

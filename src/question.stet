@@ -42,6 +42,8 @@ pub type Question {
   pub readonly facts: List<Fact>,
   pub readonly known: Knowledge,
 }
+  // A factor is checked against the very facts that the student is shown.
+  claim @known.facts == @facts.map(fact => fact.factor)
 
 // Each fact is a label and a factor's text.
 pub fn Question.new(
