@@ -113,3 +113,7 @@ pub spec fn power_in(factor: Factor, unit: Unit) -> Int {
 pub spec fn power_in_all(factors: [Factor], unit: Unit) -> Int {
   factors.sum(factor => power_in(factor, unit))
 }
+
+pub spec fn has_units(factors: [Factor], units: Powers) -> Bool {
+  every unit: Unit { units.of(unit) == power_in_all(factors, unit) }
+}

@@ -4,6 +4,8 @@
 // if it's a product of them, each either way up and to any power. They're independent, so any set
 // of units is reached by at most one such product, which is called its route. That's why all the
 // valid chains for a question agree.
+part proofs/knowledge
+
 import ./factor { Factor }
 import ./parse
 import ./powers { Powers }
@@ -20,8 +22,29 @@ const table_pivots: List<Pivot> = Unit.all.reversed().filter_map(unit => {
 
 pub const table_lines: List<Factor> = table_pivots.reversed().map(pivot => pivot.source)
 
+// The build works this out, and the proofs fail if a new line of the table breaks it.
+const is_table_in_order: Bool = is_in_order(table_pivots)
+
+// Each line has its own unit just once, and none of the later lines has that unit.
+fn is_in_order(lines: [Pivot]) -> Bool {
+  claim if result { is_staircase(lines, []) and has_single_units(lines) }
+
+  for at, line in lines {
+    if line.source.power != 1
+        or line.units != line.source.units()
+        or line.units.of(line.unit).abs() != 1
+        or lines[at + 1..].any(later => later.units.of(line.unit) != 0) {
+      return false
+    }
+  }
+
+  true
+}
+
 // The units in `fact_pivots` are base units.
 pub type Knowledge { pub readonly facts: List<Factor>, fact_pivots: List<Pivot> }
+  claim is_staircase(@fact_pivots, table_pivots)
+  claim is_permutation(@fact_pivots.map(pivot => pivot.source), @facts)
 
 // Returns none unless the facts can be put in an order where each has a base unit that the later
 // ones lack. Such facts can't contradict each other or the table. A fact can't have a power,
@@ -32,6 +55,13 @@ pub fn Knowledge.of(facts: [Factor]) -> Knowledge? {
   if facts.any(fact => fact.power != 1) { return none }
   var waiting = copy facts, fact_pivots = List<Pivot>()
   while not waiting.is_empty() {
+    invariant is_staircase(fact_pivots, table_pivots)
+    invariant is_permutation(fact_pivots.map(pivot => pivot.source) + waiting, facts)
+    invariant every fact in waiting { fact.power == 1 }
+    invariant every pivot in fact_pivots {
+      every fact in waiting { power_through(table_pivots, [fact], pivot.unit) == 0 }
+    }
+
     (at, pivot) = try find_pivot(waiting)
     _ = waiting.remove(at)
     fact_pivots.push(pivot)
@@ -41,7 +71,19 @@ pub fn Knowledge.of(facts: [Factor]) -> Knowledge? {
 }
 
 fn find_pivot(facts: [Factor]) -> (Size, Pivot)? {
-  bases = facts.map(fact => in_base_units(fact.units()))
+  claim if result is some((at, pivot)) {
+    at < facts.size
+      and pivot.source == facts[at]
+      and pivot.units.of(pivot.unit) != 0
+      and (every unit: Unit {
+        pivot.units.of(unit) == power_through(table_pivots, [pivot.source], unit)
+      })
+      and every other, fact in facts {
+        other == at or power_through(table_pivots, [fact], pivot.unit) == 0
+      }
+  }
+
+  bases = facts.map(fact => base_units_of(fact))
   for unit in Unit.all {
     at = bases.find_where(base => base.of(unit) != 0) else continue
     if bases.count(base => base.of(unit) != 0) == 1 {
@@ -52,20 +94,36 @@ fn find_pivot(facts: [Factor]) -> (Size, Pivot)? {
   none
 }
 
+fn base_units_of(typed: Factor) -> Powers {
+  claim every unit: Unit {
+    result.of(unit) == power_through(table_pivots, [typed], unit)
+  }
+
+  units = typed.units()
+  proof base_of_product([typed], units)
+  in_base_units(units)
+}
+
 // Turns mi/gal into 1/m², for example.
 pub fn in_base_units(units: Powers) -> Powers {
+  claim every unit: Unit { result.of(unit) == power_left(table_pivots, units, unit) }
+
   var rest = units
   _ = take_out(edit rest, table_pivots)
   rest
 }
 
 // Returns true if a factor that follows does so from the table alone, with none of the facts.
-pub fn is_conversion(typed: Factor) -> Bool { in_base_units(typed.units()).is_empty() }
+pub fn is_conversion(typed: Factor) -> Bool { base_units_of(typed).is_empty() }
 
 // Divides `units` by each pivot as many times as it goes, and returns what it divided by.
 fn take_out(edit units: Powers, pivots: [Pivot]) -> List<Factor> {
+  claim every unit: Unit { units.of(unit) == power_left(pivots, old units, unit) }
+
   var used = List<Factor>()
-  for pivot in pivots {
+  for at, pivot in pivots {
+    invariant every unit: Unit { units.of(unit) == power_left(pivots[..at], old units, unit) }
+
     power = units.of(pivot.unit) / pivot.units.of(pivot.unit)
     if power == 0 { continue }
     units = units.times(pivot.units, -power)
@@ -77,7 +135,19 @@ fn take_out(edit units: Powers, pivots: [Pivot]) -> List<Factor> {
 
 // Returns the facts and lines of the table whose product has these units, if there are any.
 pub fn Knowledge.route(self, units: Powers) -> List<Factor>? {
+  claim every reasons: List<Factor> {
+    if is_made_of(reasons, @facts) and factor.has_units(reasons, units) { result is not none }
+  }
+
   var base = in_base_units(units)
+  prove every reasons: List<Factor> {
+    if is_made_of(reasons, @facts) and factor.has_units(reasons, units) {
+      every unit: Unit { power_left(@fact_pivots, base, unit) == 0 }
+    }
+  } by {
+    facts_go_evenly(self, reasons, units, base)
+  }
+
   from_facts = take_out(edit base, @fact_pivots)
   if not base.is_empty() { return none }
 
@@ -112,18 +182,25 @@ pub fn is_among(reason: Factor, sources: [Factor]) -> Bool {
 }
 
 spec fn is_form_of_any(reason: Factor, sources: [Factor]) -> Bool {
-  any source in sources {
-    (reason.top, reason.bottom) == (source.top, source.bottom)
-      or (reason.bottom, reason.top) == (source.top, source.bottom)
+  any source in sources { is_form_of(reason, source) }
+}
+
+spec fn is_form_of(reason: Factor, source: Factor) -> Bool {
+  (reason.top, reason.bottom) == (source.top, source.bottom)
+    or (reason.bottom, reason.top) == (source.top, source.bottom)
+}
+
+// Each reason is one of these facts or a line of the table, either way up and to any power.
+pub spec fn is_made_of(reasons: [Factor], facts: [Factor]) -> Bool {
+  every reason in reasons {
+    is_form_of_any(reason, facts) or is_form_of_any(reason, table_lines)
   }
 }
 
 // The reasons are facts or lines of the table, and they multiply out to the same number and the
 // same units as `typed`.
 pub spec fn follows(typed: Factor, reasons: [Factor], facts: [Factor]) -> Bool {
-  (every reason in reasons {
-    is_form_of_any(reason, facts) or is_form_of_any(reason, table_lines)
-  })
+  is_made_of(reasons, facts)
     and factor.numerator(typed) * factor.denominator_of(reasons)
       == factor.numerator_of(reasons) * factor.denominator(typed)
     and every unit: Unit {

@@ -1,0 +1,331 @@
+// Why every product of facts and lines has a route.
+//
+// The lines of the table form a staircase: each has a unit that the later ones lack. So do the
+// facts, once they're seen through the table, which turns them into base units and the lines into
+// nothing. A step's unit therefore says how many times a product has that step, and taking those
+// out leaves a product of the later steps. Each lemma that has a `through` serves for both
+// staircases.
+part of knowledge
+
+// The power of `unit` that's left after dividing `units` by each pivot as many times as it goes.
+spec fn power_left(pivots: [Pivot], units: Powers, unit: Unit) -> Int {
+  last = pivots.last() else return units.of(unit)
+  (earlier, step) = (pivots[..pivots.size - 1], last.units.of(last.unit))
+  times = if step == 0 { 0 } else { power_left(earlier, units, last.unit) / step }
+  power_left(earlier, units, unit) - times * last.units.of(unit)
+}
+
+// The same for a product of factors, and for pivots whose own unit has the power 1 or -1.
+spec fn power_through(lines: [Pivot], factors: [Factor], unit: Unit) -> Int {
+  last = lines.last() else return factor.power_in_all(factors, unit)
+  earlier = lines[..lines.size - 1]
+  times = power_through(earlier, factors, last.unit) * last.units.of(last.unit)
+  power_through(earlier, factors, unit) - times * last.units.of(unit)
+}
+
+spec fn has_single_units(lines: [Pivot]) -> Bool {
+  every line in lines {
+    line.units.of(line.unit) == 1 or line.units.of(line.unit) == -1
+  }
+}
+
+spec fn is_staircase(pivots: [Pivot], through: [Pivot]) -> Bool {
+  every at, pivot in pivots {
+    pivot.source.power == 1
+      and pivot.units.of(pivot.unit) != 0
+      and (every unit: Unit {
+        pivot.units.of(unit) == power_through(through, [pivot.source], unit)
+      })
+      and every later in at + 1..pivots.size { pivots[later].units.of(pivot.unit) == 0 }
+  }
+}
+
+spec fn clears_itself(lines: [Pivot]) -> Bool {
+  every line in lines {
+    line.source.power == 1 and every unit: Unit { power_through(lines, [line.source], unit) == 0 }
+  }
+}
+
+spec fn is_from(reason: Factor, pivots: [Pivot]) -> Bool { is_from_later(reason, pivots, 0) }
+
+spec fn is_from_later(reason: Factor, pivots: [Pivot], first: Int) -> Bool {
+  any at, pivot in pivots { at >= first and is_form_of(reason, pivot.source) }
+}
+
+spec fn are_from(reasons: [Factor], pivots: [Pivot], first: Int, through: [Pivot]) -> Bool {
+  every reason in reasons {
+    is_from_later(reason, pivots, first) or is_from(reason, through)
+  }
+}
+
+// How many times `reason` has `source`, where a flipped one counts against it.
+spec fn times_in(reason: Factor, source: Factor) -> Int {
+  if not is_form_of(reason, source) { return 0 }
+  if (reason.top, reason.bottom) == (source.top, source.bottom) {
+    reason.power
+  } else {
+    -reason.power
+  }
+}
+
+spec fn times_in_all(reasons: [Factor], source: Factor) -> Int {
+  reasons.sum(reason => times_in(reason, source))
+}
+
+spec fn without(reasons: [Factor], source: Factor) -> [Factor] {
+  reasons.filter(reason => not is_form_of(reason, source))
+}
+
+spec fn without_all(reasons: [Factor], pivots: [Pivot]) -> [Factor] {
+  last = pivots.last() else return reasons
+  without(without_all(reasons, pivots[..pivots.size - 1]), last.source)
+}
+
+// Seeing a product through the table is linear.
+
+proof fn is_linear(through: [Pivot], whole: [Factor], part: [Factor], times: Int, other: [Factor]) {
+  require every unit: Unit {
+    factor.power_in_all(whole, unit)
+      == factor.power_in_all(part, unit) + times * factor.power_in_all(other, unit)
+  }
+
+  claim every unit: Unit {
+    power_through(through, whole, unit)
+      == power_through(through, part, unit) + times * power_through(through, other, unit)
+  }
+
+  decreases through.size
+
+  if through.size > 0 {
+    is_linear(through[..through.size - 1], whole, part, times, other)
+  }
+}
+
+proof fn nothing_through(through: [Pivot], reasons: [Factor]) {
+  require every unit: Unit { factor.power_in_all(reasons, unit) == 0 }
+  claim every unit: Unit { power_through(through, reasons, unit) == 0 }
+
+  is_linear(through, reasons, reasons, -1, reasons)
+}
+
+proof fn form_through(through: [Pivot], reason: Factor, source: Factor) {
+  require is_form_of(reason, source), source.power == 1
+  claim every unit: Unit {
+    power_through(through, [reason], unit)
+      == times_in(reason, source) * power_through(through, [source], unit)
+  }
+
+  nothing_through(through, [])
+  is_linear(through, [reason], [], times_in(reason, source), [source])
+}
+
+proof fn none_through(through: [Pivot], reasons: [Factor], unit: Unit) {
+  require every reason in reasons { power_through(through, [reason], unit) == 0 }
+  claim power_through(through, reasons, unit) == 0
+  decreases reasons.size
+
+  if reasons.last() is some(last) {
+    none_through(through, reasons[..reasons.size - 1], unit)
+    is_linear(through, reasons, reasons[..reasons.size - 1], 1, [last])
+  } else {
+    nothing_through(through, reasons)
+  }
+}
+
+proof fn left_is_through(lines: [Pivot], reasons: [Factor], units: Powers) {
+  require has_single_units(lines), factor.has_units(reasons, units)
+  claim every unit: Unit {
+    power_left(lines, units, unit) == power_through(lines, reasons, unit)
+  }
+
+  decreases lines.size
+
+  if lines.size > 0 { left_is_through(lines[..lines.size - 1], reasons, units) }
+}
+
+// Going down a staircase.
+
+proof fn split_units(reasons: [Factor], source: Factor, unit: Unit) {
+  require source.power == 1
+  claim factor.power_in_all(reasons, unit)
+    == factor.power_in_all(without(reasons, source), unit)
+      + times_in_all(reasons, source) * factor.power_in(source, unit)
+  decreases reasons.size
+
+  if reasons.last() is some(last) {
+    split_units(reasons[..reasons.size - 1], source, unit)
+    prove not is_form_of(last, source)
+      or factor.power_in(last, unit) == times_in(last, source) * factor.power_in(source, unit)
+  }
+}
+
+proof fn line_vanishes(through: [Pivot], reason: Factor) {
+  require clears_itself(through), is_from(reason, through)
+  claim every unit: Unit { power_through(through, [reason], unit) == 0 }
+
+  if through.first_where(line => is_form_of(reason, line.source)) is some(line) {
+    form_through(through, reason, line.source)
+  }
+}
+
+// Only the step at `at` has that step's unit.
+proof fn later_lack_unit(through: [Pivot], pivots: [Pivot], at: Int, reason: Factor) {
+  require is_staircase(pivots, through), clears_itself(through), 0 <= at < pivots.size
+  require is_from_later(reason, pivots, at + 1) or is_from(reason, through)
+  claim power_through(through, [reason], pivots[at].unit) == 0
+
+  prove every later in at + 1..pivots.size {
+    if is_form_of(reason, pivots[later].source) {
+      power_through(through, [reason], pivots[at].unit) == 0
+    }
+  } by {
+    form_through(through, reason, pivots[later].source)
+  }
+
+  if is_from(reason, through) { line_vanishes(through, reason) }
+}
+
+proof fn step_down(through: [Pivot], pivots: [Pivot], at: Int, reasons: [Factor]) {
+  require is_staircase(pivots, through), clears_itself(through), 0 <= at < pivots.size
+  require are_from(reasons, pivots, at, through)
+
+  spec pivot = pivots[at]
+  spec rest = without(reasons, pivot.source)
+  claim are_from(rest, pivots, at + 1, through)
+  claim power_through(through, rest, pivot.unit) == 0
+  claim every unit: Unit {
+    power_through(through, reasons, unit)
+      == power_through(through, rest, unit)
+        + times_in_all(reasons, pivot.source) * pivot.units.of(unit)
+  }
+
+  prove are_from(rest, pivots, at + 1, through)
+  prove every reason in rest { power_through(through, [reason], pivot.unit) == 0 } by {
+    later_lack_unit(through, pivots, at, reason)
+  }
+
+  none_through(through, rest, pivot.unit)
+  prove every unit: Unit {
+    factor.power_in_all(reasons, unit)
+      == factor.power_in_all(rest, unit)
+        + times_in_all(reasons, pivot.source) * factor.power_in_all([pivot.source], unit)
+  } by {
+    split_units(reasons, pivot.source, unit)
+  }
+
+  is_linear(through, reasons, rest, times_in_all(reasons, pivot.source), [pivot.source])
+}
+
+// Dividing a product's units by the first `count` steps leaves the units of the rest of it.
+proof fn goes_evenly(
+  through: [Pivot],
+  pivots: [Pivot],
+  count: Int,
+  reasons: [Factor],
+  units: Powers,
+) {
+  require is_staircase(pivots, through), clears_itself(through), 0 <= count <= pivots.size
+  require are_from(reasons, pivots, 0, through)
+  require every unit: Unit { units.of(unit) == power_through(through, reasons, unit) }
+
+  spec rest = without_all(reasons, pivots[..count])
+  claim are_from(rest, pivots, count, through)
+  claim every unit: Unit {
+    power_left(pivots[..count], units, unit) == power_through(through, rest, unit)
+  }
+
+  decreases count
+
+  if count > 0 {
+    goes_evenly(through, pivots, count - 1, reasons, units)
+    (pivot, earlier) = (pivots[count - 1], pivots[..count - 1])
+    before = without_all(reasons, earlier)
+    step_down(through, pivots, count - 1, before)
+    prove pivots[..count][..count - 1] == earlier
+    prove rest == without(before, pivot.source)
+    divides_back(times_in_all(before, pivot.source), pivot.units.of(pivot.unit))
+    prove power_left(earlier, units, pivot.unit) / pivot.units.of(pivot.unit)
+      == times_in_all(before, pivot.source)
+  }
+}
+
+proof fn divides_back(times: Int, step: Int) {
+  require step != 0
+  claim times * step / step == times
+}
+
+proof fn nothing_is_left(through: [Pivot], pivots: [Pivot], reasons: [Factor], units: Powers) {
+  require is_staircase(pivots, through),
+    clears_itself(through),
+    are_from(reasons, pivots, 0, through)
+  require every unit: Unit { units.of(unit) == power_through(through, reasons, unit) }
+  claim every unit: Unit { power_left(pivots, units, unit) == 0 }
+
+  goes_evenly(through, pivots, pivots.size, reasons, units)
+  prove pivots[..pivots.size] == pivots
+  rest = without_all(reasons, pivots)
+  prove every reason in rest {
+    every unit: Unit { power_through(through, [reason], unit) == 0 }
+  } by {
+    line_vanishes(through, reason)
+  }
+
+  prove every unit: Unit { power_through(through, rest, unit) == 0 } by {
+    none_through(through, rest, unit)
+  }
+}
+
+// The table, and a question's facts.
+
+proof fn staircase_clears_itself(lines: [Pivot]) {
+  require is_staircase(lines, []), has_single_units(lines)
+  claim clears_itself(lines)
+
+  prove every line in lines {
+    every unit: Unit { power_through(lines, [line.source], unit) == 0 }
+  } by {
+    nothing_is_left([], lines, [line.source], line.units)
+    left_is_through(lines, [line.source], line.units)
+  }
+}
+
+proof fn table_is_staircase() {
+  claim is_staircase(table_pivots, [])
+    and has_single_units(table_pivots)
+    and clears_itself(table_pivots)
+
+  prove is_table_in_order
+
+  staircase_clears_itself(table_pivots)
+}
+
+proof fn base_of_product(reasons: [Factor], units: Powers) {
+  require factor.has_units(reasons, units)
+  claim every unit: Unit {
+    power_left(table_pivots, units, unit) == power_through(table_pivots, reasons, unit)
+  }
+
+  table_is_staircase()
+  left_is_through(table_pivots, reasons, units)
+}
+
+proof fn sources_are_pivots(known: Knowledge, reason: Factor) {
+  claim is_form_of_any(reason, known.facts) == is_from(reason, known.fact_pivots)
+  claim is_form_of_any(reason, table_lines) == is_from(reason, table_pivots)
+}
+
+proof fn facts_go_evenly(known: Knowledge, reasons: [Factor], units: Powers, base: Powers) {
+  require is_made_of(reasons, known.facts), factor.has_units(reasons, units)
+  require every unit: Unit { base.of(unit) == power_left(table_pivots, units, unit) }
+  claim every unit: Unit { power_left(known.fact_pivots, base, unit) == 0 }
+
+  table_is_staircase()
+  base_of_product(reasons, units)
+  prove every reason in reasons {
+    is_from(reason, known.fact_pivots) or is_from(reason, table_pivots)
+  } by {
+    sources_are_pivots(known, reason)
+  }
+
+  nothing_is_left(table_pivots, known.fact_pivots, reasons, base)
+}
