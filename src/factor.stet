@@ -33,6 +33,9 @@ pub fn Factor.flipped(self) -> Factor {
 // Returns the same fraction with this power in place of its own. A negative power flips it.
 pub fn Factor.with_power(self, power: Int) -> Factor {
   require power != 0
+  claim every unit: Unit {
+    power_in(result, unit) * @power == power_in(self, unit) * power
+  }
 
   if power > 0 { Factor { ..self, power } } else { Factor { ..@flipped(), power: -power } }
 }

@@ -119,15 +119,35 @@ pub fn is_conversion(typed: Factor) -> Bool { base_units_of(typed).is_empty() }
 // Divides `units` by each pivot as many times as it goes, and returns what it divided by.
 fn take_out(edit units: Powers, pivots: [Pivot]) -> List<Factor> {
   claim every unit: Unit { units.of(unit) == power_left(pivots, old units, unit) }
+  claim every reason in result { is_from(reason, pivots) }
+  claim every through: List<Pivot> {
+    if is_staircase(pivots, through) { accounts_for(result, old units, units, through) }
+  }
 
   var used = List<Factor>()
+  prove every through: List<Pivot> { accounts_for(used, units, units, through) } by {
+    nothing_through(through, used)
+  }
+
   for at, pivot in pivots {
     invariant every unit: Unit { units.of(unit) == power_left(pivots[..at], old units, unit) }
 
     power = units.of(pivot.unit) / pivot.units.of(pivot.unit)
     if power == 0 { continue }
     units = units.times(pivot.units, -power)
-    used.push(pivot.source.with_power(power))
+    reason = pivot.source.with_power(power)
+    prove every through: List<Pivot> {
+      if is_staircase(pivots, through) {
+        every unit: Unit {
+          power_through(through, used + [reason], unit)
+            == power_through(through, used, unit) + power * pivot.units.of(unit)
+        }
+      }
+    } by {
+      is_linear(through, used + [reason], used, power, [pivot.source])
+    }
+
+    used.push(reason)
   }
 
   used
@@ -135,6 +155,7 @@ fn take_out(edit units: Powers, pivots: [Pivot]) -> List<Factor> {
 
 // Returns the facts and lines of the table whose product has these units, if there are any.
 pub fn Knowledge.route(self, units: Powers) -> List<Factor>? {
+  claim if result is some(found) { is_made_of(found, @facts) and factor.has_units(found, units) }
   claim every reasons: List<Factor> {
     if is_made_of(reasons, @facts) and factor.has_units(reasons, units) { result is not none }
   }
@@ -152,7 +173,17 @@ pub fn Knowledge.route(self, units: Powers) -> List<Factor>? {
   if not base.is_empty() { return none }
 
   var rest = units.over(factor.units_of(from_facts))
-  from_facts + take_out(edit rest, table_pivots)
+  proof table_is_staircase()
+  proof left_apart(table_pivots, units, rest, from_facts)
+  from_table = take_out(edit rest, table_pivots)
+  prove every unit: Unit { rest.of(unit) == 0 }
+  prove every reason in from_facts + from_table {
+    is_form_of_any(reason, @facts) or is_form_of_any(reason, table_lines)
+  } by {
+    sources_are_pivots(self, reason)
+  }
+
+  from_facts + from_table
 }
 
 // Returns the route that shows that `typed` follows, or none if it doesn't follow.
@@ -161,13 +192,6 @@ pub fn Knowledge.justify(self, typed: Factor) -> List<Factor>? {
 
   reasons = try @route(typed.units())
   if typed.value().compare(factor.value_of(reasons)) != 0 { return none }
-
-  // Nothing is proved about how a route is found, so each one is checked.
-  if not reasons.all(reason => is_among(reason, @facts) or is_among(reason, table_lines))
-      or factor.units_of(reasons) != typed.units() {
-    panic("a route is made of facts and lines of the table, and has the units asked for")
-  }
-
   reasons
 }
 

@@ -58,6 +58,13 @@ spec fn are_from(reasons: [Factor], pivots: [Pivot], first: Int, through: [Pivot
   }
 }
 
+// Dividing `before` by the factors that were used gives `after`.
+spec fn accounts_for(used: [Factor], before: Powers, after: Powers, through: [Pivot]) -> Bool {
+  every unit: Unit {
+    before.of(unit) == after.of(unit) + power_through(through, used, unit)
+  }
+}
+
 // How many times `reason` has `source`, where a flipped one counts against it.
 spec fn times_in(reason: Factor, source: Factor) -> Int {
   if not is_form_of(reason, source) { return 0 }
@@ -141,6 +148,18 @@ proof fn left_is_through(lines: [Pivot], reasons: [Factor], units: Powers) {
   decreases lines.size
 
   if lines.size > 0 { left_is_through(lines[..lines.size - 1], reasons, units) }
+}
+
+proof fn left_apart(lines: [Pivot], whole: Powers, part: Powers, others: [Factor]) {
+  require has_single_units(lines), accounts_for(others, whole, part, [])
+  claim every unit: Unit {
+    power_left(lines, whole, unit)
+      == power_left(lines, part, unit) + power_through(lines, others, unit)
+  }
+
+  decreases lines.size
+
+  if lines.size > 0 { left_apart(lines[..lines.size - 1], whole, part, others) }
 }
 
 // Going down a staircase.
