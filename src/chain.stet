@@ -22,7 +22,7 @@ pub spec fn factors_in(work: Chain) -> [Factor] { work.steps.map(step => step.fa
 
 // Returns false if the factor doesn't follow.
 pub fn Chain.add(edit self, typed: Factor) -> Bool {
-  claim result == (@question.known.justify(typed) is not none)
+  claim result == knowledge.does_follow(typed, @question.known.facts)
   claim identical(@question, old @question)
   claim factors_in(self) == factors_in(old self) + if result { [typed] } else { [] }
 

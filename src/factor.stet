@@ -1,4 +1,6 @@
 // A fraction with units, as it's written, and what a chain of them multiplies out to.
+part proofs/factor
+
 import big
 import ./fraction { Fraction }
 import ./numeral { Numeral }
@@ -105,6 +107,10 @@ pub spec fn numerator_of(factors: [Factor]) -> Int {
 pub spec fn denominator_of(factors: [Factor]) -> Int {
   last = factors.last() else return 1
   denominator_of(factors[..factors.size - 1]) * denominator(last)
+}
+
+pub spec fn have_same_value(one: [Factor], other: [Factor]) -> Bool {
+  numerator_of(one) * denominator_of(other) == numerator_of(other) * denominator_of(one)
 }
 
 pub spec fn power_in(factor: Factor, unit: Unit) -> Int {

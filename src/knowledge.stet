@@ -189,8 +189,15 @@ pub fn Knowledge.route(self, units: Powers) -> List<Factor>? {
 // Returns the route that shows that `typed` follows, or none if it doesn't follow.
 pub fn Knowledge.justify(self, typed: Factor) -> List<Factor>? {
   claim if result is some(reasons) { follows(typed, reasons, @facts) }
+  claim (result is not none) == does_follow(typed, @facts)
 
   reasons = try @route(typed.units())
+  prove every others: List<Factor> {
+    if follows(typed, others, @facts) { follows(typed, reasons, @facts) }
+  } by {
+    any_route_will_do(self, typed, others, reasons)
+  }
+
   if typed.value().compare(factor.value_of(reasons)) != 0 { return none }
   reasons
 }
@@ -219,6 +226,26 @@ pub spec fn is_made_of(reasons: [Factor], facts: [Factor]) -> Bool {
   every reason in reasons {
     is_form_of_any(reason, facts) or is_form_of_any(reason, table_lines)
   }
+}
+
+pub spec fn does_follow(typed: Factor, facts: [Factor]) -> Bool {
+  any reasons: List<Factor> { follows(typed, reasons, facts) }
+}
+
+// Products of the same facts and lines that have the same units have the same value.
+pub proof fn units_decide_value(known: Knowledge, one: [Factor], other: [Factor]) {
+  require is_made_of(one, known.facts), is_made_of(other, known.facts)
+  require every unit: Unit {
+    factor.power_in_all(one, unit) == factor.power_in_all(other, unit)
+  }
+
+  claim factor.have_same_value(one, other)
+
+  ratio = one + factor.all_flipped(other)
+  factor.flip_all(other)
+  factor.join_values(one, factor.all_flipped(other))
+  prove is_made_of(ratio, known.facts)
+  no_units_is_one(known, ratio)
 }
 
 // The reasons are facts or lines of the table, and they multiply out to the same number and the

@@ -58,7 +58,7 @@ pub fn Tutor.new(seed: Int) -> Tutor {
 pub fn Tutor.submit(edit self, line: Str) -> Bool {
   // What's checked and added is the factor that the line reads as, and nothing else ever is.
   claim if parse.factor(line) returns typed {
-    result == (old @stage == :working and (old @work).question.known.justify(typed) is not none)
+    result == should_accept(old self, typed)
       and (not result or factors_in(@work) == factors_in(old @work) + [typed])
   }
 
@@ -85,7 +85,7 @@ pub fn Tutor.submit(edit self, line: Str) -> Bool {
 }
 
 fn Tutor.offer(edit self, typed: Factor) -> Bool {
-  claim result == (old @stage == :working and (old @work).question.known.justify(typed) is not none)
+  claim result == should_accept(old self, typed)
   claim factors_in(@work) == factors_in(old @work) + if result { [typed] } else { [] }
   claim if result { has_judged_last(self) }
 
@@ -106,6 +106,10 @@ fn Tutor.offer(edit self, typed: Factor) -> Bool {
 
   @remark = remark_on_last(@work)
   true
+}
+
+spec fn should_accept(tutor: Tutor, typed: Factor) -> Bool {
+  tutor.stage == :working and knowledge.does_follow(typed, tutor.work.question.known.facts)
 }
 
 // The factor is read from the chain, so the one that's judged is the one that's shown.

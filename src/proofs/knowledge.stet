@@ -1,4 +1,4 @@
-// Why every product of facts and lines has a route.
+// Why every product of facts and lines has a route, and the same value as that route.
 //
 // The lines of the table form a staircase: each has a unit that the later ones lack. So do the
 // facts, once they're seen through the table, which turns them into base units and the lines into
@@ -6,6 +6,8 @@
 // out leaves a product of the later steps. Each lemma that has a `through` serves for both
 // staircases.
 part of knowledge
+
+import big
 
 // The power of `unit` that's left after dividing `units` by each pivot as many times as it goes.
 spec fn power_left(pivots: [Pivot], units: Powers, unit: Unit) -> Int {
@@ -294,6 +296,93 @@ proof fn nothing_is_left(through: [Pivot], pivots: [Pivot], reasons: [Factor], u
   }
 }
 
+// A product with no units has each step as often one way up as the other, so its value is 1.
+
+spec fn is_one(reasons: [Factor]) -> Bool {
+  factor.numerator_of(reasons) == factor.denominator_of(reasons)
+}
+
+spec fn times_upright(reasons: [Factor], source: Factor) -> Int {
+  claim result >= 0
+
+  reasons.sum(reason => max(times_in(reason, source), 0))
+}
+
+spec fn times_flipped(reasons: [Factor], source: Factor) -> Int {
+  claim result >= 0
+
+  reasons.sum(reason => max(-times_in(reason, source), 0))
+}
+
+proof fn split_value(reasons: [Factor], source: Factor) {
+  require source.power == 1
+
+  spec rest = without(reasons, source)
+  spec top = factor.numerator(source)
+  spec bottom = factor.denominator(source)
+  spec upright = times_upright(reasons, source)
+  spec flipped = times_flipped(reasons, source)
+  claim times_in_all(reasons, source) == upright - flipped
+  claim factor.numerator_of(reasons)
+    == factor.numerator_of(rest) * big.power(top, upright) * big.power(bottom, flipped)
+  claim factor.denominator_of(reasons)
+    == factor.denominator_of(rest) * big.power(bottom, upright) * big.power(top, flipped)
+
+  decreases reasons.size
+
+  if reasons.last() is some(last) {
+    earlier = reasons[..reasons.size - 1]
+    split_value(earlier, source)
+    factor.value_of_power(last, source)
+    if times_in(last, source) > 0 {
+      prove rest == without(earlier, source)
+      prove upright == times_upright(earlier, source) + last.power
+        and flipped == times_flipped(earlier, source)
+      big.exponents_add(top, times_upright(earlier, source), last.power)
+      big.exponents_add(bottom, times_upright(earlier, source), last.power)
+    } else if times_in(last, source) < 0 {
+      prove rest == without(earlier, source)
+      prove upright == times_upright(earlier, source)
+        and flipped == times_flipped(earlier, source) + last.power
+      big.exponents_add(top, times_flipped(earlier, source), last.power)
+      big.exponents_add(bottom, times_flipped(earlier, source), last.power)
+    } else {
+      prove rest == without(earlier, source) + [last]
+      prove upright == times_upright(earlier, source) and flipped == times_flipped(earlier, source)
+    }
+  }
+}
+
+proof fn cancels_out(through: [Pivot], pivots: [Pivot], count: Int, reasons: [Factor]) {
+  require is_staircase(pivots, through), clears_itself(through), 0 <= count <= pivots.size
+  require are_from(reasons, pivots, 0, through)
+  require every unit: Unit { factor.power_in_all(reasons, unit) == 0 }
+
+  spec rest = without_all(reasons, pivots[..count])
+  claim are_from(rest, pivots, count, through)
+  claim every unit: Unit { factor.power_in_all(rest, unit) == 0 }
+  claim is_one(reasons) or not is_one(rest)
+
+  decreases count
+
+  if count > 0 {
+    cancels_out(through, pivots, count - 1, reasons)
+    (pivot, earlier) = (pivots[count - 1], pivots[..count - 1])
+    before = without_all(reasons, earlier)
+    step_down(through, pivots, count - 1, before)
+    nothing_through(through, before)
+    prove pivots[..count][..count - 1] == earlier
+    prove rest == without(before, pivot.source)
+    prove times_in_all(before, pivot.source) * pivot.units.of(pivot.unit) == 0
+    prove times_in_all(before, pivot.source) == 0
+    prove every unit: Unit { factor.power_in_all(rest, unit) == 0 } by {
+      split_units(before, pivot.source, unit)
+    }
+
+    prove is_one(before) or not is_one(rest) by { split_value(before, pivot.source) }
+  }
+}
+
 // The table, and a question's facts.
 
 proof fn staircase_clears_itself(lines: [Pivot]) {
@@ -347,4 +436,34 @@ proof fn facts_go_evenly(known: Knowledge, reasons: [Factor], units: Powers, bas
   }
 
   nothing_is_left(table_pivots, known.fact_pivots, reasons, base)
+}
+
+proof fn no_units_is_one(known: Knowledge, reasons: [Factor]) {
+  require is_made_of(reasons, known.facts)
+  require every unit: Unit { factor.power_in_all(reasons, unit) == 0 }
+  claim is_one(reasons)
+
+  table_is_staircase()
+  prove every reason in reasons {
+    is_from(reason, known.fact_pivots) or is_from(reason, table_pivots)
+  } by {
+    sources_are_pivots(known, reason)
+  }
+
+  cancels_out(table_pivots, known.fact_pivots, known.fact_pivots.size, reasons)
+  lines = without_all(reasons, known.fact_pivots[..known.fact_pivots.size])
+  cancels_out([], table_pivots, table_pivots.size, lines)
+  prove without_all(lines, table_pivots[..table_pivots.size]).is_empty()
+}
+
+proof fn any_route_will_do(known: Knowledge, typed: Factor, one: [Factor], other: [Factor]) {
+  require follows(typed, one, known.facts), is_made_of(other, known.facts)
+  require every unit: Unit {
+    factor.power_in(typed, unit) == factor.power_in_all(other, unit)
+  }
+
+  claim follows(typed, other, known.facts)
+
+  units_decide_value(known, one, other)
+  factor.same_value_carries([typed], one, other)
 }

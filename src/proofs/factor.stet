@@ -1,0 +1,56 @@
+// Lemmas about products of factors.
+part of factor
+
+pub spec fn all_flipped(factors: [Factor]) -> [Factor] {
+  factors.map(factor => Factor { top: factor.bottom, bottom: factor.top, power: factor.power })
+}
+
+pub proof fn is_positive(factors: [Factor]) {
+  claim numerator_of(factors) > 0 and denominator_of(factors) > 0
+  decreases factors.size
+
+  if factors.size > 0 { is_positive(factors[..factors.size - 1]) }
+}
+
+pub proof fn join_values(first: [Factor], second: [Factor]) {
+  claim numerator_of(first + second) == numerator_of(first) * numerator_of(second)
+  claim denominator_of(first + second) == denominator_of(first) * denominator_of(second)
+  decreases second.size
+
+  if second.size > 0 { join_values(first, second[..second.size - 1]) }
+}
+
+pub proof fn flip_all(factors: [Factor]) {
+  claim numerator_of(all_flipped(factors)) == denominator_of(factors)
+  claim denominator_of(all_flipped(factors)) == numerator_of(factors)
+  claim every unit: Unit {
+    power_in_all(all_flipped(factors), unit) == -power_in_all(factors, unit)
+  }
+
+  decreases factors.size
+
+  if factors.size > 0 { flip_all(factors[..factors.size - 1]) }
+}
+
+pub proof fn same_value_carries(first: [Factor], middle: [Factor], last: [Factor]) {
+  require have_same_value(first, middle), have_same_value(middle, last)
+  claim have_same_value(first, last)
+
+  is_positive(middle)
+  prove numerator_of(first) * denominator_of(last) * denominator_of(middle)
+    == numerator_of(last) * denominator_of(first) * denominator_of(middle)
+}
+
+// Raising a factor raises its top and its bottom.
+pub proof fn value_of_power(raised: Factor, plain: Factor) {
+  require plain.power == 1
+  claim if raised.top == plain.top and raised.bottom == plain.bottom {
+    numerator(raised) == big.power(numerator(plain), raised.power)
+      and denominator(raised) == big.power(denominator(plain), raised.power)
+  }
+
+  claim if raised.top == plain.bottom and raised.bottom == plain.top {
+    numerator(raised) == big.power(denominator(plain), raised.power)
+      and denominator(raised) == big.power(numerator(plain), raised.power)
+  }
+}
