@@ -16,13 +16,13 @@ pub type Advice =
 // `before` is the chain's units before `typed` was added.
 pub fn assess(typed: Factor, before: Powers, asked: Question) -> Advice {
   // When only one way up of a conversion cancels anything, the other is upside down, and never it.
-  claim if knowledge.is_conversion(typed)
+  claim if knowledge.does_follow(typed, [])
       and cancels_any(typed, before) != cancels_any(typed.flipped(), before) {
     (result == :upside_down) == cancels_any(typed.flipped(), before)
   }
 
   // Nor is the only way up that gets rid of a unit, which draws no warning if it brings in none.
-  claim if knowledge.is_conversion(typed)
+  claim if knowledge.does_follow(typed, [])
       and removes_any(typed, before)
       and not removes_any(typed.flipped(), before) {
     result != :upside_down and (result == :on_track or brings_in_any(typed, before))

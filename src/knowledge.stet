@@ -114,7 +114,30 @@ pub fn in_base_units(units: Powers) -> Powers {
 }
 
 // Returns true if a factor that follows does so from the table alone, with none of the facts.
-pub fn is_conversion(typed: Factor) -> Bool { base_units_of(typed).is_empty() }
+pub fn is_conversion(typed: Factor) -> Bool {
+  claim every known: Knowledge {
+    if does_follow(typed, known.facts) { result == does_follow(typed, []) }
+  }
+
+  claim if does_follow(typed, []) { result }
+
+  base = base_units_of(typed)
+  prove every reasons: List<Factor> {
+    if follows(typed, reasons, []) { base.is_empty() }
+  } by {
+    lines_have_no_base(typed, reasons)
+  }
+
+  prove every known: Knowledge {
+    every reasons: List<Factor> {
+      if follows(typed, reasons, known.facts) and base.is_empty() { does_follow(typed, []) }
+    }
+  } by {
+    facts_cancel(known, typed, reasons)
+  }
+
+  base.is_empty()
+}
 
 // Divides `units` by each pivot as many times as it goes, and returns what it divided by.
 fn take_out(edit units: Powers, pivots: [Pivot]) -> List<Factor> {

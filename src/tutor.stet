@@ -115,7 +115,7 @@ spec fn should_accept(tutor: Tutor, typed: Factor) -> Bool {
 // The factor is read from the chain, so the one that's judged is the one that's shown.
 fn remark_on_last(work: Chain) -> Remark {
   require not work.steps.is_empty()
-  claim if knowledge.is_conversion(work.last_factor()) {
+  claim if knowledge.does_follow(work.last_factor(), []) {
     agrees_with_cancelling(result, work.last_factor(), work.units_before_last())
   }
 

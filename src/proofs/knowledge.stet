@@ -86,6 +86,8 @@ spec fn without(reasons: [Factor], source: Factor) -> [Factor] {
 }
 
 spec fn without_all(reasons: [Factor], pivots: [Pivot]) -> [Factor] {
+  claim result.size <= reasons.size
+
   last = pivots.last() else return reasons
   without(without_all(reasons, pivots[..pivots.size - 1]), last.source)
 }
@@ -296,7 +298,8 @@ proof fn nothing_is_left(through: [Pivot], pivots: [Pivot], reasons: [Factor], u
   }
 }
 
-// A product with no units has each step as often one way up as the other, so its value is 1.
+// If nothing of a product is seen through the table, it has each step as often one way up as the
+// other, so they can all be left out.
 
 spec fn is_one(reasons: [Factor]) -> Bool {
   factor.numerator_of(reasons) == factor.denominator_of(reasons)
@@ -356,12 +359,15 @@ proof fn split_value(reasons: [Factor], source: Factor) {
 proof fn cancels_out(through: [Pivot], pivots: [Pivot], count: Int, reasons: [Factor]) {
   require is_staircase(pivots, through), clears_itself(through), 0 <= count <= pivots.size
   require are_from(reasons, pivots, 0, through)
-  require every unit: Unit { factor.power_in_all(reasons, unit) == 0 }
+  require every unit: Unit { power_through(through, reasons, unit) == 0 }
 
   spec rest = without_all(reasons, pivots[..count])
   claim are_from(rest, pivots, count, through)
-  claim every unit: Unit { factor.power_in_all(rest, unit) == 0 }
-  claim is_one(reasons) or not is_one(rest)
+  claim every unit: Unit {
+    factor.power_in_all(rest, unit) == factor.power_in_all(reasons, unit)
+  }
+
+  claim factor.have_same_value(reasons, rest)
 
   decreases count
 
@@ -370,16 +376,19 @@ proof fn cancels_out(through: [Pivot], pivots: [Pivot], count: Int, reasons: [Fa
     (pivot, earlier) = (pivots[count - 1], pivots[..count - 1])
     before = without_all(reasons, earlier)
     step_down(through, pivots, count - 1, before)
-    nothing_through(through, before)
+    is_linear(through, before, reasons, 0, reasons)
     prove pivots[..count][..count - 1] == earlier
     prove rest == without(before, pivot.source)
     prove times_in_all(before, pivot.source) * pivot.units.of(pivot.unit) == 0
     prove times_in_all(before, pivot.source) == 0
-    prove every unit: Unit { factor.power_in_all(rest, unit) == 0 } by {
+    prove every unit: Unit {
+      factor.power_in_all(rest, unit) == factor.power_in_all(before, unit)
+    } by {
       split_units(before, pivot.source, unit)
     }
 
-    prove is_one(before) or not is_one(rest) by { split_value(before, pivot.source) }
+    prove factor.have_same_value(before, rest) by { split_value(before, pivot.source) }
+    factor.same_value_carries(reasons, before, rest)
   }
 }
 
@@ -417,6 +426,12 @@ proof fn base_of_product(reasons: [Factor], units: Powers) {
   left_is_through(table_pivots, reasons, units)
 }
 
+proof fn lines_are_pivots() {
+  claim every reason: Factor {
+    is_form_of_any(reason, table_lines) == is_from(reason, table_pivots)
+  }
+}
+
 proof fn sources_are_pivots(known: Knowledge, reason: Factor) {
   claim is_form_of_any(reason, known.facts) == is_from(reason, known.fact_pivots)
   claim is_form_of_any(reason, table_lines) == is_from(reason, table_pivots)
@@ -450,10 +465,12 @@ proof fn no_units_is_one(known: Knowledge, reasons: [Factor]) {
     sources_are_pivots(known, reason)
   }
 
+  nothing_through(table_pivots, reasons)
   cancels_out(table_pivots, known.fact_pivots, known.fact_pivots.size, reasons)
   lines = without_all(reasons, known.fact_pivots[..known.fact_pivots.size])
   cancels_out([], table_pivots, table_pivots.size, lines)
   prove without_all(lines, table_pivots[..table_pivots.size]).is_empty()
+  factor.same_value_carries(reasons, lines, [])
 }
 
 proof fn any_route_will_do(known: Knowledge, typed: Factor, one: [Factor], other: [Factor]) {
@@ -466,4 +483,44 @@ proof fn any_route_will_do(known: Knowledge, typed: Factor, one: [Factor], other
 
   units_decide_value(known, one, other)
   factor.same_value_carries([typed], one, other)
+}
+
+proof fn lines_have_no_base(typed: Factor, reasons: [Factor]) {
+  require follows(typed, reasons, [])
+  claim every unit: Unit { power_through(table_pivots, [typed], unit) == 0 }
+
+  table_is_staircase()
+  lines_are_pivots()
+  prove every reason in reasons {
+    every unit: Unit { power_through(table_pivots, [reason], unit) == 0 }
+  } by {
+    line_vanishes(table_pivots, reason)
+  }
+
+  prove every unit: Unit { power_through(table_pivots, reasons, unit) == 0 } by {
+    none_through(table_pivots, reasons, unit)
+  }
+
+  is_linear(table_pivots, [typed], reasons, 0, reasons)
+}
+
+proof fn facts_cancel(known: Knowledge, typed: Factor, reasons: List<Factor>) {
+  require follows(typed, reasons, known.facts), reasons.size <= Size.max_items()
+  require every unit: Unit { power_through(table_pivots, [typed], unit) == 0 }
+  claim does_follow(typed, [])
+
+  table_is_staircase()
+  lines_are_pivots()
+  prove every reason in reasons {
+    is_from(reason, known.fact_pivots) or is_from(reason, table_pivots)
+  } by {
+    sources_are_pivots(known, reason)
+  }
+
+  is_linear(table_pivots, reasons, [typed], 0, reasons)
+  cancels_out(table_pivots, known.fact_pivots, known.fact_pivots.size, reasons)
+  lines = without_all(reasons, known.fact_pivots[..known.fact_pivots.size])
+  factor.same_value_carries([typed], reasons, lines)
+  prove lines.size <= reasons.size
+  prove follows(typed, lines, [])
 }
