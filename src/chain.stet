@@ -1,4 +1,6 @@
 // A student's chain of factors for one question. Its fields can change only here.
+part proofs/chain
+
 import ./factor { Factor }
 import ./fraction { Fraction }
 import ./knowledge
@@ -146,7 +148,7 @@ fn cancelled_by(added: Powers, units: Powers) -> Int {
 
 // The tutor's own solution, which goes through the same checks as a student's.
 pub fn short_chain(asked: Question) -> Chain {
-  claim result.is_finished()
+  claim result.is_finished() and identical(result.question, asked)
 
   var short = Chain.new(asked)
   for next in short.way_to_finish() {
@@ -160,10 +162,20 @@ pub fn short_chain(asked: Question) -> Chain {
 // The exact answer of a finished chain.
 pub fn Chain.answer(self) -> Fraction {
   require @is_finished()
-  claim result == @value()
-  claim fraction.is_same_number(result, short_chain(@question).value())
 
-  value = @value()
-  if value.compare(short_chain(@question).value()) != 0 { panic("all valid chains agree") }
-  value
+  // Every finished chain for the question has this answer.
+  claim every other: Chain {
+    if identical(other.question, @question) and has_target_units(other) {
+      is_product_of(result, [@question.start] + factors_in(other))
+    }
+  } by {
+    finished_chains_agree(self, other)
+  }
+
+  @value()
+}
+
+spec fn is_product_of(value: Fraction, factors: [Factor]) -> Bool {
+  value.top.value() * factor.denominator_of(factors)
+    == factor.numerator_of(factors) * value.bottom.value()
 }

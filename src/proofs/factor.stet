@@ -41,6 +41,19 @@ pub proof fn same_value_carries(first: [Factor], middle: [Factor], last: [Factor
     == numerator_of(last) * denominator_of(first) * denominator_of(middle)
 }
 
+pub proof fn same_values_multiply(
+  first: [Factor],
+  like_first: [Factor],
+  second: [Factor],
+  like_second: [Factor],
+) {
+  require have_same_value(first, like_first), have_same_value(second, like_second)
+  claim have_same_value(first + second, like_first + like_second)
+
+  join_values(first, second)
+  join_values(like_first, like_second)
+}
+
 // Raising a factor raises its top and its bottom.
 pub proof fn value_of_power(raised: Factor, plain: Factor) {
   require plain.power == 1
