@@ -255,6 +255,21 @@ pub spec fn does_follow(typed: Factor, facts: [Factor]) -> Bool {
   any reasons: List<Factor> { follows(typed, reasons, facts) }
 }
 
+// A factor that follows does so either way up.
+pub proof fn flipped_follows(typed: Factor, flipped: Factor, facts: [Factor]) {
+  require does_follow(typed, facts)
+  require flipped == Factor { top: typed.bottom, bottom: typed.top, power: typed.power }
+  claim does_follow(flipped, facts)
+
+  prove every reasons: List<Factor> {
+    if follows(typed, reasons, facts) {
+      follows(flipped, factor.all_flipped(reasons), facts) and does_follow(flipped, facts)
+    }
+  } by {
+    factor.flip_all(reasons)
+  }
+}
+
 // Products of the same facts and lines that have the same units have the same value.
 pub proof fn units_decide_value(known: Knowledge, one: [Factor], other: [Factor]) {
   require is_made_of(one, known.facts), is_made_of(other, known.facts)

@@ -151,6 +151,7 @@ pub fn Tutor.take_back(edit self) -> Factor? {
   claim factors_in(@work)
     == if result is none { factors_in(old @work) } else { all_but_last(factors_in(old @work)) }
   claim @stage == old @stage
+  claim if result is some(last) { should_accept(self, last) }
 
   if @stage != :working { return none }
   last = try @work.take_back()
@@ -167,36 +168,45 @@ pub fn Tutor.flip_last(edit self) {
 
   claim last_to_change(old self) is none or has_judged_last(self)
 
-  if @take_back() is some(last) { @put_back(last.flipped()) }
+  last = @take_back() else return
+  proof knowledge.flipped_follows(last, last.flipped(), @work.question.known.facts)
+  @put_back(last.flipped())
 }
 
 // Squares the last factor, then cubes it, and then leaves it plain again.
 pub fn Tutor.raise_last(edit self) {
-  claim factors_in(@work) == match last_to_change(old self) {
-    some(last) => all_but_last(factors_in(old @work)) + [
-      Factor {
-        ..last,
-        power: match last.power {
-          1 => 2
-          2 => 3
-          else => 1
-        },
-      },
-    ]
-    none => factors_in(old @work)
+  claim if last_to_change(old self) is some(last) and should_accept(old self, raised(last)) {
+    factors_in(@work) == all_but_last(factors_in(old @work)) + [raised(last)]
+      and has_judged_last(self)
+  } else {
+    factors_in(@work) == factors_in(old @work)
   }
 
-  claim last_to_change(old self) is none or has_judged_last(self)
+  last = @take_back() else return
+  power = if last.power < 3 { last.power + 1 } else { 1 }
+  if @offer(last.with_power(power)) { return }
 
-  if @take_back() is some(last) {
-    @put_back(last.with_power(if last.power < 3 { last.power + 1 } else { 1 }))
+  // A square can follow where its root doesn't, if a fact is an area.
+  @put_back(last)
+  @remark = Remark { tone: :refusal, text: "That factor wouldn't follow with the power {power}." }
+}
+
+spec fn raised(last: Factor) -> Factor {
+  Factor {
+    ..last,
+    power: match last.power {
+      1 => 2
+      2 => 3
+      else => 1
+    },
   }
 }
 
 fn Tutor.put_back(edit self, changed: Factor) {
-  if not @offer(changed) {
-    panic("a true factor is true either way up, and to any power")
-  }
+  proved require should_accept(self, changed)
+  claim factors_in(@work) == factors_in(old @work) + [changed] and has_judged_last(self)
+
+  _ = @offer(changed)
 }
 
 // The factor that can be taken back, flipped or raised. The starting amount never can.

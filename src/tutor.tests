@@ -46,6 +46,18 @@ test "raising a factor three times leaves it as it was" {
   }
 }
 
+// 4 L per 100 km is an area, and the square of 0.2 mm. That length doesn't follow, nor does its
+// cube.
+test "a squared factor stays as it is if its cube doesn't follow" {
+  asked = question.Question(:road_trip, "", "120 km", "L", [("Fuel used", "4.0 L / 100 km")])
+  var tutor = Tutor { ..Tutor.new(1), work: Chain.new(asked) }
+  expect tutor.submit("(1 / 0.2 mm)^2")
+
+  tutor.raise_last()
+  expect tutor.work.steps.map(step => step.factor.text()) == ["(1 / 0.2 mm)²"]
+  expect tutor.remark.tone == :refusal
+}
+
 test "following the hints finishes a chain that went astray" {
   var tutor = on_gold_leaf()
   for typed in ["19.3 g / cm^3", "(12 in / ft)^2", "24 h / day"] { expect tutor.submit(typed) }
