@@ -1,9 +1,11 @@
 // Draws a chain as stacked fractions, with the units that cancel struck out in color.
+import big
 import extra/tui { Color, Run, Style }
-import ./cancel { Mark }
+import ./cancel { Mark, Marks }
 import ./factor { Factor, Side }
 import ./numeral
 import ./powers { Power, Powers, Term }
+import ./spelling
 import ./units { Unit }
 
 pub type Line = List<Run>
@@ -28,14 +30,23 @@ const palette: List<Color> = [
 ]
 
 pub fn chain_blocks(chain: [Factor]) -> List<Block> {
+  claim result.size == chain.size
+  claim every at, marks in cancel.marks_by_factor(chain) { draws(result[at], chain[at], marks) }
+
   var seen = List<Unit>(), blocks = List<Block>()
-  for at, marks in cancel.marks_by_factor(chain) {
+  by_factor = cancel.marks_by_factor(chain)
+  for at, marks in by_factor {
+    invariant blocks.size == at
+      and every done, block in blocks { draws(block, chain[done], by_factor[done]) }
+
     link = chain[at]
     for mark in marks.above + marks.below { seen.push_unique(mark.unit) }
 
     top = side_line(link.top, link.power, marks.above, seen)
     bottom = side_line(link.bottom, link.power, marks.below, seen)
     block = if link.bottom == Side {} { Block { middle: top } } else { stacked(top, "─", bottom) }
+    prove link.bottom != Side {} or marks.below.is_empty()
+    prove draws(block, link, marks)
     blocks.push(if at == 0 { block } else { after_sign("×", block) })
   }
 
@@ -99,9 +110,13 @@ pub fn unit_table(columns: Size) -> List<Line> {
 }
 
 fn side_line(side: Side, power: Power, marks: [Mark], seen: [Unit]) -> Line {
+  claim units_on(result) == units_to_draw(side, marks)
+
   var line: Line = [Run { text: number_text(side, power) }]
   is_plural = not side.number.is_one()
-  for mark in marks {
+  for at, mark in marks {
+    invariant units_on(line) == units_to_draw(side, marks[..at])
+
     if Power.of(mark.struck) is some(struck) {
       order = seen.find(mark.unit) else panic("the unit has been seen")
       style = Style { color: palette[order % palette.size], strike: true }
@@ -135,6 +150,8 @@ fn raised_text(side: Side, power: Power) -> Text {
 }
 
 fn stacked(top: Line, stroke: Str, bottom: Line) -> Block {
+  claim units_above(result) == units_on(top) and units_on(result.bottom) == units_on(bottom)
+
   width = max(tui.row_width(top), tui.row_width(bottom))
   Block {
     top: centered(top, width),
@@ -146,6 +163,9 @@ fn stacked(top: Line, stroke: Str, bottom: Line) -> Block {
 fn centered(line: Line, width: Size) -> Line { [spaces((width - tui.row_width(line)) / 2)] + line }
 
 fn after_sign(sign: Str, block: Block) -> Block {
+  claim units_above(result) == units_above(block)
+    and units_on(result.bottom) == units_on(block.bottom)
+
   Block {
     top: [spaces(2)] + block.top,
     middle: [Run { text: "{sign} ", style: faint }] + block.middle,
@@ -154,3 +174,37 @@ fn after_sign(sign: Str, block: Block) -> Block {
 }
 
 fn spaces(count: Size) -> Run { Run { text: " ".repeat(count) } }
+
+// The units that a line has, in order: those that are struck out, and those that are left in bold.
+
+spec data DrawnUnit { text: List<u8>, is_struck: Bool }
+
+spec fn units_on(line: [Run]) -> [DrawnUnit] {
+  line
+    .filter(run => run.style.strike or run.style.bold)
+    .map(run => DrawnUnit { text: run.text.bytes, is_struck: run.style.strike })
+}
+
+spec fn units_for(mark: Mark, is_plural: Bool) -> [DrawnUnit] {
+  struck = DrawnUnit {
+    text: spelling.raised_unit(mark.unit, mark.struck, is_plural),
+    is_struck: true,
+  }
+
+  left = DrawnUnit { text: spelling.raised_unit(mark.unit, mark.left, is_plural), is_struck: false }
+  (if mark.struck > 0 { [struck] } else { [] }) + if mark.left > 0 { [left] } else { [] }
+}
+
+spec fn units_to_draw(side: Side, marks: [Mark]) -> [DrawnUnit] {
+  is_plural = side.number.digits.value() * big.power(10, side.number.exponent)
+    != big.power(10, -side.number.exponent)
+  marks.flat_map(mark => units_for(mark, is_plural))
+}
+
+// A factor with nothing below its bar is drawn on the middle line.
+spec fn units_above(block: Block) -> [DrawnUnit] { units_on(block.top) + units_on(block.middle) }
+
+spec fn draws(block: Block, link: Factor, marks: Marks) -> Bool {
+  units_above(block) == units_to_draw(link.top, marks.above)
+    and units_on(block.bottom) == units_to_draw(link.bottom, marks.below)
+}

@@ -1,5 +1,6 @@
 // A product of units such as g/cm³, kept as the power of each unit.
 import ./numeral
+import ./spelling
 import ./units { Unit }
 
 pub type Power = Int where it >= 1
@@ -71,6 +72,8 @@ pub fn Powers.text(self) -> Text {
 }
 
 pub fn Term.text(self, is_plural: Bool = false) -> Text {
+  claim result == spelling.raised_unit(@unit, @power, is_plural)
+
   name = if is_plural { @unit.plural } else { @unit.symbol }
   if @power == 1 { "{name}" } else { "{name}{numeral.superscript(@power)}" }
 }

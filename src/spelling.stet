@@ -1,8 +1,9 @@
-// What a reader takes a written number to mean. Only claims use this, and it shares no code with
-// what writes numbers.
+// What a reader takes a written number or unit to mean. Only claims use this, and it shares no code
+// with what writes them.
 import big
 import ./fraction { Fraction }
 import ./numeral { Numeral }
+import ./units { Unit }
 
 // The text has exactly this value, as a decimal or as one whole number over another.
 pub spec fn is_exactly(text: [u8], number: Fraction) -> Bool {
@@ -70,6 +71,12 @@ pub spec fn is_shortened(text: [u8], whole: Int) -> Bool {
   any zeros in 0..decimal(whole.abs()).size {
     whole % big.power(10, zeros) == 0 and is_scientific(text, whole / big.power(10, zeros), zeros)
   }
+}
+
+// As in "cm³" and "beats".
+pub spec fn raised_unit(unit: Unit, power: Int, is_plural: Bool) -> [u8] {
+  name = if is_plural { unit.plural } else { unit.symbol }
+  if power == 1 { name.bytes } else { name.bytes + raised(power) }
 }
 
 // As "⁻⁷" is, for -7.
