@@ -230,7 +230,11 @@ fn read_decimal(edit scanner: Scanner) -> Numeral {
 }
 
 fn within_limits(take number: Numeral) -> Numeral {
-  if number.digits.decimal().size > max_digits or number.exponent.abs() > max_exponent {
+  // Digits after the point lower the exponent, but 1.5e-99 still has a power of ten that's allowed.
+  size = number.digits.decimal().size
+  if size > max_digits
+      or number.exponent > max_exponent
+      or number.exponent + size - 1 < -max_exponent {
     fail Typo.too_many_digits
   }
 

@@ -52,6 +52,11 @@ test "numbers that would take too long are refused" {
   expect factor("7".repeat(100)) fails :too_many_digits
 }
 
+test "digits after the point don't count against the power of ten" {
+  expect reread("1.5e-99 m") == "1.5×10⁻⁹⁹ m"
+  expect factor(each("1e-100", "1.5e-100", "1e-99*0.1")) fails :too_many_digits
+}
+
 test "any text is read or refused" (text: Text) {
   _ = factor(text) catch _ {}
 }
@@ -67,4 +72,48 @@ test "whatever is read can be read again from its text" (choices: [u8; 7], count
   first = factor(typed) catch _ { return }
   second = factor(first.text())
   expect second.value().compare(first.value()) == 0 and second.units() == first.units()
+}
+
+// Factors that are written out here by hand, in each notation, up to the limits on what's typed.
+
+type Digits = u64 where it > 0
+type Places = Int where 0 <= it <= 19
+type Tens = Int where -99 <= it <= 99
+type TypedPower = Int where 1 <= it <= 9
+type Notation = letter_e | times_ten | raised
+
+data Amount { digits: Digits, places: Places, tens: Tens, unit: Unit, power: TypedPower }
+
+// At least one digit comes before the point.
+fn Amount.places_used(self) -> Int { min(@places, "{@digits}".size - 1) }
+
+fn Amount.typed(self, notation: Notation) -> Text {
+  written = "{@digits}"
+  point = written.size - @places_used()
+  number = if point == written.size { written } else { "{written[..point]}.{written[point..]}" }
+  match notation {
+    :letter_e => "{number}e{@tens} {@unit.symbol}{@power}"
+    :times_ten => "{number} x 10^{@tens} {@unit.plural}^{@power}"
+    :raised => "{number}×10{numeral.superscript(@tens)} {@unit.symbol}{numeral.superscript(@power)}"
+  }
+}
+
+fn Amount.side(self) -> Side {
+  Side {
+    number: Numeral { digits: Nat.from_u64(@digits), exponent: @tens - @places_used() },
+    terms: [Term { unit: @unit, power: @power }],
+  }
+}
+
+test "a factor is read as what was typed" (
+  top: Amount,
+  bottom: Amount,
+  power: TypedPower,
+  notation: Notation,
+) {
+  meant = Factor { top: top.side(), bottom: bottom.side(), power }
+  expect factor("({top.typed(notation)} / {bottom.typed(notation)})^{power}") == meant
+
+  again = factor(meant.text())
+  expect again.value().compare(meant.value()) == 0 and again.units() == meant.units()
 }
