@@ -1,5 +1,6 @@
 // A Session runs the view with no terminal.
 import ./fraction { Fraction }
+import ./numeral
 import ./question
 import ./units { Unit }
 
@@ -263,4 +264,73 @@ test "whatever is pressed, credit is the number of chains that were finished" (c
     if app.tutor.work.is_finished() { finished.add(app.tutor.question_number) }
     expect app.tutor.credit == finished.size
   }
+}
+
+// The keys against a plain list of the factors, on the gold leaf. None of these can finish it.
+
+table Typed | top: Str | bottom: Str | is_true: Bool {
+  density   | "1 cm³"  | "19.3 g"    | true
+  length    | "1 m"    | "100 cm"    | true
+  time      | "60 s"   | "1 min"     | true
+  swapped   | "100 m"  | "1 cm"      | false
+}
+
+type Key = enter(Typed) | flip | raise | drop | retype | hint
+data Entry { top: Text, bottom: Text, power: Int }
+
+fn Entry.text(self) -> Text {
+  fraction = "{@top} / {@bottom}"
+  [fraction, "({fraction})²", "({fraction})³"][@power - 1]
+}
+
+fn Key.presses(self) -> Text {
+  clear = "\x15"
+  match self {
+    :enter(typed) => "{typed.top} / {typed.bottom}\r{clear}"
+    :flip => down
+    :raise => "^"
+    :drop => up + clear
+    :retype => up + "\r"
+    :hint => "?"
+  }
+}
+
+fn press_in_model(edit model: List<Entry>, key: Key) {
+  match key {
+    :enter(typed) => if typed.is_true {
+      model.push(Entry { top: typed.top, bottom: typed.bottom, power: 1 })
+    }
+    :flip => if model.pop() is some(last) {
+      model.push(Entry { ..last, top: last.bottom, bottom: last.top })
+    }
+    :raise => if model.pop() is some(last) {
+      model.push(Entry { ..last, power: last.power % 3 + 1 })
+    }
+    :drop => _ = model.pop()
+    :retype | :hint => {}
+  }
+}
+
+test "the keys change the chain as they would a plain list" (keys: [Key; 12]) {
+  var app = App.new(seed), session = ui.Session.new((200, 24)), model = List<Entry>()
+  for key in keys {
+    session.send_keys(key.presses())
+    frame = session.render((edit provider) => with ui.View = edit provider { show(edit app) })
+    press_in_model(edit model, key)
+
+    work = app.tutor.work
+    expect work.steps.map(step => step.factor.text()) == model.map(entry => entry.text())
+    expect frame.text().contains(
+      "Units left {work.units().text()}   Still needed {work.still_needed().text()}   Exact value {numeral.exact_text(work.value())}"
+    )
+
+    // The first line has the title, which is struck out too.
+    drawn =
+      drawing.chain_blocks(work.links()).flat_map(block => block.top + block.middle + block.bottom)
+    expect struck_in(frame.runs()[1..].flat_map(line => line)) == struck_in(drawn)
+  }
+}
+
+fn struck_in(runs: [Run]) -> List<Text> {
+  runs.filter(run => run.style.strike).map(run => run.text).sorted()
 }
