@@ -26,6 +26,31 @@ test "units that cancel share a color, and the rest are bold" {
   expect lines[0].filter(run => run.style.bold).map(run => run.text) == ["cm", "m²"]
 }
 
+test "eight units that cancel have eight colors" {
+  units = "m cm g kg s min J mol"
+  colors = struck(drawn([units, "1 / {units}"])[1]).map(((_, color)) => color)
+  expect colors.size == 8 and colors.all(color => colors.count(other => other == color) == 1)
+}
+
+type Few = Int where 1 <= it <= 3
+
+test "a factor reads back from its drawing, with its power on each part" (
+  above: Few,
+  below: Few,
+  power: Few,
+) {
+  (top, bottom) = (each("1", "2.54", "5,280"), each("1", "10", "0.35"))
+  link =
+    parse.known_factor("({top} m^{above} / {bottom} {each("s^{below}", "s^{below} g")})^{power}")
+  lines = plain(flow(chain_blocks([link]), 80))
+  reread = parse.known_factor("{lines[0]} / {lines[2]}")
+  expect reread.value().compare(link.value()) == 0 and reread.units() == link.units()
+}
+
+test "a side with no units is raised too, and a power of ten is raised as a whole" {
+  expect plain(drawn(["(3 / 1e7 m)^3"])) == ["   3³", "─────────", "(10⁷)³ m³"]
+}
+
 test "a chain wraps between factors" {
   expect plain(drawn(gold, 20))[3..] == ["    1 m²", "× ────────", "  100² cm²"]
 }

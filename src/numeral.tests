@@ -39,6 +39,10 @@ test "an exact number is a decimal if it can be" {
   expect exact_text(ratio(1, 193_000_000)) == "1/(1.93×10⁸)"
 }
 
+// A power of two has the most places for its size.
+expect exact_decimal(ratio(1, 2).pow(each(1, 64, 300))) is not none
+expect exact_decimal(ratio(1, 2).pow(300).times(ratio(1, 3))) is none
+
 test "a decimal is found again from its value" (digits: Part, exponent: Shift) {
   value = Numeral { digits: Nat.from_u64(digits), exponent }.value()
   found = exact_decimal(value) else panic("it's a decimal")

@@ -22,6 +22,7 @@ test "a power covers what it's attached to" {
   expect reread("((1 m) / (100 cm))²") == "(1 m / 100 cm)²"
   expect reread("1 m^2 / (100 cm)^2") == "1 m² / 10,000 cm²"
   expect reread("1 m^2 / 100^2 cm^2") == "1 m² / 10,000 cm²"
+  expect reread("1 m^2 s m^3 / 1 g") == "1 m⁵·s / 1 g"
   expect reread("1 m^2 / 100 cm^2") == "1 m² / 100 cm²"
 }
 

@@ -60,6 +60,7 @@ test "every question has a route, which agrees with the physics" {
     expect (in_si([asked.start] + route) / expected - 1.0).abs() < 1e-12
     expect 2 <= route.size <= 6
     expect asked.story.contains(asked.start.top.text())
+    expect asked.start.bottom.text() == if asked.story.contains(" a second") { "1 s" } else { "1" }
   }
 }
 

@@ -31,6 +31,31 @@ test "the first screen has the question, its facts and the start of the chain" {
   expect screen.contains("Thickness of the leaf: 100 nm") and screen.contains("1 g × ┄┄┄┄ = ? m²")
 }
 
+test "every topic shows the units to answer in, and all of its facts" {
+  var app = App.new(seed)
+  for _ in question.Topic.all {
+    var session = ui.Session.new((200, 24))
+    screen =
+      session.render((edit provider) => with ui.View = edit provider { show(edit app) }).text()
+    asked = app.tutor.work.question
+    expect screen.contains("{asked.story} Answer in {asked.target.text()}.")
+    expect screen.count("• ") == asked.facts.size
+    for fact in asked.facts { expect screen.contains("• {fact.text()} ") }
+    app.tutor.next_question()
+  }
+}
+
+fn color_of(words: Str, keys: Str) -> tui.Color? {
+  runs = frame_after(keys).runs().flat_map(line => line)
+  runs.first_where(run => run.text.contains(words))?.style.color
+}
+
+test "a remark is green, yellow or red" {
+  expect color_of("it cancels g", "1 cm3/19.3 g\r") == :green
+  expect color_of("upside down", "19.3 g/cm3\r") == :yellow
+  expect color_of("Upside down", "100 m/1 cm\r") == :red
+}
+
 test "a factor cancels units, and the rest show what's needed" {
   frame = frame_after("1 cm3/19.3 g\r")
   expect frame.text().contains("Units left cm³   Still needed m²/cm³   Exact value 10/193")
