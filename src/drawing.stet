@@ -45,8 +45,6 @@ pub fn chain_blocks(chain: [Factor]) -> List<Block> {
     top = side_line(link.top, link.power, marks.above, seen)
     bottom = side_line(link.bottom, link.power, marks.below, seen)
     block = if link.bottom == Side {} { Block { middle: top } } else { stacked(top, "─", bottom) }
-    prove link.bottom != Side {} or marks.below.is_empty()
-    prove draws(block, link, marks)
     blocks.push(if at == 0 { block } else { after_sign("×", block) })
   }
 

@@ -89,7 +89,6 @@ pub fn exact_decimal(number: Fraction) -> Numeral? {
   proof drop_zeros(shifted.top.value(), zeros)
   prove shifted.bottom.value() == 1
   proof nearest_is_exact(digits.value(), shifted.top.value(), big.power(10, zeros))
-  prove digits.value() * big.power(10, zeros) == shifted.top.value()
   prove shifted.top.value() * number.bottom.value() == number.top.value() * big.power(10, places)
   proof shift_point(digits.value(), zeros, places, number)
   Numeral { digits, exponent: zeros - places }
@@ -107,7 +106,6 @@ pub fn exact_text(number: Fraction) -> Text {
   if exact_decimal(number) is some(decimal) { return decimal.text() }
   reduced = number.in_lowest_terms()
   (top, bottom) = (whole_text(reduced.top), whole_text(reduced.bottom))
-  proof join_at_bar(top, bottom, reduced)
   "{top}/{bottom}"
 }
 
@@ -131,7 +129,6 @@ pub fn Numeral.text(self) -> Text {
   whole_size = digits.size + @exponent
   significant = without_final_zeros(digits)
   proof size_of_decimal(@digits.value())
-  proof decimal_back(@digits.value())
   proof drop_zeros(@digits.value(), digits.size - significant.size)
   proof add_zeros(@digits.value(), max(@exponent, 0))
   if whole_size <= -4 or (whole_size > 6 and whole_size - significant.size >= 4) {
@@ -156,7 +153,6 @@ fn scientific_text(digits: Str, exponent: Int) -> Text {
     point_among_digits(value_of_digits(digits, 10), digits.size - 1)
   }
 
-  proof size_of_decimal(value_of_digits(digits, 10))
   power = "10{superscript(exponent)}"
   if digits == "1" { return power }
   if digits.size == 1 { "{digits}×{power}" } else { "{digits[..1]}.{digits[1..]}×{power}" }

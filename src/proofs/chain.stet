@@ -20,7 +20,6 @@ proof fn steps_follow(steps: [Step], facts: [Factor]) {
   if steps.last() is some(last) {
     earlier = steps[..steps.size - 1]
     steps_follow(earlier, facts)
-    prove reasons_for(steps) == reasons_for(earlier) + last.reasons
     prove factors == earlier.map(step => step.factor) + [last.factor]
     factor.same_values_multiply(
       earlier.map(step => step.factor),
@@ -41,6 +40,8 @@ proof fn finished_chains_agree(one: Chain, other: Chain) {
   steps_follow(one.steps, one.question.known.facts)
   steps_follow(other.steps, one.question.known.facts)
   knowledge.units_decide_value(one.question.known, ours, theirs)
+
+  // Our factors equal our reasons, which equal their reasons, which equal their factors.
   factor.same_value_carries(factors_in(one), ours, theirs)
   factor.same_value_carries(factors_in(one), theirs, factors_in(other))
   factor.same_values_multiply(start, start, factors_in(one), factors_in(other))

@@ -37,8 +37,6 @@ pub proof fn same_value_carries(first: [Factor], middle: [Factor], last: [Factor
   claim have_same_value(first, last)
 
   is_positive(middle)
-  prove numerator_of(first) * denominator_of(last) * denominator_of(middle)
-    == numerator_of(last) * denominator_of(first) * denominator_of(middle)
 }
 
 pub proof fn same_values_multiply(

@@ -175,11 +175,7 @@ proof fn split_units(reasons: [Factor], source: Factor, unit: Unit) {
       + times_in_all(reasons, source) * factor.power_in(source, unit)
   decreases reasons.size
 
-  if reasons.last() is some(last) {
-    split_units(reasons[..reasons.size - 1], source, unit)
-    prove not is_form_of(last, source)
-      or factor.power_in(last, unit) == times_in(last, source) * factor.power_in(source, unit)
-  }
+  if reasons.last() is some(last) { split_units(reasons[..reasons.size - 1], source, unit) }
 }
 
 proof fn line_vanishes(through: [Pivot], reason: Factor) {
@@ -222,7 +218,6 @@ proof fn step_down(through: [Pivot], pivots: [Pivot], at: Int, reasons: [Factor]
         + times_in_all(reasons, pivot.source) * pivot.units.of(unit)
   }
 
-  prove are_from(rest, pivots, at + 1, through)
   prove every reason in rest { power_through(through, [reason], pivot.unit) == 0 } by {
     later_lack_unit(through, pivots, at, reason)
   }
@@ -264,17 +259,9 @@ proof fn goes_evenly(
     (pivot, earlier) = (pivots[count - 1], pivots[..count - 1])
     before = without_all(reasons, earlier)
     step_down(through, pivots, count - 1, before)
-    prove pivots[..count][..count - 1] == earlier
-    prove rest == without(before, pivot.source)
-    divides_back(times_in_all(before, pivot.source), pivot.units.of(pivot.unit))
     prove power_left(earlier, units, pivot.unit) / pivot.units.of(pivot.unit)
       == times_in_all(before, pivot.source)
   }
-}
-
-proof fn divides_back(times: Int, step: Int) {
-  require step != 0
-  claim times * step / step == times
 }
 
 proof fn nothing_is_left(through: [Pivot], pivots: [Pivot], reasons: [Factor], units: Powers) {
@@ -285,7 +272,6 @@ proof fn nothing_is_left(through: [Pivot], pivots: [Pivot], reasons: [Factor], u
   claim every unit: Unit { power_left(pivots, units, unit) == 0 }
 
   goes_evenly(through, pivots, pivots.size, reasons, units)
-  prove pivots[..pivots.size] == pivots
   rest = without_all(reasons, pivots)
   prove every reason in rest {
     every unit: Unit { power_through(through, [reason], unit) == 0 }
@@ -377,8 +363,6 @@ proof fn cancels_out(through: [Pivot], pivots: [Pivot], count: Int, reasons: [Fa
     before = without_all(reasons, earlier)
     step_down(through, pivots, count - 1, before)
     is_linear(through, before, reasons, 0, reasons)
-    prove pivots[..count][..count - 1] == earlier
-    prove rest == without(before, pivot.source)
     prove times_in_all(before, pivot.source) * pivot.units.of(pivot.unit) == 0
     prove times_in_all(before, pivot.source) == 0
     prove every unit: Unit {
@@ -422,7 +406,7 @@ proof fn base_of_product(reasons: [Factor], units: Powers) {
     power_left(table_pivots, units, unit) == power_through(table_pivots, reasons, unit)
   }
 
-  table_is_staircase()
+  table_is_staircase()  // Each line has its own unit just once, so every division is exact.
   left_is_through(table_pivots, reasons, units)
 }
 
@@ -521,6 +505,5 @@ proof fn facts_cancel(known: Knowledge, typed: Factor, reasons: List<Factor>) {
   cancels_out(table_pivots, known.fact_pivots, known.fact_pivots.size, reasons)
   lines = without_all(reasons, known.fact_pivots[..known.fact_pivots.size])
   factor.same_value_carries([typed], reasons, lines)
-  prove lines.size <= reasons.size
   prove follows(typed, lines, [])
 }

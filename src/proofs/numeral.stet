@@ -29,9 +29,6 @@ proof fn first_guess_is_fine(number: Fraction, exponent: Int) {
   big.exponents_add(10, top_size - 1, up)
   big.exponents_add(10, bottom_size, down)
   big.exponents_add(10, bottom_size + down, 3)
-  prove big.power(10, top_size - 1) * big.power(10, up)
-    == 1000 * big.power(10, bottom_size) * big.power(10, down)
-  prove top * big.power(10, up) >= 1000 * bottom * big.power(10, down)
 }
 
 // Cutting a number's digits in two divides it by a power of ten.
@@ -44,17 +41,7 @@ proof fn cut_digits(whole: Int, places: Int) {
 
   decreases places
 
-  if places > 0 {
-    cut_digits(whole / 10, places - 1)
-    lower = big.power(10, places - 1)
-    big.division_is_unique(
-      whole,
-      10 * lower,
-      whole / 10 / lower,
-      whole / 10 % lower * 10 + whole % 10,
-    )
-    prove decimal(whole)[at..] == decimal(whole / 10)[at..] + decimal(whole % 10)
-  }
+  if places > 0 { cut_digits(whole / 10, places - 1) }
 }
 
 proof fn point_among_digits(whole: Int, places: Int) {
@@ -66,8 +53,6 @@ proof fn point_among_digits(whole: Int, places: Int) {
   claim spelling.is_plain(decimal_with_commas(before) + ['.'] + decimal(whole)[at..], whole, places)
 
   cut_digits(whole, places)
-  text = decimal_with_commas(before) + ['.'] + decimal(whole)[at..]
-  prove text[text.size - places..] == decimal(whole)[at..]
 }
 
 proof fn zeros_after_point(whole: Int, places: Int) {
@@ -77,20 +62,8 @@ proof fn zeros_after_point(whole: Int, places: Int) {
   claim spelling.is_plain("0.".bytes + after, whole, places)
 
   size_of_decimal(whole)
-  decimal_back(whole)
-  big.exponents_add(10, decimal(whole).size, places - decimal(whole).size)
   prove whole < big.power(10, places)
-  repeated_zeros(places - decimal(whole).size)
   leading_zeros("0".repeat(places - decimal(whole).size).bytes, decimal(whole))
-  prove ("0.".bytes + after)[2..] == after
-}
-
-proof fn repeated_zeros(count: Int) {
-  require count >= 0
-  claim "0".repeat(count).bytes == repeated_byte('0', count)
-  decreases count
-
-  if count > 0 { repeated_zeros(count - 1) }
 }
 
 proof fn leading_zeros(zeros: [u8], digits: [u8]) {
@@ -110,12 +83,7 @@ proof fn add_zeros(whole: Int, count: Int) {
   claim decimal(whole) + "0".repeat(count).bytes == decimal(whole * big.power(10, count))
   decreases count
 
-  repeated_zeros(count)
-  if count > 0 {
-    add_zeros(whole, count - 1)
-    repeated_zeros(count - 1)
-    prove whole * big.power(10, count) == 10 * (whole * big.power(10, count - 1))
-  }
+  if count > 0 { add_zeros(whole, count - 1) }
 }
 
 proof fn drop_zeros(whole: Int, count: Int) {
@@ -129,7 +97,6 @@ proof fn drop_zeros(whole: Int, count: Int) {
 
   cut_digits(whole, count)
   leading_zeros(decimal(whole)[kept.size..], [])
-  decimal_back(whole / big.power(10, count))
 }
 
 proof fn shift_point(digits: Int, zeros: Int, places: Int, number: Fraction) {
@@ -146,19 +113,7 @@ proof fn shift_point(digits: Int, zeros: Int, places: Int, number: Fraction) {
   }
 }
 
-proof fn join_at_bar(top: [u8], bottom: [u8], number: Fraction) {
-  require spelling.is_whole(top, number.top.value()),
-    spelling.is_whole(bottom, number.bottom.value())
-  claim spelling.is_ratio(top + ['/'] + bottom, number)
-
-  text = top + ['/'] + bottom
-  prove text[top.size] == '/' and text[..top.size] == top and text[top.size + 1..] == bottom
-}
-
 proof fn nearest_is_exact(whole: Int, top: Int, bottom: Int) {
   require top >= 0, bottom > 0, top % bottom == 0, fraction.is_nearest(whole, top, bottom)
   claim whole * bottom == top
-
-  prove top == top / bottom * bottom
-  prove whole == top / bottom
 }
