@@ -139,10 +139,10 @@ spec fn agrees_with_cancelling(remark: Remark, typed: Factor, before: Powers) ->
   cancels == flipped_cancels or not is_upside_down
 }
 
-// Unless the chain is finished, the remark is about the factor at its end.
+// A finished chain solves its question. Any other gets the remark on the factor at its end.
 spec fn has_judged_last(tutor: Tutor) -> Bool {
-  tutor.stage == :solved
-    or (not tutor.work.steps.is_empty() and tutor.remark == remark_on_last(tutor.work))
+  if chain.has_target_units(tutor.work) { return tutor.stage == :solved }
+  not tutor.work.steps.is_empty() and tutor.remark == remark_on_last(tutor.work)
 }
 
 // Removes the last factor and returns it, so that it can be edited.
