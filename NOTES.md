@@ -21,11 +21,12 @@ None.
 - Where neither that nor rule 7 decides, and for any factor that uses a fact, a factor is upside down if it leads away from the answer, and flipped it would lead toward it or be the only way up that cancels.
 - A conversion that cancels part of an area or a volume is unsquared if raising it would leave less to do. It's also unsquared if it's the right way up but goes against the shortest way to finish, unless it gets rid of another unit.
 - In a typed factor the slash is the fraction's bar, so `1/100 nm` is 1 over 100 nm. Numbers are positive, and units are case-sensitive.
-- A typed power goes from 1 to 9, and a number has at most 99 digits and a power of ten up to 99. Otherwise a few keys could hang the tutor. These are the only limits on rule 2.
+- A typed power goes from 1 to 9, and a number has at most 99 digits and a power of ten up to 99. Otherwise a few keys could hang the tutor. These are the only limits on rule 2. A factor that's taken back is entered again under the same limits.
 - A year is 365.25 days, a gallon is the US one, and the answer has three significant figures, with a half rounded up.
 - The first question is about gold leaf, and then every topic comes up once before any repeats. Some questions give a fact that isn't needed.
 - A fact with no "per", such as a thickness, is a factor by itself: `100 nm` or `1 / 100 nm`. The starting amount isn't a fact.
 - A chain is finished as soon as its units are exactly those asked for, so cm² won't do for m². After that it can't be changed.
+- If a fact is an area, a squared factor can follow where its root doesn't. Pressing ^ then leaves it squared, and says why.
 - Nothing is saved. Credit lasts for one sitting.
 - The short chain uses the facts and the table's lines just as they're given, each once, with a power if it needs one. A student can beat it by combining them, as in `1 h / 3600 s`.
 - Hints cost no credit. A power above 9 is given over several hints, so that each can be typed.

@@ -43,20 +43,28 @@ You can type anything that follows from the table and the facts, such as `19300 
 | Ctrl-Q | Quits |
 
 ## What's proved
-- Every factor in a chain has exactly the number and the units of some product of the question's facts and the table's lines. The search for that product isn't proved, so what it finds is checked on every call.
-- A factor earns one credit exactly when it's accepted and leaves the chain with the units asked for. No question earns two, and credit is never taken away.
-- A chain's value is the exact product of its numbers. Rounding it is off by at most half of the last digit that's kept.
-- Given the terms above and below the bars, each unit is struck out equally on both sides, and nothing that could cancel is left.
-- When only one way up of a conversion cancels anything, the other way is judged upside down, and that one isn't. Nor is the only way up that gets rid of a unit, which is judged fine if it brings in no new one. Telling a conversion from a factor that uses a fact is only tested, and so is turning the judgment into words and a color.
+These hold for any question and any chain, unless the tutor panics. That it never panics is only tested.
+
+- **What's accepted.** A factor is accepted exactly when it has the number and the units of some product of the question's facts and the table's lines. This starts from the factor that your line is read as, and from the table as the program reads it.
+- **Changing the chain.** An accepted factor goes on the end, and a refused one changes nothing. Taking back, flipping and raising change only the last factor, as the keys above say, except that a factor stays as it is if it wouldn't follow with the new power. A chain can't change once its question is solved or given up.
+- **Credit.** A factor that's typed, flipped or raised solves the question exactly when it leaves the chain with the units asked for. That earns one credit. No question earns two, and credit is never taken away.
+- **The answer.** A chain's value is the exact product of its numbers, and all the finished chains for a question have the same value. The text of the rounded answer is that value to three figures, with a half rounded up. If that lost anything, there's also the text that goes after "exactly", which is the value itself.
+- **Striking out.** Each unit is struck out equally above and below the bars, and what's left is exactly the chain's units. Each factor is drawn with its own units and powers, struck out or in bold as they were marked. This stops at the drawing of each factor, before they're laid out on the screen.
+- **Remarks.** When a factor is typed, flipped or raised and doesn't finish the chain, the remark is about that factor. A conversion is told correctly from a factor that needs a fact. When only one way up of a conversion cancels anything, the other way gets a warning that begins "True, but upside down", and that one doesn't. Nor does the only way up that gets rid of a unit, which draws no warning at all if it brings in no new one.
+
+src/spelling.stet says what the proofs take a written number to mean. The longer proofs are in src/proofs/.
 
 ## What's checked as it runs
-Before an answer is shown, it's compared exactly with the short chain's. The short chain goes through the same checks as yours.
+- That a question's facts can't contradict each other or the table.
+- That the short chain goes through the same checks as yours, and is finished.
 
 ## What's only tested
-- That every factor that does follow is accepted, and that every question can be finished.
+- That every question can be finished.
 - The table, against published sizes, and each topic's answer, against its formula.
-- Reading what you type, writing numbers, and that an answer has three figures.
+- Reading what you type, and which key does what.
+- That an exact value is written as a decimal if it can be, and otherwise in lowest terms.
 - That a hinted factor is accepted, and draws no warning.
-- The rest of the tutor's remarks and hints, the keys, and the drawing, including which factor each struck unit is drawn on.
+- The rest of the tutor's remarks and hints, and the wording of questions and facts.
+- Putting it all on the screen: the layout, the colors, the numbers in a drawn factor, the units that are named as left or needed, and the words around the answer.
 
 NOTES.md has the rules, and the decisions that SPEC.md left open. To add a topic, start in src/question.stet, and for a unit, in src/units.stet.
