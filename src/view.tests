@@ -158,6 +158,18 @@ test "a fact that's used the wrong way up is upside down, even if it cancels" {
   expect flipped.contains("✓ True") and flipped.contains("Units left m³ ")
 }
 
+test "a factor that misuses one fact gets no tick for using another well" {
+  // This is the fuel used times the average speed, which the answer doesn't need.
+  expect wide_screen_after(skip.repeat(2) + "6.4 L / h\r").contains("! True, but")
+
+  // This has the thickness the right way up, and the density the wrong way.
+  expect wide_screen_after("19.3 g / 100 cm3 nm\r").contains("! True, but")
+}
+
+test "a fact that's needed once gets no tick if it's squared" {
+  expect wide_screen_after("1 cm3 / 19.3 g\r^").contains("! True, but")
+}
+
 test "a finished chain shows the answer, and Enter brings the next question" {
   screen = screen_after(solution)
   expect screen.contains("Answer: about 0.518 m²   exactly 100/193 m²")
