@@ -1,5 +1,5 @@
 import random
-import ./chain
+import ./chain { Chain }
 import ./parse
 import ./question { Topic }
 import ./samples { gold, gold_chain }
@@ -43,5 +43,59 @@ test "a short chain draws no warning, and each of its factors does if it's flipp
     expect assess(step.factor, units, asked) == :on_track
     expect assess(step.factor.flipped(), units, asked) == :upside_down
     units = units.times(step.factor.units())
+  }
+}
+
+// The power of each fact in a physicist's formula for the answer, in the order that they're given.
+table formula_powers(topic: Topic) -> List<Int> {
+  :gold_leaf                => [-1, -1]
+  :heart or :air or :lamp   => [1, 1]
+  :road_trip                => [0, 1, 1]
+  :rain or :hair or :sprint => [1]
+  :light                    => [-1]
+  :tap                      => [1, -1]
+  :chocolate or :coin       => [1, -1, 1]
+  :oil_slick                => [0, -1]
+  :paper                    => [-1, 1, 0]
+  :breath                   => [1, 1, 1]
+}
+
+type FactPower = Int where -2 <= it <= 2
+
+fn product_of(facts: [Factor], powers: [FactPower]) -> Factor {
+  var used = List<Factor>()
+  for at, fact in facts {
+    if powers[at] != 0 { used.push(fact.with_power(powers[at])) }
+  }
+
+  samples.as_one_factor(used, "1")
+}
+
+test "a factor is on track only if none of its facts has to be undone" (
+  seed: u8,
+  earlier: [FactPower; 3],
+  typed: [FactPower; 3],
+) {
+  for topic in Topic.all {
+    var rng = random.new(seed), work = Chain.new(question.generate(topic, edit rng))
+    facts = work.question.known.facts
+    expect work.add(product_of(facts, earlier))
+    verdict = assess(product_of(facts, typed), work.units(), work.question)
+
+    var is_surplus = false, is_backward = false
+    for at, in_formula in formula_powers(topic) {
+      missing = in_formula - earlier[at]
+      if typed[at].abs() > missing.abs() { is_surplus = true }
+      if typed[at] * missing < 0 { is_backward = true }
+    }
+
+    expect (verdict == :unneeded_fact) == is_surplus
+    expect (verdict is :on_track | :unsquared(_)) == not (is_surplus or is_backward)
+
+    // Nobody is told to flip a factor that would still be wrong.
+    if verdict == :upside_down {
+      flipped = product_of(facts, typed).flipped()
+      expect assess(flipped, work.units(), work.question) is :on_track | :unsquared(_)
+    }
   }
 }
