@@ -30,4 +30,5 @@ None.
 - Nothing is saved. Credit lasts for one sitting.
 - The short chain uses the facts and the table's lines just as they're given, each once, with a power if it needs one. A student can beat it by combining them, as in `1 h / 3600 s`.
 - Hints cost no credit. A power above 9 is given over several hints, so that each can be typed.
-- A true factor that uses a fact the answer doesn't need is accepted with a warning. It has to be taken back or cancelled before the chain can finish.
+- A true factor that uses a fact the answer doesn't need, or uses it more often than is needed, is accepted with a warning. It has to be taken back or cancelled before the chain can finish.
+- Each fact in a combined factor is judged by itself. If one is the right way up and another isn't, the warning says to take the factor back, and not to flip it.

@@ -10,6 +10,7 @@ pub type Advice =
   | upside_down
   | unsquared(Term)  // This holds the length that it cancels only in part.
   | unneeded_fact
+  | mixed_facts  // One of its facts is upside down and another isn't, so a flip wouldn't help.
   | detour
   | on_track
 
@@ -42,11 +43,11 @@ pub fn assess(typed: Factor, before: Powers, asked: Question) -> Advice {
   is_right_way_up = is_conversion and (only_this_cancels or only_this_removes)
 
   added = typed.units()
+  if misuse_of_facts(added, before, asked) is some(misuse) { return misuse }
+
   was = distance(before, asked)
   now = distance(before.times(added), asked)
   flipped = distance(before.over(added), asked)
-
-  if now.0 > was.0 and flipped.0 >= was.0 { return :unneeded_fact }
 
   leads_away = now > was and (flipped < was or only_flipped_cancels)
   if leads_away and not is_right_way_up { return :upside_down }
@@ -86,13 +87,44 @@ fn Effect.of(typed: Factor, before: Powers) -> Effect {
   }
 }
 
+// Each fact is judged by itself, since using one well doesn't make up for misusing another.
+fn misuse_of_facts(added: Powers, before: Powers, asked: Question) -> Advice? {
+  claim result is none | some(:unneeded_fact) | some(:mixed_facts)
+
+  used = asked.known.route(added) else panic("a true factor has a route")
+  missing = route_to_answer(before, asked)
+  var helps = false, hinders = false
+  for fact in asked.known.facts {
+    (has, needs) = (power_of(fact, used), power_of(fact, missing))
+    if has.abs() > needs.abs() { return :unneeded_fact }
+    if has * needs > 0 { helps = true }
+    if has * needs < 0 { hinders = true }
+  }
+
+  if helps and hinders { :mixed_facts } else { none }
+}
+
+// This is negative if the route has the fact upside down.
+fn power_of(fact: Factor, route: [Factor]) -> Int {
+  for reason in route {
+    if reason.top == fact.top and reason.bottom == fact.bottom { return reason.power }
+    if reason.top == fact.bottom and reason.bottom == fact.top { return -reason.power }
+  }
+
+  0
+}
+
 // How many facts, and then how many lines of the table, it would take to finish from these units.
 // The facts count first, since no saving in conversions makes up for a misused fact.
 fn distance(units: Powers, asked: Question) -> (Int, Int) {
-  route = asked.known.route(asked.target.over(units)) else panic("a valid chain can be finished")
+  route = route_to_answer(units, asked)
   facts =
     route.filter(reason => knowledge.is_among(reason, asked.known.facts)).sum(fact => fact.power)
   (facts, route.sum(reason => reason.power) - facts)
+}
+
+fn route_to_answer(units: Powers, asked: Question) -> List<Factor> {
+  asked.known.route(asked.target.over(units)) else panic("a valid chain can be finished")
 }
 
 pub fn explain(advice: Advice, typed: Factor, before: Powers) -> Text {
@@ -104,7 +136,8 @@ pub fn explain(advice: Advice, typed: Factor, before: Powers) -> Text {
       none => "True, but upside down: it leads away from the answer's units. Press ↓ to flip it."
     }
     :unsquared(term) => "True, but it cancels only part of {term.text()}. The whole factor has to be {mistake.raised_word(term.power)}: press ^ to raise it."
-    :unneeded_fact => "True, but the answer doesn't need that fact, or doesn't need it again. Press ↑ to take it back."
+    :unneeded_fact => "True, but it uses a fact that the answer doesn't need, or doesn't need again. Press ↑ to take it back."
+    :mixed_facts => "True, but one of the facts in it is the wrong way up. Press ↑ to take it back."
     :detour => "True, though it's a longer way round. Carry on, or press ↑ to take it back."
     :on_track => {
       added = typed.units()
