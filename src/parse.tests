@@ -32,6 +32,14 @@ test "numbers" {
   expect reread("24 * 3600 s") == "86,400 s" and reread("10⁻⁹ m") == "10⁻⁹ m"
 }
 
+test "a number or a power can be in parentheses" {
+  expect reread("1 mol / (6.022 x 10^23) atoms") == "1 mol / 6.022×10²³ atoms"
+  expect reread("10^(9) nm / m") == "10⁹ nm / 1 m" and reread("10^(-9) m / nm") == "10⁻⁹ m / 1 nm"
+
+  // This is how the tutor draws (10⁹ nm / 1 m)².
+  expect reread("(10⁹)² nm² / 1 m²") == "10¹⁸ nm² / 1 m²"
+}
+
 test "typos" {
   expect factor(each("", "1 m /", "/ 2 s")) fails :empty_side
   expect factor("1 furlong") fails :unknown_unit("furlong")
