@@ -39,7 +39,7 @@ test "a factor reads back from its drawing, with its power on each part" (
   below: Few,
   power: Few,
 ) {
-  (top, bottom) = (each("1", "2.54", "5,280"), each("1", "10", "0.35"))
+  (top, bottom) = (each("1", "2.54", "5,280", "3.00e8"), each("1", "10", "0.35", "1e-7"))
   link =
     parse.known_factor("({top} m^{above} / {bottom} {each("s^{below}", "s^{below} g")})^{power}")
   lines = plain(flow(chain_blocks([link]), 80))

@@ -89,7 +89,7 @@ type Digits = u64 where it > 0
 type Places = Int where 0 <= it <= 19
 type Tens = Int where -99 <= it <= 99
 type TypedPower = Int where 1 <= it <= 9
-type Notation = letter_e | times_ten | raised
+type Notation = letter_e | times_ten | raised | calculator
 
 data Amount { digits: Digits, places: Places, tens: Tens, unit: Unit, power: TypedPower }
 
@@ -104,6 +104,7 @@ fn Amount.typed(self, notation: Notation) -> Text {
     :letter_e => "{number}e{@tens} {@unit.symbol}{@power}"
     :times_ten => "{number} x 10^{@tens} {@unit.plural}^{@power}"
     :raised => "{number}×10{numeral.superscript(@tens)} {@unit.symbol}{numeral.superscript(@power)}"
+    :calculator => "({number}*10^({@tens})) {@unit.symbol}^({@power})"
   }
 }
 
