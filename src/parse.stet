@@ -99,6 +99,7 @@ fn encloses_bar(text: Str) -> Bool {
   after is not none and before.starts_with("(") and before.count("(") > before.count(")")
 }
 
+// Reads "100 cm", "(100 cm)^2" or "(100)^2 cm^2".
 fn read_side(edit scanner: Scanner) -> Side {
   if not scanner.eat_token("(") { return read_amount(edit scanner) }
   amount = read_amount(edit scanner)
@@ -106,16 +107,19 @@ fn read_side(edit scanner: Scanner) -> Side {
 
   var terms = List<Term>()
   for term in amount.terms { add_term(edit terms, term.unit, term.power * power) }
+  read_terms(edit scanner, edit terms)
   Side { number: within_limits(amount.number.pow(power)), terms }
 }
 
 // Reads a closing parenthesis, and returns the power after it.
 fn read_closing(edit scanner: Scanner) -> Power {
-  if not scanner.eat_token(")") {
-    fail if scanner.is_at_end() { Typo.unclosed } else { unexpected(scanner) }
-  }
-
+  expect_closing(edit scanner)
   if scanner.eat_token("^") { read_power(edit scanner) } else { 1 }
+}
+
+fn expect_closing(edit scanner: Scanner) {
+  if scanner.eat_token(")") { return }
+  fail if scanner.is_at_end() { Typo.unclosed } else { unexpected(scanner) }
 }
 
 fn read_amount(edit scanner: Scanner) -> Side {
@@ -124,7 +128,7 @@ fn read_amount(edit scanner: Scanner) -> Side {
   has_number = is_at_number(scanner)
   number = if has_number { read_number(edit scanner) } else { Numeral.one() }
 
-  while read_term(edit scanner) is some(term) { add_term(edit terms, term.unit, term.power) }
+  read_terms(edit scanner, edit terms)
   if not has_number and terms.is_empty() {
     fail if scanner.skip_to_token() is none | some('/') {
       Typo.empty_side
@@ -134,6 +138,10 @@ fn read_amount(edit scanner: Scanner) -> Side {
   }
 
   Side { number, terms }
+}
+
+fn read_terms(edit scanner: Scanner, edit terms: List<Term>) {
+  while read_term(edit scanner) is some(term) { add_term(edit terms, term.unit, term.power) }
 }
 
 fn add_term(edit terms: List<Term>, unit: Unit, power: Power) {
@@ -204,13 +212,16 @@ fn read_exponent(edit scanner: Scanner) -> Int? {
   exponent
 }
 
+// Reads "9", "-9" or "(-9)".
 fn read_integer(edit scanner: Scanner) -> Int? {
+  is_in_parentheses = scanner.eat_token("(")
   is_negative = scanner.eat_token("-")
   if not is_negative { _ = scanner.eat_token("+") }
   written = scanner.eat_word(digits)
   if written.is_empty() { return none }
 
   size = written.to_int() else fail Typo.too_many_digits
+  if is_in_parentheses { expect_closing(edit scanner) }
   if is_negative { -size } else { size }
 }
 

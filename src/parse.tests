@@ -44,9 +44,10 @@ test "typos" {
   expect factor(each("", "1 m /", "/ 2 s")) fails :empty_side
   expect factor("1 furlong") fails :unknown_unit("furlong")
   expect factor(each("-1 m", "1 m 2", "1.2.3 m", "1 m)", ".", "1 m *", "é")) fails :unexpected(_)
+  expect factor("(1 / 100) nm") fails :unexpected("nm")
   expect factor("1 m / 2 s / 3 g") fails :second_bar
   expect factor("1 m = 100 cm") fails :equals_sign
-  expect factor(each("(1 m / 100 cm", "1 / (100 cm")) fails :unclosed
+  expect factor(each("(1 m / 100 cm", "1 / (100 cm", "1 / 10^(9")) fails :unclosed
   expect factor(each("2,54 cm", "0,001 m", "1,0000 m", "1, m")) fails :bad_comma
   expect factor(each("0 m / 0 cm", "1 m / 0.0 cm")) fails :zero
   expect factor(each("m^0", "m^-1", "s-1", "m^", "m^10", "m^9 m", "(m^5)^2")) fails :bad_power
