@@ -22,6 +22,11 @@ test "unsquared and uncubed lengths" {
     == "The length is squared, so its conversion has to be squared too. 1 m² = 10,000 cm²."
 }
 
+test "a length with the wrong power isn't an unsquared conversion" {
+  typed = each("1 cm^2 / 19.3 g", "19.3 g / cm^4", "100 nm^2", "1 ha / 10000 m^3")
+  expect mistake_in(typed) is not :unsquared(_)
+}
+
 test "a rounded conversion gets the exact one" {
   expect mistake_in(each("1.609 km / mi", "365 days / yr", "2.2 lb / kg")) == :rounded
   expect said_of(each("1.609 km / mi", "0.621 mi / km")).ends_with(" 1 mi = 1.609344 km.")
