@@ -1,3 +1,5 @@
+import random
+import ./question { Topic }
 import ./samples { gold }
 
 fn mistake_in(typed: Str) -> Mistake {
@@ -53,4 +55,52 @@ test "every false factor has an explanation" (top: Unit, bottom: Unit, above: Fe
   number = each("1", "100", "19.3")
   typed = parse.known_factor("{number} {top.symbol}^{above} / {bottom.symbol}^{below}")
   if gold().known.justify(typed) is none { expect not explain(typed, gold()).is_empty() }
+}
+
+// Facts whose length is changed to another unit, by a student who may get either power wrong.
+
+table Length | unit: Unit  | meters: Str {
+  meter      | :meter      | "1"
+  centimeter | :centimeter | "0.01"
+  millimeter | :millimeter | "0.001"
+  nanometer  | :nanometer  | "1e-9"
+  inch       | :inch       | "0.0254"
+  kilometer  | :kilometer  | "1000"
+  micrometer | :micrometer | "1e-6"
+}
+
+// Returns the fact with its length on top, if it has one.
+fn with_length_on_top(fact: Factor) -> (Factor, Length)? {
+  for way in [fact, fact.flipped()] {
+    [term] = way.top.terms[..] else continue
+    if Length.all.first_where(length => length.unit == term.unit) is some(length) {
+      return (way, length)
+    }
+  }
+
+  none
+}
+
+test "a fact is unsquared exactly if its length was converted too few times" (
+  topic: Topic,
+  seed: u8,
+  to: Length,
+) {
+  var rng = random.new(seed)
+  asked = question.generate(topic, edit rng)
+  for given in asked.known.facts {
+    (fact, from) = with_length_on_top(given) else continue
+    power = fact.top.terms[0].power
+    for written in 1..=4 {
+      for converted in 0..=4 {
+        top = "{fact.top.number.text()}{" * {from.meters}".repeat(converted)}"
+        bottom = "{"{to.meters} * ".repeat(converted)}{fact.bottom.text()}"
+        typed = parse.known_factor("{top} {to.unit.symbol}^{written} / {bottom}")
+        if asked.known.justify(typed) is not none { continue }
+
+        is_unsquared = written == power and 1 <= converted < power
+        expect (diagnose(typed, asked) is :unsquared(_)) == is_unsquared
+      }
+    }
+  }
 }
