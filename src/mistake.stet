@@ -57,7 +57,11 @@ fn unraised_power(typed: Factor, facts: [Factor], asked: Question) -> Power? {
   highest = try lengths.map(term => term.power).max()
   for lower in 1..highest {
     rest = [lowered(typed, lower)] + facts.map(fact => lowered(fact, lower).flipped())
-    route = asked.known.route(factor.units_of(rest)) else continue
+    units = factor.units_of(rest)
+
+    // What's left has to be a conversion. A fact such as a thickness could fill in for any length.
+    if not knowledge.in_base_units(units).is_empty() { continue }
+    route = asked.known.route(units) else panic("a conversion has a route")
     if factor.value_of(rest).compare(factor.value_of(route)) == 0 { return highest }
   }
 
