@@ -80,6 +80,20 @@ test "Up takes a factor back to edit" {
   expect screen_after("1 cm3/19.3 g\r{up}\r").contains("Units left cm³")
 }
 
+test "a factor that's taken back can be entered again, however near the limits it is" {
+  longest = "7".repeat(99)
+  typed = each(
+    "(1 / 1e8 nm4)^3\r{down}",
+    "{longest}e1 / {longest}e1\r",
+    "{longest}e-101 / {longest}e-101\r",
+  )
+  expect screen_after("{typed}{up}\r") == screen_after(typed)
+}
+
+test "a squared thickness that's entered again is still cubed by ^" {
+  expect screen_after("100 nm\r^{up}\r^").contains("Units left nm³·g ")
+}
+
 test "Down flips an upside-down factor" {
   expect screen_after("19.3 g/cm3\r").contains("! True, but upside down")
   expect screen_after("19.3 g/cm3\r{down}").contains("✓ True, and it cancels g.")
