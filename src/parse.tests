@@ -128,3 +128,26 @@ test "a factor is read as what was typed" (
   again = factor(meant.text())
   expect again.value().compare(meant.value()) == 0 and again.units() == meant.units()
 }
+
+// Numbers of every length, with the point anywhere in them or near either end.
+
+type DigitCount = Int where 1 <= it <= 99
+type PointShift = Int where -103 <= it <= 5
+
+test "a factor's text is read as the same factor, either way up and to any power" (
+  count: DigitCount,
+  shift: PointShift,
+  unit: Unit,
+  unit_power: TypedPower,
+  power: TypedPower,
+) {
+  number = "7".repeat(each(count, 99))
+  side = "{number}e{max(shift, -99 - (number.size - 1))} {unit.symbol}^{unit_power}"
+  typed = factor(each("{side}", "{side} / 3 s")).with_power(each(power, -power))
+
+  again = factor(typed.text())
+  expect again.power == typed.power
+  for (one, other) in [(again.top, typed.top), (again.bottom, typed.bottom)] {
+    expect one.terms == other.terms and one.number.value().compare(other.number.value()) == 0
+  }
+}
