@@ -21,7 +21,7 @@ None.
 - Where neither that nor rule 7 decides, and for any factor that uses a fact, a factor is upside down if it leads away from the answer, and flipped it would lead toward it or be the only way up that cancels.
 - A conversion that cancels part of an area or a volume is unsquared if raising it would leave less to do. It's also unsquared if it's the right way up but goes against the shortest way to finish, unless it gets rid of another unit.
 - In a typed factor the slash is the fraction's bar, so `1/100 nm` is 1 over 100 nm. Numbers are positive, and units are case-sensitive.
-- A typed power goes from 1 to 9, and a number has at most 99 digits and a power of ten up to 99. Otherwise a few keys could hang the tutor. These are the only limits on rule 2. A factor that's taken back is entered again under the same limits.
+- A typed power goes from 1 to 9, and a number has at most 99 digits and a power of ten up to 99. Zeros that only place the point don't count as digits. The limits are on each side of the bar once it's multiplied out, and a power on the whole factor comes on top of them. Otherwise a few keys could hang the tutor. These are the only limits on rule 2, and a factor that's taken back is always within them.
 - A year is 365.25 days, a gallon is the US one, and the answer has three significant figures, with a half rounded up.
 - The first question is about gold leaf, and then every topic comes up once before any repeats. Some questions give a fact that isn't needed.
 - A fact with no "per", such as a thickness, is a factor by itself: `100 nm` or `1 / 100 nm`. The starting amount isn't a fact.

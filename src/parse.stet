@@ -14,6 +14,7 @@ const max_exponent = 99
 
 const digits = ascii_set("0123456789")
 const digits_and_commas = ascii_set("0123456789,")
+const in_a_power = ascii_set("0123456789^()+- ")
 
 pub type Typo =
   | empty_side
@@ -55,7 +56,7 @@ pub fn factor(typed: Str) -> Factor {
 
   var scanner = scan.new(text)
   _ = eat_times_sign(edit scanner)
-  is_wrapped = encloses_bar(text[scanner.offset()..].trim()) and scanner.eat_token("(")
+  is_wrapped = is_in_parentheses(scanner.rest.trim()) and scanner.eat_token("(")
   top = read_side(edit scanner)
   has_bar = scanner.eat_token("/") or eat_word(edit scanner, "per")
   bottom = if has_bar { read_side(edit scanner) } else { Side {} }
@@ -93,10 +94,20 @@ fn in_ascii_notation(typed: Str) -> Text {
   text.replace("**", "^")
 }
 
-// Tells "(1 m / 100 cm)" from "(1 m) / (100 cm)".
-fn encloses_bar(text: Str) -> Bool {
-  (before, after) = if text.has('/') { text.cut('/') } else { text.cut_text("per") }
-  after is not none and before.starts_with("(") and before.count("(") > before.count(")")
+// Tells "(1 m / 100 cm)^2" and "(100 nm)^2" from "(1 m) / (100 cm)" and "(100)^2 nm^2".
+fn is_in_parentheses(text: Str) -> Bool {
+  if not text.starts_with("(") { return false }
+  var depth = 0
+  for at, byte in text.bytes {
+    if byte == '/' { return true }
+    if byte == '(' { depth += 1 }
+    if byte == ')' { depth -= 1 }
+    if depth == 0 {
+      return text.bytes[at + 1..].all(next => in_a_power.has(next))
+    }
+  }
+
+  true
 }
 
 // Reads "100 cm", "(100 cm)^2" or "(100)^2 cm^2".
@@ -214,14 +225,14 @@ fn read_exponent(edit scanner: Scanner) -> Int? {
 
 // Reads "9", "-9" or "(-9)".
 fn read_integer(edit scanner: Scanner) -> Int? {
-  is_in_parentheses = scanner.eat_token("(")
+  is_wrapped = scanner.eat_token("(")
   is_negative = scanner.eat_token("-")
   if not is_negative { _ = scanner.eat_token("+") }
   written = scanner.eat_word(digits)
   if written.is_empty() { return none }
 
   size = written.to_int() else fail Typo.too_many_digits
-  if is_in_parentheses { expect_closing(edit scanner) }
+  if is_wrapped { expect_closing(edit scanner) }
   if is_negative { -size } else { size }
 }
 
@@ -234,10 +245,16 @@ fn read_decimal(edit scanner: Scanner) -> Numeral {
   places = if scanner.eat(".") { scanner.eat_while(digits) } else { "" }
   written = whole.replace(",", "") + places
   if written.is_empty() { fail Typo.unexpected(".") }
-  number = Nat.parse_decimal(written, max_digits) else fail Typo.too_many_digits
-  if number.is_zero() { fail Typo.zero }
 
-  Numeral { digits: number, exponent: -places.size }
+  // Zeros that only place the point don't count as digits, since the tutor adds them to a number
+  // when it writes one back.
+  figures = written[written.skip(0, "0")..]
+  if figures.is_empty() { fail Typo.zero }
+  size = min(figures.size, max_digits)
+  if figures.skip(size, "0") < figures.size { fail Typo.too_many_digits }
+
+  number = Nat.parse_decimal(figures[..size]) else panic("it has only digits")
+  Numeral { digits: number, exponent: figures.size - size - places.size }
 }
 
 fn within_limits(take number: Numeral) -> Numeral {

@@ -23,6 +23,7 @@ test "a power covers what it's attached to" {
   expect reread("1 m^2 / (100 cm)^2") == "1 m² / 10,000 cm²"
   expect reread("1 m^2 / 100^2 cm^2") == "1 m² / 10,000 cm²"
   expect reread("1 m^2 s m^3 / 1 g") == "1 m⁵·s / 1 g"
+  expect reread("(100 nm)^2") == "(100 nm)²" and reread("(100)^2 nm") == "10,000 nm"
   expect reread("1 m^2 / 100 cm^2") == "1 m² / 100 cm²"
 }
 
@@ -50,16 +51,18 @@ test "typos" {
   expect factor(each("(1 m / 100 cm", "1 / (100 cm", "1 / 10^(9")) fails :unclosed
   expect factor(each("2,54 cm", "0,001 m", "1,0000 m", "1, m")) fails :bad_comma
   expect factor(each("0 m / 0 cm", "1 m / 0.0 cm")) fails :zero
-  expect factor(each("m^0", "m^-1", "s-1", "m^", "m^10", "m^9 m", "(m^5)^2")) fails :bad_power
+  expect factor(each("m^0", "m^-1", "s-1", "m^", "m^10", "m^9 m", "(m^5)^2 / s")) fails :bad_power
   expect Typo.unknown_unit("KG").message().ends_with("Did you mean kg?")
 }
 
 test "numbers that would take too long are refused" {
   expect reread("1e99 m / 1e-99 s") == "10⁹⁹ m / 10⁻⁹⁹ s"
   expect factor(
-    each("1e100", "1e99999999999999999999", "1e99*1e99", "(1e20)^9")
+    each("1e100", "1e99999999999999999999", "1e99*1e99", "(1e20)^9 / s")
   ) fails :too_many_digits
-  expect factor("7".repeat(100)) fails :too_many_digits
+  expect factor(
+    each("7".repeat(100), "1{"0".repeat(999)}", "0.{"0".repeat(999)}1")
+  ) fails :too_many_digits
 }
 
 test "digits after the point don't count against the power of ten" {
