@@ -58,6 +58,13 @@ test "a squared factor stays as it is if its cube doesn't follow" {
   expect tutor.remark.tone == :refusal
 }
 
+test "a squared factor isn't told to be cubed if its cube doesn't follow" {
+  asked = question.Question(:road_trip, "", "120 km", "L", [("Fuel used", "4.0 L / 100 km")])
+  var tutor = Tutor { ..Tutor.new(1), work: Chain.new(asked) }
+  expect tutor.submit("1 L / 1e6 mm^3") and tutor.submit("(0.2 mm)^2")
+  expect tutor.remark == Remark { tone: :good, text: "True, and it cancels mm." }
+}
+
 test "following the hints finishes a chain that went astray" {
   var tutor = on_gold_leaf()
   for typed in ["19.3 g / cm^3", "(12 in / ft)^2", "24 h / day"] { expect tutor.submit(typed) }
