@@ -48,9 +48,13 @@ test "raising a factor three times leaves it as it was" {
 
 // 4 L per 100 km is an area, and the square of 0.2 mm. That length doesn't follow, nor does its
 // cube.
-test "a squared factor stays as it is if its cube doesn't follow" {
+fn on_square_fact() -> Tutor {
   asked = question.Question(:road_trip, "", "120 km", "L", [("Fuel used", "4.0 L / 100 km")])
-  var tutor = Tutor { ..Tutor.new(1), work: Chain.new(asked) }
+  Tutor { ..Tutor.new(1), work: Chain.new(asked) }
+}
+
+test "a squared factor stays as it is if its cube doesn't follow" {
+  var tutor = on_square_fact()
   expect tutor.submit("(1 / 0.2 mm)^2")
 
   tutor.raise_last()
@@ -59,8 +63,7 @@ test "a squared factor stays as it is if its cube doesn't follow" {
 }
 
 test "a squared factor isn't told to be cubed if its cube doesn't follow" {
-  asked = question.Question(:road_trip, "", "120 km", "L", [("Fuel used", "4.0 L / 100 km")])
-  var tutor = Tutor { ..Tutor.new(1), work: Chain.new(asked) }
+  var tutor = on_square_fact()
   expect tutor.submit("1 L / 1e6 mm^3") and tutor.submit("(0.2 mm)^2")
   expect tutor.remark == Remark { tone: :good, text: "True, and it cancels mm." }
 }
@@ -173,4 +176,28 @@ test "a hinted factor draws no warning, wherever the chain has got to" (topic: T
   }
 
   while tutor.stage == :working { expect tutor.follow_hint() and tutor.remark.tone == :good }
+}
+
+type SignedPower = Int where -4 <= it <= 4
+
+test "a factor whose root doesn't follow can be entered, changed and finished from" (
+  lengths: SignedPower,
+  squares: SignedPower,
+) {
+  var tutor = on_square_fact()
+  (length, root) = each(("1000 mm / m", "0.2 mm"), ("1000 m / km", "0.0002 m"))
+  if lengths != 0 {
+    expect tutor.offer(parse.known_factor(length).with_power(lengths))
+  }
+
+  if squares != 0 {
+    expect tutor.offer(parse.known_factor(root).with_power(2 * squares))
+  }
+
+  for _ in 0..3 {
+    tutor.raise_last()
+    tutor.flip_last()
+  }
+
+  while tutor.stage == :working { expect tutor.follow_hint() }
 }
