@@ -56,8 +56,10 @@ pub fn assess(typed: Factor, before: Powers, asked: Question) -> Advice {
   // a length, unless that would bring back a unit that's gone.
   is_half_done = leads_away and not this_way.removes_unit
   once = typed.with_power(1).units()
+  can_be_raised = asked.known.route(once) is not none  // The root of an area may not follow.
   for term in before.above() + before.below() {
-    if mistake.is_length(term.unit)
+    if can_be_raised
+        and mistake.is_length(term.unit)
         and typed.power < term.power <= 3
         and once.of(term.unit) == -before.of(term.unit).sign()
         and (is_half_done or distance(before.times(once, term.power), asked) < now) {
