@@ -6,3 +6,38 @@ test "each name stands for one unit" {
 
 expect Unit.named("inches") == :inch and Unit.named("litres") == :liter
 expect Unit.named("ms") is none and Unit.named("Mg") is none and Unit.named("") is none
+
+// What a student means by each name, other than a unit's own word and its plural.
+const meanings: List<(Text, Text)> = [
+  ("m", "metre"),
+  ("km", "kilometre"),
+  ("cm", "centimetre"),
+  ("mm", "millimetre"),
+  ("µm", "um μm micron"),
+  ("nm", "nanometre"),
+  ("in", "inches"),
+  ("ft", "feet"),
+  ("mL", "ml millilitre"),
+  ("L", "l litre"),
+  ("lb", "lbs"),
+  ("s", "sec"),
+  ("h", "hr hrs"),
+  ("day", "d"),
+  ("week", "wk"),
+  ("kJ", "kj"),
+  ("kcal", "Cal kilocalorie"),
+  ("beat", "heartbeat"),
+  ("dollar", "$ USD"),
+  ("drop", "drip"),
+]
+
+// A wrong name would let a false factor in, as "cal" for kJ would.
+test "no unit has a name that means something else" {
+  for unit in Unit.all {
+    others = meanings.first_where(((symbol, _)) => symbol == unit.symbol)?.1 else ""
+    meant = "{unit.symbol} {unit.name} {others}"
+    for name in unit.names() {
+      expect meant.words().any(word => name == word or name == "{word}s")
+    }
+  }
+}
