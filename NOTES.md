@@ -1,7 +1,9 @@
 # Notes
 
 ## Open questions about the spec
-None.
+- **Should more ways of writing a unit be read?** `19.3 g cm^-3` is refused, with advice to use the slash. So are "secs", "mins" and "yrs", though "hrs" and "lbs" are read. The alternative is to read them all.
+- **Should ↑ wait until the line is empty?** It replaces whatever is being typed, so pressing it twice drops a factor for good. That makes it a quick undo, but a slip loses the line.
+- **Should a fact that's copied with the wrong power get a remark of its own?** For `1 cm² / 19.3 g` the tutor says that the units go together but the number is wrong, and names the density and the thickness. That's true, but it could point at the power instead.
 
 ## Rules that must always hold
 1. A factor gets into my chain only if it follows from the unit table or this question's facts.
@@ -20,7 +22,7 @@ None.
 - If a conversion leaves none of one of the chain's units, and flipped it wouldn't do that for any, it isn't upside down. If it also brings in no unit that the chain lacked, it draws no warning at all.
 - Where neither that nor rule 7 decides, and for any factor that uses a fact, a factor is upside down if it leads away from the answer, and flipped it would lead toward it or be the only way up that cancels.
 - A conversion that cancels part of an area or a volume is unsquared if raising it would leave less to do. It's also unsquared if it's the right way up but goes against the shortest way to finish, unless it gets rid of another unit.
-- In a typed factor the slash is the fraction's bar, so `1/100 nm` is 1 over 100 nm. Numbers are positive, and units are case-sensitive.
+- In a typed factor the slash is the fraction's bar, so `1/100 nm` is 1 over 100 nm. Numbers and the powers of units are positive, and units are case-sensitive.
 - A typed power goes from 1 to 9, and a number has at most 99 digits and a power of ten up to 99. Zeros that only place the point don't count as digits. The limits are on each side of the bar once it's multiplied out, and a power on the whole factor comes on top of them. Otherwise a few keys could hang the tutor. These are the only limits on rule 2, and a factor that's taken back is always within them.
 - A year is 365.25 days, a gallon is the US one, and the answer has three significant figures, with a half rounded up.
 - The first question is about gold leaf, and then every topic comes up once before any repeats. Some questions give a fact that isn't needed.
