@@ -1,9 +1,7 @@
 # Notes
 
 ## Open questions about the spec
-- **Should more ways of writing a unit be read?** `19.3 g cm^-3` is refused, with advice to use the slash. So are "secs", "mins" and "yrs", though "hrs" and "lbs" are read. The alternative is to read them all.
-- **Should ↑ wait until the line is empty?** It replaces whatever is being typed, so pressing it twice drops a factor for good. That makes it a quick undo, but a slip loses the line.
-- **Should a fact that's copied with the wrong power get a remark of its own?** For `1 cm² / 19.3 g` the tutor says that the units go together but the number is wrong, and names the density and the thickness. That's true, but it could point at the power instead.
+- **Should a dropped minus sign be told to check the power?** `19.3 g cm³` would be the density if cm had the power -3. But the tutor writes units with a bar, so it would say "has cm³, not cm³", and for `19.3 g cm²` its advice would break rule 10. So a unit on the wrong side of the bar isn't a miscopied power, and it gets the remark that any other false factor would. The alternative is a remark of its own.
 
 ## Rules that must always hold
 1. A factor gets into my chain only if it follows from the unit table or this question's facts.
@@ -14,16 +12,22 @@
 6. Every question can be finished, and the short chain that I'm shown is one that the tutor would accept from me.
 7. When only one way up of a conversion cancels anything, the tutor calls the other way upside down, and never that one. A conversion is a factor that follows from the table alone.
 8. A factor that the tutor's own hint has just given me never draws a warning.
+9. Whether I write a factor with a slash or with negative powers, the tutor treats it just the same.
+10. When the tutor tells me to check a power, changing that one power as it says gives a factor that it accepts.
 
 ## Other rules
 - A true factor that's upside down or unsquared is accepted with a warning. A false one, such as `100 m / 1 cm`, is refused.
 - A rounded conversion, such as `1.609 km / 1 mi`, is refused, and the tutor gives the exact number.
+- A refused factor that would be one of the facts, either way up, if just one of its units had another power is told so: `Check the power: "Density of gold" has cm³, not cm².` Each side's number has to equal the fact's, however it's written, and a power on the whole factor is left out. The remark names the first fact that fits, and a repeat of the starting amount keeps its own.
+- That remark is about the factor as it's drawn, so `1 / (10 nm)^2` is `1 / 100 nm²`, where only the nm² is wrong. It names the unit in the singular, as in "has beat, not beat²".
 - The tutor writes the starting amount, and the student types the factors.
 - If a conversion leaves none of one of the chain's units, and flipped it wouldn't do that for any, it isn't upside down. If it also brings in no unit that the chain lacked, it draws no warning at all.
 - Where neither that nor rule 7 decides, and for any factor that uses a fact, a factor is upside down if it leads away from the answer, and flipped it would lead toward it or be the only way up that cancels.
 - A conversion that cancels part of an area or a volume is unsquared if raising it would leave less to do. It's also unsquared if it's the right way up but goes against the shortest way to finish, unless it gets rid of another unit.
-- In a typed factor the slash is the fraction's bar, so `1/100 nm` is 1 over 100 nm. Numbers and the powers of units are positive, and units are case-sensitive.
-- A typed power goes from 1 to 9, and a number has at most 99 digits and a power of ten up to 99. Zeros that only place the point don't count as digits. The limits are on each side of the bar once it's multiplied out, and a power on the whole factor comes on top of them. Otherwise a few keys could hang the tutor. These are the only limits on rule 2, and a factor that's taken back is always within them.
+- In a typed factor the slash is the fraction's bar, so `1/100 nm` is 1 over 100 nm. Numbers are positive, and units are case-sensitive. "secs", "mins", "wks" and "yrs" are read, but "ms" is no unit.
+- A unit with a negative power goes to the other side of the bar, and numbers stay where they were typed, so `1 / 19.3 g cm^-3` is `1 cm³ / 19.3 g`. Each side has its units in the order that they were typed, and `cm^3 cm^-1` is `cm³ / cm`. The tutor always writes a bar.
+- A negative power on the whole factor flips it. One on a number other than 10, or on parentheses around just a part of the factor, is refused, as in `100^-1 m` and `1 / (100 nm)^-1`.
+- A typed power goes from 1 to 9 or from -1 to -9, and a number has at most 99 digits and a power of ten up to 99. Zeros that only place the point don't count as digits. The limits are on each side of the bar once it's multiplied out and its units have moved, and a power on the whole factor comes on top of them. Otherwise a few keys could hang the tutor. These are the only limits on rule 2, and a factor that's taken back is always within them.
 - A year is 365.25 days, a gallon is the US one, and the answer has three significant figures, with a half rounded up.
 - The first question is about gold leaf, and then every topic comes up once before any repeats. Some questions give a fact that isn't needed.
 - A fact with no "per", such as a thickness, is a factor by itself: `100 nm` or `1 / 100 nm`. The starting amount isn't a fact.
