@@ -22,12 +22,12 @@ pub table Unit | symbol: Str | plural: Str | other_names: Str           | line: 
   milligram    | "mg"        | "mg"        | "milligram"                | "1 g = 1,000 mg"
   tonne        | "t"         | "t"         | "tonne"                    | "1 t = 1,000 kg"
   pound        | "lb"        | "lb"        | "lbs pound"                | "1 lb = 453.59237 g"
-  second       | "s"         | "s"         | "sec second"               | none
-  minute       | "min"       | "min"       | "minute"                   | "1 min = 60 s"
+  second       | "s"         | "s"         | "sec secs second"          | none
+  minute       | "min"       | "min"       | "mins minute"              | "1 min = 60 s"
   hour         | "h"         | "h"         | "hr hrs hour"              | "1 h = 60 min"
   day          | "day"       | "days"      | "d"                        | "1 day = 24 h"
-  week         | "week"      | "weeks"     | "wk"                       | "1 week = 7 days"
-  year         | "yr"        | "yr"        | "year"                     | "1 yr = 365.25 days"
+  week         | "week"      | "weeks"     | "wk wks"                   | "1 week = 7 days"
+  year         | "yr"        | "yr"        | "yrs year"                 | "1 yr = 365.25 days"
   joule        | "J"         | "J"         | "joule"                    | none
   kilojoule    | "kJ"        | "kJ"        | "kj kilojoule"             | "1 kJ = 1,000 J"
   calorie      | "kcal"      | "kcal"      | "Cal kilocalorie"          | "1 kcal = 4,184 J"

@@ -5,6 +5,8 @@ test "each name stands for one unit" {
 }
 
 expect Unit.named("inches") == :inch and Unit.named("litres") == :liter
+expect Unit.named("secs") == :second and Unit.named("mins") == :minute
+expect Unit.named("wks") == :week and Unit.named("yrs") == :year
 expect Unit.named("ms") is none and Unit.named("Mg") is none and Unit.named("") is none
 
 // What a student means by each name, other than a unit's own word and its plural.
