@@ -1,5 +1,6 @@
 // Reads a factor as a student would type it, such as "1 cm^3 / 19.3 g" or "(1 m / 100 cm)^2".
 // The slash is the fraction's bar, so "1 / 100 nm" has the 100 and the nm both below it.
+// A unit with a negative power is moved across the bar here, so no other module ever sees one.
 import big { Nat }
 import scan { Scanner }
 import ./factor { Factor, Side }
@@ -43,7 +44,9 @@ pub fn Typo.message(self) -> Text {
     :unclosed => "A parenthesis isn't closed."
     :bad_comma => "Commas go between thousands, as in 5,280. For decimals use a point, as in 2.54."
     :zero => "A factor can't have a zero on either side."
-    :bad_power => "A power goes from 1 to {max_power}. To divide by a unit, put it after the slash."
+    :bad_power =>
+      "Except on 10, a power goes from 1 to {max_power}, or from -1 to -{max_power} on a "
+        + "unit. A unit's powers can add up to {max_power} on each side of the bar."
     :too_many_digits =>
       "A number can have {max_digits} digits, and a power of ten up to {max_exponent}."
   }
@@ -57,13 +60,17 @@ pub fn factor(typed: Str) -> Factor {
   var scanner = scan.new(text)
   _ = eat_times_sign(edit scanner)
   is_wrapped = is_in_parentheses(scanner.rest.trim()) and scanner.eat_token("(")
-  top = read_side(edit scanner)
-  has_bar = scanner.eat_token("/") or eat_word(edit scanner, "per")
-  bottom = if has_bar { read_side(edit scanner) } else { Side {} }
+  var fraction = read_side(edit scanner)
+  if scanner.eat_token("/") or eat_word(edit scanner, "per") {
+    divisor = read_side(edit scanner)
+    fraction.bottom.number = divisor.top.number
+    add_units(edit fraction, divisor, -1)
+  }
+
   power = if is_wrapped { read_closing(edit scanner) } else { 1 }
   if scanner.skip_to_token() is not none { fail unexpected(scanner) }
 
-  Factor { top, bottom, power }
+  fraction.with_power(power)
 }
 
 // For factors in the program's own text.
@@ -110,16 +117,18 @@ fn is_in_parentheses(text: Str) -> Bool {
   true
 }
 
-// Reads "100 cm", "(100 cm)^2" or "(100)^2 cm^2".
-fn read_side(edit scanner: Scanner) -> Side {
+// Reads "100 cm", "(100 cm)^2" or "(100)^2 cm^2". The result has the number on top, and only
+// units with negative powers below.
+fn read_side(edit scanner: Scanner) -> Factor {
   if not scanner.eat_token("(") { return read_amount(edit scanner) }
   amount = read_amount(edit scanner)
   power = read_closing(edit scanner)
 
-  var terms = List<Term>()
-  for term in amount.terms { add_term(edit terms, term.unit, term.power * power) }
-  read_terms(edit scanner, edit terms)
-  Side { number: within_limits(amount.number.pow(power)), terms }
+  var raised = Factor { top: Side {} }
+  add_units(edit raised, amount, power)
+  read_terms(edit scanner, edit raised)
+  raised.top.number = within_limits(amount.top.number.pow(power))
+  raised
 }
 
 // Reads a closing parenthesis, and returns the power after it.
@@ -133,14 +142,14 @@ fn expect_closing(edit scanner: Scanner) {
   fail if scanner.is_at_end() { Typo.unclosed } else { unexpected(scanner) }
 }
 
-fn read_amount(edit scanner: Scanner) -> Side {
-  var terms = List<Term>()
-  if scanner.eat_token("$") { add_term(edit terms, :dollar, 1) }
+fn read_amount(edit scanner: Scanner) -> Factor {
+  var amount = Factor { top: Side {} }
+  if scanner.eat_token("$") { add_term(edit amount, :dollar, 1) }
   has_number = is_at_number(scanner)
-  number = if has_number { read_number(edit scanner) } else { Numeral.one() }
+  if has_number { amount.top.number = read_number(edit scanner) }
 
-  read_terms(edit scanner, edit terms)
-  if not has_number and terms.is_empty() {
+  read_terms(edit scanner, edit amount)
+  if not has_number and amount.top.terms.is_empty() and amount.bottom.terms.is_empty() {
     fail if scanner.skip_to_token() is none | some('/') {
       Typo.empty_side
     } else {
@@ -148,24 +157,34 @@ fn read_amount(edit scanner: Scanner) -> Side {
     }
   }
 
-  Side { number, terms }
+  amount
 }
 
-fn read_terms(edit scanner: Scanner, edit terms: List<Term>) {
-  while read_term(edit scanner) is some(term) { add_term(edit terms, term.unit, term.power) }
+fn read_terms(edit scanner: Scanner, edit fraction: Factor) {
+  while read_term(edit scanner) is some((unit, power)) { add_term(edit fraction, unit, power) }
 }
 
-fn add_term(edit terms: List<Term>, unit: Unit, power: Power) {
+// Multiplies by the units that are written in `other`, raised to `power`.
+fn add_units(edit fraction: Factor, other: Factor, power: Int) {
+  for term in other.top.terms { add_term(edit fraction, term.unit, term.power * power) }
+  for term in other.bottom.terms { add_term(edit fraction, term.unit, -term.power * power) }
+}
+
+// A negative power goes below the bar. It isn't cancelled against the same unit above.
+fn add_term(edit fraction: Factor, unit: Unit, power: Int) {
+  require power != 0
+
+  edit terms = if power > 0 { fraction.top.terms } else { fraction.bottom.terms }
   match terms.find_where(term => term.unit == unit) {
-    some(at) => terms[at].power += power
-    none => terms.push(Term { unit, power })
+    some(at) => terms[at].power += power.abs()
+    none => terms.push(Term { unit, power: power.abs() })
   }
 
   if terms.any(term => term.power > max_power) { fail Typo.bad_power }
 }
 
-// Reads "cm", "cm^3" or "cm3". If there's no unit next, it reads nothing.
-fn read_term(edit scanner: Scanner) -> Term? {
+// Reads "cm", "cm^3", "cm3" or "cm-3". If there's no unit next, it reads nothing.
+fn read_term(edit scanner: Scanner) -> (Unit, Int)? {
   var ahead = scanner
   _ = eat_times_sign(edit ahead)
   name = read_word(edit ahead)
@@ -174,14 +193,18 @@ fn read_term(edit scanner: Scanner) -> Term? {
   unit = Unit.named(name) else fail Typo.unknown_unit(name)
   has_power =
     (ahead.peek_byte() is some(next) and (next.is_digit() or next == '-')) or ahead.eat_token("^")
-  power = if has_power { read_power(edit ahead) } else { 1 }
+  power = if has_power { read_signed_power(edit ahead) } else { 1 }
   scanner = ahead
-  Term { unit, power }
+  (unit, power)
 }
 
 fn read_power(edit scanner: Scanner) -> Power {
+  Power.of(read_signed_power(edit scanner)) else fail Typo.bad_power
+}
+
+fn read_signed_power(edit scanner: Scanner) -> Int {
   power = read_integer(edit scanner) else fail Typo.bad_power
-  if not 1 <= power <= max_power { fail Typo.bad_power }
+  if not 1 <= power.abs() <= max_power { fail Typo.bad_power }
   power
 }
 

@@ -41,6 +41,34 @@ test "a number or a power can be in parentheses" {
   expect reread("(10⁹)² nm² / 1 m²") == "10¹⁸ nm² / 1 m²"
 }
 
+test "a negative power can be written in any way that a positive one can" {
+  power = each("^-3", "-3", "⁻³", "^(-3)", "**-3", "−3", " ^ -3", "^-1 cm-2")
+  expect factor("19.3 g{each(" ", "·", " x ")}cm{power}") == factor("19.3 g / cm³")
+}
+
+test "a unit with a negative power crosses the bar, and numbers stay where they are" {
+  expect reread("1 / 19.3 g cm^-3") == "1 cm³ / 19.3 g" and reread("100 nm^-1") == "100 / 1 nm"
+  expect reread("s-1") == "1 / 1 s" and reread("1 / s-1") == "1 s"
+  expect reread("2 g^-1 / 3 s^-2") == "2 s² / 3 g" and reread("4 J g-1 / s") == "4 J / 1 g·s"
+  expect reread("$3.50 gal-1") == "3.50 dollars / 1 gal" and reread("cm3 cm-1") == "1 cm³ / 1 cm"
+  expect reread("(0.01 m cm⁻¹)^2") == "(0.01 m / 1 cm)²"
+  expect reread("1 / (100 cm m-1)^2 s-1") == "1 m²·s / 10,000 cm²"
+}
+
+test "the limit on a power is on each side once the units have moved" {
+  expect reread("cm^9 cm^-9") == "1 cm⁹ / 1 cm⁹" and reread("cm^8 / g cm^-1") == "1 cm⁹ / 1 g"
+  expect reread("(cm^-5)^2") == "(1 / 1 cm⁵)²"
+  expect factor(
+    each("1 cm^-10", "1 cm^9 / 1 g cm^-1", "cm^-9 / cm", "cm-5 cm-5", "(cm^-5)^2 / s")
+  ) fails :bad_power
+}
+
+test "a number or a part of a factor can't have a negative power" {
+  expect factor(
+    each("100^-1 m", "(100)^-1 m", "1 / (100 nm)^-1", "(100 nm)^-1 / s", "(cm)^-3 g")
+  ) fails :bad_power
+}
+
 test "typos" {
   expect factor(each("", "1 m /", "/ 2 s")) fails :empty_side
   expect factor("1 furlong") fails :unknown_unit("furlong")
@@ -51,7 +79,7 @@ test "typos" {
   expect factor(each("(1 m / 100 cm", "1 / (100 cm", "1 / 10^(9")) fails :unclosed
   expect factor(each("2,54 cm", "0,001 m", "1,0000 m", "1, m")) fails :bad_comma
   expect factor(each("0 m / 0 cm", "1 m / 0.0 cm")) fails :zero
-  expect factor(each("m^0", "m^-1", "s-1", "m^", "m^10", "m^9 m", "(m^5)^2 / s")) fails :bad_power
+  expect factor(each("m^0", "m^-0", "s-", "m^", "m^10", "m^9 m", "(m^5)^2 / s")) fails :bad_power
   expect Typo.unknown_unit("KG").message().ends_with("Did you mean kg?")
 }
 
@@ -76,7 +104,7 @@ test "any text is read or refused" (text: Text) {
 
 const pieces = [
   "1", "0", "10", "2.54", "5,280", "e", "-", "9", "^", "²", "(", ")", "/", " ", "*", "x", "m", "cm",
-  "beats", "$", "per", ".",
+  "beats", "$", "per", ".", "⁻¹",
 ]
 
 // A factor that's taken back is put on the input line as its text.
@@ -153,4 +181,47 @@ test "a factor's text is read as the same factor, either way up and to any power
   for (one, other) in [(again.top, typed.top), (again.bottom, typed.bottom)] {
     expect one.terms == other.terms and one.number.value().compare(other.number.value()) == 0
   }
+}
+
+// Units on either side of the slash, with powers of either sign, against the same factor with a
+// slash alone. There are few units, so that they repeat and reach the limit.
+
+type SignedPower = Int where -9 <= it <= 9 and it != 0
+type FewUnits = cm | g | s
+
+data Written { unit: FewUnits, power: SignedPower }
+
+fn Written.typed(self, notation: Notation) -> Text {
+  match notation {
+    :letter_e => " {@unit.name}{@power}"
+    :times_ten => " x {@unit.name}^{@power}"
+    :raised => "·{@unit.name}{numeral.superscript(@power)}"
+    :calculator => "*{@unit.name}^({@power})"
+  }
+}
+
+fn reading_of(typed: Str) -> Factor? {
+  factor(typed) catch :bad_power { none }
+}
+
+type FewWritten = List<Written> where it.size <= 4
+
+test "negative powers are read or refused just as the factor with a slash is" (
+  before: FewWritten,
+  after: FewWritten,
+  power: TypedPower,
+  notation: Notation,
+) {
+  var top = "19.3", bottom = "2.50"
+  for (terms, is_on_top) in [(before, true), (after, false)] {
+    for term in terms {
+      edit side = if (term.power > 0) == is_on_top { top } else { bottom }
+      side.add(" {term.unit.name}^{term.power.abs()}")
+    }
+  }
+
+  above = before.map(term => term.typed(notation)).join("")
+  below = after.map(term => term.typed(notation)).join("")
+  expect reading_of("(19.3{above} / 2.50{below})^{power}")
+    == reading_of("({top} / {bottom})^{power}")
 }

@@ -184,6 +184,31 @@ test "a fact that's needed once gets no tick if it's squared" {
   expect wide_screen_after("1 cm3 / 19.3 g\r^").contains("! True, but")
 }
 
+test "a factor with a negative power leaves the same screen as one with a slash" {
+  (negative, slash) = ("19.3 g·cm⁻³", "19.3 g / cm³")
+  keys = each("\r", down, "\r{down}", "\r^", "\r{up}", "\r{down}{up}")
+  expect frame_after(negative + keys).runs() == frame_after(slash + keys).runs()
+
+  expect screen_after("{negative}\r").contains("! True, but upside down")
+  expect screen_after("{negative}\r{down}").contains("Units left cm³ ")
+  expect screen_after("{negative}\r{down}{up}").contains("× 1 cm³ / 19.3 g")
+}
+
+test "a bad power is refused with the powers that can be typed" {
+  screen = screen_after(each("1 cm^0 / 19.3 g\r", "1 cm^-10\r", "1 cm^9 / 1 g cm^-1\r"))
+  expect screen.contains("✗ Except on 10, a power goes from 1 to 9, or from -1 to -9 on a unit")
+  expect screen.contains("side of the bar.") and screen.contains("Units left g ")
+}
+
+test "ms isn't meters, or meters and seconds" {
+  expect screen_after("3e8 ms^-1\r").contains(`✗ There's no unit called "ms"`)
+}
+
+test "hours become seconds by way of mins and secs" {
+  screen = screen_after(skip + "60 mins / 1 hr\r60 secs min^-1\r")
+  expect screen.contains("Units left s ") and screen.contains("Exact value 28,800")
+}
+
 test "a finished chain shows the answer, and Enter brings the next question" {
   screen = screen_after(solution)
   expect screen.contains("Answer: about 0.518 m²   exactly 100/193 m²")
