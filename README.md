@@ -27,7 +27,7 @@ It's laid out for 80 by 24 or larger. With 22, the first question is the one abo
     1e7 nm / 1 cm
     (1 m / 100 cm)^2
 
-You can type anything that follows from the table and the facts, such as `19300 kg/m3` or `1 h / 3,600 s`.
+You can type anything that follows from the table and the facts, such as `19300 kg/m3` or `1 h / 3,600 s`. Negative powers work too: `19.3 g cm^-3` is `19.3 g / cm³`, and `(100 nm)^-1` is `1 / 100 nm`.
 
 | Key | What it does |
 |-|-|
@@ -62,6 +62,7 @@ src/spelling.stet says what the proofs take a written number to mean. The longer
 - That every question can be finished.
 - The table, against published sizes, the units' other names, and each topic's answer, against its formula.
 - Reading what you type, that a factor that's taken back can be entered again, and which key does what.
+- That a factor with negative powers is read as the same factor as one with a slash.
 - That an exact value is written as a decimal if it can be, and otherwise in lowest terms.
 - That a hinted factor is accepted, and draws no warning.
 - Every remark on a factor that uses a fact, such as that it's upside down or isn't needed.

@@ -45,8 +45,8 @@ pub fn Typo.message(self) -> Text {
     :bad_comma => "Commas go between thousands, as in 5,280. For decimals use a point, as in 2.54."
     :zero => "A factor can't have a zero on either side."
     :bad_power =>
-      "Except on 10, a power goes from 1 to {max_power}, or from -1 to -{max_power} on a "
-        + "unit. A unit's powers can add up to {max_power} on each side of the bar."
+      "Except on 10, a power goes from 1 to {max_power}, or from -1 to -{max_power} on a unit or "
+        + "the whole factor. A unit's powers can add up to {max_power} on each side of the bar."
     :too_many_digits =>
       "A number can have {max_digits} digits, and a power of ten up to {max_exponent}."
   }
@@ -122,7 +122,7 @@ fn is_in_parentheses(text: Str) -> Bool {
 fn read_side(edit scanner: Scanner) -> Factor {
   if not scanner.eat_token("(") { return read_amount(edit scanner) }
   amount = read_amount(edit scanner)
-  power = read_closing(edit scanner)
+  power = positive(read_closing(edit scanner))
 
   var raised = Factor { top: Side {} }
   add_units(edit raised, amount, power)
@@ -132,7 +132,7 @@ fn read_side(edit scanner: Scanner) -> Factor {
 }
 
 // Reads a closing parenthesis, and returns the power after it.
-fn read_closing(edit scanner: Scanner) -> Power {
+fn read_closing(edit scanner: Scanner) -> Int {
   expect_closing(edit scanner)
   if scanner.eat_token("^") { read_power(edit scanner) } else { 1 }
 }
@@ -193,20 +193,19 @@ fn read_term(edit scanner: Scanner) -> (Unit, Int)? {
   unit = Unit.named(name) else fail Typo.unknown_unit(name)
   has_power =
     (ahead.peek_byte() is some(next) and (next.is_digit() or next == '-')) or ahead.eat_token("^")
-  power = if has_power { read_signed_power(edit ahead) } else { 1 }
+  power = if has_power { read_power(edit ahead) } else { 1 }
   scanner = ahead
   (unit, power)
 }
 
-fn read_power(edit scanner: Scanner) -> Power {
-  Power.of(read_signed_power(edit scanner)) else fail Typo.bad_power
-}
-
-fn read_signed_power(edit scanner: Scanner) -> Int {
+fn read_power(edit scanner: Scanner) -> Int {
   power = read_integer(edit scanner) else fail Typo.bad_power
   if not 1 <= power.abs() <= max_power { fail Typo.bad_power }
   power
 }
+
+// Only a unit or the whole factor can have a negative power.
+fn positive(power: Int) -> Power { Power.of(power) else fail Typo.bad_power }
 
 // Reads a product such as "3.00 x 10^8" or "24 * 3600".
 fn read_number(edit scanner: Scanner) -> Numeral {
@@ -234,7 +233,7 @@ fn read_raised_decimal(edit scanner: Scanner) -> Numeral {
   }
 
   if not scanner.eat_token("^") { return base }
-  if base.text() != "10" { return base.pow(read_power(edit scanner)) }
+  if base.text() != "10" { return base.pow(positive(read_power(edit scanner))) }
   Numeral { ..Numeral.one(), exponent: read_exponent(edit scanner) else fail Typo.bad_power }
 }
 

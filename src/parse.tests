@@ -63,6 +63,13 @@ test "the limit on a power is on each side once the units have moved" {
   ) fails :bad_power
 }
 
+test "a negative power on the whole factor flips it" {
+  expect factor("(100 nm){each("^-1", "⁻¹", "^(-1)", "**-1")}") == factor("1 / 100 nm")
+  expect factor("(100 cm / 1 m)^-2") == factor("(1 m / 100 cm)^2")
+  expect factor("(19.3 g cm^-3)^-9") == factor("(1 cm^3 / 19.3 g)^9")
+  expect factor(each("(100 nm)^0", "(100 nm)^-0", "(100 nm)^-10")) fails :bad_power
+}
+
 test "a number or a part of a factor can't have a negative power" {
   expect factor(
     each("100^-1 m", "(100)^-1 m", "1 / (100 nm)^-1", "(100 nm)^-1 / s", "(cm)^-3 g")
@@ -209,7 +216,7 @@ type FewWritten = List<Written> where it.size <= 4
 test "negative powers are read or refused just as the factor with a slash is" (
   before: FewWritten,
   after: FewWritten,
-  power: TypedPower,
+  power: SignedPower,
   notation: Notation,
 ) {
   var top = "19.3", bottom = "2.50"
@@ -220,8 +227,9 @@ test "negative powers are read or refused just as the factor with a slash is" (
     }
   }
 
+  if power < 0 { swap(edit top, edit bottom) }
   above = before.map(term => term.typed(notation)).join("")
   below = after.map(term => term.typed(notation)).join("")
   expect reading_of("(19.3{above} / 2.50{below})^{power}")
-    == reading_of("({top} / {bottom})^{power}")
+    == reading_of("({top} / {bottom})^{power.abs()}")
 }

@@ -194,10 +194,18 @@ test "a factor with a negative power leaves the same screen as one with a slash"
   expect screen_after("{negative}\r{down}{up}").contains("× 1 cm³ / 19.3 g")
 }
 
+test "a chain of negative powers solves the question" {
+  typed = "1 / 19.3 g cm^-3\r(100 nm)^-1\r1e7 nm cm-1\r(0.01 m cm⁻¹)^2\r"
+  screen = screen_after(typed)
+  expect screen.contains("Answer: about 0.518 m²   exactly 100/193 m²")
+  expect screen.contains("You did it in 4 factors") and screen.contains("Solved 1")
+}
+
 test "a bad power is refused with the powers that can be typed" {
   screen = screen_after(each("1 cm^0 / 19.3 g\r", "1 cm^-10\r", "1 cm^9 / 1 g cm^-1\r"))
   expect screen.contains("✗ Except on 10, a power goes from 1 to 9, or from -1 to -9 on a unit")
-  expect screen.contains("side of the bar.") and screen.contains("Units left g ")
+  expect screen.contains("whole factor. A unit's powers can add up to 9 on each side of the bar.")
+  expect screen.contains("Units left g ")
 }
 
 test "ms isn't meters, or meters and seconds" {
