@@ -34,7 +34,7 @@ You can type anything that follows from the table and the facts, such as `19300 
 | Enter | Adds the factor, or goes on to the next question |
 | Tab | Shows the unit table. A tall screen always has it |
 | ? | Gives the units of a good next factor, and then its numbers |
-| ↑ | Takes the last factor back to edit |
+| ↑ | Takes the last factor back to edit. It replaces whatever is on the line, which makes it a quick undo |
 | ↓ | Flips what you're typing, or else the last factor |
 | ^ | On an empty line, squares the last factor, then cubes it, then undoes that |
 | Esc | Clears the line |

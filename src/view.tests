@@ -80,6 +80,12 @@ test "Up takes a factor back to edit" {
   expect screen_after("1 cm3/19.3 g\r{up}\r").contains("Units left cm³")
 }
 
+test "Up replaces whatever is being typed" {
+  screen = screen_after("1 cm3 / 19.3 g\r1/100 n{up}")
+  expect screen.contains("× 1 cm³ / 19.3 g\n") and not screen.contains("1/100 n")
+  expect screen.contains("Units left g ") and screen.contains("Exact value 1\n")
+}
+
 test "a factor that's taken back can be entered again, however near the limits it is" {
   longest = "7".repeat(99)
   typed = each(
