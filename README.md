@@ -12,7 +12,7 @@ How much wall will 1 g of gold cover, once it is beaten into leaf? Answer in m²
       19.3 g   100 nm    ? cm³
 ```
 
-The tutor catches upside-down factors, unsquared lengths and rounded conversions. When the units are right, it shows the answer and compares your chain with a short one. Any valid chain earns the same credit.
+The tutor catches upside-down factors, unsquared lengths, miscopied powers and rounded conversions. When the units are right, it shows the answer and compares your chain with a short one. Any valid chain earns the same credit.
 
 ## Running it
 

@@ -25,6 +25,9 @@ pub fn Side.raised_terms(self, power: Power) -> List<Term> {
   @terms.map(term => Term { ..term, power: term.power * power })
 }
 
+// The units as they're written, above the bar and then below it.
+pub fn Factor.terms(self) -> List<Term> { @top.terms + @bottom.terms }
+
 pub fn Factor.flipped(self) -> Factor {
   claim numerator(result) == denominator(self) and denominator(result) == numerator(self)
   claim every unit: Unit { power_in(result, unit) == -power_in(self, unit) }

@@ -10,6 +10,7 @@ import ./units { Unit }
 
 pub type Mistake =
   | repeats_start
+  | miscopied(Miscopy)
   | upside_down(Factor)  // The numbers are swapped. This holds the factor that was meant.
   | uneven_powers        // As in 1 m² / 100 cm.
   | unsquared(Power)     // As in 1 m² / 100 cm². This holds the power of the length.
@@ -17,11 +18,15 @@ pub type Mistake =
   | wrong_number
   | unrelated
 
+// The factor would be this fact if it had `given` in place of `written`.
+pub data Miscopy { fact: Fact, written: Term, given: Term }
+
 const one_percent_more = parse.known_factor("1.01").value()
 
 pub fn diagnose(refused: Factor, asked: Question) -> Mistake {
   typed = refused.with_power(1)
   if typed == asked.start or typed == asked.start.flipped() { return :repeats_start }
+  if find_miscopy(refused, asked.facts) is some(miscopy) { return :miscopied(miscopy) }
   if has_uneven_powers(typed) { return :uneven_powers }
 
   route = asked.known.route(typed.units()) else return :unrelated
@@ -40,6 +45,48 @@ pub fn diagnose(refused: Factor, asked: Question) -> Mistake {
   if is_close(typed.value(), factor.value_of(route)) { :rounded } else { :wrong_number }
 }
 
+// A unit on the wrong side of the bar doesn't count, since no power that the tutor writes would
+// mend it.
+fn find_miscopy(refused: Factor, facts: [Fact]) -> Miscopy? {
+  for fact in facts {
+    for given in fact.factor.terms() {
+      for written in refused.terms() {
+        if written.unit == given.unit
+            and written.power != given.power
+            and is_copy_of(with_term_replaced(refused, written, given), fact.factor) {
+          return Miscopy { fact, written, given }
+        }
+      }
+    }
+  }
+
+  none
+}
+
+fn with_term_replaced(typed: Factor, written: Term, given: Term) -> Factor {
+  var result = typed
+  for edit term in result.top.terms {
+    if term == written { term = given }
+  }
+
+  for edit term in result.bottom.terms {
+    if term == written { term = given }
+  }
+
+  result
+}
+
+// A copy can be either way up, and have any power on the whole of it.
+fn is_copy_of(typed: Factor, fact: Factor) -> Bool {
+  (is_same_amount(typed.top, fact.top) and is_same_amount(typed.bottom, fact.bottom))
+    or (is_same_amount(typed.top, fact.bottom) and is_same_amount(typed.bottom, fact.top))
+}
+
+fn is_same_amount(one: Side, other: Side) -> Bool {
+  Powers.from_terms(one.terms) == Powers.from_terms(other.terms)
+    and one.number.value().compare(other.number.value()) == 0
+}
+
 pub fn is_length(unit: Unit) -> Bool {
   base = knowledge.in_base_units(Powers.from_terms([Term { unit, power: 1 }]))
   base == Powers.from_terms([Term { unit: :meter, power: 1 }])
@@ -53,7 +100,7 @@ fn has_uneven_powers(typed: Factor) -> Bool {
 // If the number would be right for lengths to a lower power, returns the power that they have.
 // `facts` are those that the factor draws on.
 fn unraised_power(typed: Factor, facts: [Factor], asked: Question) -> Power? {
-  lengths = (typed.top.terms + typed.bottom.terms).filter(term => is_length(term.unit))
+  lengths = typed.terms().filter(term => is_length(term.unit))
   highest = try lengths.map(term => term.power).max()
   for lower in 1..highest {
     rest = [lowered(typed, lower)] + facts.map(fact => lowered(fact, lower).flipped())
@@ -88,6 +135,8 @@ pub fn explain(refused: Factor, asked: Question) -> Text {
   match diagnose(refused, asked) {
     :repeats_start =>
       "The chain already starts with {asked.start.text()}. What would cancel its units?"
+    :miscopied(Miscopy { fact, written, given }) =>
+      "Check the power: {quoted(fact)} has {given.text()}, not {written.text()}."
     :upside_down(meant) =>
       "Upside down: each number is with the other's unit. Did you mean {meant.text()}?"
     :uneven_powers =>

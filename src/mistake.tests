@@ -29,6 +29,41 @@ test "a length with the wrong power isn't an unsquared conversion" {
   expect mistake_in(typed) is not :unsquared(_)
 }
 
+test "a miscopied power is pointed at, however the numbers are written" {
+  typed = each("1.0 cm2 / 193e-1 g", "19.3 g / cm cm", "(1 cm)^2 / 19.3 g", "(19.3 g cm-2)^-9")
+  expect said_of(typed) == `Check the power: "Density" has cm³, not cm².`
+  expect said_of("19.3 g2 / cm3") == `Check the power: "Density" has g, not g².`
+  expect said_of("1 / (10 nm)^2") == `Check the power: "Thickness" has nm, not nm².`
+}
+
+test "a factor that takes more than one power to mend isn't miscopied" {
+  typed = each(
+    "2 cm2 / 38.6 g",
+    "19.3 cm2 / g",
+    "1 mm2 / 19.3 g",
+    "19.3 g",
+    "19.3 g s / cm2",
+    "19.3 g cm / cm3",
+    "19.3 g cm3",
+    "19.3 g cm2",
+    "19.3 g / cm^-2",
+    "(10 nm)^2",
+  )
+  expect mistake_in(typed) is not :miscopied(_)
+}
+
+test "the first fact that fits is named, whatever order its units are typed in" {
+  (first, second) = each(("2 g L / cm3", "2 g L / cm"), ("2 g L / cm", "2 g L / cm3"))
+  asked = Question(:gold_leaf, "", "1 g", "m^2", [("First", first), ("Second", second)])
+  expect explain(parse.known_factor("2 L g / cm2"), asked).starts_with(`Check the power: "First"`)
+}
+
+test "a repeat of the starting amount isn't a miscopied fact" {
+  asked = Question(:rain, "", "3 m2", "L", [("Depth", "3 m")])
+  expect diagnose(parse.known_factor(each("3 m2", "(3 m2)^-2")), asked) == :repeats_start
+  expect diagnose(parse.known_factor("3 m3"), asked) is :miscopied(_)
+}
+
 test "a rounded conversion gets the exact one" {
   expect mistake_in(each("1.609 km / mi", "365 days / yr", "2.2 lb / kg")) == :rounded
   expect said_of(each("1.609 km / mi", "0.621 mi / km")).ends_with(" 1 mi = 1.609344 km.")

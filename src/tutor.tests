@@ -1,4 +1,6 @@
 import random
+import ./factor
+import ./powers
 import ./question { Topic }
 import ./samples
 import ./units { Unit }
@@ -200,4 +202,51 @@ test "a factor whose root doesn't follow can be entered, changed and finished fr
   }
 
   while tutor.stage == :working { expect tutor.follow_hint() }
+}
+
+// Each fact of each topic, copied by a student who may get any of its powers or numbers wrong.
+
+type Slip = Int where 1 <= it <= 9
+
+// `side` has one unit at most, as the sides of every topic's facts do.
+fn copy_of(side: factor.Side, power: Int, times: Str) -> Text {
+  expect side.terms.size <= 1
+  "{times} * {side.number.text()} {side.terms.map(term => "{term.unit.plural}^{power}").join("")}"
+}
+
+test "one wrong power in a fact is pointed at, and changing it as told is accepted" (
+  topic: Topic,
+  seed: u8,
+  slip: Slip,
+  whole: SignedPower,
+) {
+  var rng = random.new(seed)
+  fresh = on_topic(topic, edit rng)
+  power = if whole == 0 { "" } else { "^{whole}" }
+  for fact in fresh.work.question.facts {
+    (top, bottom) = (fact.factor.top, fact.factor.bottom)
+    (above, below) = (top.terms[0].power, bottom.terms.first()?.power else slip)
+    for (upper, lower) in [(slip, below), (above, slip), (slip, slip)] {
+      for times in ["1.0", "2"] {
+        var tutor = copy fresh
+        _ = tutor.submit("({copy_of(top, upper, times)} / {copy_of(bottom, lower, times)}){power}")
+        is_miscopied = times == "1.0" and (upper != above) != (lower != below)
+        expect tutor.remark.text.starts_with("Check the power") == is_miscopied
+        if not is_miscopied { continue }
+
+        (given, wrong) = if upper != above {
+          (top.terms[0], upper)
+        } else {
+          (bottom.terms[0], lower)
+        }
+
+        written = powers.Term { ..given, power: wrong }.text()
+        said = "Check the power: \"{fact.label}\" has {given.text()}, not {written}."
+        expect tutor.remark == Remark { tone: :refusal, text: said } and tutor.work.steps.is_empty()
+        expect tutor.submit(
+          "({copy_of(top, above, times)} / {copy_of(bottom, below, times)}){power}"
+        )
+      }
+    }
+  }
 }

@@ -74,6 +74,30 @@ test "the tutor says why a factor is refused" {
   expect screen_after("100 m/1 cm\r").contains("✗ Upside down")
 }
 
+test "a fact with a miscopied power is refused, and stays on the line" {
+  (typed, remark) = each(
+    ("1 cm^2 / 19.3 g", `"Density of gold" has cm³, not cm².`),
+    ("19.30 g cm^-2", `"Density of gold" has cm³, not cm².`),
+    ("(1 cm^2 / 19.3 g)^3", `"Density of gold" has cm³, not cm².`),
+    ("1 cm / 19.3 g", `"Density of gold" has cm³, not cm.`),
+    ("1 / 100 nm2", `"Thickness of the leaf" has nm, not nm².`),
+  )
+  screen = screen_after("{typed}\r")
+  expect screen.contains("✗ Check the power: {remark}\n") and screen.contains("× {typed}\n")
+  expect screen.contains("Units left g ")
+}
+
+test "a factor with more wrong than one power keeps its own remark" {
+  expect wide_screen_after("1 cm2 / 20 g\r").contains(
+    `✗ Those units go together, but not with that number. Look again at "Density of gold" and "Thickness of the leaf".`
+  )
+  expect wide_screen_after("1 cm2 / 19.3 g2\r")
+    .contains("✗ Neither the table nor the facts say that 1 cm² goes with 19.3 g².")
+  expect wide_screen_after("1 m2 / 100 cm2\r").contains(
+    "✗ The length is squared, so its conversion has to be squared too. 1 m² = 10,000 cm²."
+  )
+}
+
 test "Up takes a factor back to edit" {
   screen = screen_after("1 cm3/19.3 g\r{up}")
   expect screen.contains("× 1 cm³ / 19.3 g") and screen.contains("Units left g ")
