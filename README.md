@@ -51,6 +51,7 @@ These hold for any question and any chain, unless the tutor panics. That it neve
 - **The answer.** A chain's value is the exact product of its numbers, and all the finished chains for a question have the same value. The text of the rounded answer is that value to three figures, with a half rounded up. If that lost anything, there's also the text that goes after "exactly", which is the value itself.
 - **Striking out.** Each unit is struck out equally above and below the bars, and what's left is exactly the chain's units. Each factor is drawn with its own units and powers, struck out or in bold as they were marked. This stops at the drawing of each factor, before they're laid out on the screen.
 - **Remarks on conversions.** A conversion is a factor that follows from the table alone. When one is typed, flipped or raised and doesn't finish the chain, it's judged against the units before it. When only one way up of a conversion cancels anything, the other way gets a warning that begins "True, but upside down", and that one doesn't. Nor does the only way up that gets rid of a unit, which draws no warning at all if it brings in no new one.
+- **A miscopied power.** When the tutor finds a power to check, your factor has that unit to that power, and the fact that it picks has the unit to another. With the fact's power in its place, the factor follows, and so is accepted. This starts from the factor that your line is read as, and stops before the remark is put into words.
 
 src/spelling.stet says what the proofs take a written number to mean. The longer proofs are in src/proofs/.
 
@@ -66,7 +67,7 @@ src/spelling.stet says what the proofs take a written number to mean. The longer
 - That an exact value is written as a decimal if it can be, and otherwise in lowest terms.
 - That a hinted factor is accepted, and draws no warning.
 - Every remark on a factor that uses a fact, such as that it's upside down or isn't needed.
-- Catching an unsquared length, and the reason that's given for refusing a factor.
+- Catching an unsquared length or a miscopied power, and which reason is given for refusing a factor, in what words.
 - The rest of the tutor's remarks and hints, and the wording of questions and facts.
 - Putting it all on the screen: the layout, the colors, the numbers in a drawn factor, the units that are named as left or needed, and the words around the answer.
 

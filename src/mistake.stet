@@ -1,4 +1,6 @@
 // Works out why a factor is false, and explains it. Nothing here decides what's accepted.
+part proofs/mistake
+
 import ./factor { Factor, Side }
 import ./fraction { Fraction }
 import ./knowledge
@@ -24,9 +26,19 @@ pub data Miscopy { fact: Fact, written: Term, given: Term }
 const one_percent_more = parse.known_factor("1.01").value()
 
 pub fn diagnose(refused: Factor, asked: Question) -> Mistake {
+  // Changing the one power that the tutor points at gives a factor that it accepts.
+  claim if result is :miscopied(Miscopy { fact, written, given }) {
+    asked.facts.has(fact)
+      and fact.factor.terms().has(given)
+      and refused.terms().has(written)
+      and written.unit == given.unit
+      and written.power != given.power
+      and knowledge.does_follow(changed_as_told(refused, written, given), asked.known.facts)
+  }
+
   typed = refused.with_power(1)
   if typed == asked.start or typed == asked.start.flipped() { return :repeats_start }
-  if find_miscopy(refused, asked.facts) is some(miscopy) { return :miscopied(miscopy) }
+  if find_miscopy(refused, asked) is some(miscopy) { return :miscopied(miscopy) }
   if has_uneven_powers(typed) { return :uneven_powers }
 
   route = asked.known.route(typed.units()) else return :unrelated
@@ -45,15 +57,35 @@ pub fn diagnose(refused: Factor, asked: Question) -> Mistake {
   if is_close(typed.value(), factor.value_of(route)) { :rounded } else { :wrong_number }
 }
 
+spec fn changed_as_told(refused: Factor, written: Term, given: Term) -> Factor {
+  changed = Term { ..written, power: given.power }
+  Factor {
+    top: Side {
+      ..refused.top,
+      terms: refused.top.terms.map(term => if term == written { changed } else { term }),
+    },
+    bottom: Side {
+      ..refused.bottom,
+      terms: refused.bottom.terms.map(term => if term == written { changed } else { term }),
+    },
+    power: refused.power,
+  }
+}
+
 // A unit on the wrong side of the bar doesn't count, since no power that the tutor writes would
 // mend it.
-fn find_miscopy(refused: Factor, facts: [Fact]) -> Miscopy? {
-  for fact in facts {
+fn find_miscopy(refused: Factor, asked: Question) -> Miscopy? {
+  for fact in asked.facts {
     for given in fact.factor.terms() {
       for written in refused.terms() {
         if written.unit == given.unit
             and written.power != given.power
             and is_copy_of(with_term_replaced(refused, written, given), fact.factor) {
+          proof copy_follows(
+            with_term_replaced(refused, written, given),
+            fact.factor,
+            asked.known.facts,
+          )
           return Miscopy { fact, written, given }
         }
       }
@@ -83,6 +115,12 @@ fn is_copy_of(typed: Factor, fact: Factor) -> Bool {
 }
 
 fn is_same_amount(one: Side, other: Side) -> Bool {
+  claim if result {
+    factor.is_same_numeral(one.number, other.number) and every unit: Unit {
+      powers.total_power(one.terms, unit) == powers.total_power(other.terms, unit)
+    }
+  }
+
   Powers.from_terms(one.terms) == Powers.from_terms(other.terms)
     and one.number.value().compare(other.number.value()) == 0
 }

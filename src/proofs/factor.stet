@@ -65,3 +65,32 @@ pub proof fn value_of_power(raised: Factor, plain: Factor) {
       and denominator(raised) == big.power(numerator(plain), raised.power)
   }
 }
+
+pub spec fn is_same_numeral(one: Numeral, other: Numeral) -> Bool {
+  cross_product(one, other) == cross_product(other, one)
+}
+
+// A factor's value doesn't depend on how its numbers are written.
+pub proof fn same_numbers_same_value(one: Factor, other: Factor) {
+  require is_same_numeral(one.top.number, other.top.number)
+  require is_same_numeral(one.bottom.number, other.bottom.number)
+  require one.power == other.power
+  claim numerator(one) * denominator(other) == numerator(other) * denominator(one)
+
+  (a, b, c, d) = (one.top.number, one.bottom.number, other.top.number, other.bottom.number)
+  regroup(a, b, d, c)
+  regroup(c, d, b, a)
+  powers_multiply(cross_product(a, b), cross_product(d, c), one.power)
+  powers_multiply(cross_product(c, d), cross_product(b, a), one.power)
+}
+
+proof fn regroup(a: Numeral, b: Numeral, c: Numeral, d: Numeral) {
+  claim cross_product(a, b) * cross_product(c, d) == cross_product(a, d) * cross_product(c, b)
+}
+
+proof fn powers_multiply(a: Int, b: Int, power: Int) {
+  claim big.power(a, power) * big.power(b, power) == big.power(a * b, power)
+  decreases power
+
+  if power > 0 { powers_multiply(a, b, power - 1) }
+}
