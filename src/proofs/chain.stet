@@ -20,7 +20,6 @@ proof fn steps_follow(steps: [Step], facts: [Factor]) {
   if steps.last() is some(last) {
     earlier = steps[..steps.size - 1]
     steps_follow(earlier, facts)
-    prove factors == earlier.map(step => step.factor) + [last.factor]
     factor.same_values_multiply(
       earlier.map(step => step.factor),
       reasons_for(earlier),

@@ -62,7 +62,6 @@ proof fn zeros_after_point(whole: Int, places: Int) {
   claim spelling.is_plain("0.".bytes + after, whole, places)
 
   size_of_decimal(whole)
-  prove whole < big.power(10, places)
   leading_zeros("0".repeat(places - decimal(whole).size).bytes, decimal(whole))
 }
 
