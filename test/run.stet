@@ -46,6 +46,14 @@ fn main() {
     wait_for(terminal, edit screen, "Try 1 cm³ / 19.3 g")
   }
 
+  // The longest numbers and the highest negative powers get their remarks in good time.
+  miscopied = "(19.3{"0".repeat(96)} g cm^-9)^-9"
+  terminal.add("{paste_start}{miscopied}{paste_end}\r".bytes)
+  wait_for(terminal, edit screen, "has cm³, not cm⁹.")
+  terminal.add("\x15{paste_start}({largest} g-9 cm-9 / {largest} nm-9 s-9)^-9{paste_end}\r".bytes)
+  wait_for(terminal, edit screen, "Neither the table nor the facts")
+  terminal.add("\x15".bytes)
+
   terminal.add("1 cm3/19.3 g\r1/100 nm\r1e7 nm/cm\r1 m/100 cm\r^".bytes)
   wait_for(terminal, edit screen, "Answer: about 0.518 m²   exactly 100/193 m²")
   wait_for(terminal, edit screen, "You used 34 factors")
