@@ -1,7 +1,8 @@
 # Notes
 
 ## Open questions about the spec
-- **Should a dropped minus sign be told to check the power?** `19.3 g cm³` would be the density if cm had the power -3. But the tutor writes units with a bar, so it would say "has cm³, not cm³", and for `19.3 g cm²` its advice would break rule 10. So a unit on the wrong side of the bar isn't a miscopied power, and it gets the remark that any other false factor would. The alternative is a remark of its own.
+- **Is `(100 nm)^-1` a power on the whole, in a sheet?** The ticket forbids one in a fact or a start, and rule 9 treats it as `1 / 100 nm`. I took rule 9 to be about what a student types, so a sheet refuses it, and `^1` too. A negative power on a unit is fine.
+- **Can a new unit be called "e" or "E"?** They mean a power of ten in `3e2`, which couldn't then be 3 e² as `3m2` is 3 m². So they're refused, like "x" and "per".
 
 ## Rules that must always hold
 1. A factor gets into my chain only if it follows from the unit table or this question's facts.
@@ -14,12 +15,15 @@
 8. A factor that the tutor's own hint has just given me never draws a warning.
 9. Whether I write a factor with a slash or with negative powers, the tutor treats it just the same.
 10. When the tutor tells me to check a power, changing that one power as it says gives a factor that it accepts.
+11. A sheet is either refused before it starts, or every problem in it can be finished, and typing the key's factors solves it with the key's answer.
+12. Nothing from one problem, neither a fact nor a unit, counts in another.
 
 ## Other rules
 - A true factor that's upside down or unsquared is accepted with a warning. A false one, such as `100 m / 1 cm`, is refused.
 - A rounded conversion, such as `1.609 km / 1 mi`, is refused, and the tutor gives the exact number.
 - A refused factor that would be one of the facts, either way up, if just one of its units had another power is told so: `Check the power: "Density of gold" has cm³, not cm².` Each side's number has to equal the fact's, however it's written, and a power on the whole factor is left out. The remark names the first fact that fits, and a repeat of the starting amount keeps its own.
 - That remark is about the factor as it's drawn, so `1 / (10 nm)^2` is `1 / 100 nm²`, where only the nm² is wrong. It names the unit in the singular, as in "has beat, not beat²".
+- A unit on the wrong side of the bar, as from a dropped minus in `19.3 g cm³`, isn't a miscopied power. It gets the remark that any other false factor would.
 - The tutor writes the starting amount, and the student types the factors.
 - If a conversion leaves none of one of the chain's units, and flipped it wouldn't do that for any, it isn't upside down. If it also brings in no unit that the chain lacked, it draws no warning at all.
 - Where neither that nor rule 7 decides, and for any factor that uses a fact, a factor is upside down if it leads away from the answer, and flipped it would lead toward it or be the only way up that cancels.
@@ -29,7 +33,7 @@
 - A negative power on the whole factor flips it. One on a number other than 10, or on parentheses around just a part of the factor, is refused, as in `100^-1 m` and `1 / (100 nm)^-1`.
 - A typed power goes from 1 to 9 or from -1 to -9, and a number has at most 99 digits and a power of ten up to 99. Zeros that only place the point don't count as digits. The limits are on each side of the bar once it's multiplied out and its units have moved, and a power on the whole factor comes on top of them. Otherwise a few keys could hang the tutor. These are the only limits on rule 2, and a factor that's taken back is always within them.
 - A year is 365.25 days, a gallon is the US one, and the answer has three significant figures, with a half rounded up.
-- The first question is about gold leaf, and then every topic comes up once before any repeats. Some questions give a fact that isn't needed.
+- Without a sheet, the first question is about gold leaf, and then every topic comes up once before any repeats. Some questions give a fact that isn't needed.
 - A fact with no "per", such as a thickness, is a factor by itself: `100 nm` or `1 / 100 nm`. The starting amount isn't a fact.
 - A chain is finished as soon as its units are exactly those asked for, so cm² won't do for m². After that it can't be changed.
 - If a fact is an area, a squared factor can follow where its root doesn't. Pressing ^ then leaves it squared, and says why.
@@ -38,3 +42,9 @@
 - Hints cost no credit. A power above 9 is given over several hints, so that each can be typed.
 - A true factor that uses a fact the answer doesn't need, or uses it more often than is needed, is accepted with a warning. It has to be taken back or cancelled before the chain can finish.
 - Each fact in a combined factor is judged by itself. If one is the right way up and another isn't, the warning says to take the factor back, and not to flip it.
+- A sheet's lengths count Unicode code points. A tab inside a title, a story or a label is a control character, and so is a mark that changes the direction of text. The words before a colon are case-sensitive.
+- `Answer in:` can't have a number, even 1, except as the whole top, as in `1/s`. It can have a power on the whole.
+- A new unit is read only by its name and its plural, which may be the same word. It never counts as a length, so it isn't called unsquared.
+- A line that uses a new unit isn't at fault if that unit's own `Unit:` line is. The fault is given at the `Unit:` line.
+- Facts may share all their units, as `80 g / m²` and `0.8 g / cm³` do, so long as none can be made from the others.
+- Ctrl-C or a signal ends a sheet with no results. A solved problem's count of factors is that of its finished chain.
