@@ -7,33 +7,43 @@
 part proofs/knowledge
 
 import ./factor { Factor }
+import ./gauge { Gauge, Weight }
 import ./parse
 import ./powers { Powers }
 import ./units { Unit }
 
-// A fraction, and a unit that none of the later ones has. That unit's power decides how many times
-// the fraction is needed.
-data Pivot { unit: Unit, source: Factor, units: Powers }
+// A fraction, and a gauge that reads zero for all of the later ones. Its reading decides how many
+// times the fraction is needed.
+data Pivot { weights: Gauge, source: Factor, units: Powers }
 
 const table_pivots: List<Pivot> = Unit.all.reversed().filter_map(unit => {
   source = parse.known_factor((try unit.line).replace("=", "/"))
-  Pivot { unit, source, units: source.units() }
+  Pivot { weights: gauge.of_unit(unit), source, units: source.units() }
 })
 
 pub const table_lines: List<Factor> = table_pivots.reversed().map(pivot => pivot.source)
 
-// The build works this out, and the proofs fail if a new line of the table breaks it.
-const is_table_in_order: Bool = is_in_order(table_pivots)
+type Table { pivots: List<Pivot> }
+  claim is_staircase(@pivots, []) and has_single_units(@pivots)
+
+fn Table.new(pivots: [Pivot]) -> Table {
+  if not is_in_order(pivots) { panic("each line defines its unit by one that's higher up") }
+  Table { pivots }
+}
+
+// The build works this out, and fails if a new line of the table is out of order.
+const checked_table = Table(table_pivots)
 
 // Each line has its own unit just once, and none of the later lines has that unit.
 fn is_in_order(lines: [Pivot]) -> Bool {
   claim if result { is_staircase(lines, []) and has_single_units(lines) }
 
   for at, line in lines {
+    [Weight { unit, times: 1 }] = line.weights[..] else return false
     if line.source.power != 1
         or line.units != line.source.units()
-        or line.units.of(line.unit).abs() != 1
-        or lines[at + 1..].any(later => later.units.of(line.unit) != 0) {
+        or line.units.of(unit).abs() != 1
+        or lines[at + 1..].any(later => later.units.of(unit) != 0) {
       return false
     }
   }
@@ -46,9 +56,8 @@ pub type Knowledge { pub readonly facts: List<Factor>, fact_pivots: List<Pivot> 
   claim is_staircase(@fact_pivots, table_pivots)
   claim is_permutation(@fact_pivots.map(pivot => pivot.source), @facts)
 
-// Returns none unless the facts can be put in an order where each has a base unit that the later
-// ones lack. Such facts can't contradict each other or the table. A fact can't have a power,
-// since a route gives it one.
+// Returns none if the table and the other facts already relate some fact's units, or a power of
+// them, since it could then contradict them. A fact can't have a power, since a route gives it one.
 pub fn Knowledge.of(facts: [Factor]) -> Knowledge? {
   claim if result is some(known) { known.facts == facts }
 
@@ -59,7 +68,7 @@ pub fn Knowledge.of(facts: [Factor]) -> Knowledge? {
     invariant is_permutation(fact_pivots.map(pivot => pivot.source) + waiting, facts)
     invariant every fact in waiting { fact.power == 1 }
     invariant every pivot in fact_pivots {
-      every fact in waiting { power_through(table_pivots, [fact], pivot.unit) == 0 }
+      every fact in waiting { reading_through(table_pivots, [fact], pivot.weights) == 0 }
     }
 
     (at, pivot) = try find_pivot(waiting)
@@ -74,21 +83,31 @@ fn find_pivot(facts: [Factor]) -> (Size, Pivot)? {
   claim if result is some((at, pivot)) {
     at < facts.size
       and pivot.source == facts[at]
-      and pivot.units.of(pivot.unit) != 0
+      and gauge.weighed(pivot.weights, pivot.units) != 0
       and (every unit: Unit {
         pivot.units.of(unit) == power_through(table_pivots, [pivot.source], unit)
       })
       and every other, fact in facts {
-        other == at or power_through(table_pivots, [fact], pivot.unit) == 0
+        other == at or reading_through(table_pivots, [fact], pivot.weights) == 0
       }
   }
 
   bases = facts.map(fact => base_units_of(fact))
-  for unit in Unit.all {
-    at = bases.find_where(base => base.of(unit) != 0) else continue
-    if bases.count(base => base.of(unit) != 0) == 1 {
-      return (at, Pivot { unit, source: facts[at], units: bases[at] })
-    }
+  (at, weights) = try (single_out(bases, Unit.all.map(unit => gauge.of_unit(unit)))
+    else single_out(bases, gauge.all_blind_to(bases[1..])))
+  (at, Pivot { weights, source: facts[at], units: bases[at] })
+}
+
+// Returns the first of the gauges that sees just one of `bases`, and which one that is.
+fn single_out(bases: [Powers], gauges: [Gauge]) -> (Size, Gauge)? {
+  claim if result is some((at, weights)) {
+    at < bases.size
+      and every other, base in bases { (gauge.weighed(weights, base) != 0) == (other == at) }
+  }
+
+  for weights in gauges {
+    at = bases.find_where(base => gauge.reading(weights, base) != 0) else continue
+    if bases[at + 1..].all(base => gauge.reading(weights, base) == 0) { return (at, weights) }
   }
 
   none
@@ -155,7 +174,7 @@ fn take_out(edit units: Powers, pivots: [Pivot]) -> List<Factor> {
   for at, pivot in pivots {
     invariant every unit: Unit { units.of(unit) == power_left(pivots[..at], old units, unit) }
 
-    power = units.of(pivot.unit) / pivot.units.of(pivot.unit)
+    power = gauge.reading(pivot.weights, units) / gauge.reading(pivot.weights, pivot.units)
     if power == 0 { continue }
     units = units.times(pivot.units, -power)
     reason = pivot.source.with_power(power)

@@ -128,3 +128,64 @@ test "a conversion is what follows without the facts" (seed: u8, picks: [Pick; 3
     expect is_conversion(typed) == (knowing([])?.justify(typed) is not none)
   }
 }
+
+test "facts can share all their units" {
+  paper = knowing(["80 g / m^2", "0.8 g / cm^3"]) else panic("they're independent")
+  expect paper.justify(parse.known_factor(each("0.1 mm", "8 g / 1000 cm^2"))) is not none
+  expect paper.justify(parse.known_factor(each("1 mm", "1 g", "1 s"))) is none
+}
+
+test "a fact is turned down if a power of its units is related" {
+  expect knowing(each(["4 m^2", "2 m"], ["2 m^3", "5 ha"], ["g m", "g / m", "3 lb"])) is none
+}
+
+// Facts on a few units, so that they often depend on each other.
+
+type FactPower = Int where -3 <= it <= 3
+type FactCount = Int where 1 <= it <= 4
+
+// The mixed units are there so that the table comes into it.
+fn fact_from(row: [FactPower; 4], number: Int) -> Factor {
+  var text = "{number}"
+  for at, name in ["ft", "kg", "s", "mol"] {
+    if row[at] != 0 { text.add(" {name}^{row[at]}") }
+  }
+
+  parse.known_factor(text)
+}
+
+// Rows are independent if some square part of them has a determinant that isn't zero. This expands
+// along the first row, with the columns that aren't yet used.
+fn determinant(rows: [[FactPower; 4]], columns: [Int]) -> Int {
+  first = rows.first() else return 1
+  var total = 0
+  for at, column in columns {
+    rest = determinant(rows[1..], columns.filter(other => other != column))
+    total += first[column] * rest * if at % 2 == 0 { 1 } else { -1 }
+  }
+
+  total
+}
+
+fn are_independent(rows: [[FactPower; 4]]) -> Bool {
+  for chosen in 0..16 {
+    columns = [0, 1, 2, 3].filter(column => ((chosen >> column) & 1) == 1)
+    if columns.size == rows.size and determinant(rows, columns) != 0 { return true }
+  }
+
+  false
+}
+
+test "facts are taken exactly if they're independent, and then their products follow" (
+  rows: [[FactPower; 4]; 4],
+  count: FactCount,
+  picks: [Pick; 4],
+) {
+  found = Knowledge.of(List.filled_by(count, at => fact_from(rows[at], at + 2)))
+  expect (found is not none) == are_independent(rows[..count])
+
+  known = found else return
+  chain = picked(known, picks)
+  expect known.justify(as_one_factor(chain, "1")) is not none
+  expect known.justify(as_one_factor(chain, "1.000000000000000000001")) is none
+}

@@ -1,9 +1,9 @@
 // Why every product of facts and lines has a route, and the same value as that route.
 //
-// The lines of the table form a staircase: each has a unit that the later ones lack. So do the
-// facts, once they're seen through the table, which turns them into base units and the lines into
-// nothing. A step's unit therefore says how many times a product has that step, and taking those
-// out leaves a product of the later steps. Each lemma that has a `through` serves for both
+// The lines of the table form a staircase: each has a gauge that's blind to the later ones. So do
+// the facts, once they're seen through the table, which turns them into base units and the lines
+// into nothing. A step's gauge therefore says how many times a product has that step, and taking
+// those out leaves a product of the later steps. Each lemma that has a `through` serves for both
 // staircases.
 part of knowledge
 
@@ -12,8 +12,9 @@ import big
 // The power of `unit` that's left after dividing `units` by each pivot as many times as it goes.
 spec fn power_left(pivots: [Pivot], units: Powers, unit: Unit) -> Int {
   last = pivots.last() else return units.of(unit)
-  (earlier, step) = (pivots[..pivots.size - 1], last.units.of(last.unit))
-  times = if step == 0 { 0 } else { power_left(earlier, units, last.unit) / step }
+  (earlier, step) = (pivots[..pivots.size - 1], gauge.weighed(last.weights, last.units))
+  left = last.weights.sum(weight => weight.times * power_left(earlier, units, weight.unit))
+  times = if step == 0 { 0 } else { left / step }
   power_left(earlier, units, unit) - times * last.units.of(unit)
 }
 
@@ -21,24 +22,34 @@ spec fn power_left(pivots: [Pivot], units: Powers, unit: Unit) -> Int {
 spec fn power_through(lines: [Pivot], factors: [Factor], unit: Unit) -> Int {
   last = lines.last() else return factor.power_in_all(factors, unit)
   earlier = lines[..lines.size - 1]
-  times = power_through(earlier, factors, last.unit) * last.units.of(last.unit)
+  times = power_through(earlier, factors, own_unit(last)) * last.units.of(own_unit(last))
   power_through(earlier, factors, unit) - times * last.units.of(unit)
 }
 
+spec fn reading_through(lines: [Pivot], factors: [Factor], weights: [Weight]) -> Int {
+  weights.sum(weight => weight.times * power_through(lines, factors, weight.unit))
+}
+
+// The one unit that the gauge of a line of the table weighs.
+spec fn own_unit(line: Pivot) -> Unit { line.weights.first()?.unit else :meter }
+
 spec fn has_single_units(lines: [Pivot]) -> Bool {
   every line in lines {
-    line.units.of(line.unit) == 1 or line.units.of(line.unit) == -1
+    line.weights == [Weight { unit: own_unit(line), times: 1 }]
+      and (line.units.of(own_unit(line)) == 1 or line.units.of(own_unit(line)) == -1)
   }
 }
 
 spec fn is_staircase(pivots: [Pivot], through: [Pivot]) -> Bool {
   every at, pivot in pivots {
     pivot.source.power == 1
-      and pivot.units.of(pivot.unit) != 0
+      and gauge.weighed(pivot.weights, pivot.units) != 0
       and (every unit: Unit {
         pivot.units.of(unit) == power_through(through, [pivot.source], unit)
       })
-      and every later in at + 1..pivots.size { pivots[later].units.of(pivot.unit) == 0 }
+      and every later in at + 1..pivots.size {
+        gauge.weighed(pivot.weights, pivots[later].units) == 0
+      }
   }
 }
 
@@ -112,6 +123,49 @@ proof fn is_linear(through: [Pivot], whole: [Factor], part: [Factor], times: Int
   }
 }
 
+proof fn reading_is_linear(
+  through: [Pivot],
+  whole: [Factor],
+  part: [Factor],
+  times: Int,
+  units: Powers,
+  weights: [Weight],
+) {
+  require every unit: Unit {
+    power_through(through, whole, unit)
+      == power_through(through, part, unit) + times * units.of(unit)
+  }
+
+  claim reading_through(through, whole, weights)
+    == reading_through(through, part, weights) + times * gauge.weighed(weights, units)
+  decreases weights.size
+
+  if weights.size > 0 {
+    reading_is_linear(through, whole, part, times, units, weights[..weights.size - 1])
+  }
+}
+
+proof fn readings_add(
+  through: [Pivot],
+  whole: [Factor],
+  part: [Factor],
+  other: [Factor],
+  weights: [Weight],
+) {
+  require every unit: Unit {
+    power_through(through, whole, unit)
+      == power_through(through, part, unit) + power_through(through, other, unit)
+  }
+
+  claim reading_through(through, whole, weights)
+    == reading_through(through, part, weights) + reading_through(through, other, weights)
+  decreases weights.size
+
+  if weights.size > 0 {
+    readings_add(through, whole, part, other, weights[..weights.size - 1])
+  }
+}
+
 proof fn nothing_through(through: [Pivot], reasons: [Factor]) {
   require every unit: Unit { factor.power_in_all(reasons, unit) == 0 }
   claim every unit: Unit { power_through(through, reasons, unit) == 0 }
@@ -143,6 +197,37 @@ proof fn none_through(through: [Pivot], reasons: [Factor], unit: Unit) {
   }
 }
 
+proof fn none_is_read(through: [Pivot], reasons: [Factor], weights: [Weight]) {
+  require every reason in reasons { reading_through(through, [reason], weights) == 0 }
+  claim reading_through(through, reasons, weights) == 0
+  decreases reasons.size
+
+  if reasons.last() is some(last) {
+    earlier = reasons[..reasons.size - 1]
+    none_is_read(through, earlier, weights)
+    is_linear(through, reasons, earlier, 1, [last])
+    readings_add(through, reasons, earlier, [last], weights)
+  } else {
+    nothing_through(through, reasons)
+  }
+}
+
+// Dividing by 1 or -1 is the same as multiplying by it.
+proof fn divides_exactly(lines: [Pivot], units: Powers) {
+  require has_single_units(lines), lines.size > 0
+
+  spec last = lines[lines.size - 1]
+  spec earlier = lines[..lines.size - 1]
+  spec times = power_left(earlier, units, own_unit(last)) * last.units.of(own_unit(last))
+  claim every unit: Unit {
+    power_left(lines, units, unit) == power_left(earlier, units, unit) - times * last.units.of(unit)
+  }
+
+  prove gauge.weighed(last.weights, last.units) == last.units.of(own_unit(last))
+  prove last.weights.sum(weight => weight.times * power_left(earlier, units, weight.unit))
+    == power_left(earlier, units, own_unit(last))
+}
+
 proof fn left_is_through(lines: [Pivot], reasons: [Factor], units: Powers) {
   require has_single_units(lines), factor.has_units(reasons, units)
   claim every unit: Unit {
@@ -151,7 +236,10 @@ proof fn left_is_through(lines: [Pivot], reasons: [Factor], units: Powers) {
 
   decreases lines.size
 
-  if lines.size > 0 { left_is_through(lines[..lines.size - 1], reasons, units) }
+  if lines.size > 0 {
+    left_is_through(lines[..lines.size - 1], reasons, units)
+    divides_exactly(lines, units)
+  }
 }
 
 proof fn left_apart(lines: [Pivot], whole: Powers, part: Powers, others: [Factor]) {
@@ -163,7 +251,11 @@ proof fn left_apart(lines: [Pivot], whole: Powers, part: Powers, others: [Factor
 
   decreases lines.size
 
-  if lines.size > 0 { left_apart(lines[..lines.size - 1], whole, part, others) }
+  if lines.size > 0 {
+    left_apart(lines[..lines.size - 1], whole, part, others)
+    divides_exactly(lines, whole)
+    divides_exactly(lines, part)
+  }
 }
 
 // Going down a staircase.
@@ -187,18 +279,27 @@ proof fn line_vanishes(through: [Pivot], reason: Factor) {
   }
 }
 
-// Only the step at `at` has that step's unit.
+// A step's gauge is blind to the later steps, and to the lines that it's seen through.
 proof fn later_lack_unit(through: [Pivot], pivots: [Pivot], at: Int, reason: Factor) {
   require is_staircase(pivots, through), clears_itself(through), 0 <= at < pivots.size
   require is_from_later(reason, pivots, at + 1) or is_from(reason, through)
-  claim power_through(through, [reason], pivots[at].unit) == 0
+  claim reading_through(through, [reason], pivots[at].weights) == 0
 
   prove every later in at + 1..pivots.size {
     if is_form_of(reason, pivots[later].source) {
-      power_through(through, [reason], pivots[at].unit) == 0
+      reading_through(through, [reason], pivots[at].weights) == 0
     }
   } by {
     form_through(through, reason, pivots[later].source)
+    nothing_through(through, [])
+    reading_is_linear(
+      through,
+      [reason],
+      [],
+      times_in(reason, pivots[later].source),
+      pivots[later].units,
+      pivots[at].weights,
+    )
   }
 
   if is_from(reason, through) { line_vanishes(through, reason) }
@@ -211,18 +312,19 @@ proof fn step_down(through: [Pivot], pivots: [Pivot], at: Int, reasons: [Factor]
   spec pivot = pivots[at]
   spec rest = without(reasons, pivot.source)
   claim are_from(rest, pivots, at + 1, through)
-  claim power_through(through, rest, pivot.unit) == 0
+  claim reading_through(through, reasons, pivot.weights)
+    == times_in_all(reasons, pivot.source) * gauge.weighed(pivot.weights, pivot.units)
   claim every unit: Unit {
     power_through(through, reasons, unit)
       == power_through(through, rest, unit)
         + times_in_all(reasons, pivot.source) * pivot.units.of(unit)
   }
 
-  prove every reason in rest { power_through(through, [reason], pivot.unit) == 0 } by {
+  prove every reason in rest { reading_through(through, [reason], pivot.weights) == 0 } by {
     later_lack_unit(through, pivots, at, reason)
   }
 
-  none_through(through, rest, pivot.unit)
+  none_is_read(through, rest, pivot.weights)
   prove every unit: Unit {
     factor.power_in_all(reasons, unit)
       == factor.power_in_all(rest, unit)
@@ -232,6 +334,14 @@ proof fn step_down(through: [Pivot], pivots: [Pivot], at: Int, reasons: [Factor]
   }
 
   is_linear(through, reasons, rest, times_in_all(reasons, pivot.source), [pivot.source])
+  reading_is_linear(
+    through,
+    reasons,
+    rest,
+    times_in_all(reasons, pivot.source),
+    pivot.units,
+    pivot.weights,
+  )
 }
 
 // Dividing a product's units by the first `count` steps leaves the units of the rest of it.
@@ -259,7 +369,10 @@ proof fn goes_evenly(
     (pivot, earlier) = (pivots[count - 1], pivots[..count - 1])
     before = without_all(reasons, earlier)
     step_down(through, pivots, count - 1, before)
-    prove power_left(earlier, units, pivot.unit) / pivot.units.of(pivot.unit)
+    prove pivot.weights.sum(weight => weight.times * power_left(earlier, units, weight.unit))
+      == reading_through(through, before, pivot.weights)
+    prove reading_through(through, before, pivot.weights)
+        / gauge.weighed(pivot.weights, pivot.units)
       == times_in_all(before, pivot.source)
   }
 }
@@ -363,7 +476,7 @@ proof fn cancels_out(through: [Pivot], pivots: [Pivot], count: Int, reasons: [Fa
     before = without_all(reasons, earlier)
     step_down(through, pivots, count - 1, before)
     is_linear(through, before, reasons, 0, reasons)
-    prove times_in_all(before, pivot.source) * pivot.units.of(pivot.unit) == 0
+    prove times_in_all(before, pivot.source) * gauge.weighed(pivot.weights, pivot.units) == 0
     prove times_in_all(before, pivot.source) == 0
     prove every unit: Unit {
       factor.power_in_all(rest, unit) == factor.power_in_all(before, unit)
@@ -390,12 +503,18 @@ proof fn staircase_clears_itself(lines: [Pivot]) {
   }
 }
 
+proof fn is_checked(checked: Table) {
+  claim is_staircase(checked.pivots, []) and has_single_units(checked.pivots)
+}
+
 proof fn table_is_staircase() {
   claim is_staircase(table_pivots, [])
     and has_single_units(table_pivots)
     and clears_itself(table_pivots)
 
-  prove is_table_in_order
+  prove is_staircase(table_pivots, []) and has_single_units(table_pivots) by {
+    is_checked(checked_table)
+  }
 
   staircase_clears_itself(table_pivots)
 }
