@@ -4,7 +4,7 @@ import ./knowledge
 import ./mistake
 import ./powers { Powers, Term }
 import ./question { Question }
-import ./units { Unit }
+import ./units { Unit, Vocabulary }
 
 pub type Advice =
   | upside_down
@@ -129,22 +129,27 @@ fn route_to_answer(units: Powers, asked: Question) -> List<Factor> {
   asked.known.route(asked.target.over(units)) else panic("a valid chain can be finished")
 }
 
-pub fn explain(advice: Advice, typed: Factor, before: Powers) -> Text {
+pub fn explain(
+  advice: Advice,
+  typed: Factor,
+  before: Powers,
+  vocabulary: Vocabulary = Vocabulary {},
+) -> Text {
   claim says_upside_down(result) == (advice == :upside_down)
 
   match advice {
     :upside_down => match piled_up(typed, before) {
-      some(term) => "True, but upside down: {term.unit.symbol} piles up to {term.text()} instead of cancelling. Press ↓ to flip it."
+      some(term) => "True, but upside down: {vocabulary.name(term.unit)} piles up to {term.text(vocabulary)} instead of cancelling. Press ↓ to flip it."
       none => "True, but upside down: it leads away from the answer's units. Press ↓ to flip it."
     }
-    :unsquared(term) => "True, but it cancels only part of {term.text()}. The whole factor has to be {mistake.raised_word(term.power)}: press ^ to raise it."
+    :unsquared(term) => "True, but it cancels only part of {term.text(vocabulary)}. The whole factor has to be {mistake.raised_word(term.power)}: press ^ to raise it."
     :unneeded_fact => "True, but it uses a fact that the answer doesn't need, or doesn't need again. Press ↑ to take it back."
     :mixed_facts => "True, but one of the facts in it is the wrong way up. Press ↑ to take it back."
     :detour => "True, though it's a longer way round. Carry on, or press ↑ to take it back."
     :on_track => {
       added = typed.units()
       cancelled = Unit.all.filter(unit => added.of(unit) * before.of(unit) < 0)
-      names = cancelled.map(unit => "{unit.plural}").join(" and ")
+      names = cancelled.map(unit => vocabulary.name(unit, is_plural: true)).join(" and ")
       if cancelled.is_empty() {
         "True. Nothing cancels yet."
       } else {

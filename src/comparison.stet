@@ -15,11 +15,8 @@ pub fn compare(finished: Chain) -> Text {
   }
 
   extra = Unit.all.filter(unit => mentions(finished, unit) and not mentions(short, unit))
-  detour = if extra.is_empty() {
-    ""
-  } else {
-    " It can be done without {extra.map(unit => "{unit.plural}").join(" or ")}."
-  }
+  names = extra.map(unit => finished.question.vocabulary.name(unit, is_plural: true))
+  detour = if extra.is_empty() { "" } else { " It can be done without {names.join(" or ")}." }
 
   "You used {factors}, and {enough} are enough.{detour} The answer and the credit are the same."
 }

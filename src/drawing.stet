@@ -6,7 +6,7 @@ import ./factor { Factor, Side }
 import ./numeral
 import ./powers { Power, Powers, Term }
 import ./spelling
-import ./units { Unit }
+import ./units { Unit, Vocabulary }
 
 pub type Line = List<Run>
 
@@ -29,21 +29,23 @@ const palette: List<Color> = [
   :numbered(141),
 ]
 
-pub fn chain_blocks(chain: [Factor]) -> List<Block> {
+pub fn chain_blocks(chain: [Factor], vocabulary: Vocabulary = Vocabulary {}) -> List<Block> {
   claim result.size == chain.size
-  claim every at, marks in cancel.marks_by_factor(chain) { draws(result[at], chain[at], marks) }
+  claim every at, marks in cancel.marks_by_factor(chain) {
+    draws(result[at], chain[at], marks, vocabulary)
+  }
 
   var seen = List<Unit>(), blocks = List<Block>()
   by_factor = cancel.marks_by_factor(chain)
   for at, marks in by_factor {
     invariant blocks.size == at
-      and every done, block in blocks { draws(block, chain[done], by_factor[done]) }
+      and every done, block in blocks { draws(block, chain[done], by_factor[done], vocabulary) }
 
     link = chain[at]
     for mark in marks.above + marks.below { seen.push_unique(mark.unit) }
 
-    top = side_line(link.top, link.power, marks.above, seen)
-    bottom = side_line(link.bottom, link.power, marks.below, seen)
+    top = side_line(link.top, link.power, marks.above, seen, vocabulary)
+    bottom = side_line(link.bottom, link.power, marks.below, seen, vocabulary)
     block = if link.bottom == Side {} { Block { middle: top } } else { stacked(top, "─", bottom) }
     blocks.push(if at == 0 { block } else { after_sign("×", block) })
   }
@@ -52,17 +54,17 @@ pub fn chain_blocks(chain: [Factor]) -> List<Block> {
 }
 
 // Shows how the line that's being typed will be read.
-pub fn draft_block(draft: Factor) -> Block {
+pub fn draft_block(draft: Factor, vocabulary: Vocabulary = Vocabulary {}) -> Block {
   style = Style { italic: true }
-  top = [Run { text: raised_text(draft.top, draft.power), style }]
-  bottom = [Run { text: raised_text(draft.bottom, draft.power), style }]
+  top = [Run { text: raised_text(draft.top, draft.power, vocabulary), style }]
+  bottom = [Run { text: raised_text(draft.bottom, draft.power, vocabulary), style }]
   after_sign("×", stacked(top, "┄", bottom))
 }
 
 // An empty place in the chain, with the units that the remaining factors have to supply.
-pub fn needed_block(needed: Powers) -> Block {
-  top = [Run { text: "? {powers.terms_text(needed.above())}".trim(), style: faint }]
-  bottom = [Run { text: "? {powers.terms_text(needed.below())}".trim(), style: faint }]
+pub fn needed_block(needed: Powers, vocabulary: Vocabulary = Vocabulary {}) -> Block {
+  top = [Run { text: "? {powers.terms_text(needed.above(), vocabulary)}".trim(), style: faint }]
+  bottom = [Run { text: "? {powers.terms_text(needed.below(), vocabulary)}".trim(), style: faint }]
   after_sign("×", stacked(top, "┄", bottom))
 }
 
@@ -107,22 +109,32 @@ pub fn unit_table(columns: Size) -> List<Line> {
   lines
 }
 
-fn side_line(side: Side, power: Power, marks: [Mark], seen: [Unit]) -> Line {
-  claim units_on(result) == units_to_draw(side, marks)
+fn side_line(
+  side: Side,
+  power: Power,
+  marks: [Mark],
+  seen: [Unit],
+  vocabulary: Vocabulary,
+) -> Line {
+  claim units_on(result) == units_to_draw(side, marks, vocabulary)
 
   var line: Line = [Run { text: number_text(side, power) }]
   is_plural = not side.number.is_one()
   for at, mark in marks {
-    invariant units_on(line) == units_to_draw(side, marks[..at])
+    invariant units_on(line) == units_to_draw(side, marks[..at], vocabulary)
 
     if Power.of(mark.struck) is some(struck) {
       order = seen.find(mark.unit) else panic("the unit has been seen")
       style = Style { color: palette[order % palette.size], strike: true }
-      add_unit(edit line, Term { unit: mark.unit, power: struck }.text(is_plural), style)
+      add_unit(
+        edit line,
+        Term { unit: mark.unit, power: struck }.text(vocabulary, is_plural),
+        style,
+      )
     }
 
     if Power.of(mark.left) is some(left) {
-      add_unit(edit line, Term { unit: mark.unit, power: left }.text(is_plural), strong)
+      add_unit(edit line, Term { unit: mark.unit, power: left }.text(vocabulary, is_plural), strong)
     }
   }
 
@@ -142,8 +154,9 @@ fn number_text(side: Side, power: Power) -> Text {
   base + numeral.superscript(power)
 }
 
-fn raised_text(side: Side, power: Power) -> Text {
-  terms = powers.terms_text(side.raised_terms(power), is_plural: not side.number.is_one())
+fn raised_text(side: Side, power: Power, vocabulary: Vocabulary) -> Text {
+  terms =
+    powers.terms_text(side.raised_terms(power), vocabulary, is_plural: not side.number.is_one())
   "{number_text(side, power)} {terms}".trim()
 }
 
@@ -183,26 +196,30 @@ spec fn units_on(line: [Run]) -> [DrawnUnit] {
     .map(run => DrawnUnit { text: run.text.bytes, is_struck: run.style.strike })
 }
 
-spec fn units_for(mark: Mark, is_plural: Bool) -> [DrawnUnit] {
+spec fn units_for(mark: Mark, is_plural: Bool, vocabulary: Vocabulary) -> [DrawnUnit] {
   struck = DrawnUnit {
-    text: spelling.raised_unit(mark.unit, mark.struck, is_plural),
+    text: spelling.raised_unit(mark.unit, mark.struck, is_plural, vocabulary),
     is_struck: true,
   }
 
-  left = DrawnUnit { text: spelling.raised_unit(mark.unit, mark.left, is_plural), is_struck: false }
+  left = DrawnUnit {
+    text: spelling.raised_unit(mark.unit, mark.left, is_plural, vocabulary),
+    is_struck: false,
+  }
+
   (if mark.struck > 0 { [struck] } else { [] }) + if mark.left > 0 { [left] } else { [] }
 }
 
-spec fn units_to_draw(side: Side, marks: [Mark]) -> [DrawnUnit] {
+spec fn units_to_draw(side: Side, marks: [Mark], vocabulary: Vocabulary) -> [DrawnUnit] {
   is_plural = side.number.digits.value() * big.power(10, side.number.exponent)
     != big.power(10, -side.number.exponent)
-  marks.flat_map(mark => units_for(mark, is_plural))
+  marks.flat_map(mark => units_for(mark, is_plural, vocabulary))
 }
 
 // A factor with nothing below its bar is drawn on the middle line.
 spec fn units_above(block: Block) -> [DrawnUnit] { units_on(block.top) + units_on(block.middle) }
 
-spec fn draws(block: Block, link: Factor, marks: Marks) -> Bool {
-  units_above(block) == units_to_draw(link.top, marks.above)
-    and units_on(block.bottom) == units_to_draw(link.bottom, marks.below)
+spec fn draws(block: Block, link: Factor, marks: Marks, vocabulary: Vocabulary) -> Bool {
+  units_above(block) == units_to_draw(link.top, marks.above, vocabulary)
+    and units_on(block.bottom) == units_to_draw(link.bottom, marks.below, vocabulary)
 }

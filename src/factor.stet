@@ -5,7 +5,7 @@ import big
 import ./fraction { Fraction }
 import ./numeral { Numeral }
 import ./powers { Power, Powers, Term }
-import ./units { Unit }
+import ./units { Unit, Vocabulary }
 
 pub data Side { number: Numeral = Numeral.one(), terms: List<Term> = [] }
 
@@ -77,14 +77,15 @@ pub fn units_of(factors: [Factor]) -> Powers {
 }
 
 // As in "2.54 cm" and "72 beats".
-pub fn Side.text(self) -> Text {
+pub fn Side.text(self, vocabulary: Vocabulary = Vocabulary {}) -> Text {
   if @terms.is_empty() { return @number.text() }
-  "{@number.text()} {powers.terms_text(@terms, is_plural: not @number.is_one())}"
+  "{@number.text()} {powers.terms_text(@terms, vocabulary, is_plural: not @number.is_one())}"
 }
 
 // As in "1 in / 2.54 cm" and "(1 m / 100 cm)³".
-pub fn Factor.text(self) -> Text {
-  fraction = if @bottom == Side {} { @top.text() } else { "{@top.text()} / {@bottom.text()}" }
+pub fn Factor.text(self, vocabulary: Vocabulary = Vocabulary {}) -> Text {
+  top = @top.text(vocabulary)
+  fraction = if @bottom == Side {} { top } else { "{top} / {@bottom.text(vocabulary)}" }
   if @power == 1 { fraction } else { "({fraction}){numeral.superscript(@power)}" }
 }
 

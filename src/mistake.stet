@@ -169,14 +169,13 @@ fn is_close(a: Fraction, b: Fraction) -> Bool {
 }
 
 pub fn explain(refused: Factor, asked: Question) -> Text {
-  typed = refused.with_power(1)
+  (typed, vocabulary) = (refused.with_power(1), asked.vocabulary)
   match diagnose(refused, asked) {
     :repeats_start =>
-      "The chain already starts with {asked.start.text()}. What would cancel its units?"
-    :miscopied(Miscopy { fact, written, given }) =>
-      "Check the power: {quoted(fact)} has {given.text()}, not {written.text()}."
+      "The chain already starts with {asked.start.text(vocabulary)}. What would cancel its units?"
+    :miscopied(Miscopy { fact, written, given }) => "Check the power: {quoted(fact)} has {given.text(vocabulary)}, not {written.text(vocabulary)}."
     :upside_down(meant) =>
-      "Upside down: each number is with the other's unit. Did you mean {meant.text()}?"
+      "Upside down: each number is with the other's unit. Did you mean {meant.text(vocabulary)}?"
     :uneven_powers =>
       "The two lengths have different powers. Raise the whole factor, as in (1 m / 100 cm)^2."
     :unsquared(power) => {
@@ -185,10 +184,8 @@ pub fn explain(refused: Factor, asked: Question) -> Text {
     }
     :rounded => "Close, but factors have to be exact. {correction(typed, asked)}"
     :wrong_number => "Those units go together, but not with that number. {correction(typed, asked)}"
-    :unrelated if typed.bottom.terms.is_empty() or typed.top.terms.is_empty() =>
-      "{typed.text()} isn't one of the facts. A factor has the same amount above and below."
-    :unrelated =>
-      "Neither the table nor the facts say that {typed.top.text()} goes with {typed.bottom.text()}."
+    :unrelated if typed.bottom.terms.is_empty() or typed.top.terms.is_empty() => "{typed.text(vocabulary)} isn't one of the facts. A factor has the same amount above and below."
+    :unrelated => "Neither the table nor the facts say that {typed.top.text(vocabulary)} goes with {typed.bottom.text(vocabulary)}."
   }
 }
 
@@ -223,8 +220,8 @@ fn correction(typed: Factor, asked: Question) -> Text {
     (typed.bottom, value, typed.top)
   }
 
-  units = powers.terms_text(many.terms, is_plural: true)
-  "1 {powers.terms_text(one.terms)} = {numeral.exact_text(amount)} {units}."
+  units = powers.terms_text(many.terms, asked.vocabulary, is_plural: true)
+  "1 {powers.terms_text(one.terms, asked.vocabulary)} = {numeral.exact_text(amount)} {units}."
 }
 
 fn quoted(fact: Fact) -> Text { "\"{fact.label}\"" }

@@ -1,6 +1,6 @@
 import random
 import ./question { Topic }
-import ./samples { gold }
+import ./samples { full_vocabulary, gold }
 
 fn mistake_in(typed: Str) -> Mistake {
   expect gold().known.justify(parse.known_factor(typed)) is none
@@ -88,8 +88,12 @@ type Few = Int where 1 <= it <= 3
 
 test "every false factor has an explanation" (top: Unit, bottom: Unit, above: Few, below: Few) {
   number = each("1", "100", "19.3")
-  typed = parse.known_factor("{number} {top.symbol}^{above} / {bottom.symbol}^{below}")
-  if gold().known.justify(typed) is none { expect not explain(typed, gold()).is_empty() }
+  (upper, lower) = (full_vocabulary.name(top), full_vocabulary.name(bottom))
+  typed = parse.factor("{number} {upper}^{above} / {lower}^{below}", full_vocabulary)
+  given = each(gold(), samples.tablets())
+  asked = Question.of("", "", full_vocabulary, given.start, given.target, given.facts)
+    else panic("they're the same facts")
+  if asked.known.justify(typed) is none { expect not explain(typed, asked).is_empty() }
 }
 
 // Facts whose length is changed to another unit, by a student who may get either power wrong.

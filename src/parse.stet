@@ -6,7 +6,7 @@ import scan { Scanner }
 import ./factor { Factor, Side }
 import ./numeral { Numeral }
 import ./powers { Power, Term }
-import ./units { Unit }
+import ./units { Unit, Vocabulary }
 
 // Without these limits, a few keys could ask for a number with billions of digits.
 pub const max_power = 9
@@ -29,13 +29,12 @@ pub type Typo =
   | bad_power
   | too_many_digits
 
-pub fn Typo.message(self) -> Text {
+pub fn Typo.message(self, vocabulary: Vocabulary = Vocabulary {}) -> Text {
   match self {
     :empty_side => "Type a number and a unit on each side of the slash, as in 1 m / 100 cm."
-    :unknown_unit(name) => match Unit.all.first_where(
-      unit => unit.symbol.equals_no_case_ascii(name)
-    ) {
-      some(unit) => "There's no unit called \"{name}\". Did you mean {unit.symbol}?"
+    :unknown_unit(name) => match vocabulary.units()
+        .first_where(unit => vocabulary.name(unit).equals_no_case_ascii(name)) {
+      some(unit) => "There's no unit called \"{name}\". Did you mean {vocabulary.name(unit)}?"
       none => "There's no unit called \"{name}\" in the table or the facts."
     }
     :unexpected(rest) => "I can't read the part from \"{rest}\". A factor looks like 1 m / 100 cm."
@@ -52,7 +51,7 @@ pub fn Typo.message(self) -> Text {
   }
 }
 
-pub fn factor(typed: Str) -> Factor {
+pub fn factor(typed: Str, vocabulary: Vocabulary = Vocabulary {}) -> Factor {
   text = in_ascii_notation(typed)
   if text.has('=') { fail Typo.equals_sign }
   if text.count("/") > 1 { fail Typo.second_bar }
@@ -60,9 +59,9 @@ pub fn factor(typed: Str) -> Factor {
   var scanner = scan.new(text)
   _ = eat_times_sign(edit scanner)
   is_wrapped = is_in_parentheses(scanner.rest.trim()) and scanner.eat_token("(")
-  var fraction = read_side(edit scanner)
+  var fraction = read_side(edit scanner, vocabulary)
   if scanner.eat_token("/") or eat_word(edit scanner, "per") {
-    divisor = read_side(edit scanner)
+    divisor = read_side(edit scanner, vocabulary)
     fraction.bottom.number = divisor.top.number
     add_units(edit fraction, divisor, -1)
   }
@@ -119,14 +118,14 @@ fn is_in_parentheses(text: Str) -> Bool {
 
 // Reads "100 cm", "(100 cm)^2" or "(100)^2 cm^2". The result has the number on top, and only
 // units with negative powers below.
-fn read_side(edit scanner: Scanner) -> Factor {
-  if not scanner.eat_token("(") { return read_amount(edit scanner) }
-  amount = read_amount(edit scanner)
+fn read_side(edit scanner: Scanner, vocabulary: Vocabulary) -> Factor {
+  if not scanner.eat_token("(") { return read_amount(edit scanner, vocabulary) }
+  amount = read_amount(edit scanner, vocabulary)
   power = positive(read_closing(edit scanner))
 
   var raised = Factor { top: Side {} }
   add_units(edit raised, amount, power)
-  read_terms(edit scanner, edit raised)
+  read_terms(edit scanner, edit raised, vocabulary)
   raised.top.number = within_limits(amount.top.number.pow(power))
   raised
 }
@@ -142,13 +141,13 @@ fn expect_closing(edit scanner: Scanner) {
   fail if scanner.is_at_end() { Typo.unclosed } else { unexpected(scanner) }
 }
 
-fn read_amount(edit scanner: Scanner) -> Factor {
+fn read_amount(edit scanner: Scanner, vocabulary: Vocabulary) -> Factor {
   var amount = Factor { top: Side {} }
   if scanner.eat_token("$") { add_term(edit amount, :dollar, 1) }
   has_number = is_at_number(scanner)
   if has_number { amount.top.number = read_number(edit scanner) }
 
-  read_terms(edit scanner, edit amount)
+  read_terms(edit scanner, edit amount, vocabulary)
   if not has_number and amount.top.terms.is_empty() and amount.bottom.terms.is_empty() {
     fail if scanner.skip_to_token() is none | some('/') {
       Typo.empty_side
@@ -160,8 +159,10 @@ fn read_amount(edit scanner: Scanner) -> Factor {
   amount
 }
 
-fn read_terms(edit scanner: Scanner, edit fraction: Factor) {
-  while read_term(edit scanner) is some((unit, power)) { add_term(edit fraction, unit, power) }
+fn read_terms(edit scanner: Scanner, edit fraction: Factor, vocabulary: Vocabulary) {
+  while read_term(edit scanner, vocabulary) is some((unit, power)) {
+    add_term(edit fraction, unit, power)
+  }
 }
 
 // Multiplies by the units that are written in `other`, raised to `power`.
@@ -184,13 +185,13 @@ fn add_term(edit fraction: Factor, unit: Unit, power: Int) {
 }
 
 // Reads "cm", "cm^3", "cm3" or "cm-3". If there's no unit next, it reads nothing.
-fn read_term(edit scanner: Scanner) -> (Unit, Int)? {
+fn read_term(edit scanner: Scanner, vocabulary: Vocabulary) -> (Unit, Int)? {
   var ahead = scanner
   _ = eat_times_sign(edit ahead)
   name = read_word(edit ahead)
   if name.is_empty() or name == "per" { return none }
 
-  unit = Unit.named(name) else fail Typo.unknown_unit(name)
+  unit = vocabulary.unit_named(name) else fail Typo.unknown_unit(name)
   has_power =
     (ahead.peek_byte() is some(next) and (next.is_digit() or next == '-')) or ahead.eat_token("^")
   power = if has_power { read_power(edit ahead) } else { 1 }

@@ -1,3 +1,5 @@
+import ./samples { full_vocabulary }
+
 fn reread(typed: Str) -> Text { factor(typed).text() }
 
 test "a factor can be typed in many ways" {
@@ -90,6 +92,13 @@ test "typos" {
   expect Typo.unknown_unit("KG").message().ends_with("Did you mean kg?")
 }
 
+test "a problem's own units are read only with its vocabulary" {
+  expect factor("2eggs per tablets^-2 tsp", full_vocabulary).text(full_vocabulary)
+    == "2 eggs·tablets² / 1 tsp"
+  expect factor("5 mL / tsp") fails :unknown_unit("tsp")
+  expect Typo.unknown_unit("TSP").message(full_vocabulary).ends_with("Did you mean tsp?")
+}
+
 test "numbers that would take too long are refused" {
   expect reread("1e99 m / 1e-99 s") == "10⁹⁹ m / 10⁻⁹⁹ s"
   expect factor(
@@ -139,11 +148,12 @@ fn Amount.typed(self, notation: Notation) -> Text {
   written = "{@digits}"
   point = written.size - @places_used()
   number = if point == written.size { written } else { "{written[..point]}.{written[point..]}" }
+  (symbol, plural) = (full_vocabulary.name(@unit), full_vocabulary.name(@unit, is_plural: true))
   match notation {
-    :letter_e => "{number}e{@tens} {@unit.symbol}{@power}"
-    :times_ten => "{number} x 10^{@tens} {@unit.plural}^{@power}"
-    :raised => "{number}×10{numeral.superscript(@tens)} {@unit.symbol}{numeral.superscript(@power)}"
-    :calculator => "({number}*10^({@tens})) {@unit.symbol}^({@power})"
+    :letter_e => "{number}e{@tens} {symbol}{@power}"
+    :times_ten => "{number} x 10^{@tens} {plural}^{@power}"
+    :raised => "{number}×10{numeral.superscript(@tens)} {symbol}{numeral.superscript(@power)}"
+    :calculator => "({number}*10^({@tens})) {symbol}^({@power})"
   }
 }
 
@@ -161,9 +171,10 @@ test "a factor is read as what was typed" (
   notation: Notation,
 ) {
   meant = Factor { top: top.side(), bottom: bottom.side(), power }
-  expect factor("({top.typed(notation)} / {bottom.typed(notation)})^{power}") == meant
+  expect factor("({top.typed(notation)} / {bottom.typed(notation)})^{power}", full_vocabulary)
+    == meant
 
-  again = factor(meant.text())
+  again = factor(meant.text(full_vocabulary), full_vocabulary)
   expect again.value().compare(meant.value()) == 0 and again.units() == meant.units()
 }
 
@@ -180,10 +191,10 @@ test "a factor's text is read as the same factor, either way up and to any power
   power: TypedPower,
 ) {
   number = "7".repeat(each(count, 99))
-  side = "{number}e{max(shift, -99 - (number.size - 1))} {unit.symbol}^{unit_power}"
-  typed = factor(each("{side}", "{side} / 3 s")).with_power(each(power, -power))
+  side = "{number}e{max(shift, -99 - (number.size - 1))} {full_vocabulary.name(unit)}^{unit_power}"
+  typed = factor(each("{side}", "{side} / 3 s"), full_vocabulary).with_power(each(power, -power))
 
-  again = factor(typed.text())
+  again = factor(typed.text(full_vocabulary), full_vocabulary)
   expect again.power == typed.power
   for (one, other) in [(again.top, typed.top), (again.bottom, typed.bottom)] {
     expect one.terms == other.terms and one.number.value().compare(other.number.value()) == 0

@@ -1,7 +1,7 @@
 // A product of units such as g/cm³, kept as the power of each unit.
 import ./numeral
 import ./spelling
-import ./units { Unit }
+import ./units { Unit, Vocabulary }
 
 pub type Power = Int where it >= 1
 pub data Term { unit: Unit, power: Power }
@@ -58,26 +58,26 @@ pub fn Powers.above(self) -> List<Term> {
 pub fn Powers.below(self) -> List<Term> { Powers.new().over(self).above() }
 
 // As in "m²", "km/h" and "cm³/(nm·s)".
-pub fn Powers.text(self) -> Text {
+pub fn Powers.text(self, vocabulary: Vocabulary = Vocabulary {}) -> Text {
   above = @above()
   below = @below()
   if @is_empty() { return "no units" }
 
-  top = if above.is_empty() { "1" } else { terms_text(above, is_plural: true) }
+  top = if above.is_empty() { "1" } else { terms_text(above, vocabulary, is_plural: true) }
   match below.size {
     0 => top
-    1 => "{top}/{terms_text(below)}"
-    else => "{top}/({terms_text(below)})"
+    1 => "{top}/{terms_text(below, vocabulary)}"
+    else => "{top}/({terms_text(below, vocabulary)})"
   }
 }
 
-pub fn Term.text(self, is_plural: Bool = false) -> Text {
-  claim result == spelling.raised_unit(@unit, @power, is_plural)
+pub fn Term.text(self, vocabulary: Vocabulary = Vocabulary {}, is_plural: Bool = false) -> Text {
+  claim result == spelling.raised_unit(@unit, @power, is_plural, vocabulary)
 
-  name = if is_plural { @unit.plural } else { @unit.symbol }
+  name = vocabulary.name(@unit, is_plural)
   if @power == 1 { "{name}" } else { "{name}{numeral.superscript(@power)}" }
 }
 
-pub fn terms_text(terms: [Term], is_plural: Bool = false) -> Text {
-  terms.map(term => term.text(is_plural)).join("·")
+pub fn terms_text(terms: [Term], vocabulary: Vocabulary, is_plural: Bool = false) -> Text {
+  terms.map(term => term.text(vocabulary, is_plural)).join("·")
 }

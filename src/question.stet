@@ -4,6 +4,7 @@ import ./factor { Factor, Side }
 import ./knowledge { Knowledge }
 import ./parse
 import ./powers { Powers }
+import ./units { Vocabulary }
 
 pub table Topic | title: Str {
   gold_leaf     | "Gold leaf"
@@ -26,16 +27,22 @@ pub table Topic | title: Str {
 pub data Fact { label: Text, factor: Factor }
 
 // As in "Density of gold: 19.3 g per cm³". It's made from the factor, so the two can't disagree.
-pub fn Fact.text(self) -> Text {
+pub fn Fact.text(self, vocabulary: Vocabulary = Vocabulary {}) -> Text {
   Factor { top, bottom, .. } = @factor
-  if bottom == Side {} { return "{@label}: {top.text()}" }
-  per = if bottom.number.is_one() { powers.terms_text(bottom.terms) } else { bottom.text() }
-  "{@label}: {top.text()} per {per}"
+  if bottom == Side {} { return "{@label}: {top.text(vocabulary)}" }
+  per = if bottom.number.is_one() {
+    powers.terms_text(bottom.terms, vocabulary)
+  } else {
+    bottom.text(vocabulary)
+  }
+
+  "{@label}: {top.text(vocabulary)} per {per}"
 }
 
 pub type Question {
-  pub readonly topic: Topic,
+  pub readonly title: Text,
   pub readonly story: Text,
+  pub readonly vocabulary: Vocabulary,
   // The amount that the chain starts with. It isn't a fact, so it can't be used as a factor.
   pub readonly start: Factor,
   pub readonly target: Powers,
@@ -45,6 +52,19 @@ pub type Question {
   // A factor is checked against the very facts that the student is shown.
   claim @known.facts == @facts.map(fact => fact.factor)
 
+// Returns none unless the facts are independent.
+pub fn Question.of(
+  title: Str,
+  story: Str,
+  vocabulary: Vocabulary,
+  start: Factor,
+  target: Powers,
+  facts: [Fact],
+) -> Question? {
+  known = try Knowledge.of(facts.map(fact => fact.factor))
+  Question { title, story, vocabulary, start, target, facts, known }
+}
+
 // Each fact is a label and a factor's text.
 pub fn Question.new(
   topic: Topic,
@@ -53,15 +73,14 @@ pub fn Question.new(
   target: Str,
   facts: [(Str, Str)],
 ) -> Question {
-  given = facts.map(((label, text)) => Fact { label, factor: parse.known_factor(text) })
-  Question {
-    topic,
+  Question.of(
+    topic.title,
     story,
-    start: parse.known_factor(start),
-    target: parse.known_factor(target).units(),
-    facts: given,
-    known: Knowledge.of(given.map(fact => fact.factor)) else panic("the facts are independent"),
-  }
+    Vocabulary {},
+    parse.known_factor(start),
+    parse.known_factor(target).units(),
+    facts.map(((label, text)) => Fact { label, factor: parse.known_factor(text) }),
+  ) else panic("the facts are independent")
 }
 
 // `choices` are separated by " | ".

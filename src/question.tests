@@ -73,7 +73,7 @@ test "facts are worded from their factors" {
 test "a deck starts with gold leaf, and deals each topic once in each round" (seed: Int) {
   var deck = Deck.new(seed)
   count = Topic.all.size
-  dealt = List.filled_by(2 * count, _ => deck.deal().topic)
-  expect dealt[0] == :gold_leaf and dealt[count - 1] != dealt[count]
+  dealt = List.filled_by(2 * count, _ => deck.deal().title)
+  expect dealt[0] == Topic.gold_leaf.title and dealt[count - 1] != dealt[count]
   expect Set.of(dealt[..count]).size == count and Set.of(dealt[count..]).size == count
 }

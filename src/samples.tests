@@ -3,7 +3,8 @@ import ./chain { Chain }
 import ./factor { Factor, Side }
 import ./numeral
 import ./parse
-import ./question { Question }
+import ./question { Fact, Question }
+import ./units { OwnName, Vocabulary }
 
 pub fn gold() -> Question {
   facts = [("Density", "19.3 g / cm^3"), ("Thickness", "100 nm")]
@@ -27,4 +28,22 @@ pub fn as_one_factor(chain: [Factor], error: Str) -> Factor {
       terms: units.below(),
     },
   }
+}
+
+// It has a name for every unit.
+pub const full_vocabulary = Vocabulary {
+  own: [
+    OwnName { singular: "tsp", plural: "tsp" },
+    OwnName { singular: "tablet", plural: "tablets" },
+    OwnName { singular: "Mg", plural: "Mg" },
+    OwnName { singular: "egg", plural: "eggs" },
+  ],
+}
+
+pub fn tablets() -> Question {
+  dose = Fact { label: "Dose", factor: parse.factor("3 tablets / day", full_vocabulary) }
+  target = parse.factor("tablets", full_vocabulary).units()
+  Question.of("Tablets", "How many?", full_vocabulary, parse.known_factor("2 weeks"), target, [
+    dose,
+  ]) else panic("there's one fact")
 }

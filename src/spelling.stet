@@ -3,7 +3,7 @@
 import big
 import ./fraction { Fraction }
 import ./numeral { Numeral }
-import ./units { Unit }
+import ./units { Unit, Vocabulary }
 
 // The text has exactly this value, as a decimal or as one whole number over another.
 pub spec fn is_exactly(text: [u8], number: Fraction) -> Bool {
@@ -74,9 +74,17 @@ pub spec fn is_shortened(text: [u8], whole: Int) -> Bool {
 }
 
 // As in "cm³" and "beats".
-pub spec fn raised_unit(unit: Unit, power: Int, is_plural: Bool) -> [u8] {
-  name = if is_plural { unit.plural } else { unit.symbol }
-  if power == 1 { name.bytes } else { name.bytes + raised(power) }
+pub spec fn raised_unit(unit: Unit, power: Int, is_plural: Bool, vocabulary: Vocabulary) -> [u8] {
+  name = unit_name(unit, is_plural, vocabulary)
+  if power == 1 { name } else { name + raised(power) }
+}
+
+spec fn unit_name(unit: Unit, is_plural: Bool, vocabulary: Vocabulary) -> [u8] {
+  if vocabulary.own.get(Int(unit) - Int(Unit.own_1)) is some(own) {
+    return if is_plural { own.plural.bytes } else { own.singular.bytes }
+  }
+
+  if is_plural { unit.plural.bytes } else { unit.symbol.bytes }
 }
 
 // As "⁻⁷" is, for -7.

@@ -57,13 +57,13 @@ pub fn Tutor.new(seed: Int) -> Tutor {
 // Returns true if the line was added to the chain.
 pub fn Tutor.submit(edit self, line: Str) -> Bool {
   // What's checked and added is the factor that the line reads as, and nothing else ever is.
-  claim if parse.factor(line) returns typed {
+  claim if parse.factor(line, old @work.question.vocabulary) returns typed {
     result == should_accept(old self, typed)
       and (not result or factors_in(@work) == factors_in(old @work) + [typed])
   }
 
   claim if result {
-    parse.factor(line) returns _
+    parse.factor(line, old @work.question.vocabulary) returns _
   } else {
     factors_in(@work) == factors_in(old @work)
   }
@@ -76,8 +76,8 @@ pub fn Tutor.submit(edit self, line: Str) -> Bool {
 
   claim @credit == old @credit + if result and chain.has_target_units(@work) { 1 } else { 0 }
 
-  typed = parse.factor(line) catch typo {
-    @remark = Remark { tone: :refusal, text: typo.message() }
+  typed = parse.factor(line, @work.question.vocabulary) catch typo {
+    @remark = Remark { tone: :refusal, text: typo.message(@work.question.vocabulary) }
     return false
   }
 
@@ -122,7 +122,7 @@ fn remark_on_last(work: Chain) -> Remark {
   (last, before) = (work.last_factor(), work.units_before_last())
   verdict = advice.assess(last, before, work.question)
   tone: Tone = if verdict == :on_track { :good } else { :warning }
-  Remark { tone, text: advice.explain(verdict, last, before) }
+  Remark { tone, text: advice.explain(verdict, last, before, work.question.vocabulary) }
 }
 
 // The rules for a remark on a conversion, in the words and the color that the student gets.
@@ -229,15 +229,16 @@ pub fn Tutor.hint(edit self) {
     "the table"
   }
 
+  vocabulary = @work.question.vocabulary
   nudge = Remark {
     tone: :neutral,
-    text: "Use {source} to make a factor in {next.units().text()}. Press ? again for its numbers.",
+    text: "Use {source} to make a factor in {next.units().text(vocabulary)}. Press ? again for its numbers.",
   }
 
   @remark = if @remark != nudge {
     nudge
   } else {
-    Remark { tone: :neutral, text: "Try {next.text()}" }
+    Remark { tone: :neutral, text: "Try {next.text(vocabulary)}" }
   }
 }
 

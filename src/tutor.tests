@@ -48,6 +48,15 @@ test "raising a factor three times leaves it as it was" {
   }
 }
 
+test "the tutor speaks of a problem's own units by their names" {
+  var tutor = Tutor { ..Tutor.new(1), work: Chain.new(samples.tablets()) }
+  expect not tutor.submit("3 tablets2 / day")
+  expect tutor.remark.text == `Check the power: "Dose" has tablet, not tablet².`
+  expect not tutor.submit("2 tsp / egg") and tutor.remark.text.ends_with("2 tsp goes with 1 egg.")
+  expect tutor.submit("7 days / week") and tutor.submit("2 tsp / 2 tsp") and tutor.follow_hint()
+  expect tutor.stage == :solved and tutor.remark.text.contains("can be done without tsp.")
+}
+
 // 4 L per 100 km is an area, and the square of 0.2 mm. That length doesn't follow, nor does its
 // cube.
 fn on_square_fact() -> Tutor {

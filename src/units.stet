@@ -2,6 +2,9 @@
 
 // Each line of the unit table defines its unit by one that's higher up, so there's exactly one way
 // to get from a unit to another of its kind. A unit with no line is a base unit.
+//
+// The last four are for a problem's own units. They have no words here, so read and write any unit
+// through that problem's Vocabulary.
 pub table Unit | symbol: Str | plural: Str | other_names: Str           | line: Str? {
   meter        | "m"         | "m"         | "meter metre"              | none
   kilometer    | "km"        | "km"        | "kilometer kilometre"      | "1 km = 1,000 m"
@@ -41,10 +44,17 @@ pub table Unit | symbol: Str | plural: Str | other_names: Str           | line: 
   sheet        | "sheet"     | "sheets"    | ""                         | none
   stair        | "stair"     | "stairs"    | ""                         | none
   stride       | "stride"    | "strides"   | ""                         | none
+  own_1        | ""          | ""          | ""                         | none
+  own_2        | ""          | ""          | ""                         | none
+  own_3        | ""          | ""          | ""                         | none
+  own_4        | ""          | ""          | ""                         | none
 }
+
+pub const own_units: List<Unit> = [:own_1, :own_2, :own_3, :own_4]
 
 // Every way to write the unit. Only whole words take an s, so that "ms" isn't read as meters.
 pub fn Unit.names(self) -> List<Text> {
+  if own_units.has(self) { return [] }
   var names: List<Text> = [@symbol]
   names.push_unique(@plural)
   for name in @other_names.words() {
@@ -58,4 +68,26 @@ pub fn Unit.names(self) -> List<Text> {
 // Case matters, since Mg isn't mg.
 pub fn Unit.named(name: Str) -> Unit? {
   Unit.all.first_where(unit => unit.names().any(known => known == name))
+}
+
+pub data OwnName { singular: Text, plural: Text }
+
+// The words for units in one problem: those that are always known, and `own` for `own_units`.
+pub data Vocabulary { own: List<OwnName> = [] } where own.size <= own_units.size
+
+pub fn Vocabulary.unit_named(self, name: Str) -> Unit? {
+  at = @own.find_where(own => own.singular == name or own.plural == name)
+    else return Unit.named(name)
+  own_units[at]
+}
+
+// The units that have a name in this problem.
+pub fn Vocabulary.units(self) -> List<Unit> {
+  Unit.all.filter(unit => not own_units[@own.size..].has(unit))
+}
+
+pub fn Vocabulary.name(self, unit: Unit, is_plural: Bool = false) -> Text {
+  at = own_units.find(unit) else return if is_plural { unit.plural } else { unit.symbol }
+  own = @own.get(at) else panic("a unit is written only in the problem that has it")
+  if is_plural { own.plural } else { own.singular }
 }

@@ -1,3 +1,5 @@
+import ./samples { full_vocabulary }
+
 test "each name stands for one unit" {
   for unit in Unit.all {
     for name in unit.names() { expect Unit.named(name) == unit }
@@ -43,3 +45,9 @@ test "no unit has a name that means something else" {
     }
   }
 }
+
+test "every unit is read from the names that it's written with" (unit: Unit, is_plural: Bool) {
+  expect full_vocabulary.unit_named(full_vocabulary.name(unit, is_plural)) == unit
+}
+
+expect Vocabulary {}.unit_named("tsp") is none and full_vocabulary.unit_named("tsps") is none

@@ -52,14 +52,14 @@ fn header(sitting: Tutor) {
 
 // The facts are left out at the end, to make room for two chains.
 fn question_panel(asked: Question, shows_facts: Bool) {
-  ui.panel(asked.topic.title, padding: (1, 0), () => {
+  ui.panel(asked.title, padding: (1, 0), () => {
     ui.styled_text([
       Run { text: "{asked.story} Answer in " },
-      Run { text: asked.target.text(), style: strong },
+      Run { text: asked.target.text(asked.vocabulary), style: strong },
       Run { text: "." },
     ])
     if shows_facts {
-      for fact in asked.facts { ui.text("• {fact.text()}") }
+      for fact in asked.facts { ui.text("• {fact.text(asked.vocabulary)}") }
     }
   })
 }
@@ -112,14 +112,19 @@ fn input_line(edit app: App) {
 
 // Returns false for a key that the input line should get.
 fn handle_key(edit app: App, event: tui.Event) -> Bool {
+  vocabulary = app.tutor.work.question.vocabulary
   match event {
     :key(:tab, _) => app.shows_table = not app.shows_table
     :key(:char('?'), _) => app.tutor.hint()
     :key(:char('g'), :ctrl) => app.tutor.give_up()
     :key(:escape, _) => app.draft = ""
-    :key(:up, _) => if app.tutor.take_back() is some(last) { app.draft = last.text() }
+    :key(:up, _) => if app.tutor.take_back() is some(last) { app.draft = last.text(vocabulary) }
     :key(:down, _) if app.draft.is_blank() => app.tutor.flip_last()
-    :key(:down, _) => app.draft = parse.factor(app.draft).flipped().text() catch _ { app.draft }
+    :key(:down, _) => app.draft = parse.factor(app.draft, vocabulary)
+        .flipped()
+        .text(vocabulary) catch _ {
+      app.draft
+    }
     :key(:char('^'), _) if app.draft.is_empty() => app.tutor.raise_last()
     else => return false
   }
@@ -147,21 +152,23 @@ fn table_panel(screen_columns: Size, fills: Bool) {
 
 // The chain so far, and then what's being typed, or else a gap for what's still needed.
 fn open_chain(work: Chain, draft: Str) -> List<Block> {
-  next = drawing.draft_block(parse.factor(draft)) catch _ {
-    drawing.needed_block(work.still_needed())
+  vocabulary = work.question.vocabulary
+  next = drawing.draft_block(parse.factor(draft, vocabulary), vocabulary) catch _ {
+    drawing.needed_block(work.still_needed(), vocabulary)
   }
 
-  goal = drawing.result_block("=", "? {work.question.target.text()}", faint)
-  drawing.chain_blocks(work.links()) + [next, goal]
+  goal = drawing.result_block("=", "? {work.question.target.text(vocabulary)}", faint)
+  drawing.chain_blocks(work.links(), vocabulary) + [next, goal]
 }
 
 fn units_line(work: Chain) {
+  vocabulary = work.question.vocabulary
   ui.styled_text(
     [
       Run { text: "Units left ", style: faint },
-      Run { text: work.units().text(), style: strong },
+      Run { text: work.units().text(vocabulary), style: strong },
       Run { text: "   Still needed ", style: faint },
-      Run { text: work.still_needed().text(), style: strong },
+      Run { text: work.still_needed().text(vocabulary), style: strong },
       Run { text: "   Exact value ", style: faint },
       Run { text: numeral.exact_text(work.value()) },
     ],
@@ -194,20 +201,21 @@ fn result_screen(edit app: App) {
 }
 
 fn closed_chain(work: Chain, columns: Size, row_gap: Size) -> List<Line> {
+  vocabulary = work.question.vocabulary
   ending = if work.is_finished() {
     Answer { rounded, exact } = Answer.of(work)
-    shown = "{rounded} {work.question.target.text()}"
+    shown = "{rounded} {work.question.target.text(vocabulary)}"
     drawing.result_block(if exact is none { "=" } else { "≈" }, shown, success)
   } else {
-    drawing.needed_block(work.still_needed())
+    drawing.needed_block(work.still_needed(), vocabulary)
   }
 
-  drawing.flow(drawing.chain_blocks(work.links()) + [ending], columns, row_gap)
+  drawing.flow(drawing.chain_blocks(work.links(), vocabulary) + [ending], columns, row_gap)
 }
 
 fn answer_line(finished: Chain) {
   Answer { rounded, exact } = Answer.of(finished)
-  units = finished.question.target.text()
+  units = finished.question.target.text(finished.question.vocabulary)
   line: Line = match exact {
     none => [Run { text: "Answer: {rounded} {units}", style: success }]
     some(value) => [
