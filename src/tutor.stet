@@ -8,20 +8,28 @@ import ./knowledge
 import ./mistake
 import ./parse
 import ./powers { Powers }
-import ./question { Deck }
+import ./question { Deck, Question }
 
 pub type Tone = neutral | good | warning | refusal
 pub data Remark { tone: Tone, text: Text }
 
 pub type Stage = working | solved | given_up
 
+pub type Grade = solved(Solution) | given_up | not_finished
+pub data Solution { factors: Size, had_hints: Bool }
+
+// A deck never runs out. A sheet's problems are asked once each, in order.
+type Source = deck(Deck) | sheet(List<Question>)
+
 pub type Tutor {
-  deck: Deck,
+  source: Source,
   pub readonly work: Chain,
   pub readonly stage: Stage = :working,
   pub readonly question_number: Size = 1,
   pub readonly credit: Size = 0,
   pub readonly remark: Remark,
+  had_hints: Bool = false,
+  earlier: List<Grade> = [],
 }
   // Credit is never taken away, and no question earns it twice.
   claim every method {
@@ -40,8 +48,20 @@ pub type Tutor {
   }
   claim @credit <= @question_number - if @stage == :solved { 0 } else { 1 }
 
+  // The results to hand in have one grade for each question so far, and agree with the credit.
+  claim @earlier.size == @question_number - 1
+  claim @credit == solved_in(@earlier) + if @stage == :solved { 1 } else { 0 }
+
+  // On a sheet, the facts and the units that count are those of the problem that's being asked.
+  claim if @source is :sheet(questions) {
+    @question_number <= questions.size
+      and identical(@work.question, questions[@question_number - 1])
+  }
+
   // A question is never called solved while its units are wrong.
   claim if @stage == :solved { chain.has_target_units(@work) }
+
+spec fn solved_in(grades: [Grade]) -> Int { grades.count(grade => grade is :solved(_)) }
 
 const welcome = Remark {
   tone: :neutral,
@@ -51,7 +71,34 @@ const welcome = Remark {
 pub fn Tutor.new(seed: Int) -> Tutor {
   var deck = Deck.new(seed)
   work = Chain.new(deck.deal())
-  Tutor { deck, work, remark: welcome }
+  Tutor { source: :deck(deck), work, remark: welcome }
+}
+
+pub fn Tutor.on_sheet(take questions: List<Question>) -> Tutor {
+  require not questions.is_empty()
+
+  work = Chain.new(questions[0])
+  Tutor { source: :sheet(questions), work, remark: welcome }
+}
+
+// Returns none if there's no sheet.
+pub fn Tutor.sheet_size(self) -> Size? {
+  if @source is :sheet(questions) { questions.size } else { none }
+}
+
+pub fn Tutor.has_next(self) -> Bool { @sheet_size() != @question_number }
+
+// How each question has gone, up to and including this one.
+pub fn Tutor.grades(self) -> List<Grade> {
+  claim result.size == @question_number and solved_in(result) == @credit
+
+  grade: Grade = match @stage {
+    :working => :not_finished
+    :solved => :solved(Solution { factors: @work.steps.size, had_hints: @had_hints })
+    :given_up => :given_up
+  }
+
+  @earlier + [grade]
 }
 
 // Returns true if the line was added to the chain.
@@ -216,9 +263,11 @@ spec fn last_to_change(tutor: Tutor) -> Factor? {
 
 // A hint gives the units of a good next factor, and asking again gives its numbers too.
 pub fn Tutor.hint(edit self) {
-  claim identical(self, Tutor { ..old self, remark: @remark })
+  claim identical(self, Tutor { ..old self, remark: @remark, had_hints: @had_hints })
+  claim @had_hints == (old @had_hints or @stage == :working)
 
   if @stage != :working { return }
+  @had_hints = true
   needed = @work.way_to_finish().first() else panic("an unfinished chain needs a factor")
 
   // A power that's too high to type is given over several hints.
@@ -254,8 +303,19 @@ pub fn Tutor.give_up(edit self) {
 }
 
 pub fn Tutor.next_question(edit self) {
-  @work = Chain.new(@deck.deal())
-  @stage = :working
+  require @has_next()
+
+  // Neither the chain nor the hints carry over.
+  claim @question_number == old @question_number + 1 and @work.steps.is_empty() and not @had_hints
+
+  @earlier = @grades()
+  asked = match edit @source {
+    :deck(deck) => deck.deal()
+    :sheet(questions) => questions[@question_number]
+  }
+
+  @work = Chain.new(asked)
+  (@stage, @had_hints) = (:working, false)
   @question_number += 1
   @remark = Remark { tone: :neutral, text: "Which unit has to go first?" }
 }

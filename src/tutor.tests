@@ -57,6 +57,16 @@ test "the tutor speaks of a problem's own units by their names" {
   expect tutor.stage == :solved and tutor.remark.text.contains("can be done without tsp.")
 }
 
+test "a sheet's problem has neither the facts nor the units of the one before" {
+  var tutor = Tutor.on_sheet([samples.tablets(), samples.gold(), samples.tablets()])
+  expect tutor.submit("3 tablets / day")
+  tutor.next_question()
+  expect not tutor.submit("3 tablets / day") and tutor.remark.text.contains("no unit called")
+  expect tutor.submit("100 nm")
+  tutor.next_question()
+  expect not tutor.submit("100 nm") and not tutor.has_next()
+}
+
 // 4 L per 100 km is an area, and the square of 0.2 mm. That length doesn't follow, nor does its
 // cube.
 fn on_square_fact() -> Tutor {
