@@ -51,7 +51,15 @@ pub fn Typo.message(self, vocabulary: Vocabulary = Vocabulary {}) -> Text {
   }
 }
 
+// What a factor doesn't show about how it was written: (s)^-1, 1 s^-1 and s^-1 are the same factor.
+// The 1 in 1/s only holds the place above the bar, so it doesn't count as a number.
+pub data Reading { factor: Factor, has_number: Bool, has_whole_power: Bool }
+
 pub fn factor(typed: Str, vocabulary: Vocabulary = Vocabulary {}) -> Factor {
+  reading(typed, vocabulary).factor
+}
+
+pub fn reading(typed: Str, vocabulary: Vocabulary) -> Reading {
   text = in_ascii_notation(typed)
   if text.has('=') { fail Typo.equals_sign }
   if text.count("/") > 1 { fail Typo.second_bar }
@@ -59,18 +67,23 @@ pub fn factor(typed: Str, vocabulary: Vocabulary = Vocabulary {}) -> Factor {
   var scanner = scan.new(text)
   _ = eat_times_sign(edit scanner)
   is_wrapped = is_in_parentheses(scanner.rest.trim()) and scanner.eat_token("(")
-  var fraction = read_side(edit scanner, vocabulary)
+  var has_number = side_has_number(scanner), fraction = read_side(edit scanner, vocabulary)
   if scanner.eat_token("/") or eat_word(edit scanner, "per") {
+    has_number = (has_number and fraction != Factor { top: Side {} }) or side_has_number(scanner)
     divisor = read_side(edit scanner, vocabulary)
     fraction.bottom.number = divisor.top.number
     add_units(edit fraction, divisor, -1)
   }
 
+  has_whole_power = is_wrapped and scanner.rest.has('^')
   power = if is_wrapped { read_closing(edit scanner) } else { 1 }
   if scanner.skip_to_token() is not none { fail unexpected(scanner) }
 
-  fraction.with_power(power)
+  Reading { factor: fraction.with_power(power), has_number, has_whole_power }
 }
+
+// A unit with one of these names would be misread, as in "2 x 3", "2e3" and "5 m per s".
+pub fn is_reserved(word: Str) -> Bool { word is "x" | "e" | "E" | "per" }
 
 // For factors in the program's own text.
 pub fn known_factor(text: Str) -> Factor {
@@ -290,6 +303,13 @@ fn within_limits(take number: Numeral) -> Numeral {
   }
 
   number
+}
+
+fn side_has_number(scanner: Scanner) -> Bool {
+  var ahead = copy scanner
+  _ = ahead.eat_token("(")
+  _ = ahead.eat_token("$")
+  is_at_number(ahead)
 }
 
 fn is_at_number(scanner: Scanner) -> Bool {

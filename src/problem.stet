@@ -1,0 +1,196 @@
+// Reads one problem of a sheet. It sees only that problem's lines, so nothing can carry over from
+// another.
+import unicode
+import ./factor { Factor }
+import ./knowledge { Knowledge }
+import ./parse { Reading }
+import ./powers { Powers }
+import ./question { Fact, Question }
+import ./units { OwnName, Vocabulary }
+
+const max_title = 40
+const max_story = 300
+const max_label = 40
+const max_facts = 6
+const max_name = 12
+
+// `text` has no spaces around it.
+pub data Line { number: Int, text: Str }
+
+// `reason` tells a teacher what to mend. `line` is none if the whole file is at fault.
+pub data Fault { line: Int?, reason: Text }
+
+pub fn Line.fault(self, reason: Str) -> Fault { Fault { line: @number, reason } }
+
+// Returns what follows the colon, if the line begins with this word and a colon.
+pub fn Line.after(self, word: Str) -> Str? { unicode.trim(try @text.strip_prefix("{word}:")) }
+
+// What the lines so far have given.
+type Parts {
+  story: Text? = none,
+  start: Factor? = none,
+  target: Powers? = none,
+  facts: List<Fact> = [],
+}
+
+// A factor has this word, which isn't a unit.
+data UnknownUnit { name: Text, fault: Fault }
+
+// Fails with the first faulty line, or else at `heading`, which is the "Problem:" line.
+pub fn read(heading: Line, lines: [Line]) -> Question {
+  title = prose(heading, "title", heading.after("Problem") else panic("it's a heading"), max_title)
+
+  // The new units come first, since a line above may use them.
+  var vocabulary = Vocabulary {}, unit_fault: Fault? = none, refused_names = Set<Text>()
+  for line in lines {
+    names = line.after("Unit") else continue
+    add_unit(edit vocabulary, line, unicode.words(names)) catch fault {
+      if unit_fault is none { unit_fault = fault }
+      for name in unicode.words(names) { refused_names.add(name) }
+    }
+  }
+
+  var parts = Parts {}
+  for line in lines {
+    if unit_fault is some(fault) and fault.line == line.number { fail fault }
+
+    // If the unit was refused, it's the "Unit:" line that has to be mended.
+    parts.add(line, vocabulary) catch UnknownUnit { name, fault } {
+      if not refused_names.has(name) { fail fault }
+    }
+  }
+
+  story = parts.story else fail missing(heading, "Story")
+  start = parts.start else fail missing(heading, "Start")
+  target = parts.target else fail missing(heading, "Answer in")
+  Question.of(title, story, vocabulary, start, target, parts.facts)
+    else panic("each fact was checked against those above it")
+}
+
+fn missing(heading: Line, word: Str) -> Fault {
+  heading.fault("This problem needs a line that begins \"{word}:\".")
+}
+
+fn repeated(line: Line, word: Str) -> Fault {
+  line.fault("A problem has just one \"{word}:\" line, and this is its second.")
+}
+
+fn Parts.add(edit self, line: Line, vocabulary: Vocabulary) {
+  if line.after("Story") is some(story) {
+    if @story is not none { fail repeated(line, "Story") }
+    @story = prose(line, "story", story, max_story)
+  } else if line.after("Start") is some(start) {
+    if @start is not none { fail repeated(line, "Start") }
+    @start = plain_factor(line, start, vocabulary)
+  } else if line.after("Answer in") is some(target) {
+    if @target is not none { fail repeated(line, "Answer in") }
+    @target = units_alone(line, target, vocabulary)
+  } else if line.after("Fact") is some(fact) {
+    @facts.push(new_fact(line, fact, @facts, vocabulary))
+  } else if line.after("Unit") is none {
+    fail line.fault(
+      `A line has to begin with "Problem:", "Story:", "Start:", "Answer in:", "Fact:" or "Unit:".`
+    )
+  }
+}
+
+fn prose(line: Line, what: Str, text: Str, max_characters: Int) -> Text {
+  if text.is_empty() { fail line.fault("The {what} is empty. Write one.") }
+  if text.char_list().any(char => char.is_unsafe_to_print()) {
+    fail line.fault("The {what} has a control character, such as a tab. Take it out.")
+  }
+
+  if text.char_count() > max_characters {
+    fail line.fault(
+      "The {what} has {text.char_count()} characters. Shorten it to {max_characters}."
+    )
+  }
+
+  text
+}
+
+fn add_unit(edit vocabulary: Vocabulary, line: Line, names: [Str]) {
+  if vocabulary.own.size == units.own_units.size {
+    fail line.fault(
+      "A problem can have up to {units.own_units.size} new units, and this is one more."
+    )
+  }
+
+  if not 1 <= names.size <= 2 {
+    fail line.fault(
+      `Give the unit's name, or its name and its plural, as in "Unit: tablet tablets".`
+    )
+  }
+
+  for name in names {
+    if name.size > max_name or not name.bytes.all(byte => byte.is_letter()) {
+      fail line.fault(
+        "A unit's name is 1 to {max_name} letters, from A to Z, which \"{name}\" isn't."
+      )
+    }
+
+    if parse.is_reserved(name) or vocabulary.unit_named(name) is not none {
+      fail line.fault(
+        "\"{name}\" already means something in a factor, so a new unit can't have that name."
+      )
+    }
+  }
+
+  vocabulary.own.push(OwnName { singular: names[0], plural: names[names.size - 1] })
+}
+
+fn new_fact(line: Line, text: Str, above: [Fact], vocabulary: Vocabulary) -> Fact {
+  if above.size == max_facts {
+    fail line.fault("A problem can have up to {max_facts} facts, and this is one more.")
+  }
+
+  (before, after) = text.cut(':')
+  if after is none or text.count(":") > 1 {
+    fail line.fault(
+      `Give a label with no colon in it, a colon and a factor, as in "Fact: Dose: 750 mg / day".`
+    )
+  }
+
+  label = prose(line, "label", unicode.trim(before), max_label)
+  given = plain_factor(line, text[before.size + 1..], vocabulary)
+  if Knowledge.of([given]) is none {
+    fail line.fault(
+      "This fact's units cancel, or the table already relates them. If they measure different "
+        + `things, give one a new unit with a "Unit:" line.`
+    )
+  }
+
+  if Knowledge.of(above.map(fact => fact.factor) + [given]) is none {
+    fail line.fault(
+      "The table and the facts above already relate those units, or a power of them. Take this "
+        + `fact out, or give what it measures a new unit with a "Unit:" line.`
+    )
+  }
+
+  Fact { label, factor: given }
+}
+
+fn plain_factor(line: Line, text: Str, vocabulary: Vocabulary) -> Factor {
+  found = reading(line, text, vocabulary)
+  if found.has_whole_power {
+    fail line.fault("A fact or a start can't have a power on the whole. Multiply it out.")
+  }
+
+  found.factor
+}
+
+fn units_alone(line: Line, text: Str, vocabulary: Vocabulary) -> Powers {
+  advice = line.fault(`Give units alone, with no number, as in "Answer in: m/s".`)
+  if text.is_empty() { fail advice }
+  found = reading(line, text, vocabulary)
+  if found.has_number { fail advice }
+  found.factor.units()
+}
+
+fn reading(line: Line, text: Str, vocabulary: Vocabulary) -> Reading {
+  parse.reading(text, vocabulary) catch typo {
+    message = typo.message(vocabulary)
+    :unknown_unit(name) = typo else fail line.fault(message)
+    fail UnknownUnit { name, fault: line.fault(message + ` A "Unit:" line makes a new unit.`) }
+  }
+}

@@ -1,0 +1,114 @@
+// The heading is line 1.
+fn question_from(title: Str, texts: [Text]) -> Question {
+  heading = "Problem: {title}"
+  var lines = List<Line>()
+  for at, text in texts { lines.push(Line { number: at + 2, text }) }
+  read(Line { number: 1, text: heading }, lines)
+}
+
+fn fault_in(texts: [Text], title: Str = "Walk") -> Text {
+  _ = question_from(title, texts) catch fault { return "{fault.line else 0}: {fault.reason}" }
+  "none"
+}
+
+// These are lines 2 to 4.
+const walk: List<Text> = ["Story: How far?", "Start: 2 km", "Answer in: m"]
+
+fn has_fault(texts: [Text], line: Int, words: Str) -> Bool {
+  found = fault_in(texts)
+  found.starts_with("{line}: ") and found.contains(words)
+}
+
+test "a problem's lines come in any order" {
+  var lines: List<Text> = [
+    "Story: How many: tablets?",
+    "Start: 2 weeks",
+    "Answer in: tablets",
+    "Fact: Strength : 0.25 g tablet^-1",
+    "Unit: tablet  tablets",
+  ]
+  lines.swap(each(0..5), each(0..5))
+  asked = question_from("A: B", lines)
+  expect asked.title == "A: B" and asked.story == "How many: tablets?"
+  expect asked.start.text() == "2 weeks" and asked.target.text(asked.vocabulary) == "tablets"
+  expect asked.facts.map(fact => fact.text(asked.vocabulary)) == ["Strength: 0.25 g per tablet"]
+}
+
+test "a story, a start and the answer's units are each needed once" {
+  at = each(0..3)
+  word = walk[at].cut(':').0
+  expect has_fault(walk[..at] + walk[at + 1..], 1, "needs a line that begins \"{word}:\"")
+  expect has_fault(walk + [walk[at]], 5, "just one \"{word}:\"")
+}
+
+test "a title, a story and a label have a length in characters, and no control character" {
+  (kind, limit) = each(("title", 40), ("story", 300), ("label", 40))
+  (text, words) = each(
+    ("é".repeat(limit), ""),
+    ("é".repeat(limit + 1), "has {limit + 1} characters"),
+    ("\u{a0}", "is empty"),
+    ("a{each("\t", "\x1b", "\x7f", "\u{9b}", "\r", "\u{202e}")}b", "has a control character"),
+  )
+  (found, line) = match kind {
+    "title" => (fault_in(walk, title: text), 1)
+    "story" => (fault_in(["Story: {text}"] + walk[1..]), 2)
+    else => (fault_in(walk + ["Fact: {text}: 2 g"]), 5)
+  }
+
+  expect found.starts_with(if words.is_empty() { "none" } else { "{line}: The {kind} {words}" })
+}
+
+test "the answer is in units alone" {
+  good = each("m s^-1", "1/s", "m2", "(m/s)^2", "g/(cm³·s)", "$ per L")
+  expect fault_in(walk[..2] + ["Answer in: {good}"]) == "none"
+  bad = each("", "1", "1 m", "2/s", "L / 100 km", "m / (1 s)", "$1", "(1 m)^2")
+  expect has_fault(walk[..2] + ["Answer in: {bad}"], 4, "units alone")
+}
+
+test "a fact or a start has no power on the whole" {
+  word = each("Fact: A", "Start")
+  expect has_fault(["{word}: (2 m / s){each("^2", "²", "^-1", "**1")}"], 2, "power on the whole")
+  expect has_fault(["{word}: {each("(2 m / s)", "(2 m)^2 / s^2", "(2)^2 s^-1")}"], 1, "Story")
+}
+
+test "a fact has a label and a factor" {
+  expect has_fault(walk + [each("Fact: 2 g", "Fact: A: B: 2 g", "Fact:")], 5, "Give a label")
+  expect has_fault(walk + ["Fact: A: 0 g"], 5, "can't have a zero")
+}
+
+test "a fact that's already related is refused, even if its number agrees" {
+  expect has_fault(
+    walk + ["Fact: A: {each("5", "2 g / g", "15 mg / kg", "100 cm / m")}"],
+    5,
+    "cancel",
+  )
+  second = each("2 m", "3 ft", "4 m2", "1 / 8 L")
+  expect has_fault(walk + ["Fact: A: 2 m", "Fact: B: {second}"], 6, "already relate")
+  expect fault_in(walk + ["Fact: A: 15 mg / kgbody", "Unit: kgbody"]) == "none"
+}
+
+test "there can be six facts and four units" {
+  facts = ["g", "s", "J", "mol", "atom", "beat", "drop"].map(unit => "Fact: A: 2 {unit}")
+  expect fault_in(walk + facts[..6]) == "none" and has_fault(walk + facts, 11, "up to 6 facts")
+  own = ["a", "X", "Per", "abcdefghijkl sheep", "c"].map(name => "Unit: {name}")
+  expect fault_in(walk + own[..4]) == "none" and has_fault(walk + own, 9, "up to 4 new units")
+}
+
+test "a new unit's name is a new word of letters" {
+  first = walk + ["Unit: cup cups", "Unit: sheep sheep"]
+  taken = each("m", "mins", "metres", "per", "x", "e", "E", "cup", "cups")
+  expect has_fault(first + [each("Unit: {taken}", "Unit: mug {taken}")], 7, "already means")
+  expect has_fault(
+    first + ["Unit: {each("abcdefghijklm", "a2", "µg", "a b_c")}"],
+    7,
+    "1 to 12 letters",
+  )
+  expect has_fault(first + [each("Unit:", "Unit: a b c")], 7, "Give the unit's name")
+}
+
+test "the first faulty line is given, but not for using a unit that's refused further down" {
+  expect has_fault(["Start: 2 cups", "Unit: per", "Oops"], 2, `no unit called "cups"`)
+  expect has_fault(["Unit: per", "Start: 2 cups", "Unit: x"], 2, "already means")
+  expect has_fault(["Start: 2 cups", "Unit: cup cups mugs", "Oops"], 3, "Give the unit's name")
+  expect has_fault(["Start: 2 cups", "Oops", "Unit: cup cups mugs"], 3, "has to begin with")
+}
