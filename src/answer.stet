@@ -21,3 +21,14 @@ pub fn Answer.of(finished: Chain) -> Answer {
   is_exact = figures.value().compare(value) == 0
   Answer { rounded: figures.text(), exact: if is_exact { none } else { numeral.exact_text(value) } }
 }
+
+// As in "about 29.1 m/s" and "   exactly 29.0576 m/s". The second is empty if rounding lost
+// nothing.
+pub fn in_words(finished: Chain) -> (Text, Text) {
+  Answer { rounded, exact } = Answer.of(finished)
+  units = finished.question.target.text(finished.question.vocabulary)
+  match exact {
+    none => ("{rounded} {units}", "")
+    some(value) => ("about {rounded} {units}", "   exactly {value} {units}")
+  }
+}

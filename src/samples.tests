@@ -47,3 +47,34 @@ pub fn tablets() -> Question {
     dose,
   ]) else panic("there's one fact")
 }
+
+pub const week3 = """
+  # Week 3
+  Problem: Cough syrup
+  Story: A dose is 2 tsp. How much of the drug is that?
+  Unit: tsp
+  Start: 2 tsp
+  Answer in: mg
+  Fact: Teaspoon: 5 mL per tsp
+  Fact: Strength: 160 mg per 5 mL
+
+  Problem: Speed limit
+  Story: The sign says 65 mi/h. How fast is that?
+  Start: 65 mi/h
+  Answer in: m s^-1
+
+  Problem: Tablets
+  Story: How many tablets will you need for 2 weeks?
+  Start: 2 weeks
+  Answer in: tablets
+  Fact: Dose: 750 mg / day
+  Fact: Strength: 0.25 g / tablet
+  Unit: tablet tablets
+  """
+
+// Returns week3 with these lines in place of those that have their numbers.
+pub fn week3_with(changes: [(Int, Str)]) -> Text {
+  var lines = week3.lines()
+  for (number, text) in changes { lines[number - 1] = text }
+  lines.join("\n")
+}

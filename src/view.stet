@@ -214,17 +214,8 @@ fn closed_chain(work: Chain, columns: Size, row_gap: Size) -> List<Line> {
 }
 
 fn answer_line(finished: Chain) {
-  Answer { rounded, exact } = Answer.of(finished)
-  units = finished.question.target.text(finished.question.vocabulary)
-  line: Line = match exact {
-    none => [Run { text: "Answer: {rounded} {units}", style: success }]
-    some(value) => [
-      Run { text: "Answer: about {rounded} {units}", style: success },
-      Run { text: "   exactly {value} {units}" },
-    ]
-  }
-
-  ui.styled_text(line)
+  (rounded, exact) = answer.in_words(finished)
+  ui.styled_text([Run { text: "Answer: {rounded}", style: success }, Run { text: exact }])
 }
 
 // Two rows are kept for a remark, so that the screen doesn't jump with each one.

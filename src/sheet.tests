@@ -1,0 +1,101 @@
+import ./samples { week3, week3_with }
+
+fn faults_in(text: Str) -> List<Text> {
+  _ = read(text) catch refusal {
+    return refusal.faults.map(fault => "{fault.line else 0}: {fault.reason}")
+  }
+
+  []
+}
+
+fn has_one_fault(text: Str, line: Int, words: Str) -> Bool {
+  [fault] = faults_in(text)[..] else return false
+  fault.starts_with("{line}: ") and fault.contains(words)
+}
+
+const week3_key = """
+  1. Cough syrup: 320 mg
+    5 mL / 1 tsp
+    160 mg / 5 mL
+  2. Speed limit: about 29.1 m/s   exactly 29.0576 m/s
+    1 h / 60 min
+    1 min / 60 s
+    5,280 ft / 1 mi
+    12 in / 1 ft
+    2.54 cm / 1 in
+    1 m / 100 cm
+  3. Tablets: 42.0 tablets
+    7 days / 1 week
+    750 mg / 1 day
+    1 g / 1,000 mg
+    1 tablet / 0.25 g
+
+  """
+
+test "the key is the same with a byte order mark, Windows line endings or spaces around lines" {
+  text = each(week3, "\u{feff}" + week3.replace("\n", "\r\n"), week3.replace("\n", " \t\n\u{a0} "))
+  expect key_text(read(text)) == week3_key
+}
+
+test "one change gives one fault, at its line" {
+  (line, text, words) = each(
+    (7, "Fact: Teaspoon: (5 mL / tsp)^2", "power on the whole"),
+    (11, "Storey: How fast?", "has to begin with"),
+    (12, "Start: 65 tsp", `no unit called "tsp"`),
+    (14, "Unit: mins", "already means"),
+    (14, "Unit: per", "already means"),
+    (14, "Start: 1 m", "just one"),
+    (19, "Fact: Dose: 15 mg / kg", "units cancel"),
+  )
+  expect has_one_fault(week3_with([(line, text)]), line, words)
+}
+
+expect has_one_fault(week3_with([(13, "Answer in: mi/h")]), 10, "starts with the units asked for")
+
+test "another problem's facts neither finish a problem nor clash with its own" {
+  expect has_one_fault(
+    week3_with([(12, "Start: 5 mL"), (13, "Answer in: mg")]),
+    10,
+    "can't be finished",
+  )
+  expect faults_in(week3_with([(14, "Unit: tsp\nFact: A: 6 mL / tsp\nFact: B: 1 g / L")])) == []
+}
+
+test "a problem can't be finished with half of a fact" {
+  expect has_one_fault(
+    "Problem: A\nStory: B\nStart: 1 g\nAnswer in: g m\nFact: C: 4 m2",
+    1,
+    "can't be finished",
+  )
+}
+
+test "a short chain can't have a power above 9" {
+  first = "Problem: A\nStory: B\nAnswer in: g\n"
+  expect faults_in(first + "Start: 1 g m9 / cm9") == []
+  expect has_one_fault(first + "Start: 1 g m9 km / cm9 in", 1, "couldn't be typed")
+}
+
+test "a short chain whose powers run into the millions is refused without being worked out" {
+  var text = "Problem: A\nStory: B\nStart: 1 g9\nAnswer in: s"
+  names = ["g", "s", "J", "mol", "atom", "beat"]
+  for at, name in names {
+    below = if at == 5 { "" } else { "{names[at + 1]}9" }
+    text.add("\nFact: C: {"7".repeat(99)} {name} / 3 {below}")
+  }
+
+  expect has_one_fault(text, 1, "couldn't be typed")
+}
+
+test "a fault in the whole file is the only one" {
+  one = "Problem: A\nStory: B\nStart: 1 m\nAnswer in: cm\n"
+  expect read(one.repeat(100)).size == 100
+  expect has_one_fault(one.repeat(100) + "Problem:\nProblem:", 401, "up to 100 problems")
+  expect has_one_fault(each("", "\u{feff}", "# Week 3\n\n"), 0, "no problems")
+  expect has_one_fault("\nWeek 3\nProblem:", 2, "has to begin with")
+}
+
+test "any text is read or refused" (text: Text, line: u8) {
+  _ = faults_in(text)
+  word = each("", "Problem:", "Story:", "Start:", "Answer in:", "Fact:", "Fact: A:", "Unit:")
+  _ = faults_in(week3_with([(line % 21 + 1, word + text)]))
+}
