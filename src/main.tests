@@ -1,9 +1,11 @@
 // These tests run the real main on a fake terminal. Time is simulated, so waiting takes no time.
 import sockets { FakeSignals }
-import system { FakeEnv, FakeLog, FakeStdin, FakeStdout }
+import system { FakeDisk, FakeEnv, FakeLog, FakeStdin, FakeStdout }
 import unix { FakeTerminal }
+import ./samples { week3, week3_with }
 
 with Env = FakeEnv.new(),
+  Fs, Disk, FileInfo, FileControl = FakeDisk.new(),
   Log = FakeLog.new(),
   Signals = FakeSignals.new(),
   Stdin = FakeStdin { input: [], stays_open: true },
@@ -39,4 +41,84 @@ test "the terminal is put back after SIGTERM" {
 test "it says so if there's no terminal" {
   Terminal.attached = false
   expect main() == 1 and Log.lines.any(line => line.contains("can't use the terminal"))
+}
+
+test "without a sheet, nothing is printed after the screen" {
+  run_as_written()
+  Env.arguments = ["22"]
+  Stdin.after(1s, "\x11")
+  expect main() == 0 and not Stdout.out.contains("Solved 0 of")
+}
+
+fn run_with(text: Str, options: Str = "") -> u8 {
+  run_as_written()
+  Fs.files["week3.txt"] = copy text.bytes
+  Env.arguments = "--sheet week3.txt {options}".words().map(word => "{word}")
+  main()
+}
+
+test "Enter after the last problem ends the sitting, and prints the results" {
+  Stdin.after(1s, "\x07\r1609.344 m / mi\r1 h / 3600 s\r\r?21 tablets / week\r\r")
+  expect run_with(week3) == 0 and Terminal.mode is :normal
+  expect Stdout.out.ends_with(
+    "1. Cough syrup: given up\n2. Speed limit: solved in 2 factors\n"
+      + "3. Tablets: solved in 1 factor, with hints\nSolved 2 of 3\n"
+  )
+}
+
+test "Ctrl-Q prints the results so far" {
+  Stdin.after(1s, "160 mg / tsp\r{each("", "\r", "\r?")}\x11")
+  expect run_with(week3) == 0
+  expect Stdout.out.ends_with(
+    "1. Cough syrup: solved in 1 factor\n2. Speed limit: not finished\n"
+      + "3. Tablets: not finished\nSolved 1 of 3\n"
+  )
+}
+
+test "Ctrl-C prints no results" {
+  Stdin.after(1s, "\x03")
+  expect run_with(week3) == 130 and not Stdout.out.contains("not finished")
+}
+
+test "the key needs no terminal, and its factors solve the sheet" {
+  Terminal.attached = false
+  expect run_with(week3, "--key") == 0
+  lines = (Stdout.out.utf8() else panic("it's text")).lines().map(line => "{line}")
+  expect lines.filter(line => not line.starts_with("  ")) == [
+    "1. Cough syrup: 320 mg",
+    "2. Speed limit: about 29.1 m/s   exactly 29.0576 m/s",
+    "3. Tablets: 42.0 tablets",
+  ]
+
+  Terminal.attached = true
+  typed = lines[1..].map(line => if line.starts_with("  ") { "{line}\r" } else { "\r" })
+  Stdin.after(1s, typed.join("") + "\r")
+  expect run_with(week3) == 0 and Stdout.out.ends_with("Solved 3 of 3\n")
+}
+
+test "each faulty problem gets a line, and nothing is shown" {
+  text =
+    week3_with([(8, "Fact: Strength: 1 tsp per 0.005 L")]).replace("Fact: Dose: 750 mg / day\n", "")
+  expect run_with(text, each("", "--key")) == 1 and Stdout.out.is_empty() and Log.lines.size == 2
+  expect Log.lines[0].starts_with(
+    "week3.txt:8: The table and the facts above already relate those units"
+  )
+  expect Log.lines[1].starts_with("week3.txt:15: This problem can't be finished")
+}
+
+test "a fault doesn't pass a control character on to the terminal" {
+  expect run_with(week3_with([(5, "Start: 2 \x1b[2J\r!")])) == 1 and Log.lines.size == 1
+  expect not Log.lines[0].has('\x1b') and not Log.lines[0].has('\r')
+}
+
+test "a file that can't be read, or has no problems, is named" {
+  (Fs.files["latin1.txt"], Fs.files["empty.txt"]) = ([0xb5], [])
+  name = each("missing.txt", "latin1.txt", "empty.txt")
+  Env.arguments = ["--sheet", name]
+  expect main() == 1 and Log.lines.size == 1 and Log.lines[0].starts_with("{name}: ")
+}
+
+test "--key alone, or a sheet with a seed, is a usage error" {
+  Env.arguments = each("--key", "22 --key", "22 --sheet week3.txt").words().map(word => "{word}")
+  expect main() == 2
 }

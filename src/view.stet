@@ -9,9 +9,13 @@ import ./parse
 import ./question { Question }
 import ./tutor { Tone, Tutor }
 
-pub type App { tutor: Tutor, draft: Text = "", shows_table: Bool = false }
+pub type App { pub readonly tutor: Tutor, draft: Text = "", shows_table: Bool = false }
 
 pub fn App.new(seed: Int) -> App { App { tutor: Tutor.new(seed) } }
+
+pub fn App.on_sheet(take questions: List<Question>) -> App {
+  App { tutor: Tutor.on_sheet(questions) }
+}
 
 const faint = Style { dim: true }
 const strong = Style { bold: true }
@@ -37,6 +41,7 @@ pub fn show(edit app: App) {
 }
 
 fn header(sitting: Tutor) {
+  total = if sitting.sheet_size() is some(size) { " of {size}" } else { "" }
   ui.row(padding: (1, 0), () => {
     ui.styled_text(
       [
@@ -46,7 +51,7 @@ fn header(sitting: Tutor) {
       wraps: false,
     )
     ui.spacer()
-    ui.label("Question {sitting.question_number} · Solved {sitting.credit}", style: faint)
+    ui.label("Question {sitting.question_number}{total} · Solved {sitting.credit}", style: faint)
   })
 }
 
@@ -192,9 +197,11 @@ fn result_screen(edit app: App) {
     remark(app.tutor.remark.tone, app.tutor.remark.text)
   })
 
-  key_bar([("Enter", "next question"), ("Ctrl-Q", "quit")])
+  has_next = app.tutor.has_next()
+  key_bar([("Enter", if has_next { "next question" } else { "finish" }), ("Ctrl-Q", "quit")])
 
   if ui.is_pressed(:enter) {
+    if not has_next { return ui.quit() }
     app.tutor.next_question()
     (app.draft, app.shows_table) = ("", false)
   }

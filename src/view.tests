@@ -2,6 +2,8 @@
 import ./fraction { Fraction }
 import ./numeral
 import ./question
+import ./samples
+import ./sheet
 import ./units { Unit }
 
 // With this seed, the first question has 1 g of gold and a leaf of 100 nm.
@@ -447,4 +449,47 @@ test "the keys change the chain as they would a plain list" (keys: [Key; 12]) {
 
 fn struck_in(runs: [Run]) -> List<Text> {
   runs.filter(run => run.style.strike).map(run => run.text).sorted()
+}
+
+// A sheet.
+
+fn app_for(text: Str) -> App {
+  App.on_sheet(sheet.read(text).map(problem => problem.question))
+}
+
+fn press(edit app: App, edit session: ui.Session, keys: Str) -> tui.Frame {
+  session.send_keys(keys)
+  session.render((edit provider) => with ui.View = edit provider { show(edit app) })
+}
+
+test "a sheet's own units are drawn, struck out and remarked on" {
+  var app = app_for(samples.week3), session = ui.Session.new((80, 24))
+  first = press(edit app, edit session, "").text()
+  expect first.contains("Question 1 of 3 · Solved 0") and first.contains("is that? Answer in mg.")
+  expect first.contains("• Teaspoon: 5 mL per tsp")
+    and first.contains("• Strength: 160 mg per 5 mL")
+  expect press(edit app, edit session, "1 tsp / 5 mL\r")
+    .text()
+    .contains("! True, but upside down: tsp")
+  expect struck_in(press(edit app, edit session, down).runs().flat_map(line => line))
+    == ["Units", "tsp", "tsp"]
+  expect press(edit app, edit session, "160 mg / 5 mL2\r")
+    .text()
+    .contains(`✗ Check the power: "Strength" has mL, not mL².`)
+  expect press(edit app, edit session, "\x1532 mg / mL\r").text().contains("Answer: 320 mg\n")
+}
+
+test "a sheet's next problem has nothing from the one before, and its last ends the sitting" {
+  var app = app_for(samples.week3), session = ui.Session.new((80, 24))
+  expect press(edit app, edit session, skip + "5 mL / tsp\r")
+    .text()
+    .contains(`✗ There's no unit called "tsp"`)
+  expect press(edit app, edit session, "\x1532 mg / mL\r").text().contains("✗ Neither the table")
+  second = press(edit app, edit session, "\x151609.344 m / mi\r1 h / 3600 s\r").text()
+  expect second.contains("Answer: about 29.1 m/s   exactly 29.0576 m/s")
+  last = press(edit app, edit session, "\r?21 tablets / week\r").text()
+  expect last.contains("Question 3 of 3 · Solved 2") and last.contains("Enter finish")
+  expect not session.has_quit()
+  _ = press(edit app, edit session, "\r")
+  expect session.has_quit()
 }
