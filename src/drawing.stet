@@ -72,12 +72,40 @@ pub fn result_block(sign: Str, text: Str, style: Style) -> Block {
   after_sign(sign, Block { middle: [Run { text, style }] })
 }
 
+fn Block.width(self) -> Size {
+  max(tui.row_width(@top), max(tui.row_width(@middle), tui.row_width(@bottom)))
+}
+
+// Cuts a block that's wider than a row into pieces that fit. Each of its characters takes a column.
+pub fn Block.pieces(self, columns: Size) -> List<Block> {
+  step = max(columns, 1)
+  List.filled_by(@width().ceil_div(step), at => Block {
+    top: part_of(@top, at * step, step),
+    middle: part_of(@middle, at * step, step),
+    bottom: part_of(@bottom, at * step, step),
+  })
+}
+
+fn part_of(line: Line, first: Size, count: Size) -> Line {
+  var kept = Line(), column = 0
+  for run in line {
+    var text = ""
+    for char in run.text.chars {
+      if first <= column < first + count { text.push_char(char) }
+      column += 1
+    }
+
+    kept.push(Run { text, style: run.style })
+  }
+
+  kept
+}
+
 // Puts the blocks side by side, and starts a new row where the next one wouldn't fit.
 pub fn flow(blocks: [Block], columns: Size, row_gap: Size = 0) -> List<Line> {
   var lines = List<Line>(), used = 0
   for block in blocks {
-    width =
-      max(tui.row_width(block.top), max(tui.row_width(block.middle), tui.row_width(block.bottom)))
+    width = block.width()
     if lines.is_empty() or used + width > columns {
       lines.grow_by(if lines.is_empty() { 3 } else { row_gap + 3 }, [])
       used = 0

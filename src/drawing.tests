@@ -64,3 +64,8 @@ test "a draft's power is shown on each part" {
   draft = parse.known_factor("(1e9 nm / m)^2")
   expect plain(flow([draft_block(draft)], 80)) == ["  (10⁹)² nm²", "× ┄┄┄┄┄┄┄┄┄┄", "     1 m²"]
 }
+
+test "a factor that's too wide is cut into pieces, and loses nothing" {
+  wide = chain_blocks([parse.known_factor("123,456 m²·s / 7 g")])[0]
+  expect plain(flow(wide.pieces(8), 8)) == ["123,456", "────────", "    7 g", "m²·s", "────", ""]
+}

@@ -9,7 +9,12 @@ import ./parse
 import ./question { Question }
 import ./tutor { Tone, Tutor }
 
-pub type App { pub readonly tutor: Tutor, draft: Text = "", shows_table: Bool = false }
+pub type App {
+  pub readonly tutor: Tutor,
+  draft: Text = "",
+  shows_table: Bool = false,
+  problem_scroll: Size = 0,
+}
 
 pub fn App.new(seed: Int) -> App { App { tutor: Tutor.new(seed) } }
 
@@ -33,7 +38,18 @@ pub fn show(edit app: App) {
   if ui.is_pressed(:char('q'), mods: :ctrl) { ui.quit() }
 
   header(app.tutor)
-  question_panel(app.tutor.work.question, shows_facts: app.tutor.stage == :working)
+  if app.tutor.sheet_size() is none {
+    question_panel(app.tutor)
+    return stage_screen(edit app)
+  }
+
+  ui.with_size((columns, rows) => {
+    problem_panel(edit app, columns, rows)
+    stage_screen(edit app)
+  })
+}
+
+fn stage_screen(edit app: App) {
   match app.tutor.stage {
     :working => work_screen(edit app)
     :solved | :given_up => result_screen(edit app)
@@ -56,17 +72,74 @@ fn header(sitting: Tutor) {
 }
 
 // The facts are left out at the end, to make room for two chains.
-fn question_panel(asked: Question, shows_facts: Bool) {
-  ui.panel(asked.title, padding: (1, 0), () => {
-    ui.styled_text([
+fn paragraphs_of(sitting: Tutor) -> List<Line> {
+  asked = sitting.work.question
+  var paragraphs: List<Line> = [
+    [
       Run { text: "{asked.story} Answer in " },
       Run { text: asked.target.text(asked.vocabulary), style: strong },
       Run { text: "." },
-    ])
-    if shows_facts {
-      for fact in asked.facts { ui.text("• {fact.text(asked.vocabulary)}") }
+    ],
+  ]
+  if sitting.stage == :working {
+    for fact in asked.facts {
+      paragraphs.push([Run { text: "• {fact.text(asked.vocabulary)}" }])
+    }
+  }
+
+  paragraphs
+}
+
+fn question_panel(sitting: Tutor) {
+  ui.panel(sitting.work.question.title, padding: (1, 0), () => {
+    for paragraph in paragraphs_of(sitting) { ui.styled_text(paragraph) }
+  })
+}
+
+// A sheet's problem may be too long to leave room for the chain. Page Up and Page Down then scroll
+// it, as well as the chain or the table.
+fn problem_panel(edit app: App, columns: Size, rows: Size) {
+  title = app.tutor.work.question.title
+  var paragraphs = paragraphs_of(app.tutor)
+  if tui.display_width(title) > columns - title_margin {
+    paragraphs.insert(0, [Run { text: title, style: strong }])
+  }
+
+  lines = paragraphs.flat_map(paragraph => tui.wrap(paragraph, max(columns - panel_margin, 1)))
+  room = max(rows - 2 - rows_below_problem(app.tutor, columns), 2)
+  shown = if lines.size <= room { lines.size } else { room - 1 }
+  first = min(app.problem_scroll, lines.size - shown)
+  ui.panel(title, padding: (1, 0), () => {
+    for line in lines[first..first + shown] { ui.styled_text(line, wraps: false) }
+    if shown < lines.size {
+      place = "Lines {first + 1} to {first + shown} of {lines.size}"
+      ui.label("{place}. Page Up and Page Down show the rest.", style: faint)
     }
   })
+
+  ui.intercept_keys(event => {
+    if event is :key(:page_down, _) { app.problem_scroll = first + shown }
+    if event is :key(:page_up, _) { app.problem_scroll = max(first - shown, 0) }
+    false
+  })
+}
+
+// The columns that a panel's border takes around its title.
+const title_margin = 6
+
+// An exact answer to a sheet's problem can have thousands of digits. The key has them all.
+const max_answer_rows = 4
+
+// The panel under the problem needs five rows, to show a whole fraction.
+fn rows_below_problem(sitting: Tutor, columns: Size) -> Int {
+  remark_rows = max(tui.wrap([Run { text: sitting.remark.text }], max(columns - 4, 1)).size, 2)
+  5 + remark_rows + if sitting.stage == :working { 3 } else { max_answer_rows + 1 }
+}
+
+// A sheet's long names and numbers can make one factor wider than the screen.
+fn flow(sitting: Tutor, blocks: [Block], columns: Size, row_gap: Size) -> List<Line> {
+  if sitting.sheet_size() is none { return drawing.flow(blocks, columns, row_gap) }
+  drawing.flow(blocks.flat_map(block => block.pieces(columns)), columns, row_gap)
 }
 
 // With this many rows, the chain and the unit table both fit. With fewer, Tab swaps them.
@@ -78,7 +151,7 @@ const panel_margin = 5
 fn work_screen(edit app: App) {
   ui.with_size((columns, rows) => {
     has_room = rows >= rows_for_both
-    if has_room or not app.shows_table { chain_panel(app.tutor.work, app.draft) }
+    if has_room or not app.shows_table { chain_panel(app.tutor, app.draft) }
     if has_room or app.shows_table { table_panel(columns, fills: not has_room) }
 
     ui.column(padding: (1, 0), () => {
@@ -137,11 +210,11 @@ fn handle_key(edit app: App, event: tui.Event) -> Bool {
   true
 }
 
-fn chain_panel(work: Chain, draft: Str) {
+fn chain_panel(sitting: Tutor, draft: Str) {
   // The name changes with the chain, so that a new factor scrolls back into view.
-  ui.component("chain of {work.steps.size}", () => {
+  ui.component("chain of {sitting.work.steps.size}", () => {
     scrolling_panel("Your chain", follows_end: true, (columns, row_gap) => {
-      drawing.flow(open_chain(work, draft), columns, row_gap)
+      flow(sitting, open_chain(sitting.work, draft), columns, row_gap)
     })
   })
 }
@@ -186,14 +259,23 @@ fn result_screen(edit app: App) {
   short = chain.short_chain(work.question)
   scrolling_panel("Your chain, and a short one", follows_end: false, (columns, row_gap) => {
     heading: Line = [Run { text: "A short chain", style: Style { dim: true, underline: true } }]
-    closed_chain(work, columns, row_gap)
+    flow(app.tutor, closed_chain(work), columns, row_gap)
       + List.filled(row_gap, Line())
       + [heading]
-      + closed_chain(short, columns, row_gap)
+      + flow(app.tutor, closed_chain(short), columns, row_gap)
   })
 
   ui.column(padding: (1, 0), () => {
-    answer_line(if app.tutor.stage == :solved { work } else { short })
+    height: ui.Length = if app.tutor.sheet_size() is none {
+      :auto
+    } else {
+      :at_most(max_answer_rows)
+    }
+
+    ui.column(
+      height: height,
+      () => answer_line(if app.tutor.stage == :solved { work } else { short }),
+    )
     remark(app.tutor.remark.tone, app.tutor.remark.text)
   })
 
@@ -203,11 +285,11 @@ fn result_screen(edit app: App) {
   if ui.is_pressed(:enter) {
     if not has_next { return ui.quit() }
     app.tutor.next_question()
-    (app.draft, app.shows_table) = ("", false)
+    (app.draft, app.shows_table, app.problem_scroll) = ("", false, 0)
   }
 }
 
-fn closed_chain(work: Chain, columns: Size, row_gap: Size) -> List<Line> {
+fn closed_chain(work: Chain) -> List<Block> {
   vocabulary = work.question.vocabulary
   ending = if work.is_finished() {
     Answer { rounded, exact } = Answer.of(work)
@@ -217,7 +299,7 @@ fn closed_chain(work: Chain, columns: Size, row_gap: Size) -> List<Line> {
     drawing.needed_block(work.still_needed(), vocabulary)
   }
 
-  drawing.flow(drawing.chain_blocks(work.links(), vocabulary) + [ending], columns, row_gap)
+  drawing.chain_blocks(work.links(), vocabulary) + [ending]
 }
 
 fn answer_line(finished: Chain) {

@@ -493,3 +493,76 @@ test "a sheet's next problem has nothing from the one before, and its last ends 
   _ = press(edit app, edit session, "\r")
   expect session.has_quit()
 }
+
+// Returns all that Page Down and Page Up bring into view.
+fn all_scrolled(edit app: App, edit session: ui.Session, keys: Str) -> Text {
+  var seen = press(edit app, edit session, keys).text()
+  for page in ["\x1b[6~", "\x1b[5~"] {
+    for _ in 0..30 { seen.add("\n" + press(edit app, edit session, page).text()) }
+  }
+
+  seen
+}
+
+// Chinese wraps between any two characters. This joins the rows that have some, once each.
+fn rejoined(screens: Str) -> Text {
+  var rows = List<Text>()
+  for row in screens.lines() {
+    if row.contains("語") { rows.push_unique(row.replace("│", "").trim()) }
+  }
+
+  rows.join("") + screens
+}
+
+// Numbered words of this letter, with exactly so many characters in all.
+fn filler(letter: Str, first: Int, characters: Int) -> Text {
+  words = List.filled_by(characters / 10, at => "{first + at}{letter.repeat(6)}")
+  words.join(" ") + letter
+}
+
+test "all of the longest problem, the table and a long chain can be read at 80 by 24" {
+  set_time_limit(120s)
+  (letter, number) = each(("w", "2"), ("語", "2"), ("w", "7".repeat(99)))
+  names = ["a", "b", "c", "d"].map(name => name.repeat(12))
+  path = names + ["mol", "atom", "beat"]
+  (title, story) = (filler(letter, 100, 40), filler(letter, 200, 300))
+  labels = List.filled_by(6, at => filler(letter, 300 + 10 * at, 40))
+  var text = "Problem: {title}\nStory: {story}\nStart: 1 {path[0]}·h\nAnswer in: beats s"
+  for name in names { text.add("\nUnit: {name}") }
+  for at, label in labels {
+    text.add("\nFact: {label}: {number} {path[at + 1]} / {11 + at} {path[at]}")
+  }
+
+  var app = app_for(text), session = ui.Session.new((80, 24))
+  var problem = all_scrolled(edit app, edit session, "")
+  if letter == "語" { problem = rejoined(problem) }
+  for word in "{title} {story} {labels.join(" ")} {names.join(" ")}".words() {
+    expect problem.contains(word)
+  }
+
+  unit_table = all_scrolled(edit app, edit session, "\t")
+  for line in Unit.all.filter_map(unit => unit.line) { expect unit_table.contains(line) }
+
+  // The last factor is refused, with a remark that names all six facts. Then the chain is finished.
+  factors =
+    app.tutor.work.way_to_finish().map(next => next.text(app.tutor.work.question.vocabulary))
+  expect factors.size == 8
+  open = factors[..7].join("\r") + "\r5 beats / {names[0]}\r\x15"
+  for keys in [open, factors[7] + "\r"] {
+    seen = all_scrolled(edit app, edit session, keys)
+    work = app.tutor.work
+    blocks = drawing.chain_blocks(work.links(), work.question.vocabulary)
+    for piece in blocks.flat_map(block => block.pieces(75)) {
+      for line in [piece.top, piece.middle, piece.bottom] {
+        expect seen.contains(line.map(run => run.text).join("").trim())
+      }
+    }
+  }
+
+  expect app.tutor.stage == :solved
+}
+
+test "a sheet's screen can be any size" (columns: u8, rows: u8) {
+  var app = app_for(samples.week3), session = ui.Session.new((columns, rows))
+  expect press(edit app, edit session, each("\x1b[6~", "160 mg / tsp\r")).rows == rows
+}
