@@ -3,6 +3,7 @@
 ## Open questions about the spec
 - **Is `(100 nm)^-1` a power on the whole, in a sheet?** The ticket forbids one in a fact or a start, and rule 9 treats it as `1 / 100 nm`. I took rule 9 to be about what a student types, so a sheet refuses it, and `^1` too. A negative power on a unit is fine.
 - **Can a new unit be called "e" or "E"?** They mean a power of ten in `3e2`, which couldn't then be 3 e² as `3m2` is 3 m². So they're refused, like "x" and "per".
+- **Which of rules 7 and 8 wins, where no hint can keep both?** From `m·s` to `m²·s²/(cm·min)`, every needed conversion only piles up. A hint then gives them as one factor, which finishes the chain. If even that's too big to type, it gives the first, and rule 7 has that called upside down.
 
 ## Rules that must always hold
 1. A factor gets into my chain only if it follows from the unit table or this question's facts.
@@ -47,4 +48,6 @@
 - A new unit is read only by its name and its plural, which may be the same word. It never counts as a length, so it isn't called unsquared.
 - A line that uses a new unit isn't at fault if that unit's own `Unit:` line is. The fault is given at the `Unit:` line.
 - Facts may share all their units, as `80 g / m²` and `0.8 g / cm³` do, so long as none can be made from the others.
+- If every factor that's still needed is a conversion that would be called upside down, a hint gives them all as one factor.
+- When a sheet's problem is too long for the screen, Page Up and Page Down scroll it along with the chain or the table. An answer takes at most four rows there, and the key has all of it.
 - Ctrl-C or a signal ends a sheet with no results. A solved problem's count of factors is that of its finished chain.

@@ -4,6 +4,7 @@ part proofs/chain
 import ./factor { Factor }
 import ./fraction { Fraction }
 import ./knowledge
+import ./parse
 import ./powers { Powers }
 import ./question { Question }
 import ./units { Unit }
@@ -120,7 +121,27 @@ pub fn Chain.way_to_finish(self) -> List<Factor> {
   ordered
 }
 
-// A fact comes as soon as it fits, and then whatever leaves the fewest units loose.
+// The factor for a hint to give. A power may be too high to type.
+pub fn Chain.good_next_factor(self) -> Factor {
+  way = @way_to_finish()
+  next = way.first() else panic("an unfinished chain needs a factor")
+
+  // Units such as m²·s²/(cm·min) can leave only conversions that would each be called upside down.
+  // Together they finish the chain, and that draws no warning.
+  if way.size == 1 or not only_piles_up(next, @units(), @question.known.facts) { return next }
+  (whole, vocabulary) = (factor.as_one(way), @question.vocabulary)
+  _ = parse.factor(whole.text(vocabulary), vocabulary) catch _ { return next }
+  whole
+}
+
+fn only_piles_up(next: Factor, units: Powers, facts: [Factor]) -> Bool {
+  not knowledge.is_among(next, facts)
+    and cancelled_by(next.units(), units) == 0
+    and cancelled_by(next.flipped().units(), units) > 0
+}
+
+// A fact comes as soon as it fits, and then whatever leaves the fewest units loose. A conversion
+// that looks upside down comes last, when it may have something to cancel.
 fn urgency(next: Factor, units: Powers, facts: [Factor]) -> (Int, Int) {
   cancels = cancelled_by(next.units(), units) > 0
   has_one_side = next.top.terms.is_empty() or next.bottom.terms.is_empty()
@@ -130,6 +151,8 @@ fn urgency(next: Factor, units: Powers, facts: [Factor]) -> (Int, Int) {
     2
   } else if cancels {
     1
+  } else if only_piles_up(next, units, facts) {
+    -1
   } else {
     0
   }

@@ -76,6 +76,15 @@ pub fn units_of(factors: [Factor]) -> Powers {
   product
 }
 
+// Multiplies the factors out into one fraction.
+pub fn as_one(factors: [Factor]) -> Factor {
+  (value, product) = (value_of(factors).in_lowest_terms(), units_of(factors))
+  Factor {
+    top: Side { number: Numeral { digits: value.top, exponent: 0 }, terms: product.above() },
+    bottom: Side { number: Numeral { digits: value.bottom, exponent: 0 }, terms: product.below() },
+  }
+}
+
 // As in "2.54 cm" and "72 beats".
 pub fn Side.text(self, vocabulary: Vocabulary = Vocabulary {}) -> Text {
   if @terms.is_empty() { return @number.text() }

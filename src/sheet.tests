@@ -1,4 +1,7 @@
+import random
+import ./answer
 import ./samples { week3, week3_with }
+import ./tutor { Tutor }
 
 fn faults_in(text: Str) -> List<Text> {
   _ = read(text) catch refusal {
@@ -98,4 +101,66 @@ test "any text is read or refused" (text: Text, line: u8) {
   _ = faults_in(text)
   word = each("", "Problem:", "Story:", "Start:", "Answer in:", "Fact:", "Fact: A:", "Unit:")
   _ = faults_in(week3_with([(line % 21 + 1, word + text)]))
+}
+
+// Problems with few units, so that many can be finished, and their facts get in each other's way.
+
+const few_units = ["m", "cm", "L", "g", "kg", "s", "min", "cups", "eggs"]
+
+fn any_units(edit rng: random.Rng) -> Text {
+  List
+    .filled_by(rng.between(1, 3), _ => {
+      "{few_units[rng.below(few_units.size)]}^{[1, 1, 1, -1, -1, 2, -3][rng.below(7)]}"
+    })
+    .join(" ")
+}
+
+fn any_problem(edit rng: random.Rng) -> Text {
+  var text = "Problem: A\nStory: B\nUnit: cup cups\nUnit: egg eggs\n"
+  text.add("Start: {rng.between(1, 99)} {any_units(edit rng)}\nAnswer in: {any_units(edit rng)}\n")
+  for _ in 0..rng.below(6) {
+    text.add("Fact: C: {rng.between(1, 99)}.5 {any_units(edit rng)}\n")
+  }
+
+  text
+}
+
+// Types the factor that two hints give, and returns true if it's accepted with no warning.
+fn follows_hint(edit student: Tutor) -> Bool {
+  student.hint()
+  student.hint()
+  hinted: Text = student.remark.text.trim_prefix("Try ")
+  student.submit(hinted) and student.remark.tone == :good
+}
+
+test "a problem is refused, or its key and its hints both lead to the key's answer" (seed: Int) {
+  var rng = random.new(seed)
+  for _ in 0..30 {
+    problems = read(any_problem(edit rng)) catch _ { continue }
+    (asked, listed) = (problems[0].question, problems[0].key)
+    var by_key = Tutor.on_sheet([asked]), by_hints = Tutor.on_sheet([asked])
+    for line in listed.factors { expect by_key.submit(line) }
+
+    // Whatever is typed first, true or false, gets a remark.
+    for _ in 0..6 {
+      _ = by_hints.submit("{[1, 60, 100][rng.below(3)]} {any_units(edit rng)}")
+    }
+
+    for fact in asked.known.facts {
+      if rng.below(3) == 0 { _ = by_hints.submit(fact.text(asked.vocabulary)) }
+    }
+
+    while by_hints.stage == :working { expect follows_hint(edit by_hints) }
+    for student in [by_key, by_hints] {
+      (rounded, exact) = answer.in_words(student.work)
+      expect student.credit == 1 and rounded + exact == listed.answer
+    }
+  }
+}
+
+test "a hint draws no warning where a conversion that's needed would only pile up" {
+  rest =
+    each("Start: 5 m\nAnswer in: m2/s\nFact: C: 3 cm/s", "Start: 5 m s\nAnswer in: m2 s2 / cm min")
+  var student = Tutor.on_sheet([read("Problem: A\nStory: B\n{rest}")[0].question])
+  while student.stage == :working { expect follows_hint(edit student) }
 }

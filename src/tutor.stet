@@ -268,7 +268,7 @@ pub fn Tutor.hint(edit self) {
 
   if @stage != :working { return }
   @had_hints = true
-  needed = @work.way_to_finish().first() else panic("an unfinished chain needs a factor")
+  needed = @work.good_next_factor()
 
   // A power that's too high to type is given over several hints.
   next = needed.with_power(min(needed.power, parse.max_power))
