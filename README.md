@@ -19,6 +19,8 @@ The tutor catches upside-down factors, unsquared lengths, miscopied powers and r
     stet build
     tmp/main        # new questions each time
     tmp/main 22     # the same questions for everyone who uses this number
+    tmp/main --sheet week3.txt          # your own problems
+    tmp/main --sheet week3.txt --key    # their answers and short chains
 
 It's laid out for 80 by 24 or larger. With 22, the first question is the one above, and these four lines answer it:
 
@@ -38,9 +40,49 @@ You can type anything that follows from the table and the facts, such as `19300 
 | ↓ | Flips what you're typing, or else the last factor |
 | ^ | On an empty line, squares the last factor, then cubes it, then undoes that |
 | Esc | Clears the line |
-| Page Up, Page Down | Scroll a long chain |
+| Page Up, Page Down | Scroll a long chain, the table, or a sheet's long problem |
 | Ctrl-G | Gives up, and shows the short chain |
 | Ctrl-Q | Quits |
+
+## Your own problems
+A sheet is a UTF-8 text file with 1 to 100 problems. Blank lines, and lines that begin with #, are ignored.
+
+```
+# Week 3
+Problem: Cough syrup
+Story: A dose is 2 tsp. How much of the drug is that?
+Unit: tsp
+Start: 2 tsp
+Answer in: mg
+Fact: Teaspoon: 5 mL per tsp
+Fact: Strength: 160 mg per 5 mL
+```
+
+Each problem begins with `Problem:` and a title of up to 40 characters. Its other lines come in any order.
+
+| Line | How many | What it has |
+|-|-|-|
+| `Story:` | One | Up to 300 characters |
+| `Start:` | One | An amount, written like a typed factor, with no power on the whole |
+| `Answer in:` | One | Units alone, such as `m/s` or `1/s` |
+| `Fact: LABEL: FACTOR` | Up to six | A label of up to 40 characters with no colon, and a factor with no power on the whole |
+| `Unit: NAME` or `Unit: NAME PLURAL` | Up to four | A new unit for this problem only. A name is 1 to 12 letters from A to Z, and isn't already a unit, `per`, `x`, `e` or `E` |
+
+The whole sheet is checked first, and each faulty problem gets a line such as `week3.txt:8: reason`. A problem is faulty too if it can't be finished, starts with the units asked for, or needs a power above 9 in its short chain.
+
+The problems are asked once each, in order. Enter after the last one, or Ctrl-Q at any time, prints results to hand in, such as `1. Cough syrup: solved in 2 factors, with hints`.
+
+### A fact has to relate something new
+Each fact counts as 1, so two for the same kind of thing would contradict each other. A fact is therefore refused if its units cancel, or if the table and the facts above it already relate them, or a power of them, even if the numbers agree. So a problem can't have a second length, or `15 mg / kg`. To get round this, give one of the things a unit of its own:
+
+```
+Problem: A child's dose
+Story: A child weighs 20 kg. How much of the drug is one dose?
+Unit: kgbody
+Start: 20 kgbody
+Answer in: g
+Fact: Dose: 15 mg / kgbody
+```
 
 ## What's proved
 These hold for any question and any chain, unless the tutor panics. That it never panics is only tested.
@@ -52,20 +94,24 @@ These hold for any question and any chain, unless the tutor panics. That it neve
 - **Striking out.** Each unit is struck out equally above and below the bars, and what's left is exactly the chain's units. Each factor is drawn with its own units and powers, struck out or in bold as they were marked. This stops at the drawing of each factor, before they're laid out on the screen.
 - **Remarks on conversions.** A conversion is a factor that follows from the table alone. When one is typed, flipped or raised and doesn't finish the chain, it's judged against the units before it. When only one way up of a conversion cancels anything, the other way gets a warning that begins "True, but upside down", and that one doesn't. Nor does the only way up that gets rid of a unit, which draws no warning at all if it brings in no new one.
 - **A miscopied power.** When the tutor finds a power to check, your factor has that unit to that power, and the fact that it picks has the unit to another. With the fact's power in its place, the factor follows, and so is accepted. This starts from the factor that your line is read as, and stops before the remark is put into words.
+- **A sheet's sitting.** The facts and the new units that count are those of the problem that's being asked, and each next problem starts with no factors and no hints. The credit is the number of problems that are recorded as solved. This starts from the problems as they were read, and stops before the results are put into words.
 
 src/spelling.stet says what the proofs take a written number to mean. The longer proofs are in src/proofs/.
 
 ## What's checked as it runs
 - That a question's facts can't contradict each other or the table.
 - That the short chain goes through the same checks as yours, and is finished.
+- That typing the key's factors solves each problem of a sheet, with the key's answer. They're typed into the tutor before the sheet starts.
 
 ## What's only tested
-- That every question can be finished.
+- That every generated question can be finished.
+- Reading a sheet, that nothing is read from one problem into another, and which faults are found, in what words. That includes refusing a fact only if its units are already related.
+- The printed results and key, and that all of a long problem can be read at 80 by 24.
 - The table, against published sizes, the units' other names, and each topic's answer, against its formula.
 - Reading what you type, that a factor that's taken back can be entered again, and which key does what.
 - That a factor with negative powers is read as the same factor as one with a slash.
 - That an exact value is written as a decimal if it can be, and otherwise in lowest terms.
-- That a hinted factor is accepted, and draws no warning.
+- That a hinted factor is accepted, and draws no warning. NOTES.md has the one exception.
 - Every remark on a factor that uses a fact, such as that it's upside down or isn't needed.
 - Catching an unsquared length or a miscopied power, and which reason is given for refusing a factor, in what words.
 - The rest of the tutor's remarks and hints, and the wording of questions and facts.
