@@ -6,6 +6,7 @@
 // valid chains for a question agree.
 part proofs/knowledge
 
+import ./equality
 import ./factor { Factor }
 import ./gauge { Gauge, Weight }
 import ./parse
@@ -240,7 +241,7 @@ pub fn Knowledge.justify(self, typed: Factor) -> List<Factor>? {
     any_route_will_do(self, typed, others, reasons)
   }
 
-  if typed.value().compare(factor.value_of(reasons)) != 0 { return none }
+  if not equality.has_same_value([typed], reasons) { return none }
   reasons
 }
 

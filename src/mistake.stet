@@ -1,6 +1,7 @@
 // Works out why a factor is false, and explains it. Nothing here decides what's accepted.
 part proofs/mistake
 
+import ./equality
 import ./factor { Factor, Side }
 import ./fraction { Fraction }
 import ./knowledge
@@ -147,7 +148,7 @@ fn unraised_power(typed: Factor, facts: [Factor], asked: Question) -> Power? {
     // What's left has to be a conversion. A fact such as a thickness could fill in for any length.
     if not knowledge.in_base_units(units).is_empty() { continue }
     route = asked.known.route(units) else panic("a conversion has a route")
-    if factor.value_of(rest).compare(factor.value_of(route)) == 0 { return highest }
+    if equality.has_same_value(rest, route) { return highest }
   }
 
   none

@@ -46,3 +46,11 @@ with tempfile.TemporaryDirectory() as folder:
     assert len(lines) == 700
     typed = "".join(f"\x1b[200~{line}\x1b[201~\r" for line in lines[1:7])
     play(sheet, [("", "Question 1 of 100"), (typed, "Answer: about"), ("\r\x11", "Solved 1 of 100")])
+
+    # Here each fact has the next unit to the power 9, and the last has none. So a false factor in the
+    # first unit has the units of a product with powers in the millions.
+    with open(sheet, "w") as file:
+        file.write(problem("1 m", "cm", 9).replace(" beat9", ""))
+
+    false_factor = f"(2 {PATH[0]}9)^9\r"
+    play(sheet, [("", "Question 1 of 1"), (false_factor, "one of the facts"), ("\x11", "Solved 0 of 1")])
