@@ -12,7 +12,6 @@ pub fn has_same_value(one: [Factor], other: [Factor]) -> Bool {
 
   (ours, theirs) = (remainders_of(one), remainders_of(other))
   proof factor.is_positive(one)
-  proof factor.is_positive(other)
   proof remainders_multiply(factor.numerator_of(one), factor.denominator_of(other))
   proof remainders_multiply(factor.numerator_of(other), factor.denominator_of(one))
   if times(ours.top, theirs.bottom).compare(times(theirs.top, ours.bottom)) != 0 { return false }
@@ -29,7 +28,6 @@ fn remainders_of(factors: [Factor]) -> Remainders {
     invariant are_remainders_of(found, factors[..at])
 
     plain = next.top.number.value().over(next.bottom.number.value())
-    proof factor.is_positive(factors[..at])
     proof remainders_multiply(factor.numerator_of(factors[..at]), factor.numerator(next))
     proof remainders_multiply(factor.denominator_of(factors[..at]), factor.denominator(next))
     found = Remainders {
@@ -62,6 +60,4 @@ fn raised(base: Nat, power: Size) -> Nat {
 proof fn remainders_multiply(a: Int, b: Int) {
   require a >= 0, b >= 0
   claim (a % prime) * (b % prime) % prime == a * b % prime
-
-  prove a * b == (a % prime) * (b % prime) + prime * (a / prime * b + (a % prime) * (b / prime))
 }

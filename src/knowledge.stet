@@ -220,6 +220,12 @@ pub fn Knowledge.route(self, units: Powers) -> List<Factor>? {
   proof left_apart(table_pivots, units, rest, from_facts)
   from_table = take_out(edit rest, table_pivots)
   prove every unit: Unit { rest.of(unit) == 0 }
+
+  // The table's lines have whatever units the facts left.
+  prove every unit: Unit {
+    factor.power_in_all(from_table, unit) == units.of(unit) - factor.power_in_all(from_facts, unit)
+  }
+
   prove every reason in from_facts + from_table {
     is_form_of_any(reason, @facts) or is_form_of_any(reason, table_lines)
   } by {
