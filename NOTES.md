@@ -1,9 +1,7 @@
 # Notes
 
 ## Open questions about the spec
-- **Is `(100 nm)^-1` a power on the whole, in a sheet?** The ticket forbids one in a fact or a start, and rule 9 treats it as `1 / 100 nm`. I took rule 9 to be about what a student types, so a sheet refuses it, and `^1` too. A negative power on a unit is fine.
-- **Can a new unit be called "e" or "E"?** They mean a power of ten in `3e2`, which couldn't then be 3 e² as `3m2` is 3 m². So they're refused, like "x" and "per".
-- **Which of rules 7 and 8 wins, where no hint can keep both?** From `m·s` to `m²·s²/(cm·min)`, every needed conversion only piles up. A hint then gives them as one factor, which finishes the chain. If even that's too big to type, it gives the first, and rule 7 has that called upside down.
+- **What does "tsp" mean in a problem that has `Unit: tsp`?** The kitchen measures are to work like the table's other units, whose names a `Unit:` line can't take. But sheets already take them, with sizes such as 5 mL, and rule 14 keeps those working. So there the word means the problem's own unit. The table's unit is still needed, as on the way from tbsp through cups to mL, so that problem writes and reads it as `US_tsp`.
 
 ## Rules that must always hold
 1. A factor gets into my chain only if it follows from the unit table or this question's facts.
@@ -13,11 +11,13 @@
 5. A unit is struck out only against the same unit on the other side of the bar, and what isn't struck out is exactly what's left.
 6. Every question can be finished, and the short chain that I'm shown is one that the tutor would accept from me.
 7. When only one way up of a conversion cancels anything, the tutor calls the other way upside down, and never that one. A conversion is a factor that follows from the table alone.
-8. A factor that the tutor's own hint has just given me never draws a warning.
+8. A factor that the tutor's own hint has just given me never draws a warning, except where no hint can keep rule 7 too, as is said below.
 9. Whether I write a factor with a slash or with negative powers, the tutor treats it just the same.
 10. When the tutor tells me to check a power, changing that one power as it says gives a factor that it accepts.
 11. A sheet is either refused before it starts, or every problem in it can be finished, and typing the key's factors solves it with the key's answer.
 12. Nothing from one problem, neither a fact nor a unit, counts in another.
+13. The kitchen measures have their exact US sizes, so 768 tsp make a gallon.
+14. Every sheet that worked before the table had the kitchen measures still works, and has the same key.
 
 ## Other rules
 - A true factor that's upside down or unsquared is accepted with a warning. A false one, such as `100 m / 1 cm`, is refused.
@@ -45,9 +45,11 @@
 - Each fact in a combined factor is judged by itself. If one is the right way up and another isn't, the warning says to take the factor back, and not to flip it.
 - A sheet's lengths count Unicode code points. A tab inside a title, a story or a label is a control character, and so is a mark that changes the direction of text. The words before a colon are case-sensitive.
 - `Answer in:` can't have a number, even 1, except as the whole top, as in `1/s`. It can have a power on the whole.
+- A sheet's fact or start can't have `^-1` or `^1` on the whole, though a student may type them. A negative power on a unit is fine.
+- A `Unit:` line can take any word for a kitchen measure, but no other unit's. It takes just the words that it gives, so after `Unit: cup`, "cups" is still the table's, and is written `US_cups`. The table's unit gets `US_` only if its symbol or its plural is taken, so not after `Unit: teaspoon`.
 - A new unit is read only by its name and its plural, which may be the same word. It never counts as a length, so it isn't called unsquared.
 - A line that uses a new unit isn't at fault if that unit's own `Unit:` line is. The fault is given at the `Unit:` line.
 - Facts may share all their units, as `80 g / m²` and `0.8 g / cm³` do, so long as none can be made from the others.
-- If every factor that's still needed is a conversion that would be called upside down, a hint gives them all as one factor.
+- If every factor that's still needed is a conversion that would be called upside down, a hint gives them all as one factor. If that's too big to type, it gives the first, which rule 7 has called upside down.
 - When a sheet's problem is too long for the screen, Page Up and Page Down scroll it along with the chain or the table. An answer takes at most four rows there, and the key has all of it.
 - Ctrl-C or a signal ends a sheet with no results. A solved problem's count of factors is that of its finished chain.
