@@ -122,8 +122,8 @@ pub fn flow(blocks: [Block], columns: Size, row_gap: Size = 0) -> List<Line> {
 }
 
 // Lists the table's lines down as many columns as fit.
-pub fn unit_table(columns: Size) -> List<Line> {
-  entries = Unit.all.filter_map(unit => unit.line)
+pub fn unit_table(columns: Size, vocabulary: Vocabulary) -> List<Line> {
+  entries = vocabulary.table_entries()
   width = entries.map(entry => entry.char_count()).max() else panic("the table has lines")
   across = max((columns + gap) / (width + gap), 1)
   rows = entries.size.ceil_div(across)

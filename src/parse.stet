@@ -330,7 +330,8 @@ fn eat_word(edit scanner: Scanner, word: Str) -> Bool {
 
 fn read_word(edit scanner: Scanner) -> Text {
   _ = scanner.skip_to_token()
-  scanner.eat_chars_while(char => char is 'a'..='z' | 'A'..='Z' | '$' | 'µ' | 'μ')
+  mark = if scanner.eat(units.us_mark) { units.us_mark } else { "" }
+  mark + scanner.eat_chars_while(char => char is 'a'..='z' | 'A'..='Z' | '$' | 'µ' | 'μ')
 }
 
 fn unexpected(scanner: Scanner) -> Typo {

@@ -99,6 +99,12 @@ test "a problem's own units are read only with its vocabulary" {
   expect Typo.unknown_unit("TSP").message(full_vocabulary).ends_with("Did you mean tsp?")
 }
 
+test "a marked unit is read as one word, and isn't the problem's own" {
+  words = Vocabulary { own: [units.OwnName { singular: "gal", plural: "US" }] }
+  expect factor("2US_gal2 per US", words).text(words) == "2 US_gal² / 1 gal"
+  expect factor("2 US_gal") fails :unknown_unit("US_gal")
+}
+
 test "numbers that would take too long are refused" {
   expect reread("1e99 m / 1e-99 s") == "10⁹⁹ m / 10⁻⁹⁹ s"
   expect factor(

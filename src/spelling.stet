@@ -84,7 +84,15 @@ spec fn unit_name(unit: Unit, is_plural: Bool, vocabulary: Vocabulary) -> [u8] {
     return if is_plural { own.plural.bytes } else { own.singular.bytes }
   }
 
-  if is_plural { unit.plural.bytes } else { unit.symbol.bytes }
+  word = if is_plural { unit.plural.bytes } else { unit.symbol.bytes }
+  is_taken = any own in vocabulary.own {
+    own.singular == unit.symbol
+      or own.singular == unit.plural
+      or own.plural == unit.symbol
+      or own.plural == unit.plural
+  }
+
+  if is_taken { "US_".bytes + word } else { word }
 }
 
 // As "⁻⁷" is, for -7.

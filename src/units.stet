@@ -75,10 +75,20 @@ pub data OwnName { singular: Text, plural: Text }
 // The words for units in one problem: those that are always known, and `own` for `own_units`.
 pub data Vocabulary { own: List<OwnName> = [] } where own.size <= own_units.size
 
+// This goes before a unit of the table whose name a problem has taken, as in "US_cup". An own name
+// has only letters, so the two can't be confused.
+pub const us_mark = "US_"
+
+fn OwnName.has(self, word: Str) -> Bool { @singular == word or @plural == word }
+
+fn Vocabulary.needs_mark(self, unit: Unit) -> Bool {
+  @own.any(own => own.has(unit.symbol) or own.has(unit.plural))
+}
+
 pub fn Vocabulary.unit_named(self, name: Str) -> Unit? {
-  at = @own.find_where(own => own.singular == name or own.plural == name)
-    else return Unit.named(name)
-  own_units[at]
+  if @own.find_where(own => own.has(name)) is some(at) { return own_units[at] }
+  unit = try Unit.named(name.trim_prefix(us_mark))
+  if name.starts_with(us_mark) and not @needs_mark(unit) { none } else { unit }
 }
 
 // The units that have a name in this problem.
@@ -87,7 +97,24 @@ pub fn Vocabulary.units(self) -> List<Unit> {
 }
 
 pub fn Vocabulary.name(self, unit: Unit, is_plural: Bool = false) -> Text {
-  at = own_units.find(unit) else return if is_plural { unit.plural } else { unit.symbol }
+  at = own_units.find(unit) else {
+    word = if is_plural { unit.plural } else { unit.symbol }
+    return if @needs_mark(unit) { us_mark + word } else { word }
+  }
+
   own = @own.get(at) else panic("a unit is written only in the problem that has it")
   if is_plural { own.plural } else { own.singular }
+}
+
+// The table's lines, in this problem's words.
+pub fn Vocabulary.table_entries(self) -> List<Text> {
+  marked = Unit.all.filter(unit => @needs_mark(unit))
+  Unit.all.filter_map(unit => unit.line).map(line => {
+    words = line.words().map(word => {
+      is_marked = marked.any(unit => word == unit.symbol or word == unit.plural)
+      if is_marked { us_mark + word } else { "{word}" }
+    })
+
+    words.join(" ")
+  })
 }

@@ -51,3 +51,18 @@ test "every unit is read from the names that it's written with" (unit: Unit, is_
 }
 
 expect Vocabulary {}.unit_named("tsp") is none and full_vocabulary.unit_named("tsps") is none
+
+fn taking(singular: Str, plural: Str) -> Vocabulary {
+  Vocabulary { own: [OwnName { singular, plural }] }
+}
+
+test "a unit of the table is marked where a problem has taken its name, and only there" {
+  words = each(taking("gal", "jugs"), taking("jug", "gal"))
+  expect words.unit_named("gal") == :own_1 and words.name(:gallon) == "US_gal"
+  expect words.unit_named(each("US_gal", "gallon")) == :gallon
+  expect words.unit_named(each("US_lb", "US_jug", "US_", "US_US_gal")) is none
+  expect words.table_entries().filter(line => line.contains("US_")) == ["1 US_gal = 231 in³"]
+  expect taking("gallon", "gallons").name(:gallon) == "gal"
+}
+
+expect Vocabulary {}.table_entries() == Unit.all.filter_map(unit => unit.line.map(line => "{line}"))

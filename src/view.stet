@@ -152,7 +152,7 @@ fn work_screen(edit app: App) {
   ui.with_size((columns, rows) => {
     has_room = rows >= rows_for_both
     if has_room or not app.shows_table { chain_panel(app.tutor, app.draft) }
-    if has_room or app.shows_table { table_panel(columns, fills: not has_room) }
+    if has_room or app.shows_table { table_panel(app.tutor, columns, fills: not has_room) }
 
     ui.column(padding: (1, 0), () => {
       units_line(app.tutor.work)
@@ -219,8 +219,9 @@ fn chain_panel(sitting: Tutor, draft: Str) {
   })
 }
 
-fn table_panel(screen_columns: Size, fills: Bool) {
-  lines = drawing.unit_table(max(screen_columns - panel_margin, 0))
+fn table_panel(sitting: Tutor, screen_columns: Size, fills: Bool) {
+  vocabulary = sitting.work.question.vocabulary
+  lines = drawing.unit_table(max(screen_columns - panel_margin, 0), vocabulary)
   height: ui.Length = if fills { :fill } else { :fixed(min(lines.size + 2, rows_for_both / 2)) }
   ui.column(
     height: height,
