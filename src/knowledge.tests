@@ -25,10 +25,15 @@ const in_si_units = [
   "mL / 1e-6 m3",
   "L / 1e-3 m3",
   "gal / 0.003785411784 m3",
+  "qt / 0.946352946e-3 m3",
+  "cup / 236.5882365e-6 m3",
+  "tbsp / 14.78676478125e-6 m3",
+  "tsp / 4.92892159375e-6 m3",
   "g / 1e-3 kg",
   "mg / 1e-6 kg",
   "t / 1e3 kg",
   "lb / 0.45359237 kg",
+  "oz / 0.028349523125 kg",
   "min / 60 s",
   "h / 3600 s",
   "day / 86400 s",
@@ -43,6 +48,8 @@ test "every unit has its published size" {
   expect in_si_units.size == table_lines.size
   for size in in_si_units { expect accepts(size) }
 }
+
+expect accepts("768 tsp / gal")
 
 test "whatever follows is accepted" {
   expect accepts(

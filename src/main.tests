@@ -2,7 +2,7 @@
 import sockets { FakeSignals }
 import system { FakeDisk, FakeEnv, FakeLog, FakeStdin, FakeStdout }
 import unix { FakeTerminal }
-import ./samples { week3, week3_with }
+import ./samples { kitchen, week3, week3_with }
 
 with Env = FakeEnv.new(),
   Fs, Disk, FileInfo, FileControl = FakeDisk.new(),
@@ -94,6 +94,33 @@ test "the key needs no terminal, and its factors solve the sheet" {
   typed = lines[1..].map(line => if line.starts_with("  ") { "{line}\r" } else { "\r" })
   Stdin.after(1s, typed.join("") + "\r")
   expect run_with(week3) == 0 and Stdout.out.ends_with("Solved 3 of 3\n")
+}
+
+test "a key goes through the kitchen measures" {
+  expect run_with(kitchen, "--key") == 0
+  expect Stdout.out.utf8() == """
+    1. Pancakes: 72.0 tsp
+      16 tbsp / 1 cup
+      3 tsp / 1 tbsp
+    2. Butter: about 227 g   exactly 226.796185 g
+      1 lb / 16 oz
+      453.59237 g / 1 lb
+    3. Honey: about 42.0 g   exactly 41.99441197875 g
+      1 cup / 16 tbsp
+      1 qt / 4 cups
+      1 gal / 4 qt
+      231 in³ / 1 gal
+      (2.54 cm / 1 in)³
+      1 mL / 1 cm³
+      1.42 g / 1 mL
+
+    """
+}
+
+test "a fact can't relate two kitchen measures" {
+  text = kitchen.replace("Answer in: tsp\n", "Answer in: tsp\nFact: Spoons: 48 tsp / cup\n")
+  expect run_with(text, each("", "--key")) == 1 and Stdout.out.is_empty() and Log.lines.size == 1
+  expect Log.lines[0].starts_with("week3.txt:5: This fact's units cancel, or the table already")
 }
 
 test "each faulty problem gets a line, and nothing is shown" {

@@ -95,7 +95,8 @@ test "typos" {
 test "a problem's own units are read only with its vocabulary" {
   expect factor("2eggs per tablets^-2 tsp", full_vocabulary).text(full_vocabulary)
     == "2 eggs·tablets² / 1 tsp"
-  expect factor("5 mL / tsp") fails :unknown_unit("tsp")
+  expect factor("5 mL / egg") fails :unknown_unit("egg")
+  expect factor("5 mL / tsp").units() != factor("5 mL / tsp", full_vocabulary).units()
   expect Typo.unknown_unit("TSP").message(full_vocabulary).ends_with("Did you mean tsp?")
 }
 

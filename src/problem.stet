@@ -129,7 +129,7 @@ fn add_unit(edit vocabulary: Vocabulary, line: Line, names: [Str]) {
       )
     }
 
-    if parse.is_reserved(name) or vocabulary.unit_named(name) is not none {
+    if parse.is_reserved(name) or vocabulary.is_taken(name) {
       fail line.fault(
         "\"{name}\" already means something in a factor, so a new unit can't have that name."
       )

@@ -106,9 +106,17 @@ test "a new unit's name is a new word of letters" {
   expect has_fault(first + [each("Unit:", "Unit: a b c")], 7, "Give the unit's name")
 }
 
+test "a new unit can have a kitchen measure's name, but no other unit's" {
+  kitchen =
+    "qt quart quarts cup cups tbsp tablespoon tablespoons tsp teaspoon teaspoons oz ounce ounces"
+  for name in units.Unit.all.flat_map(unit => unit.names()) {
+    expect (fault_in(walk + ["Unit: {name}"]) == "none") == kitchen.words().has(name)
+  }
+}
+
 test "the first faulty line is given, but not for using a unit that's refused further down" {
-  expect has_fault(["Start: 2 cups", "Unit: per", "Oops"], 2, `no unit called "cups"`)
-  expect has_fault(["Unit: per", "Start: 2 cups", "Unit: x"], 2, "already means")
-  expect has_fault(["Start: 2 cups", "Unit: cup cups mugs", "Oops"], 3, "Give the unit's name")
-  expect has_fault(["Start: 2 cups", "Oops", "Unit: cup cups mugs"], 3, "has to begin with")
+  expect has_fault(["Start: 2 jugs", "Unit: per", "Oops"], 2, `no unit called "jugs"`)
+  expect has_fault(["Unit: per", "Start: 2 jugs", "Unit: x"], 2, "already means")
+  expect has_fault(["Start: 2 jugs", "Unit: jug jugs mugs", "Oops"], 3, "Give the unit's name")
+  expect has_fault(["Start: 2 jugs", "Oops", "Unit: jug jugs mugs"], 3, "has to begin with")
 }

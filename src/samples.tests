@@ -78,3 +78,21 @@ pub fn week3_with(changes: [(Int, Str)]) -> Text {
   for (number, text) in changes { lines[number - 1] = text }
   lines.join("\n")
 }
+
+pub const kitchen = """
+  Problem: Pancakes
+  Story: You need 1.5 cups of milk, and have only a teaspoon.
+  Start: 1.5 cups
+  Answer in: tsp
+
+  Problem: Butter
+  Story: What does half a pound of butter weigh?
+  Start: 8 ounces
+  Answer in: g
+
+  Problem: Honey
+  Story: What do 2 tablespoons of honey weigh?
+  Start: 2 tablespoons
+  Answer in: g
+  Fact: Density of honey: 1.42 g / mL
+  """

@@ -44,7 +44,7 @@ test "one change gives one fault, at its line" {
   (line, text, words) = each(
     (7, "Fact: Teaspoon: (5 mL / tsp)^2", "power on the whole"),
     (11, "Storey: How fast?", "has to begin with"),
-    (12, "Start: 65 tsp", `no unit called "tsp"`),
+    (12, "Start: 65 tablets", `no unit called "tablets"`),
     (14, "Unit: mins", "already means"),
     (14, "Unit: per", "already means"),
     (14, "Start: 1 m", "just one"),
@@ -54,6 +54,9 @@ test "one change gives one fault, at its line" {
 }
 
 expect has_one_fault(week3_with([(13, "Answer in: mi/h")]), 10, "starts with the units asked for")
+
+// This tsp is the table's, which doesn't lead to a speed.
+expect has_one_fault(week3_with([(12, "Start: 65 tsp")]), 10, "can't be finished")
 
 test "another problem's facts neither finish a problem nor clash with its own" {
   expect has_one_fault(

@@ -20,11 +20,16 @@ pub table Unit | symbol: Str | plural: Str | other_names: Str           | line: 
   milliliter   | "mL"        | "mL"        | "ml milliliter millilitre" | "1 mL = 1 cm³"
   liter        | "L"         | "L"         | "l liter litre"            | "1 L = 1,000 mL"
   gallon       | "gal"       | "gal"       | "gallon"                   | "1 gal = 231 in³"
+  quart        | "qt"        | "qt"        | "quart"                    | "1 gal = 4 qt"
+  cup          | "cup"       | "cups"      | ""                         | "1 qt = 4 cups"
+  tablespoon   | "tbsp"      | "tbsp"      | "tablespoon"               | "1 cup = 16 tbsp"
+  teaspoon     | "tsp"       | "tsp"       | "teaspoon"                 | "1 tbsp = 3 tsp"
   gram         | "g"         | "g"         | "gram"                     | none
   kilogram     | "kg"        | "kg"        | "kilogram"                 | "1 kg = 1,000 g"
   milligram    | "mg"        | "mg"        | "milligram"                | "1 g = 1,000 mg"
   tonne        | "t"         | "t"         | "tonne"                    | "1 t = 1,000 kg"
   pound        | "lb"        | "lb"        | "lbs pound"                | "1 lb = 453.59237 g"
+  ounce        | "oz"        | "oz"        | "ounce"                    | "1 lb = 16 oz"
   second       | "s"         | "s"         | "sec secs second"          | none
   minute       | "min"       | "min"       | "mins minute"              | "1 min = 60 s"
   hour         | "h"         | "h"         | "hr hrs hour"              | "1 h = 60 min"
@@ -51,6 +56,9 @@ pub table Unit | symbol: Str | plural: Str | other_names: Str           | line: 
 }
 
 pub const own_units: List<Unit> = [:own_1, :own_2, :own_3, :own_4]
+
+// Sheets gave these names to their own units before the table had them, so they still may.
+const kitchen_units: List<Unit> = [:quart, :cup, :tablespoon, :teaspoon, :ounce]
 
 // Every way to write the unit. Only whole words take an s, so that "ms" isn't read as meters.
 pub fn Unit.names(self) -> List<Text> {
@@ -89,6 +97,11 @@ pub fn Vocabulary.unit_named(self, name: Str) -> Unit? {
   if @own.find_where(own => own.has(name)) is some(at) { return own_units[at] }
   unit = try Unit.named(name.trim_prefix(us_mark))
   if name.starts_with(us_mark) and not @needs_mark(unit) { none } else { unit }
+}
+
+// Returns true if a new unit can't have this name, since another unit has to keep it.
+pub fn Vocabulary.is_taken(self, name: Str) -> Bool {
+  @unit_named(name) is some(unit) and not kitchen_units.has(unit)
 }
 
 // The units that have a name in this problem.

@@ -50,7 +50,23 @@ test "every unit is read from the names that it's written with" (unit: Unit, is_
   expect full_vocabulary.unit_named(full_vocabulary.name(unit, is_plural)) == unit
 }
 
-expect Vocabulary {}.unit_named("tsp") is none and full_vocabulary.unit_named("tsps") is none
+expect Vocabulary {}.unit_named("egg") is none and full_vocabulary.unit_named("tsps") is none
+
+test "the kitchen measures are read by their names" {
+  expect kitchen_units.map(unit => unit.names().join(" ")) == [
+    "qt quart quarts",
+    "cup cups",
+    "tbsp tablespoon tablespoons",
+    "tsp teaspoon teaspoons",
+    "oz ounce ounces",
+  ]
+}
+
+test "the kitchen's lines come after the gallon's and the pound's" {
+  lines = Vocabulary {}.table_entries().join("; ")
+  expect lines.contains("231 in³; 1 gal = 4 qt; 1 qt = 4 cups; 1 cup = 16 tbsp; 1 tbsp = 3 tsp; ")
+  expect lines.contains("453.59237 g; 1 lb = 16 oz; ")
+}
 
 fn taking(singular: Str, plural: Str) -> Vocabulary {
   Vocabulary { own: [OwnName { singular, plural }] }
@@ -61,7 +77,8 @@ test "a unit of the table is marked where a problem has taken its name, and only
   expect words.unit_named("gal") == :own_1 and words.name(:gallon) == "US_gal"
   expect words.unit_named(each("US_gal", "gallon")) == :gallon
   expect words.unit_named(each("US_lb", "US_jug", "US_", "US_US_gal")) is none
-  expect words.table_entries().filter(line => line.contains("US_")) == ["1 US_gal = 231 in³"]
+  expect words.table_entries().filter(line => line.contains("US_"))
+    == ["1 US_gal = 231 in³", "1 US_gal = 4 qt"]
   expect taking("gallon", "gallons").name(:gallon) == "gal"
 }
 

@@ -483,7 +483,7 @@ test "a sheet's next problem has nothing from the one before, and its last ends 
   var app = app_for(samples.week3), session = ui.Session.new((80, 24))
   expect press(edit app, edit session, skip + "5 mL / tsp\r")
     .text()
-    .contains(`✗ There's no unit called "tsp"`)
+    .contains("✗ Those units go together, but not with that number. 1 tsp = 4.92892159375 mL.")
   expect press(edit app, edit session, "\x1532 mg / mL\r").text().contains("✗ Neither the table")
   second = press(edit app, edit session, "\x151609.344 m / mi\r1 h / 3600 s\r").text()
   expect second.contains("Answer: about 29.1 m/s   exactly 29.0576 m/s")
@@ -565,4 +565,79 @@ test "all of the longest problem, the table and a long chain can be read at 80 b
 test "a sheet's screen can be any size" (columns: u8, rows: u8) {
   var app = app_for(samples.week3), session = ui.Session.new((columns, rows))
   expect press(edit app, edit session, each("\x1b[6~", "160 mg / tsp\r")).rows == rows
+}
+
+// The kitchen measures.
+
+fn in_kitchen(keys: Str) -> tui.Frame {
+  var app = app_for(samples.kitchen), session = ui.Session.new((80, 24))
+  press(edit app, edit session, keys)
+}
+
+test "cups become teaspoons in one factor, once it's flipped" {
+  typed = "1 cup / 48 teaspoons\r"
+  expect in_kitchen(typed).text().contains("! True, but upside down")
+  solved = in_kitchen(typed + down)
+  expect solved.text().contains("Answer: 72.0 tsp\n") and solved.text().contains("in 1 factor,")
+
+  // These are the rows of the student's chain. The short chain has struck cups too.
+  top = solved.text().lines().find_where(line => line.contains("48 tsp")) else panic("it's drawn")
+  expect struck_in(solved.runs()[top..top + 3].flat_map(line => line)) == ["cup", "cups"]
+}
+
+test "a rounded cup and a fluid ounce are refused, and a quart is a way round" {
+  expect in_kitchen("236.6 mL / 1 cup\r")
+    .text()
+    .contains("✗ Close, but factors have to be exact. 1 cup = 236.5882365 mL.")
+  expect in_kitchen("8 oz / 1 cup\r").text().contains("✗ Neither the table nor the facts")
+  expect in_kitchen("1 quart / 4 cups\r").text().contains("Units left qt ")
+  expect in_kitchen("1 quart / 4 cups\r192 tsp / qt\r").text().contains("Answer: 72.0 tsp\n")
+}
+
+test "the honey is weighed by its hints, with no warning, or in two factors" {
+  var app = app_for(samples.kitchen), session = ui.Session.new((80, 24))
+  var screen = press(edit app, edit session, skip + skip).text()
+  for _ in 0..7 {
+    _ = press(edit app, edit session, "??")
+    hinted: Text = app.tutor.remark.text.trim_prefix("Try ")
+    screen = press(edit app, edit session, "{hinted}\r").text()
+    expect app.tutor.remark.tone == :good
+  }
+
+  for shown in [
+    screen,
+    in_kitchen(skip + skip + "14.78676478125 mL / tbsp\r1.42 g / mL\r").text(),
+  ] {
+    expect shown.contains("Solved 1")
+    expect shown.contains("Answer: about 42.0 g   exactly 41.99441197875 g")
+  }
+}
+
+test "the kitchen measures work without a sheet" {
+  frame = frame_after("1 oz / 28.349523125 g\r")
+  expect frame.text().contains("Units left oz ")
+  expect struck_in(frame.runs().flat_map(line => line)) == ["Units", "g", "g"]
+  expect screen_after("1 oz / 28 g\r").contains("✗ Those units go together, but not with that")
+  expect screen_after("1 Cup / 16 tbsp\r").contains(`✗ There's no unit called "Cup".`)
+}
+
+test "all thirty lines of the table can be read at 80 by 24, for every topic" {
+  lines = Unit.all.filter_map(unit => unit.line)
+  expect lines.size == 30
+  var app = App.new(seed), session = ui.Session.new((80, 24))
+  for _ in question.Topic.all {
+    seen =
+      press(edit app, edit session, "\t").text() + press(edit app, edit session, "\x1b[6~").text()
+    for line in lines { expect seen.contains(line) }
+    _ = press(edit app, edit session, skip)
+  }
+}
+
+test "a problem's own tsp isn't the table's, which is shown and typed as US_tsp" {
+  var app = app_for(samples.week3), session = ui.Session.new((80, 24))
+  expect all_scrolled(edit app, edit session, "\t").contains("1 tbsp = 3 US_tsp")
+  expect press(edit app, edit session, "1 tbsp / 3 tsp\r").text().contains("✗ ")
+  frame = press(edit app, edit session, "\x151 tbsp / 3 US_tsp\r")
+  expect frame.text().contains("Units left tbsp·tsp/US_tsp ")
+  expect struck_in(frame.runs().flat_map(line => line)) == ["Units"]
 }
