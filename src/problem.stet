@@ -41,12 +41,12 @@ pub fn read(heading: Line, lines: [Line]) -> Question {
   title = prose(heading, "title", heading.after("Problem") else panic("it's a heading"), max_title)
 
   // The new units come first, since a line above may use them.
-  var vocabulary = Vocabulary {}, unit_fault: Fault? = none, refused_names = Set<Text>()
+  var vocabulary = Vocabulary {}, unit_fault: Fault? = none
   for line in lines {
     names = line.after("Unit") else continue
     add_unit(edit vocabulary, line, unicode.words(names)) catch fault {
       if unit_fault is none { unit_fault = fault }
-      for name in unicode.words(names) { refused_names.add(name) }
+      for name in unicode.words(names) { vocabulary.refused.add(name) }
     }
   }
 
@@ -56,7 +56,7 @@ pub fn read(heading: Line, lines: [Line]) -> Question {
 
     // If the unit was refused, it's the "Unit:" line that has to be mended.
     parts.add(line, vocabulary) catch UnknownUnit { name, fault } {
-      if not refused_names.has(name) { fail fault }
+      if not vocabulary.refused.has(name) { fail fault }
     }
   }
 

@@ -120,3 +120,11 @@ test "the first faulty line is given, but not for using a unit that's refused fu
   expect has_fault(["Start: 2 jugs", "Unit: jug jugs mugs", "Oops"], 3, "Give the unit's name")
   expect has_fault(["Start: 2 jugs", "Oops", "Unit: jug jugs mugs"], 3, "has to begin with")
 }
+
+test "a kitchen measure's name isn't read as the table's if its own line is refused" {
+  (fact, refused) = ("Fact: A: 250 mL / cup", "Unit: cup cups mugs")
+  expect has_fault([fact, refused], 3, "Give the unit's name")
+  expect has_fault(["Fact: A: 120 g / cup", "Fact: B: 1 g / mL", refused], 4, "Give the unit's")
+  expect has_fault([fact, "Unit: jug jugs mugs"], 2, "the table already relates")
+  expect has_fault(["Fact: A: 60 s / min", "Unit: min"], 2, "the table already relates")
+}

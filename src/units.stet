@@ -81,7 +81,9 @@ pub fn Unit.named(name: Str) -> Unit? {
 pub data OwnName { singular: Text, plural: Text }
 
 // The words for units in one problem: those that are always known, and `own` for `own_units`.
-pub data Vocabulary { own: List<OwnName> = [] } where own.size <= own_units.size
+// `refused` has the names on its faulty "Unit:" lines, which weren't meant as kitchen measures.
+pub data Vocabulary { own: List<OwnName> = [], refused: Set<Text> = Set() }
+  where own.size <= own_units.size
 
 // This goes before a unit of the table whose name a problem has taken, as in "US_cup". An own name
 // has only letters, so the two can't be confused.
@@ -96,6 +98,7 @@ fn Vocabulary.needs_mark(self, unit: Unit) -> Bool {
 pub fn Vocabulary.unit_named(self, name: Str) -> Unit? {
   if @own.find_where(own => own.has(name)) is some(at) { return own_units[at] }
   unit = try Unit.named(name.trim_prefix(us_mark))
+  if kitchen_units.has(unit) and @refused.has(name) { return none }
   if name.starts_with(us_mark) and not @needs_mark(unit) { none } else { unit }
 }
 
