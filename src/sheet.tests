@@ -2,6 +2,7 @@ import random
 import ./answer
 import ./samples { week3, week3_with }
 import ./tutor { Tutor }
+import ./units { Unit }
 
 fn faults_in(text: Str) -> List<Text> {
   _ = read(text) catch refusal {
@@ -109,20 +110,23 @@ test "any text is read or refused" (text: Text, line: u8) {
 // Problems with few units, so that many can be finished, and their facts get in each other's way.
 
 const few_units = ["m", "cm", "L", "g", "kg", "s", "min", "cups", "eggs"]
+const few_in_kitchen = ["cm", "mL", "g", "qt", "cups", "tbsp", "tsp", "oz"]
 
-fn any_units(edit rng: random.Rng) -> Text {
+fn any_units(edit rng: random.Rng, names: [Str]) -> Text {
   List
     .filled_by(rng.between(1, 3), _ => {
-      "{few_units[rng.below(few_units.size)]}^{[1, 1, 1, -1, -1, 2, -3][rng.below(7)]}"
+      "{names[rng.below(names.size)]}^{[1, 1, 1, -1, -1, 2, -3][rng.below(7)]}"
     })
     .join(" ")
 }
 
-fn any_problem(edit rng: random.Rng) -> Text {
-  var text = "Problem: A\nStory: B\nUnit: cup cups\nUnit: egg eggs\n"
-  text.add("Start: {rng.between(1, 99)} {any_units(edit rng)}\nAnswer in: {any_units(edit rng)}\n")
+fn any_problem(edit rng: random.Rng, own: Str, names: [Str]) -> Text {
+  var text = "Problem: A\nStory: B\n{own}\n"
+  text.add(
+    "Start: {rng.between(1, 99)} {any_units(edit rng, names)}\nAnswer in: {any_units(edit rng, names)}\n"
+  )
   for _ in 0..rng.below(6) {
-    text.add("Fact: C: {rng.between(1, 99)}.5 {any_units(edit rng)}\n")
+    text.add("Fact: C: {rng.between(1, 99)}.5 {any_units(edit rng, names)}\n")
   }
 
   text
@@ -136,17 +140,17 @@ fn follows_hint(edit student: Tutor) -> Bool {
   student.submit(hinted) and student.remark.tone == :good
 }
 
-test "a problem is refused, or its key and its hints both lead to the key's answer" (seed: Int) {
+fn expect_refused_or_solved(seed: Int, own: Str, names: [Str]) {
   var rng = random.new(seed)
   for _ in 0..30 {
-    problems = read(any_problem(edit rng)) catch _ { continue }
+    problems = read(any_problem(edit rng, own, names)) catch _ { continue }
     (asked, listed) = (problems[0].question, problems[0].key)
     var by_key = Tutor.on_sheet([asked]), by_hints = Tutor.on_sheet([asked])
     for line in listed.factors { expect by_key.submit(line) }
 
     // Whatever is typed first, true or false, gets a remark.
     for _ in 0..6 {
-      _ = by_hints.submit("{[1, 60, 100][rng.below(3)]} {any_units(edit rng)}")
+      _ = by_hints.submit("{[1, 60, 100][rng.below(3)]} {any_units(edit rng, names)}")
     }
 
     for fact in asked.known.facts {
@@ -161,9 +165,41 @@ test "a problem is refused, or its key and its hints both lead to the key's answ
   }
 }
 
+test "a problem is refused, or its key and its hints both lead to the key's answer" (seed: Int) {
+  expect_refused_or_solved(seed, "Unit: cup cups\nUnit: egg eggs", few_units)
+}
+
+test "so is one with kitchen measures, whichever of their names it takes" (seed: Int) {
+  var rng = random.new(seed), choices = ["qt", "cup", "cups", "tbsp", "teaspoon tsp", "oz"]
+  rng.shuffle(edit choices)
+  own = choices[..rng.below(5)].map(names => "Unit: {names}")
+  expect_refused_or_solved(seed, own.join("\n"), few_in_kitchen)
+}
+
 test "a hint draws no warning where a conversion that's needed would only pile up" {
   rest =
     each("Start: 5 m\nAnswer in: m2/s\nFact: C: 3 cm/s", "Start: 5 m s\nAnswer in: m2 s2 / cm min")
   var student = Tutor.on_sheet([read("Problem: A\nStory: B\n{rest}")[0].question])
   while student.stage == :working { expect follows_hint(edit student) }
+}
+
+// The tutor gave this key, for each of these names, before its table had them.
+test "a problem that has its own kitchen measure keeps its key" {
+  for name in [Unit.quart, :cup, :tablespoon, :teaspoon, :ounce].flat_map(unit => unit.names()) {
+    text = "Problem: A\nStory: B\nStart: 2 {name}\nAnswer in: L\nFact: C: 250 mL / {name}"
+    expect key_text(read("{text}\nUnit: {name}"))
+      == "1. A: 0.500 L\n  250 mL / 1 {name}\n  1 L / 1,000 mL\n"
+  }
+}
+
+test "a short chain can go through the table's cup to a problem's own" {
+  text =
+    "Problem: A\nStory: B\nUnit: cup cups\nStart: 8 tbsp\nAnswer in: cups\nFact: C: 4.5 cups / qt"
+  expect key_text(read(text)) == """
+    1. A: about 0.563 cups   exactly 0.5625 cups
+      1 US_cup / 16 tbsp
+      1 qt / 4 US_cups
+      4.5 cups / 1 qt
+
+    """
 }
