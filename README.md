@@ -31,6 +31,8 @@ It's laid out for 80 by 24 or larger. With 22, the first question is the one abo
 
 You can type anything that follows from the table and the facts, such as `19300 kg/m3` or `1 h / 3,600 s`. Negative powers work too: `19.3 g cm^-3` is `19.3 g / cm³`, and `(100 nm)^-1` is `1 / 100 nm`.
 
+The table has the US kitchen measures: `qt`, `cup` or `cups`, `tbsp`, `tsp` and `oz`. You can also type quart, tablespoon, teaspoon and ounce, with or without an s. An ounce is a weight, and there's no fluid ounce.
+
 | Key | What it does |
 |-|-|
 | Enter | Adds the factor, or goes on to the next question |
@@ -66,11 +68,14 @@ Each problem begins with `Problem:` and a title of up to 40 characters. Its othe
 | `Start:` | One | An amount, written like a typed factor, with no power on the whole |
 | `Answer in:` | One | Units alone, such as `m/s` or `1/s` |
 | `Fact: LABEL: FACTOR` | Up to six | A label of up to 40 characters with no colon, and a factor with no power on the whole |
-| `Unit: NAME` or `Unit: NAME PLURAL` | Up to four | A new unit for this problem only. A name is 1 to 12 letters from A to Z, and isn't already a unit, `per`, `x`, `e` or `E` |
+| `Unit: NAME` or `Unit: NAME PLURAL` | Up to four | A new unit for this problem only. A name is 1 to 12 letters from A to Z, and isn't `per`, `x`, `e`, `E` or already a unit, other than a kitchen measure |
 
 The whole sheet is checked first, and each faulty problem gets a line such as `week3.txt:8: reason`. A problem is faulty too if it can't be finished, starts with the units asked for, or needs a power above 9 in its short chain.
 
 The problems are asked once each, in order. Enter after the last one, or Ctrl-Q at any time, prints results to hand in, such as `1. Cough syrup: solved in 2 factors, with hints`.
+
+### Your own teaspoon or cup
+The kitchen measures need no `Unit:` line. But a problem can take one's name for a unit of its own, as the cough syrup does for a teaspoon of 5 mL. In that problem `tsp` is the new unit, and the table's is shown and typed as `US_tsp`. Only the words on the line are taken, so write `Unit: cup cups` if you use both.
 
 ### A fact has to relate something new
 Each fact counts as 1, so two for the same kind of thing would contradict each other. A fact is therefore refused if its units cancel, or if the table and the facts above it already relate them, or a power of them, even if the numbers agree. So a problem can't have a second length, or `15 mg / kg`. To get round this, give one of the things a unit of its own:
@@ -107,7 +112,8 @@ src/spelling.stet says what the proofs take a written number to mean. The longer
 - That every generated question can be finished.
 - Reading a sheet, that nothing is read from one problem into another, and which faults are found, in what words. That includes refusing a fact only if its units are already related.
 - The printed results and key, and that all of a long problem can be read at 80 by 24.
-- The table, against published sizes, the units' other names, and each topic's answer, against its formula.
+- That sheets with their own tsp or cup keep their keys, and that such a unit is never read as the table's, or the table's as it.
+- The table, against published sizes, including the US kitchen measures, the units' other names, and each topic's answer, against its formula.
 - Reading what you type, that a factor that's taken back can be entered again, and which key does what.
 - That a factor with negative powers is read as the same factor as one with a slash.
 - That an exact value is written as a decimal if it can be, and otherwise in lowest terms.
