@@ -90,16 +90,19 @@ Fact: Dose: 15 mg / kgbody
 ```
 
 ## What's proved
-These hold for any question and any chain, unless the tutor panics. That it never panics is only tested.
+These hold for any question and any chain, unless the tutor panics. They start once your line, the sheet and the table have been read, and stop before the screen is laid out. So the reading, the table's sizes, the layout and that the tutor never panics are only tested.
 
-- **What's accepted.** A factor is accepted exactly when it has the number and the units of some product of the question's facts and the table's lines. This starts from the factor that your line is read as, and from the table as the program reads it.
-- **Changing the chain.** An accepted factor goes on the end, and a refused one changes nothing. Taking back, flipping and raising change only the last factor, as the keys above say, except that a factor stays as it is if it wouldn't follow with the new power. A chain can't change once its question is solved or given up.
+- **What's accepted.** A factor is accepted exactly when it follows. That means it has the number and the units of some product of the question's facts and the table's lines, each either way up.
+- **Changing the chain.** An accepted factor goes on the end, and a refused one leaves the chain alone. Taking back, flipping and raising change only the last factor, as the keys above say. Raising leaves it as it is if it wouldn't follow with the new power. A chain can't change once its question is solved or given up.
 - **Credit.** A factor that's typed, flipped or raised solves the question exactly when it leaves the chain with the units asked for. That earns one credit. No question earns two, and credit is never taken away.
-- **The answer.** A chain's value is the exact product of its numbers, and all the finished chains for a question have the same value. The text of the rounded answer is that value to three figures, with a half rounded up. If that lost anything, there's also the text that goes after "exactly", which is the value itself.
-- **Striking out.** Each unit is struck out equally above and below the bars, and what's left is exactly the chain's units. Each factor is drawn with its own units and powers, struck out or in bold as they were marked. This stops at the drawing of each factor, before they're laid out on the screen.
-- **Remarks on conversions.** A conversion is a factor that follows from the table alone. When one is typed, flipped or raised and doesn't finish the chain, it's judged against the units before it. When only one way up of a conversion cancels anything, the other way gets a warning that begins "True, but upside down", and that one doesn't. Nor does the only way up that gets rid of a unit, which draws no warning at all if it brings in no new one.
-- **A miscopied power.** When the tutor finds a power to check, your factor has that unit to that power, and the fact that it picks has the unit to another. With the fact's power in its place, the factor follows, and so is accepted. This starts from the factor that your line is read as, and stops before the remark is put into words.
-- **A sheet's sitting.** The facts and the new units that count are those of the problem that's being asked, and each next problem starts with no factors and no hints. The credit is the number of problems that are recorded as solved. This starts from the problems as they were read, and stops before the results are put into words.
+- **The answer.** A chain's value is the exact product of its numbers, and all the finished chains for a question have the same value. The answer is written as that value to three figures, with a half rounded up. If rounding lost anything, the exact value is written too.
+- **Striking out.** Each unit is struck out equally above and below the bars, and what's left is exactly the chain's units. Each factor is drawn with its own units and powers, struck out if they cancel and in bold if they're left.
+- **Upside-down conversions.** A conversion is a factor that follows from the table alone. When you type, flip or raise one, and it doesn't finish the chain:
+  - If it cancels nothing, but would if it were flipped, you get a warning that begins "True, but upside down".
+  - If it cancels something, and flipped it wouldn't, it isn't called upside down. It may get another warning.
+  - If it gets rid of a unit altogether, and flipped it would get rid of none, it isn't called upside down. If it also brings in no new unit, it gets no warning at all.
+- **A miscopied power.** When the tutor finds a power to check, your factor and one of the facts have the same unit with different powers. With the fact's power in place of yours, and the same numbers, the factor is accepted. Spotting the slip and wording the remark are only tested.
+- **Working through a sheet.** Only the facts and the new units of the problem that's being asked count, and each next problem starts with no factors and no hints. The credit is the number of problems that are recorded as solved. What's recorded for each problem is only tested: whether it was solved or given up, in how many factors, and whether with hints.
 
 src/spelling.stet says what the proofs take a written number to mean. The longer proofs are in src/proofs/.
 
