@@ -33,3 +33,35 @@ README.md or NOTES.md allows each of these. The worst is first. Each sheet also 
 
 ### Too contrived to count
 Six facts that each have 99 sevens on both sides, where five lead to the next unit to the power 9 (`N b^9 / N a`, and so on) and the last is `N / N atom`, make `(1 a^9)^9` a true factor. Accepting it took 51 s and 1.1 GB. With 1000 for N it takes under a second.
+
+## 2027-01-06, a second look at the same code (6d64159)
+I found one small bug, in reading a price. I looked mainly where the review above didn't: the built-in questions, the tutor's remarks, ways to write a number, and the terminal. Each sheet below also needs its `Problem:` and `Story:` lines.
+
+### The bug: after a times sign, `$3` is read as dollars³
+```
+Start: 12 x $3
+Answer in: h
+Fact: Wage: $15 / h
+Fact: Shift: 8 h
+```
+The right answer is 2.40 h, since 12 × $3 is $36. That's the key for `$3 x 12`, `12 x 3 dollars` and `$36`. But for this sheet `--key` says `about 5.56×10⁻⁵ h`, with no fault. So it does with `*` or `×`. Without the unneeded shift, the sheet is refused, because nothing leads "from dollars³ to h".
+
+A student's true factor is refused too, against rule 2. With seed 22:
+- In "A tower of paper", `2 x $6 / 1000 sheets` gets "Neither the table nor the facts say that 2 dollars⁶ goes with 1,000 sheets." It should be accepted, as `$6 x 2 / 1000 sheets` and `2 x 6 dollars / 1000 sheets` are.
+- In "Road trip", `6.4 x $1.89 / 100 km` gets `I can't read the part from ".89 / 100 km"`. It should solve the question, as `$1.89 x 6.4 / 100 km` does.
+
+### What I tried
+- The built-in questions, on a terminal, with 7,435 true conversions, 4,228 false ones and 5,217 hints. Each conversion was rightly accepted or refused, each correction was true in a separate exact model, and no hint drew a warning. Pressing ↓ or ^ whenever a remark said to never went round in a circle.
+- About 70 sheets with odd numbers, powers, prices and units, answers with no units, and a teacher's likely slips. Also a byte order mark with Windows line endings, and odd seeds and options.
+- About 11,800 random keys, clicks, pastes, bad bytes and resizes, down to 1 by 1, with no panic. Also a paste of 100 KB, editing after ↑ and ↓, keys typed ahead past a sheet's end, signals, and closing the terminal.
+- The longest problem in double-width characters at five sizes, and scrolling a long chain back to its start at each height from 24 to 41.
+
+### For the owner to decide
+The worst is first. The first two give a wrong key with no warning.
+
+1. **A key may ignore every fact, or use one several times.** So a teacher's slip can get an answer and not a fault. Should `--key` warn of either?
+   - README.md's dose problem, with `Start: 20 kg` in place of `20 kgbody`, has the key 20,000 g where 0.300 g is meant. `Start: 44 lb` goes wrong in the same way, and `Fact: Body: 1 kgbody / kg` is refused as a cure.
+   - `Start: 30 mi/gal` with `Answer in: L/km` is refused, since a start can't be flipped. Add an unneeded `Fact: Trip: 300 km`, and the key uses `(300 km)⁴` to give about 1.03×10³⁵ L/km, where 0.0784 is meant.
+2. **A raised decimal point multiplies.** With `Start: 2 mL`, `Answer in: g` and `Fact: Density: 19·3 g/mL`, as some British books write 19.3, the key is 114 g where 38.6 is meant. Should a `·` between two digits be refused?
+3. **Results can't be sent to a file.** `--sheet week3.txt > results.txt` and `| tee results.txt` both stop with "can't use the terminal", so a student has to copy the results from the screen to hand them in.
+4. **"micrometre" isn't read,** though metre, kilometre, centimetre, millimetre, nanometre and micrometer are.
