@@ -203,3 +203,43 @@ test "a short chain can go through the table's cup to a problem's own" {
 
     """
 }
+
+// A sheet of one problem, with these lines from line 3.
+fn one_problem(lines: Str) -> Text { "Problem: A\nStory: B\n{lines}" }
+
+fn answer_to(lines: Str) -> Text { read(one_problem(lines))[0].key.answer }
+
+test "a problem that has its own cup can't say cups without saying whose" {
+  rest = "Answer in: mL\nFact: Cup: 250 mL per cup"
+  unclear = one_problem("Unit: cup\nStart: 2 cups\n{rest}")
+  expect has_one_fault(unclear, 4, `"cup"`) and has_one_fault(unclear, 4, `"US_cups"`)
+  expect answer_to("Unit: cup cups\nStart: 2 cups\n{rest}") == "500 mL"
+  expect answer_to("Unit: cup\nStart: 2 cup\n{rest}") == "500 mL"
+  expect answer_to("Unit: cup\nStart: 2 US_cups\n{rest}").starts_with("about 473 mL")
+  expect answer_to("Unit: cup\nStart: 2 tablespoons\n{rest}").starts_with("about 29.6 mL")
+}
+
+expect has_one_fault(week3_with([(5, "Start: 2 teaspoons")]), 5, `"tsp"`)
+
+test "a problem that has its own ounce reads and writes the table's as US_oz" {
+  troy = "Start: 2 ounces\nAnswer in: g\nFact: Troy: 31.1 g per ounce\nUnit: ounce"
+  expect has_one_fault(one_problem(troy), 3, `"ounce"`)
+  expect answer_to("{troy} ounces") == "62.2 g"
+
+  var student = Tutor.on_sheet([read(one_problem("{troy} ounces"))[0].question])
+  expect not student.submit("16 oz / 1 lb")
+  expect student.remark.text.contains(`"ounce"`) and student.remark.text.contains(`"US_oz"`)
+  expect student.submit("16 US_oz / 1 lb")
+
+  listed = read(one_problem("{troy} ounces".replace("in: g", "in: US_oz")))[0].key
+  expect listed.answer.starts_with("about 2.19 US_oz ")
+  expect listed.factors.last() == "16 US_oz / 1 lb"
+}
+
+test "two words for one measure can be two units, and a third is then neither" {
+  spoons = "Unit: teaspoon\nUnit: tsp\nStart: 2 tsp\nAnswer in: teaspoon\n"
+    + "Fact: Large: 5 mL per teaspoon\nFact: Small: 4 mL per tsp"
+  expect answer_to(spoons) == "1.60 teaspoon"
+  unclear = one_problem(spoons.replace("in: teaspoon", "in: teaspoons"))
+  expect has_one_fault(unclear, 6, `"teaspoon" or "tsp"`)
+}
