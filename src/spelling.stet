@@ -95,6 +95,22 @@ spec fn unit_name(unit: Unit, is_plural: Bool, vocabulary: Vocabulary) -> [u8] {
   if is_taken { "US_".bytes + word } else { word }
 }
 
+// One of the problem's own units has a word for this kitchen measure.
+pub spec fn has_own_measure(vocabulary: Vocabulary, unit: Unit) -> Bool {
+  any own in vocabulary.own { names_measure(own.singular, unit) or names_measure(own.plural, unit) }
+}
+
+spec fn names_measure(word: Str, unit: Unit) -> Bool {
+  match unit {
+    :quart => word is "qt" | "quart" | "quarts"
+    :cup => word is "cup" | "cups"
+    :tablespoon => word is "tbsp" | "tablespoon" | "tablespoons"
+    :teaspoon => word is "tsp" | "teaspoon" | "teaspoons"
+    :ounce => word is "oz" | "ounce" | "ounces"
+    else => false
+  }
+}
+
 // As "⁻⁷" is, for -7.
 pub spec fn raised(number: Int) -> [u8] {
   signed_decimal(number).flat_map(byte => raised_sign(byte))

@@ -1,4 +1,5 @@
 // The units that the tutor knows, and the unit table that relates them.
+import ./spelling
 
 // Each line of the unit table defines its unit by one that's higher up, so there's exactly one way
 // to get from a unit to another of its kind. A unit with no line is a base unit.
@@ -96,6 +97,9 @@ fn Vocabulary.needs_mark(self, unit: Unit) -> Bool {
 }
 
 pub fn Vocabulary.unit_named(self, name: Str) -> Unit? {
+  // Where a problem has its own cup, no word without the mark ever means the table's.
+  claim if result is some(unit) and spelling.has_own_measure(self, unit) { name.starts_with("US_") }
+
   if @own.find_where(own => own.has(name)) is some(at) { return own_units[at] }
   unit = try Unit.named(name.trim_prefix(us_mark))
   if kitchen_units.has(unit) and @refused.has(name) { return none }

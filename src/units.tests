@@ -83,3 +83,20 @@ test "a unit of the table is marked where a problem has taken its name, and only
 }
 
 expect Vocabulary {}.table_entries() == Unit.all.filter_map(unit => unit.line.map(line => "{line}"))
+
+const kitchen_words = kitchen_units.flat_map(unit => unit.names())
+
+test "whichever word is taken, its measure needs the mark, and no other unit changes" {
+  taken = kitchen_words[each(0..kitchen_words.size)]
+  words = each(taking(taken, "jugs"), taking("jug", taken))
+  for unit in Vocabulary {}.units() {
+    is_marked = unit.names().has(taken)
+    (right, wrong) = if is_marked { ("US_", "") } else { ("", "US_") }
+    expect words.name(unit) == right + unit.symbol
+    expect words.name(unit, is_plural: true) == right + unit.plural
+    for name in unit.names() {
+      expect words.unit_named(right + name) == unit
+      expect words.unit_named(wrong + name) == if name == taken { Unit.own_1 } else { none }
+    }
+  }
+}
