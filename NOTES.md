@@ -1,7 +1,7 @@
 # Notes
 
 ## Open questions about the spec
-- **What does "tsp" mean in a problem that has `Unit: tsp`?** The kitchen measures are to work like the table's other units, whose names a `Unit:` line can't take. But sheets already take them, with sizes such as 5 mL, and rule 14 keeps those working. So there the word means the problem's own unit. The table's unit is still needed, as on the way from tbsp through cups to mL, so that problem writes and reads it as `US_tsp`.
+None.
 
 ## Rules that must always hold
 1. A factor gets into my chain only if it follows from the unit table or this question's facts.
@@ -18,6 +18,7 @@
 12. Nothing from one problem, neither a fact nor a unit, counts in another.
 13. The kitchen measures have their exact US sizes, so 768 tsp make a gallon.
 14. Every sheet that worked before the table had the kitchen measures still works, and has the same key.
+15. In a problem that takes a word for a kitchen measure, no word without `US_` ever means the table's measure.
 
 ## Other rules
 - A true factor that's upside down or unsquared is accepted with a warning. A false one, such as `100 m / 1 cm`, is refused.
@@ -46,7 +47,7 @@
 - A sheet's lengths count Unicode code points. A tab inside a title, a story or a label is a control character, and so is a mark that changes the direction of text. The words before a colon are case-sensitive.
 - `Answer in:` can't have a number, even 1, except as the whole top, as in `1/s`. It can have a power on the whole.
 - A sheet's fact or start can't have `^-1` or `^1` on the whole, though a student may type them. A negative power on a unit is fine.
-- A `Unit:` line can take any word for a kitchen measure, but no other unit's. It takes just the words that it gives, so after `Unit: cup`, "cups" is still the table's, and is written `US_cups`. The table's unit gets `US_` only if its symbol or its plural is taken, so not after `Unit: teaspoon`.
+- Once a problem takes a word for a kitchen measure, `US_` can go before any word for it, as in `US_ounces`. It can't go before any other unit. Two `Unit:` lines can take different words for one measure, and the reason for refusing a third word names both units.
 - A new unit is read only by its name and its plural, which may be the same word. It never counts as a length, so it isn't called unsquared.
 - A line that uses a new unit isn't at fault if that unit's own `Unit:` line is. The fault is given at the `Unit:` line.
 - Facts may share all their units, as `80 g / m²` and `0.8 g / cm³` do, so long as none can be made from the others.

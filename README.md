@@ -75,7 +75,9 @@ The whole sheet is checked first, and each faulty problem gets a line such as `w
 The problems are asked once each, in order. Enter after the last one, or Ctrl-Q at any time, prints results to hand in, such as `1. Cough syrup: solved in 2 factors, with hints`.
 
 ### Your own teaspoon or cup
-The kitchen measures need no `Unit:` line. But a problem can take one's name for a unit of its own, as the cough syrup does for a teaspoon of 5 mL. In that problem `tsp` is the new unit, and the table's is shown and typed as `US_tsp`. Only the words on the line are taken, so write `Unit: cup cups` if you use both.
+The kitchen measures need no `Unit:` line. But a problem can take any word for one as a unit of its own, as the cough syrup does for a teaspoon of 5 mL. In that problem `tsp` is the new unit, and the table's is always shown and typed with `US_`, as in `US_tsp`.
+
+That measure's other words, such as `teaspoons`, are then refused in that problem, both in the sheet and when a student types them, since they could mean either. So write `Unit: cup cups` if you use both. The other measures, and other problems, don't change.
 
 ### A fact has to relate something new
 Each fact counts as 1, so two for the same kind of thing would contradict each other. A fact is therefore refused if its units cancel, or if the table and the facts above it already relate them, or a power of them, even if the numbers agree. So a problem can't have a second length, or `15 mg / kg`. To get round this, give one of the things a unit of its own:

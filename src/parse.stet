@@ -20,6 +20,7 @@ const in_a_power = ascii_set("0123456789^()+- ")
 pub type Typo =
   | empty_side
   | unknown_unit(Text)
+  | unclear_unit(Text)
   | unexpected(Text)
   | second_bar
   | equals_sign
@@ -36,6 +37,11 @@ pub fn Typo.message(self, vocabulary: Vocabulary = Vocabulary {}) -> Text {
         .first_where(unit => vocabulary.name(unit).equals_no_case_ascii(name)) {
       some(unit) => "There's no unit called \"{name}\". Did you mean {vocabulary.name(unit)}?"
       none => "There's no unit called \"{name}\" in the table or the facts."
+    }
+    :unclear_unit(name) => {
+      own = vocabulary.namesakes(name).map(unit => "\"{unit.singular}\"").join(" or ")
+      "\"{name}\" could be this problem's own unit or the table's. Write {own} for its own, or "
+        + "\"{units.us_mark}{name}\" for the table's."
     }
     :unexpected(rest) => "I can't read the part from \"{rest}\". A factor looks like 1 m / 100 cm."
     :second_bar => "One factor at a time, please. It has just one slash."
@@ -204,7 +210,11 @@ fn read_term(edit scanner: Scanner, vocabulary: Vocabulary) -> (Unit, Int)? {
   name = read_word(edit ahead)
   if name.is_empty() or name == "per" { return none }
 
-  unit = vocabulary.unit_named(name) else fail Typo.unknown_unit(name)
+  unit = vocabulary.unit_named(name) else {
+    if vocabulary.namesakes(name).is_empty() { fail Typo.unknown_unit(name) }
+    fail Typo.unclear_unit(name)
+  }
+
   has_power =
     (ahead.peek_byte() is some(next) and (next.is_digit() or next == '-')) or ahead.eat_token("^")
   power = if has_power { read_power(edit ahead) } else { 1 }

@@ -101,9 +101,10 @@ test "a problem's own units are read only with its vocabulary" {
 }
 
 test "a marked unit is read as one word, and isn't the problem's own" {
-  words = Vocabulary { own: [units.OwnName { singular: "gal", plural: "US" }] }
-  expect factor("2US_gal2 per US", words).text(words) == "2 US_gal² / 1 gal"
-  expect factor("2 US_gal") fails :unknown_unit("US_gal")
+  words = Vocabulary { own: [units.OwnName { singular: "qt", plural: "US" }] }
+  expect factor("2US_qt2 per US", words).text(words) == "2 US_qt² / 1 qt"
+  expect factor("2 US_qt") fails :unknown_unit("US_qt")
+  expect factor("2 quarts", words) fails :unclear_unit("quarts")
 }
 
 test "numbers that would take too long are refused" {

@@ -190,7 +190,12 @@ fn units_alone(line: Line, text: Str, vocabulary: Vocabulary) -> Powers {
 fn reading(line: Line, text: Str, vocabulary: Vocabulary) -> Reading {
   parse.reading(text, vocabulary) catch typo {
     message = typo.message(vocabulary)
-    :unknown_unit(name) = typo else fail line.fault(message)
-    fail UnknownUnit { name, fault: line.fault(message + ` A "Unit:" line makes a new unit.`) }
+    (name, advice) = match typo {
+      :unknown_unit(word) => (word, `A "Unit:" line makes a new unit.`)
+      :unclear_unit(word) => (word, `A "Unit:" line can give both a name and its plural.`)
+      else => fail line.fault(message)
+    }
+
+    fail UnknownUnit { name, fault: line.fault("{message} {advice}") }
   }
 }

@@ -125,6 +125,7 @@ test "a kitchen measure's name isn't read as the table's if its own line is refu
   (fact, refused) = ("Fact: A: 250 mL / cup", "Unit: cup cups mugs")
   expect has_fault([fact, refused], 3, "Give the unit's name")
   expect has_fault(["Fact: A: 120 g / cup", "Fact: B: 1 g / mL", refused], 4, "Give the unit's")
+  expect has_fault([fact, "Unit: cups", refused], 4, "Give the unit's name")
   expect has_fault([fact, "Unit: jug jugs mugs"], 2, "the table already relates")
   expect has_fault(["Fact: A: 60 s / min", "Unit: min"], 2, "the table already relates")
 }

@@ -85,19 +85,14 @@ spec fn unit_name(unit: Unit, is_plural: Bool, vocabulary: Vocabulary) -> [u8] {
   }
 
   word = if is_plural { unit.plural.bytes } else { unit.symbol.bytes }
-  is_taken = any own in vocabulary.own {
-    own.singular == unit.symbol
-      or own.singular == unit.plural
-      or own.plural == unit.symbol
-      or own.plural == unit.plural
-  }
-
-  if is_taken { "US_".bytes + word } else { word }
+  if has_own_measure(vocabulary, unit) { "US_".bytes + word } else { word }
 }
 
 // One of the problem's own units has a word for this kitchen measure.
 pub spec fn has_own_measure(vocabulary: Vocabulary, unit: Unit) -> Bool {
-  any own in vocabulary.own { names_measure(own.singular, unit) or names_measure(own.plural, unit) }
+  any own in vocabulary.own {
+    names_measure(own.singular, unit) or names_measure(own.plural, unit)
+  }
 }
 
 spec fn names_measure(word: Str, unit: Unit) -> Bool {

@@ -60,6 +60,7 @@ pub const own_units: List<Unit> = [:own_1, :own_2, :own_3, :own_4]
 
 // Sheets gave these names to their own units before the table had them, so they still may.
 const kitchen_units: List<Unit> = [:quart, :cup, :tablespoon, :teaspoon, :ounce]
+const kitchen_names = kitchen_units.flat_map(unit => unit.names().map(name => (unit, name)))
 
 // Every way to write the unit. Only whole words take an s, so that "ms" isn't read as meters.
 pub fn Unit.names(self) -> List<Text> {
@@ -86,15 +87,18 @@ pub data OwnName { singular: Text, plural: Text }
 pub data Vocabulary { own: List<OwnName> = [], refused: Set<Text> = Set() }
   where own.size <= own_units.size
 
-// This goes before a unit of the table whose name a problem has taken, as in "US_cup". An own name
-// has only letters, so the two can't be confused.
+// This goes before every word for a kitchen measure once a problem has taken any of them, as in
+// "US_cup". An own name has only letters, so the two can't be confused.
 pub const us_mark = "US_"
 
 fn OwnName.has(self, word: Str) -> Bool { @singular == word or @plural == word }
 
-fn Vocabulary.needs_mark(self, unit: Unit) -> Bool {
-  @own.any(own => own.has(unit.symbol) or own.has(unit.plural))
+// Returns true if the unit is a kitchen measure, and this has any word for it.
+fn OwnName.takes(self, unit: Unit) -> Bool {
+  kitchen_names.any(((measure, word)) => measure == unit and @has(word))
 }
+
+fn Vocabulary.needs_mark(self, unit: Unit) -> Bool { @own.any(own => own.takes(unit)) }
 
 pub fn Vocabulary.unit_named(self, name: Str) -> Unit? {
   // Where a problem has its own cup, no word without the mark ever means the table's.
@@ -103,7 +107,13 @@ pub fn Vocabulary.unit_named(self, name: Str) -> Unit? {
   if @own.find_where(own => own.has(name)) is some(at) { return own_units[at] }
   unit = try Unit.named(name.trim_prefix(us_mark))
   if kitchen_units.has(unit) and @refused.has(name) { return none }
-  if name.starts_with(us_mark) and not @needs_mark(unit) { none } else { unit }
+  if name.starts_with(us_mark) == @needs_mark(unit) { unit } else { none }
+}
+
+// The problem's own units that a word for a kitchen measure may be meant for, as "cups" for "cup".
+pub fn Vocabulary.namesakes(self, name: Str) -> List<OwnName> {
+  unit = Unit.named(name) else return []
+  @own.filter(own => own.takes(unit))
 }
 
 // Returns true if a new unit can't have this name, since another unit has to keep it.

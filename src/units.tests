@@ -73,21 +73,20 @@ fn taking(singular: Str, plural: Str) -> Vocabulary {
 }
 
 test "a unit of the table is marked where a problem has taken its name, and only there" {
-  words = each(taking("gal", "jugs"), taking("jug", "gal"))
-  expect words.unit_named("gal") == :own_1 and words.name(:gallon) == "US_gal"
-  expect words.unit_named(each("US_gal", "gallon")) == :gallon
-  expect words.unit_named(each("US_lb", "US_jug", "US_", "US_US_gal")) is none
+  taken = each("qt", "quarts")
+  words = each(taking(taken, "jugs"), taking("jug", taken))
+  expect words.unit_named(taken) == :own_1 and words.name(:quart) == "US_qt"
+  expect words.unit_named(each("US_qt", "US_quart")) == :quart
+  expect words.unit_named(each("quart", "US_lb", "US_jug", "US_", "US_US_qt")) is none
   expect words.table_entries().filter(line => line.contains("US_"))
-    == ["1 US_gal = 231 in³", "1 US_gal = 4 qt"]
-  expect taking("gallon", "gallons").name(:gallon) == "gal"
+    == ["1 gal = 4 US_qt", "1 US_qt = 4 cups"]
 }
 
 expect Vocabulary {}.table_entries() == Unit.all.filter_map(unit => unit.line.map(line => "{line}"))
 
-const kitchen_words = kitchen_units.flat_map(unit => unit.names())
-
 test "whichever word is taken, its measure needs the mark, and no other unit changes" {
-  taken = kitchen_words[each(0..kitchen_words.size)]
+  choices = kitchen_units.flat_map(unit => unit.names())
+  taken = choices[each(0..choices.size)]
   words = each(taking(taken, "jugs"), taking("jug", taken))
   for unit in Vocabulary {}.units() {
     is_marked = unit.names().has(taken)
