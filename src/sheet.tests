@@ -243,3 +243,11 @@ test "two words for one measure can be two units, and a third is then neither" {
   unclear = one_problem(spoons.replace("in: teaspoon", "in: teaspoons"))
   expect has_one_fault(unclear, 6, `"teaspoon" or "tsp"`)
 }
+
+test "a quarter of an inch isn't taken for 1 per 4 inches" {
+  batter = "Start: 2 cups\nAnswer in: in^2\nFact: Thickness:"
+  expect has_one_fault(one_problem("{batter} 1/4 in"), 5, each("decimal", `"per"`))
+  expect answer_to("{batter} 0.25 in").ends_with("exactly 115.5 in²")
+  expect answer_to("{batter} {each("1 per 4 in", "1 / 4 in")}").starts_with("about 7.22 in²")
+  expect has_one_fault(one_problem("Start: 1/2 cup\nAnswer in: tsp"), 3, "decimal")
+}
