@@ -129,3 +129,34 @@ test "a kitchen measure's name isn't read as the table's if its own line is refu
   expect has_fault([fact, "Unit: jug jugs mugs"], 2, "the table already relates")
   expect has_fault(["Fact: A: 60 s / min", "Unit: min"], 2, "the table already relates")
 }
+
+// Returns the reason for refusing this as a start, or else checks that it's read as if typed.
+fn refusal_of(amount: Str) -> Text? {
+  asked = question_from("A", [walk[0], "Start: {amount}", walk[2]]) catch fault {
+    expect fault.line == 3 and has_fault(walk + ["Fact: A: {amount}"], 5, fault.reason)
+    return fault.reason
+  }
+
+  expect asked.start == parse.factor(amount)
+  expect question_from("A", walk + ["Fact: A: {amount}"]).facts[0].factor == asked.start
+  none
+}
+
+const numbers = ["1", "0.5", "1,000", "2e3", "2E-3", "10^3", "2 x 3", "2x3", "2²×3", "(2)^2", "x 3"]
+const with_units = ["1 cm3", "cm^3", "2 s-1", "2 x µm2", "$6", "$6 x 2", "(2 m)^2", "2 m"]
+
+test "a slash between digits is refused just when there's only a number above it" {
+  (above, is_number) =
+    each((numbers[each(0..numbers.size)], true), (with_units[each(0..with_units.size)], false))
+  bar = each("/", " /", "/ ", " per ", "÷")
+  (below, is_digit) = each(("4 g", true), ("4 g^-1", true), ("g", false), ("(4 g)", false))
+  reason = refusal_of(each("{above}{bar}{below}", "({above}{bar}{below})").replace("(x", "x ("))
+  expect (reason is not none) == (is_number and bar == "/" and is_digit)
+  if reason is some(said) { expect said.contains("decimal") and said.contains(`"per"`) }
+}
+
+test "a recipe's fraction gets the same advice where it couldn't be read at all" {
+  expect refusal_of(each("1 1/2 cups", "(1/4) in", "1/2 cup / day"))?.contains("decimal") == true
+}
+
+expect ["120/min", "1 cm3/19.3 g", "$6/1000 sheets"].all(amount => refusal_of(amount) is none)
