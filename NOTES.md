@@ -1,7 +1,7 @@
 # Notes
 
 ## Open questions about the spec
-None.
+- **Should `1÷4 in` be a fault on a sheet, as `1/4 in` is?** The rule names only a slash between digits, and rule 14 gives way on nothing else. So `1÷4 in`, `1/.5 in` and `10²/4 in` still have their inches below the bar.
 
 ## Rules that must always hold
 1. A factor gets into my chain only if it follows from the unit table or this question's facts.
@@ -17,7 +17,7 @@ None.
 11. A sheet is either refused before it starts, or every problem in it can be finished, and typing the key's factors solves it with the key's answer.
 12. Nothing from one problem, neither a fact nor a unit, counts in another.
 13. The kitchen measures have their exact US sizes, so 768 tsp make a gallon.
-14. Every sheet that worked before the table had the kitchen measures still works, and has the same key.
+14. Every sheet that worked before the table had the kitchen measures still works, and has the same key, unless a start or a fact has a fraction such as `1/4 in`.
 15. In a problem that takes a word for a kitchen measure, no word without `US_` ever means the table's measure.
 
 ## Other rules

@@ -74,6 +74,10 @@ The whole sheet is checked first, and each faulty problem gets a line such as `w
 
 The problems are asked once each, in order. Enter after the last one, or Ctrl-Q at any time, prints results to hand in, such as `1. Cough syrup: solved in 2 factors, with hints`.
 
+### Numbers that could mean two things
+These are faults in a start or a fact. A student can still type them.
+- **A fraction such as `1/4 in`,** with only a number above its slash, and a digit touching the slash on each side. Write `0.25 in`, or `1 per 4 in` if that's what you mean. `1 / 4 in` is 1 per 4 inches too, and `120/min` and `$6/1000 sheets` are fine.
+
 ### Your own teaspoon or cup
 The kitchen measures need no `Unit:` line. But a problem can take any word for one as a unit of its own, as the cough syrup does for a teaspoon of 5 mL. In that problem `tsp` is the new unit, and the table's is always shown and typed with `US_`, as in `US_tsp`.
 

@@ -91,6 +91,25 @@ pub fn reading(typed: Str, vocabulary: Vocabulary) -> Reading {
 // A unit with one of these names would be misread, as in "2 x 3", "2e3" and "5 m per s".
 pub fn is_reserved(word: Str) -> Bool { word is "x" | "e" | "E" | "per" }
 
+// As "1/4 in" has. It's read as 1 per 4 inches, but may be meant as a quarter of an inch.
+pub fn has_recipe_fraction(typed: Str) -> Bool {
+  (above, some(below)) = typed.cut('/') else return false
+  is_between_digits(above, below) and not has_unit(above)
+}
+
+fn is_between_digits(before: Str, after: Str) -> Bool {
+  before.bytes.last() is some('0'..='9') and after.bytes.first() is some('0'..='9')
+}
+
+fn has_unit(text: Str) -> Bool {
+  var scanner = scan.new(text)
+  loop {
+    word = read_word(edit scanner)
+    if not word.is_empty() and not is_reserved(word) { return true }
+    if word.is_empty() and scanner.next() is none { return false }
+  }
+}
+
 // For factors in the program's own text.
 pub fn known_factor(text: Str) -> Factor {
   factor(text) catch typo { panic("{text}: {typo.message()}") }

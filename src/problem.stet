@@ -171,6 +171,13 @@ fn new_fact(line: Line, text: Str, above: [Fact], vocabulary: Vocabulary) -> Fac
 }
 
 fn plain_factor(line: Line, text: Str, vocabulary: Vocabulary) -> Factor {
+  if parse.has_recipe_fraction(text) {
+    fail line.fault(
+      `A fraction such as 1/4 in could mean two things. Write a decimal, as in "0.25 in", or "per" `
+        + `if that's what is meant, as in "1 per 4 in".`
+    )
+  }
+
   found = reading(line, text, vocabulary)
   if found.has_whole_power {
     fail line.fault("A fact or a start can't have a power on the whole. Multiply it out.")

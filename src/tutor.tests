@@ -23,6 +23,11 @@ test "the right units with a wrong number earn nothing" {
   expect tutor.credit == 0 and tutor.work.steps.is_empty() and tutor.remark.tone == :refusal
 }
 
+test "a student can type what a sheet can't have" {
+  var tutor = Tutor.new(22)
+  expect tutor.submit("1/100 nm")
+}
+
 test "a finished chain can't be changed or finished again" {
   var tutor = on_gold_leaf()
   expect tutor.submit("1 m^2 / 1.93 g")
