@@ -251,3 +251,13 @@ test "a quarter of an inch isn't taken for 1 per 4 inches" {
   expect answer_to("{batter} {each("1 per 4 in", "1 / 4 in")}").starts_with("about 7.22 in²")
   expect has_one_fault(one_problem("Start: 1/2 cup\nAnswer in: tsp"), 3, "decimal")
 }
+
+test "12 x $3 is $36, and not 12 dollars cubed" {
+  rest = "Answer in: h\nFact: Wage: $15 / h\nFact: Shift: 8 h"
+  start = each("12 x $3", "12 * $3", "$3 x 12", "24 × $1.50", "2 x $3 x 6")
+  expect answer_to("Start: {start}\n{rest}") == "2.40 h"
+  expect answer_to("Start: 12 x $30\n{rest}") == "24.0 h"
+  expect has_one_fault(one_problem("Start: 12 $3\n{rest}"), 3, "can't read")
+  expect answer_to("Start: 3 $\n{rest}") == "0.200 h"
+  expect answer_to("Start: 12 $^3\n{rest}").starts_with("about 5.56×10⁻⁵ h")
+}

@@ -1,4 +1,5 @@
 import random
+import ./answer
 import ./factor
 import ./powers
 import ./question { Topic }
@@ -26,6 +27,18 @@ test "the right units with a wrong number earn nothing" {
 test "a student can type what a sheet can't have" {
   var tutor = Tutor.new(22)
   expect tutor.submit("1/100 nm")
+}
+
+test "a price can come after a times sign" {
+  var tutor = Tutor.new(22)
+  for _ in 0..2 { tutor.next_question() }
+  expect tutor.submit("6.4 x $1.89 / 100 km") and tutor.stage == :solved
+  expect answer.in_words(tutor.work).1 == "   exactly 59.2704 dollars"
+
+  for _ in 0..3 { tutor.next_question() }
+  expect tutor.submit("2 x $6 / 1000 sheets")
+  expect tutor.work.last_factor().text() == "12 dollars / 1,000 sheets"
+  expect tutor.remark.tone == :warning and tutor.remark.text.contains("doesn't need")
 }
 
 test "a finished chain can't be changed or finished again" {
