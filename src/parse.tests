@@ -1,3 +1,4 @@
+import random
 import ./samples { full_vocabulary }
 
 fn reread(typed: Str) -> Text { factor(typed).text() }
@@ -251,4 +252,59 @@ test "negative powers are read or refused just as the factor with a slash is" (
   below = after.map(term => term.typed(notation)).join("")
   expect reading_of("(19.3{above} / 2.50{below})^{power}")
     == reading_of("({top} / {bottom})^{power.abs()}")
+}
+
+// Products of numbers and prices, against their numbers multiplied here. Two large powers of ten
+// can pass the limit before a small one brings the product back.
+
+type SmallDigits = Int where 1 <= it <= 999
+
+data Multiplier { digits: SmallDigits, tens: Tens, is_price: Bool, notation: Notation }
+
+type Product = List<Multiplier> where 1 <= it.size <= 4
+
+fn Multiplier.typed(self) -> Text {
+  sign = if @is_price { "$" } else { "" }
+  match @notation {
+    :letter_e => "{sign}{@digits}e{@tens}"
+    :times_ten => "{sign}{@digits} x 10^{@tens}"
+    :raised => "10{numeral.superscript(@tens)}×{sign} {@digits}"
+    :calculator => "{sign}.{@digits.zero_pad(3)}E{@tens + 3}"
+  }
+}
+
+test "a product of numbers and prices means the same in any order" (product: Product, seed: Int) {
+  var rng = random.new(seed), parts = product.map(part => part.typed()), whole = 1
+  rng.shuffle(edit parts)
+  typed = parts.join(each(" x ", "x", " * ", "×", "·"))
+
+  for part in product { whole *= part.digits }
+  (exponent, prices) = (product.sum(part => part.tens), product.count(part => part.is_price))
+  if exponent > 99 or exponent + "{whole}".size - 1 < -99 {
+    expect factor(typed) fails :too_many_digits
+    return
+  }
+
+  meant = Side {
+    number: Numeral { digits: Nat.from_u64(u64(whole)), exponent },
+    terms: if prices == 0 { [] } else { [Term { unit: :dollar, power: prices }] },
+  }
+
+  expect factor(typed) == Factor { top: meant }
+  for bar in ["/", " per"] { expect factor("2 h{bar}{typed}").bottom == meant }
+  expect factor("2 h / ({typed})").bottom == meant
+}
+
+test "a product's limits don't depend on its order" {
+  expect reread(each("1e99 x 1e-99 x 1e99", "1e99 x 1e99 x 1e-99")) == "10⁹⁹"
+  expect reread("2" + " x $1".repeat(9)) == "2 dollars⁹"
+  expect factor("2" + " x $1".repeat(10)) fails :bad_power
+  expect factor("9" + " x 9".repeat(200)) fails :too_many_digits
+}
+
+test "digits straight after a dollar sign are never a power" {
+  before = each("12 ", "12", "$", "$2 ", "12 kg ", "12 kg", "12 kg x ", "(12) ", "h / kg·")
+  expect factor("{before}${each(1..10)}") fails :unexpected(_)
+  expect reread(each("12 $^3", "12 $³", "12 x $**3")) == "12 dollars³"
+  expect reread("12 x $") == "12 dollars" and reread("12 h $-1") == "12 h / 1 dollar"
 }
