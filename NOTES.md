@@ -17,8 +17,9 @@
 11. A sheet is either refused before it starts, or every problem in it can be finished, and typing the key's factors solves it with the key's answer.
 12. Nothing from one problem, neither a fact nor a unit, counts in another.
 13. The kitchen measures have their exact US sizes, so 768 tsp make a gallon.
-14. Every sheet that worked before the table had the kitchen measures still works, and has the same key, unless a start or a fact has a fraction such as `1/4 in`.
+14. Every sheet that worked before the table had the kitchen measures still works, and has the same key, unless a start or a fact has a fraction such as `1/4 in`, or a line has digits straight after `$` as a power.
 15. In a problem that takes a word for a kitchen measure, no word without `US_` ever means the table's measure.
+16. A product of numbers and prices means the same in any order.
 
 ## Other rules
 - A true factor that's upside down or unsquared is accepted with a warning. A false one, such as `100 m / 1 cm`, is refused.
@@ -31,6 +32,7 @@
 - Where neither that nor rule 7 decides, and for any factor that uses a fact, a factor is upside down if it leads away from the answer, and flipped it would lead toward it or be the only way up that cancels.
 - A conversion that cancels part of an area or a volume is unsquared if raising it would leave less to do. It's also unsquared if it's the right way up but goes against the shortest way to finish, unless it gets rid of another unit.
 - In a typed factor the slash is the fraction's bar, so `1/100 nm` is 1 over 100 nm. Numbers are positive, and units are case-sensitive. "secs", "mins", "wks" and "yrs" are read, but "ms" is no unit.
+- Each price in a product brings in one dollar, so `$2 x $3` is 6 dollars². Digits straight after `$` are never a power, and a price can only come where a number can, so neither `12 $3` nor `2 kg x $3` can be read. `12 $^3`, `12 $³` and `12 $-3` have powers.
 - A unit with a negative power goes to the other side of the bar, and numbers stay where they were typed, so `1 / 19.3 g cm^-3` is `1 cm³ / 19.3 g`. Each side has its units in the order that they were typed, and `cm^3 cm^-1` is `cm³ / cm`. The tutor always writes a bar.
 - A negative power on the whole factor flips it. One on a number other than 10, or on parentheses around just a part of the factor, is refused, as in `100^-1 m` and `1 / (100 nm)^-1`.
 - A typed power goes from 1 to 9 or from -1 to -9, and a number has at most 99 digits and a power of ten up to 99. Zeros that only place the point don't count as digits. The limits are on each side of the bar once it's multiplied out and its units have moved, and a power on the whole factor comes on top of them. Otherwise a few keys could hang the tutor. These are the only limits on rule 2, and a factor that's taken back is always within them.

@@ -29,7 +29,7 @@ It's laid out for 80 by 24 or larger. With 22, the first question is the one abo
     1e7 nm / 1 cm
     (1 m / 100 cm)^2
 
-You can type anything that follows from the table and the facts, such as `19300 kg/m3` or `1 h / 3,600 s`. Negative powers work too: `19.3 g cm^-3` is `19.3 g / cm³`, and `(100 nm)^-1` is `1 / 100 nm`.
+You can type anything that follows from the table and the facts, such as `19300 kg/m3` or `1 h / 3,600 s`. Negative powers work too: `19.3 g cm^-3` is `19.3 g / cm³`, and `(100 nm)^-1` is `1 / 100 nm`. Any number in a product can be a price, as in `12 x $3`.
 
 The table has the US kitchen measures: `qt`, `cup` or `cups`, `tbsp`, `tsp` and `oz`. You can also type quart, tablespoon, teaspoon and ounce, with or without an s. An ounce is a weight, and there's no fluid ounce.
 

@@ -102,6 +102,7 @@ fn is_between_digits(before: Str, after: Str) -> Bool {
 }
 
 fn has_unit(text: Str) -> Bool {
+  if text.has('$') { return true }
   var scanner = scan.new(text)
   loop {
     word = read_word(edit scanner)
@@ -181,9 +182,12 @@ fn expect_closing(edit scanner: Scanner) {
 
 fn read_amount(edit scanner: Scanner, vocabulary: Vocabulary) -> Factor {
   var amount = Factor { top: Side {} }
-  if scanner.eat_token("$") { add_term(edit amount, :dollar, 1) }
   has_number = is_at_number(scanner)
-  if has_number { amount.top.number = read_number(edit scanner) }
+  if has_number {
+    amount = read_product(edit scanner)
+  } else if scanner.eat_token("$") {
+    add_term(edit amount, :dollar, 1)
+  }
 
   read_terms(edit scanner, edit amount, vocabulary)
   if not has_number and amount.top.terms.is_empty() and amount.bottom.terms.is_empty() {
@@ -250,20 +254,27 @@ fn read_power(edit scanner: Scanner) -> Int {
 // Only a unit or the whole factor can have a negative power.
 fn positive(power: Int) -> Power { Power.of(power) else fail Typo.bad_power }
 
-// Reads a product such as "3.00 x 10^8" or "24 * 3600".
-fn read_number(edit scanner: Scanner) -> Numeral {
-  var product = Numeral.one()
+// Reads numbers and prices, as in "3.00 x 10^8" or "12 * $3".
+fn read_product(edit scanner: Scanner) -> Factor {
+  var amount = Factor { top: Side {} }, product = Numeral.one()
   loop {
+    if scanner.eat_token("$") { add_term(edit amount, :dollar, 1) }
     next = read_raised_decimal(edit scanner)
-    product = within_limits(Numeral {
+    product = Numeral {
       digits: product.digits.mul(next.digits),
       exponent: product.exponent + next.exponent,
-    })
+    }
+
+    // The digits only ever grow, but a later number may bring the power of ten back in range.
+    if product.digits.decimal().size > max_digits { fail Typo.too_many_digits }
 
     var ahead = scanner
-    if not eat_times_sign(edit ahead) or not is_at_number(ahead) { return product }
+    if not eat_times_sign(edit ahead) or not is_at_number(ahead) { break }
     scanner = ahead
   }
+
+  amount.top.number = within_limits(product)
+  amount
 }
 
 // Reads "2.54", "1e-9", "10^-9" or "100^2".
@@ -337,12 +348,13 @@ fn within_limits(take number: Numeral) -> Numeral {
 fn side_has_number(scanner: Scanner) -> Bool {
   var ahead = copy scanner
   _ = ahead.eat_token("(")
-  _ = ahead.eat_token("$")
   is_at_number(ahead)
 }
 
+// A price, such as "$3", counts as a number.
 fn is_at_number(scanner: Scanner) -> Bool {
   var ahead = copy scanner
+  _ = ahead.eat_token("$")
   ahead.skip_to_token() is some('0'..='9' | '.')
 }
 
@@ -357,10 +369,17 @@ fn eat_word(edit scanner: Scanner, word: Str) -> Bool {
   true
 }
 
+// A word ends where a price begins, so "$3" is never the unit $ with a power.
 fn read_word(edit scanner: Scanner) -> Text {
   _ = scanner.skip_to_token()
-  mark = if scanner.eat(units.us_mark) { units.us_mark } else { "" }
-  mark + scanner.eat_chars_while(char => char is 'a'..='z' | 'A'..='Z' | '$' | 'µ' | 'μ')
+  start = scanner.offset()
+  _ = scanner.eat(units.us_mark)
+  while scanner.peek() is some('a'..='z' | 'A'..='Z' | '$' | 'µ' | 'μ')
+      and not is_at_number(scanner) {
+    _ = scanner.next()
+  }
+
+  scanner.text_since(start)
 }
 
 fn unexpected(scanner: Scanner) -> Typo {
