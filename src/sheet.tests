@@ -261,3 +261,16 @@ test "12 x $3 is $36, and not 12 dollars cubed" {
   expect answer_to("Start: 3 $\n{rest}") == "0.200 h"
   expect answer_to("Start: 12 $^3\n{rest}").starts_with("about 5.56×10⁻⁵ h")
 }
+
+test "a raised decimal point isn't taken for a times sign" {
+  gold = "Start: 2 mL\nAnswer in: g\nFact: Density:"
+  for number in ["19·3", "19⋅3", "19·10"] {
+    expect has_one_fault(one_problem("{gold} {number} g/mL"), 5, "a point for decimals")
+  }
+
+  for density in ["1.93·10^1 g/mL", "1.93·10¹ g/mL", "19.3 g·cm^-3"] {
+    expect answer_to("{gold} {density}") == "38.6 g"
+  }
+
+  expect answer_to("{gold} 19 · 3 g/mL") == "114 g"
+}
