@@ -160,3 +160,27 @@ test "a recipe's fraction gets the same advice where it couldn't be read at all"
 }
 
 expect ["120/min", "1 cm3/19.3 g", "$6/1000 sheets"].all(amount => refusal_of(amount) is none)
+
+const powers_of_ten = ["10^8", "10⁸", "10^-3", "10⁻³", "10**2", "10^(2)", "10 ^ 2"]
+
+const other_digits = [
+  "3", "05", "10", "100", "105", "10.5", "10e2", "1e2", "100^2", "2²", "02·10²³",
+]
+
+test "a raised dot between digits is refused unless a power of ten follows" {
+  (after, is_ten) = each(
+    (powers_of_ten[each(0..powers_of_ten.size)], true),
+    (other_digits[each(0..other_digits.size)], false),
+  )
+  sign = each("·", "⋅", " ·", "⋅ ", "×", "*")
+  number = "{each("19", "$1", "2·10^3")}{sign}{after}"
+  reason = refusal_of(each("{number} g·s", "1 s / {number} g"))
+  expect (reason is not none) == (sign is "·" | "⋅" and not is_ten)
+  if reason is some(said) {
+    expect said.contains("a point for decimals") and said.contains("× to multiply")
+  }
+}
+
+test "a raised point beside a zero isn't blamed on the zero" {
+  expect refusal_of(each("0·5 g", "19·0 g"))?.contains("a point for decimals") == true
+}
