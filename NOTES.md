@@ -17,7 +17,7 @@
 11. A sheet is either refused before it starts, or every problem in it can be finished, and typing the key's factors solves it with the key's answer.
 12. Nothing from one problem, neither a fact nor a unit, counts in another.
 13. The kitchen measures have their exact US sizes, so 768 tsp make a gallon.
-14. Every sheet that worked before the table had the kitchen measures still works, and has the same key, unless a start or a fact has a fraction such as `1/4 in`, or a line has digits straight after `$` as a power.
+14. Every sheet that worked before the table had the kitchen measures still works, and has the same key, unless a start or a fact has a fraction such as `1/4 in` or a raised dot such as `19·3`, or a line has digits straight after `$` as a power.
 15. In a problem that takes a word for a kitchen measure, no word without `US_` ever means the table's measure.
 16. A product of numbers and prices means the same in any order.
 
@@ -49,6 +49,7 @@
 - A sheet's lengths count Unicode code points. A tab inside a title, a story or a label is a control character, and so is a mark that changes the direction of text. The words before a colon are case-sensitive.
 - `Answer in:` can't have a number, even 1, except as the whole top, as in `1/s`. It can have a power on the whole.
 - A sheet's fact or start can't have `^-1` or `^1` on the whole, though a student may type them. A negative power on a unit is fine.
+- After a raised dot on a sheet, a power of ten is 10 with a power on it, so `3·1e8` and `3·100` are faults. So is `$3·12`, though `12·$3` isn't. A title, a story or a label can have any fraction or dot.
 - Once a problem takes a word for a kitchen measure, `US_` can go before any word for it, as in `US_ounces`. It can't go before any other unit. Two `Unit:` lines can take different words for one measure, and the reason for refusing a third word names both units.
 - A new unit is read only by its name and its plural, which may be the same word. It never counts as a length, so it isn't called unsquared.
 - A line that uses a new unit isn't at fault if that unit's own `Unit:` line is. The fault is given at the `Unit:` line.

@@ -77,6 +77,7 @@ The problems are asked once each, in order. Enter after the last one, or Ctrl-Q 
 ### Numbers that could mean two things
 These are faults in a start or a fact. A student can still type them.
 - **A fraction such as `1/4 in`,** with only a number above its slash, and a digit touching the slash on each side. Write `0.25 in`, or `1 per 4 in` if that's what you mean. `1 / 4 in` is 1 per 4 inches too, and `120/min` and `$6/1000 sheets` are fine.
+- **A raised dot such as `19·3`,** where a `·` or `⋅` touches a digit on each side. Use a point for decimals, and × to multiply. The dot is fine before a power of ten, as in `3·10^8` or `3·10⁸`.
 
 ### Your own teaspoon or cup
 The kitchen measures need no `Unit:` line. But a problem can take any word for one as a unit of its own, as the cough syrup does for a teaspoon of 5 mL. In that problem `tsp` is the new unit, and the table's is always shown and typed with `US_`, as in `US_tsp`.

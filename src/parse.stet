@@ -97,6 +97,25 @@ pub fn has_recipe_fraction(typed: Str) -> Bool {
   is_between_digits(above, below) and not has_unit(above)
 }
 
+// As "19·3" has. It's read as 57, but may be meant as 19.3.
+pub fn has_raised_point(typed: Str) -> Bool {
+  text = typed.replace("⋅", "·")
+  parts = text.split_text("·")
+  for at in 1..parts.size {
+    if is_between_digits(parts[at - 1], parts[at]) and not starts_with_power_of_ten(parts[at]) {
+      return true
+    }
+  }
+
+  false
+}
+
+fn starts_with_power_of_ten(typed: Str) -> Bool {
+  text = in_ascii_notation(typed)
+  var scanner = scan.new(text)
+  scanner.eat("10") and scanner.eat_token("^")
+}
+
 fn is_between_digits(before: Str, after: Str) -> Bool {
   before.bytes.last() is some('0'..='9') and after.bytes.first() is some('0'..='9')
 }

@@ -178,6 +178,13 @@ fn plain_factor(line: Line, text: Str, vocabulary: Vocabulary) -> Factor {
     )
   }
 
+  if parse.has_raised_point(text) {
+    fail line.fault(
+      `A raised dot between digits could mean two things. Use a point for decimals, as in "19.3", `
+        + `and × to multiply, as in "19 × 3".`
+    )
+  }
+
   found = reading(line, text, vocabulary)
   if found.has_whole_power {
     fail line.fault("A fact or a start can't have a power on the whole. Multiply it out.")

@@ -26,7 +26,7 @@ test "the right units with a wrong number earn nothing" {
 
 test "a student can type what a sheet can't have" {
   var tutor = Tutor.new(22)
-  expect tutor.submit("1/100 nm")
+  expect tutor.submit(each("1/100 nm", "60·60 s / h"))
 }
 
 test "a price can come after a times sign" {
