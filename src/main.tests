@@ -46,8 +46,9 @@ test "it says so if there's no terminal" {
 test "without a sheet, nothing is printed after the screen" {
   run_as_written()
   Env.arguments = ["22"]
-  Stdin.after(1s, "\x11")
-  expect main() == 0 and not Stdout.out.contains("Solved 0 of")
+  (key, code) = each(("\x11", 0), ("\x03", 130))
+  Stdin.after(1s, key)
+  expect main() == code and not Stdout.out.contains("Solved 0 of")
 }
 
 fn run_with(text: Str, options: Str = "") -> u8 {
@@ -75,9 +76,14 @@ test "Ctrl-Q prints the results so far" {
   )
 }
 
-test "Ctrl-C prints no results" {
-  Stdin.after(1s, "\x03")
-  expect run_with(week3) == 130 and not Stdout.out.contains("not finished")
+test "Ctrl-C prints the results so far, and still isn't a success" {
+  (keys, printed) = each(
+    ("160 mg / tsp\r", "1. Cough syrup: solved in 1 factor\nSolved 1 of 1\n"),
+    ("", "1. Cough syrup: not finished\nSolved 0 of 1\n"),
+  )
+  Stdin.after(1s, "{keys}\x03")
+  expect run_with(week3.cut_text("\n\n").0) == 130 and Terminal.mode is :normal
+  expect Stdout.out.ends_with(printed)
 }
 
 test "the key needs no terminal, and its factors solve the sheet" {
