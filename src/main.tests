@@ -1,7 +1,7 @@
 // These tests run the real main on a fake terminal. Time is simulated, so waiting takes no time.
 import sockets { FakeSignals }
 import system { FakeDisk, FakeEnv, FakeLog, FakeStdin, FakeStdout }
-import unix { FakeTerminal }
+import unix { FakeTerminal, SignalKind }
 import ./samples { kitchen, week3, week3_with }
 
 with Env = FakeEnv.new(),
@@ -84,6 +84,43 @@ test "Ctrl-C prints the results so far, and still isn't a success" {
   Stdin.after(1s, "{keys}\x03")
   expect run_with(week3.cut_text("\n\n").0) == 130 and Terminal.mode is :normal
   expect Stdout.out.ends_with(printed)
+}
+
+table Move   | keys: Str {
+  solve      | "160 mg / tsp\r"
+  convert    | "1 h / 3600 s\r"
+  draft      | "5 mL"
+  hint       | "?"
+  undo       | "\x1b[A"
+  show_table | "\t"
+  give_up    | "\x07"
+  enter      | "\r"
+}
+
+// It takes two moves to get past a problem, so these can't reach the end of a sheet of six.
+type Moves = List<Move> where it.size <= 11
+
+// Returns the exit code, and what was written after the screen was left.
+fn sitting(keys: Str) -> (u8, List<u8>) {
+  Stdout.out.clear()
+  Stdin.after(1s, keys)
+  code = run_with("{week3}\n{week3}")
+  (code, Stdout.out.cut_bytes("\x1b[?1049l").1 else panic("the screen is left"))
+}
+
+test "Ctrl-C and Ctrl-Q print the same results, whatever came before" (moves: Moves) {
+  keys = moves.map(move => move.keys).join("")
+  (code, printed) = sitting("{keys}\x11")
+  expect code == 0 and printed.ends_with(" of 6\n")
+  expect sitting("{keys}\x03") == (130, printed)
+}
+
+test "a signal ends a sheet with no results" {
+  signal: SignalKind = each(:term, :int, :hup, :quit)
+  Stdin.after(1s, "160 mg / tsp\r")
+  Signals.after(2s, signal)
+  _ = run_with(week3)
+  expect Signals.exit_signal == signal and not Stdout.out.contains("1. Cough syrup")
 }
 
 test "the key needs no terminal, and its factors solve the sheet" {
