@@ -20,6 +20,7 @@
 14. Every sheet that worked before the table had the kitchen measures still works, and has the same key, unless a start or a fact has a fraction such as `1/4 in` or a raised dot such as `19·3`, or a line has digits straight after `$` as a power.
 15. In a problem that takes a word for a kitchen measure, no word without `US_` ever means the table's measure.
 16. A product of numbers and prices means the same in any order.
+17. Whether I leave a sheet by Ctrl-C or Ctrl-Q, I get the same results.
 
 ## Other rules
 - A true factor that's upside down or unsquared is accepted with a warning. A false one, such as `100 m / 1 cm`, is refused.
@@ -56,4 +57,4 @@
 - Facts may share all their units, as `80 g / m²` and `0.8 g / cm³` do, so long as none can be made from the others.
 - If every factor that's still needed is a conversion that would be called upside down, a hint gives them all as one factor. If that's too big to type, it gives the first, which rule 7 has called upside down.
 - When a sheet's problem is too long for the screen, Page Up and Page Down scroll it along with the chain or the table. An answer takes at most four rows there, and the key has all of it.
-- Ctrl-C or a signal ends a sheet with no results. A solved problem's count of factors is that of its finished chain.
+- A signal ends a sheet with no results. Results need a terminal, so they can't be sent to a file or a pipe. A solved problem's count of factors is that of its finished chain.

@@ -72,7 +72,7 @@ Each problem begins with `Problem:` and a title of up to 40 characters. Its othe
 
 The whole sheet is checked first, and each faulty problem gets a line such as `week3.txt:8: reason`. A problem is faulty too if it can't be finished, starts with the units asked for, or needs a power above 9 in its short chain.
 
-The problems are asked once each, in order. Enter after the last one, or Ctrl-Q at any time, prints results to hand in, such as `1. Cough syrup: solved in 2 factors, with hints`.
+The problems are asked once each, in order. Enter after the last one, or Ctrl-Q at any time, prints results to hand in, such as `1. Cough syrup: solved in 2 factors, with hints`. Ctrl-C prints them too, and exits with 130.
 
 ### Numbers that could mean two things
 These are faults in a start or a fact. A student can still type them.

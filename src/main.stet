@@ -25,8 +25,16 @@ Options is cli.Cli { seed as "SEED", sheet as "--sheet FILE" }
 // How long the program has to finish after a signal such as SIGTERM.
 const time_to_stop = 5s
 
+// How a sitting ended. A shell reports Ctrl-C as 130.
+table Ending  | code: u8 | has_results: Bool {
+  quit        | 0        | true
+  interrupted | 130      | true
+  signaled    | 130      | false
+  no_terminal | 1        | false
+}
+
 // Takes over the terminal, runs the view until it ends, and then puts the terminal back.
-fn run_on_screen(edit app: App) -> ui.Ending {
+fn run_on_screen(edit app: App) -> Ending {
   (ending, received) = terminal.full_screen(time_to_stop, screen => with ScreenIo = screen.io() {
     ui.run(edit app, (edit draft, edit provider) => with ui.View = edit provider {
       view.show(edit draft)
@@ -35,17 +43,16 @@ fn run_on_screen(edit app: App) -> ui.Ending {
 
   // If a signal stopped the program, it exits by that signal once main has returned.
   if received is some(signal) { Signals.exit_with_signal(signal) }
-  ending
+  match ending {
+    :quit => :quit
+    :interrupted => if received is none { :interrupted } else { :signaled }
+  }
 }
 
-fn run_tutor(edit app: App) -> u8 {
-  ending = run_on_screen(edit app) catch e {
-    return io.report(1, "cancel-the-units: can't use the terminal: {e}")
-  }
-
-  match ending {
-    :quit => 0
-    :interrupted => 130  // as a shell reports Ctrl-C
+fn run_tutor(edit app: App) -> Ending {
+  run_on_screen(edit app) catch e {
+    Log.line("cancel-the-units: can't use the terminal: {e}")
+    :no_terminal
   }
 }
 
@@ -66,9 +73,10 @@ fn run_sheet(file: cli.File, wants_key: Bool) -> u8 {
   if wants_key { return print(sheet.key_text(problems)) }
 
   var app = App.on_sheet(problems.map(problem => problem.question))
-  code = run_tutor(edit app)
-  if code != 0 { return code }
-  print(results.text(problems.map(problem => problem.question.title), app.tutor))
+  ending = run_tutor(edit app)
+  if not ending.has_results { return ending.code }
+  code = print(results.text(problems.map(problem => problem.question.title), app.tutor))
+  if ending is :quit { code } else { ending.code }
 }
 
 fn print(text: Str) -> u8 {
@@ -84,5 +92,5 @@ fn main() -> u8 {
   if options.sheet is some(file) { return run_sheet(file, wants_key: options.key) }
 
   var app = App.new(options.seed else Random.below(Int.max_value()))
-  run_tutor(edit app)
+  run_tutor(edit app).code
 }

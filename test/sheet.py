@@ -17,7 +17,7 @@ def problem(start, target, power):
     return "\n".join(lines) + "\n"
 
 
-def play(sheet, steps):
+def play(sheet, steps, code=0):
     """Types each step's keys, and waits for its words."""
     ours, theirs = pty.openpty()
     fcntl.ioctl(theirs, termios.TIOCSWINSZ, struct.pack("HHHH", 24, 80, 0, 0))
@@ -31,7 +31,7 @@ def play(sheet, steps):
             while words.encode() not in output:
                 assert select.select([ours], [], [], 20)[0], f"it didn't show {words}"
                 output += os.read(ours, 65536)
-        assert child.wait(20) == 0
+        assert child.wait(20) == code
     finally:
         child.kill()
 
@@ -45,7 +45,8 @@ with tempfile.TemporaryDirectory() as folder:
     lines = key.stdout.decode().splitlines()
     assert len(lines) == 700
     typed = "".join(f"\x1b[200~{line}\x1b[201~\r" for line in lines[1:7])
-    play(sheet, [("", "Question 1 of 100"), (typed, "Answer: about"), ("\r\x11", "Solved 1 of 100")])
+    for leave, code in [("\r\x11", 0), ("\r\x03", 130)]:
+        play(sheet, [("", "Question 1 of 100"), (typed, "Answer: about"), (leave, "Solved 1 of 100")], code)
 
     # Here each fact has the next unit to the power 9, and the last has none. So a false factor in the
     # first unit has the units of a product with powers in the millions.
