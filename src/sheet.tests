@@ -110,7 +110,7 @@ test "any text is read or refused" (text: Text, line: u8) {
 // Problems with few units, so that many can be finished, and their facts get in each other's way.
 
 const few_units = ["m", "cm", "L", "g", "kg", "s", "min", "cups", "eggs"]
-const few_in_kitchen = ["cm", "mL", "g", "qt", "cups", "tbsp", "tsp", "oz"]
+const few_in_kitchen = ["cm", "mL", "g", "qt", "tbsp", "tsp", "oz"]
 
 fn any_units(edit rng: random.Rng, names: [Str]) -> Text {
   List
@@ -172,8 +172,12 @@ test "a problem is refused, or its key and its hints both lead to the key's answ
 test "so is one with kitchen measures, whichever of their names it takes" (seed: Int) {
   var rng = random.new(seed), choices = ["qt", "cup", "cups", "tbsp", "teaspoon tsp", "oz"]
   rng.shuffle(edit choices)
-  own = choices[..rng.below(5)].map(names => "Unit: {names}")
-  expect_refused_or_solved(seed, own.join("\n"), few_in_kitchen)
+  taken = choices[..rng.below(5)]
+
+  // Without its mark, "cups" would only get the problem refused.
+  cups = if taken.has("cup") and not taken.has("cups") { "US_cups" } else { "cups" }
+  own = taken.map(names => "Unit: {names}").join("\n")
+  expect_refused_or_solved(seed, own, few_in_kitchen + [cups])
 }
 
 test "a hint draws no warning where a conversion that's needed would only pile up" {
@@ -217,6 +221,16 @@ test "a problem that has its own cup can't say cups without saying whose" {
   expect answer_to("Unit: cup\nStart: 2 cup\n{rest}") == "500 mL"
   expect answer_to("Unit: cup\nStart: 2 US_cups\n{rest}").starts_with("about 473 mL")
   expect answer_to("Unit: cup\nStart: 2 tablespoons\n{rest}").starts_with("about 29.6 mL")
+}
+
+test "the problems around one that has its own cup still have the table's" {
+  own = one_problem("Unit: cup\nStart: 2 cup\nAnswer in: mL\nFact: Cup: 250 mL per cup")
+  plain = one_problem("Start: 1 qt\nAnswer in: cups")
+  listed = read("{plain}\n{own}\n{plain}")
+  expect listed[1].key.answer == "500 mL"
+  for at in [0, 2] {
+    expect listed[at].key.answer == "4.00 cups" and listed[at].key.factors == ["4 cups / 1 qt"]
+  }
 }
 
 expect has_one_fault(week3_with([(5, "Start: 2 teaspoons")]), 5, `"tsp"`)
