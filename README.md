@@ -97,7 +97,7 @@ Fact: Dose: 15 mg / kgbody
 ```
 
 ## What's proved
-These hold for any question and any chain, unless the tutor panics. They start once your line, the sheet and the table have been read, and stop before the screen is laid out. So the reading, the table's sizes, the layout and that the tutor never panics are only tested.
+These hold for any question and any chain, unless the tutor panics. They start once your line, the sheet and the table have been read, and stop before the screen is laid out. So the table's sizes, the layout, that the tutor never panics, and nearly all of the reading are only tested.
 
 - **What's accepted.** A factor is accepted exactly when it follows. That means it has the number and the units of some product of the question's facts and the table's lines, each either way up.
 - **Changing the chain.** An accepted factor goes on the end, and a refused one leaves the chain alone. Taking back, flipping and raising change only the last factor, as the keys above say. Raising leaves it as it is if it wouldn't follow with the new power. A chain can't change once its question is solved or given up.
@@ -111,6 +111,8 @@ These hold for any question and any chain, unless the tutor panics. They start o
 - **A miscopied power.** When the tutor finds a power to check, your factor and one of the facts have the same unit with different powers. With the fact's power in place of yours, and the same numbers, the factor is accepted. Spotting the slip and wording the remark are only tested.
 - **Working through a sheet.** Only the facts and the new units of the problem that's being asked count, and each next problem starts with no factors and no hints. The credit is the number of problems that are recorded as solved. What's recorded for each problem is only tested: whether it was solved or given up, in how many factors, and whether with hints.
 
+One thing is proved about the reading too. Once a problem has a unit of its own under any word for a kitchen measure, looking up a word that doesn't begin with `US_` never finds the table's measure. Reading the `Unit:` lines, splitting a line into words, and that the `US_` words and the problem's own are found, are only tested.
+
 src/spelling.stet says what the proofs take a written number to mean. The longer proofs are in src/proofs/.
 
 ## What's checked as it runs
@@ -120,11 +122,12 @@ src/spelling.stet says what the proofs take a written number to mean. The longer
 
 ## What's only tested
 - That every generated question can be finished.
-- Reading a sheet, that nothing is read from one problem into another, and which faults are found, in what words. That includes refusing a fact only if its units are already related.
-- The printed results and key, and that all of a long problem can be read at 80 by 24.
-- That sheets with their own tsp or cup keep their keys, and that such a unit is never read as the table's, or the table's as it.
+- Reading a sheet, that nothing is read from one problem into another, and which faults are found, in what words. That includes refusing `1/4 in` and `19·3`, and refusing a fact only if its units are already related.
+- The printed results and key, that Ctrl-C and Ctrl-Q print the same results, and that all of a long problem can be read at 80 by 24.
+- That sheets with their own tsp or cup keep their keys, that the measure's other words are refused there, and that other measures and other problems don't change.
 - The table, against published sizes, including the US kitchen measures, the units' other names, and each topic's answer, against its formula.
 - Reading what you type, that a factor that's taken back can be entered again, and which key does what.
+- That a product of numbers and prices means the same in any order.
 - That a factor with negative powers is read as the same factor as one with a slash.
 - That an exact value is written as a decimal if it can be, and otherwise in lowest terms.
 - That a hinted factor is accepted, and draws no warning. NOTES.md has the one exception.
