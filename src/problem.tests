@@ -1,3 +1,5 @@
+import ./helpers { faults_in, has_one_fault }
+
 // The heading is line 1.
 fn question_from(title: Str, texts: [Text]) -> Question {
   heading = "Problem: {title}"
@@ -6,18 +8,17 @@ fn question_from(title: Str, texts: [Text]) -> Question {
   read(Line { number: 1, text: heading }, lines)
 }
 
-fn fault_in(texts: [Text], title: Str = "Walk") -> Text {
-  _ = question_from(title, texts) catch fault { return "{fault.line else 0}: {fault.reason}" }
-  "none"
+// A sheet of one problem, with these lines from line 2.
+fn sheet_of(texts: [Text], title: Str = "Walk") -> Text { "Problem: {title}\n{texts.join("\n")}" }
+
+// Unlike a sheet, this doesn't ask whether the problem can be finished.
+fn is_read(texts: [Text]) -> Bool {
+  _ = question_from("Walk", texts) catch _ { return false }
+  true
 }
 
 // These are lines 2 to 4.
 const walk: List<Text> = ["Story: How far?", "Start: 2 km", "Answer in: m"]
-
-fn has_fault(texts: [Text], line: Int, words: Str) -> Bool {
-  found = fault_in(texts)
-  found.starts_with("{line}: ") and found.contains(words)
-}
 
 test "a problem's lines come in any order" {
   var lines: List<Text> = [
@@ -37,8 +38,12 @@ test "a problem's lines come in any order" {
 test "a story, a start and the answer's units are each needed once" {
   at = each(0..3)
   word = walk[at].cut(':').0
-  expect has_fault(walk[..at] + walk[at + 1..], 1, "needs a line that begins \"{word}:\"")
-  expect has_fault(walk + [walk[at]], 5, "just one \"{word}:\"")
+  expect has_one_fault(
+    sheet_of(walk[..at] + walk[at + 1..]),
+    1,
+    "needs a line that begins \"{word}:\"",
+  )
+  expect has_one_fault(sheet_of(walk + [walk[at]]), 5, "just one \"{word}:\"")
 }
 
 test "a title, a story and a label have a length in characters, and no control character" {
@@ -49,91 +54,128 @@ test "a title, a story and a label have a length in characters, and no control c
     ("\u{a0}", "is empty"),
     ("a{each("\t", "\x1b", "\x7f", "\u{9b}", "\r", "\u{202e}")}b", "has a control character"),
   )
-  (found, line) = match kind {
-    "title" => (fault_in(walk, title: text), 1)
-    "story" => (fault_in(["Story: {text}"] + walk[1..]), 2)
-    else => (fault_in(walk + ["Fact: {text}: 2 g"]), 5)
+  (written, line) = match kind {
+    "title" => (sheet_of(walk, title: text), 1)
+    "story" => (sheet_of(["Story: {text}"] + walk[1..]), 2)
+    else => (sheet_of(walk + ["Fact: {text}: 2 g"]), 5)
   }
 
-  expect found.starts_with(if words.is_empty() { "none" } else { "{line}: The {kind} {words}" })
+  if words.is_empty() {
+    expect faults_in(written) == []
+  } else {
+    expect has_one_fault(written, line, "{line}: The {kind} {words}")
+  }
 }
 
 test "the answer is in units alone" {
   good = each("m s^-1", "1/s", "m2", "(m/s)^2", "g/(cm³·s)", "$ per L")
-  expect fault_in(walk[..2] + ["Answer in: {good}"]) == "none"
+  expect is_read(walk[..2] + ["Answer in: {good}"])
   bad = each("", "1", "1 m", "2/s", "L / 100 km", "m / (1 s)", "$1", "(1 m)^2")
-  expect has_fault(walk[..2] + ["Answer in: {bad}"], 4, "units alone")
+  expect has_one_fault(sheet_of(walk[..2] + ["Answer in: {bad}"]), 4, "units alone")
 }
 
 test "a fact or a start has no power on the whole" {
   word = each("Fact: A", "Start")
-  expect has_fault(["{word}: (2 m / s){each("^2", "²", "^-1", "**1")}"], 2, "power on the whole")
-  expect has_fault(["{word}: {each("(2 m / s)", "(2 m)^2 / s^2", "(2)^2 s^-1")}"], 1, "Story")
+  expect has_one_fault(
+    sheet_of(["{word}: (2 m / s){each("^2", "²", "^-1", "**1")}"]),
+    2,
+    "power on the whole",
+  )
+  expect has_one_fault(
+    sheet_of(["{word}: {each("(2 m / s)", "(2 m)^2 / s^2", "(2)^2 s^-1")}"]),
+    1,
+    "Story",
+  )
 }
 
 test "a fact has a label and a factor" {
-  expect has_fault(walk + [each("Fact: 2 g", "Fact: A: B: 2 g", "Fact:")], 5, "Give a label")
-  expect has_fault(walk + ["Fact: A: 0 g"], 5, "can't have a zero")
+  expect has_one_fault(
+    sheet_of(walk + [each("Fact: 2 g", "Fact: A: B: 2 g", "Fact:")]),
+    5,
+    "Give a label",
+  )
+  expect has_one_fault(sheet_of(walk + ["Fact: A: 0 g"]), 5, "can't have a zero")
 }
 
 test "a fact that's already related is refused, even if its number agrees" {
-  expect has_fault(
-    walk + ["Fact: A: {each("5", "2 g / g", "15 mg / kg", "100 cm / m")}"],
+  expect has_one_fault(
+    sheet_of(walk + ["Fact: A: {each("5", "2 g / g", "15 mg / kg", "100 cm / m")}"]),
     5,
     "cancel",
   )
   second = each("2 m", "3 ft", "4 m2", "1 / 8 L")
-  expect has_fault(walk + ["Fact: A: 2 m", "Fact: B: {second}"], 6, "already relate")
-  expect fault_in(walk + ["Fact: A: 15 mg / kgbody", "Unit: kgbody"]) == "none"
+  expect has_one_fault(sheet_of(walk + ["Fact: A: 2 m", "Fact: B: {second}"]), 6, "already relate")
+  expect is_read(walk + ["Fact: A: 15 mg / kgbody", "Unit: kgbody"])
 }
 
 test "there can be six facts and four units" {
   facts = ["g", "s", "J", "mol", "atom", "beat", "drop"].map(unit => "Fact: A: 2 {unit}")
-  expect fault_in(walk + facts[..6]) == "none" and has_fault(walk + facts, 11, "up to 6 facts")
+  expect is_read(walk + facts[..6]) and has_one_fault(sheet_of(walk + facts), 11, "up to 6 facts")
   own = ["a", "X", "Per", "abcdefghijkl sheep", "c"].map(name => "Unit: {name}")
-  expect fault_in(walk + own[..4]) == "none" and has_fault(walk + own, 9, "up to 4 new units")
+  expect is_read(walk + own[..4]) and has_one_fault(sheet_of(walk + own), 9, "up to 4 new units")
 }
 
 test "a new unit's name is a new word of letters" {
   first = walk + ["Unit: cup cups", "Unit: sheep sheep"]
   taken = each("m", "mins", "metres", "per", "x", "e", "E", "cup", "cups")
-  expect has_fault(first + [each("Unit: {taken}", "Unit: mug {taken}")], 7, "already means")
-  expect has_fault(
-    first + ["Unit: {each("abcdefghijklm", "a2", "µg", "a b_c")}"],
+  expect has_one_fault(
+    sheet_of(first + [each("Unit: {taken}", "Unit: mug {taken}")]),
+    7,
+    "already means",
+  )
+  expect has_one_fault(
+    sheet_of(first + ["Unit: {each("abcdefghijklm", "a2", "µg", "a b_c")}"]),
     7,
     "1 to 12 letters",
   )
-  expect has_fault(first + [each("Unit:", "Unit: a b c")], 7, "Give the unit's name")
+  expect has_one_fault(sheet_of(first + [each("Unit:", "Unit: a b c")]), 7, "Give the unit's name")
 }
 
 test "a new unit can have a kitchen measure's name, but no other unit's" {
   kitchen =
     "qt quart quarts cup cups tbsp tablespoon tablespoons tsp teaspoon teaspoons oz ounce ounces"
   for name in units.Unit.all.flat_map(unit => unit.names()) {
-    expect (fault_in(walk + ["Unit: {name}"]) == "none") == kitchen.words().has(name)
+    expect is_read(walk + ["Unit: {name}"]) == kitchen.words().has(name)
   }
 }
 
 test "the first faulty line is given, but not for using a unit that's refused further down" {
-  expect has_fault(["Start: 2 jugs", "Unit: per", "Oops"], 2, `no unit called "jugs"`)
-  expect has_fault(["Unit: per", "Start: 2 jugs", "Unit: x"], 2, "already means")
-  expect has_fault(["Start: 2 jugs", "Unit: jug jugs mugs", "Oops"], 3, "Give the unit's name")
-  expect has_fault(["Start: 2 jugs", "Oops", "Unit: jug jugs mugs"], 3, "has to begin with")
+  expect has_one_fault(sheet_of(["Start: 2 jugs", "Unit: per", "Oops"]), 2, `no unit called "jugs"`)
+  expect has_one_fault(sheet_of(["Unit: per", "Start: 2 jugs", "Unit: x"]), 2, "already means")
+  expect has_one_fault(
+    sheet_of(["Start: 2 jugs", "Unit: jug jugs mugs", "Oops"]),
+    3,
+    "Give the unit's name",
+  )
+  expect has_one_fault(
+    sheet_of(["Start: 2 jugs", "Oops", "Unit: jug jugs mugs"]),
+    3,
+    "has to begin with",
+  )
 }
 
 test "a kitchen measure's name isn't read as the table's if its own line is refused" {
   (fact, refused) = ("Fact: A: 250 mL / cup", "Unit: cup cups mugs")
-  expect has_fault([fact, refused], 3, "Give the unit's name")
-  expect has_fault(["Fact: A: 120 g / cup", "Fact: B: 1 g / mL", refused], 4, "Give the unit's")
-  expect has_fault([fact, "Unit: cups", refused], 4, "Give the unit's name")
-  expect has_fault([fact, "Unit: jug jugs mugs"], 2, "the table already relates")
-  expect has_fault(["Fact: A: 60 s / min", "Unit: min"], 2, "the table already relates")
+  expect has_one_fault(sheet_of([fact, refused]), 3, "Give the unit's name")
+  expect has_one_fault(
+    sheet_of(["Fact: A: 120 g / cup", "Fact: B: 1 g / mL", refused]),
+    4,
+    "Give the unit's",
+  )
+  expect has_one_fault(sheet_of([fact, "Unit: cups", refused]), 4, "Give the unit's name")
+  expect has_one_fault(sheet_of([fact, "Unit: jug jugs mugs"]), 2, "the table already relates")
+  expect has_one_fault(
+    sheet_of(["Fact: A: 60 s / min", "Unit: min"]),
+    2,
+    "the table already relates",
+  )
 }
 
 // Returns the reason for refusing this as a start, or else checks that it's read as if typed.
 fn refusal_of(amount: Str) -> Text? {
   asked = question_from("A", [walk[0], "Start: {amount}", walk[2]]) catch fault {
-    expect fault.line == 3 and has_fault(walk + ["Fact: A: {amount}"], 5, fault.reason)
+    expect fault.line == 3
+      and has_one_fault(sheet_of(walk + ["Fact: A: {amount}"]), 5, fault.reason)
     return fault.reason
   }
 

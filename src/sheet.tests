@@ -1,21 +1,9 @@
 import random
 import ./answer
+import ./helpers { answer_to, faults_in, follow_hint, has_one_fault, one_problem, tutor_for }
 import ./samples { week3, week3_with }
 import ./tutor { Tutor }
 import ./units { Unit }
-
-fn faults_in(text: Str) -> List<Text> {
-  _ = read(text) catch refusal {
-    return refusal.faults.map(fault => "{fault.line else 0}: {fault.reason}")
-  }
-
-  []
-}
-
-fn has_one_fault(text: Str, line: Int, words: Str) -> Bool {
-  [fault] = faults_in(text)[..] else return false
-  fault.starts_with("{line}: ") and fault.contains(words)
-}
 
 const week3_key = """
   1. Cough syrup: 320 mg
@@ -70,20 +58,20 @@ test "another problem's facts neither finish a problem nor clash with its own" {
 
 test "a problem can't be finished with half of a fact" {
   expect has_one_fault(
-    "Problem: A\nStory: B\nStart: 1 g\nAnswer in: g m\nFact: C: 4 m2",
+    one_problem("Start: 1 g\nAnswer in: g m\nFact: C: 4 m2"),
     1,
     "can't be finished",
   )
 }
 
 test "a short chain can't have a power above 9" {
-  first = "Problem: A\nStory: B\nAnswer in: g\n"
+  first = one_problem("Answer in: g\n")
   expect faults_in(first + "Start: 1 g m9 / cm9") == []
   expect has_one_fault(first + "Start: 1 g m9 km / cm9 in", 1, "couldn't be typed")
 }
 
 test "a short chain whose powers run into the millions is refused without being worked out" {
-  var text = "Problem: A\nStory: B\nStart: 1 g9\nAnswer in: s"
+  var text = one_problem("Start: 1 g9\nAnswer in: s")
   names = ["g", "s", "J", "mol", "atom", "beat"]
   for at, name in names {
     below = if at == 5 { "" } else { "{names[at + 1]}9" }
@@ -94,7 +82,7 @@ test "a short chain whose powers run into the millions is refused without being 
 }
 
 test "a fault in the whole file is the only one" {
-  one = "Problem: A\nStory: B\nStart: 1 m\nAnswer in: cm\n"
+  one = one_problem("Start: 1 m\nAnswer in: cm\n")
   expect read(one.repeat(100)).size == 100
   expect has_one_fault(one.repeat(100) + "Problem:\nProblem:", 401, "up to 100 problems")
   expect has_one_fault(each("", "\u{feff}", "# Week 3\n\n"), 0, "no problems")
@@ -121,7 +109,7 @@ fn any_units(edit rng: random.Rng, names: [Str]) -> Text {
 }
 
 fn any_problem(edit rng: random.Rng, own: Str, names: [Str]) -> Text {
-  var text = "Problem: A\nStory: B\n{own}\n"
+  var text = one_problem("{own}\n")
   text.add(
     "Start: {rng.between(1, 99)} {any_units(edit rng, names)}\nAnswer in: {any_units(edit rng, names)}\n"
   )
@@ -130,14 +118,6 @@ fn any_problem(edit rng: random.Rng, own: Str, names: [Str]) -> Text {
   }
 
   text
-}
-
-// Types the factor that two hints give, and returns true if it's accepted with no warning.
-fn follows_hint(edit student: Tutor) -> Bool {
-  student.hint()
-  student.hint()
-  hinted: Text = student.remark.text.trim_prefix("Try ")
-  student.submit(hinted) and student.remark.tone == :good
 }
 
 fn expect_refused_or_solved(seed: Int, own: Str, names: [Str]) {
@@ -157,7 +137,7 @@ fn expect_refused_or_solved(seed: Int, own: Str, names: [Str]) {
       if rng.below(3) == 0 { _ = by_hints.submit(fact.text(asked.vocabulary)) }
     }
 
-    while by_hints.stage == :working { expect follows_hint(edit by_hints) }
+    while by_hints.stage == :working { expect follow_hint(edit by_hints) }
     for student in [by_key, by_hints] {
       (rounded, exact) = answer.in_words(student.work)
       expect student.credit == 1 and rounded + exact == listed.answer
@@ -183,22 +163,21 @@ test "so is one with kitchen measures, whichever of their names it takes" (seed:
 test "a hint draws no warning where a conversion that's needed would only pile up" {
   rest =
     each("Start: 5 m\nAnswer in: m2/s\nFact: C: 3 cm/s", "Start: 5 m s\nAnswer in: m2 s2 / cm min")
-  var student = Tutor.on_sheet([read("Problem: A\nStory: B\n{rest}")[0].question])
-  while student.stage == :working { expect follows_hint(edit student) }
+  var student = tutor_for(rest)
+  while student.stage == :working { expect follow_hint(edit student) }
 }
 
 // The tutor gave this key, for each of these names, before its table had them.
 test "a problem that has its own kitchen measure keeps its key" {
   for name in [Unit.quart, :cup, :tablespoon, :teaspoon, :ounce].flat_map(unit => unit.names()) {
-    text = "Problem: A\nStory: B\nStart: 2 {name}\nAnswer in: L\nFact: C: 250 mL / {name}"
+    text = one_problem("Start: 2 {name}\nAnswer in: L\nFact: C: 250 mL / {name}")
     expect key_text(read("{text}\nUnit: {name}"))
       == "1. A: 0.500 L\n  250 mL / 1 {name}\n  1 L / 1,000 mL\n"
   }
 }
 
 test "a short chain can go through the table's cup to a problem's own" {
-  text =
-    "Problem: A\nStory: B\nUnit: cup cups\nStart: 8 tbsp\nAnswer in: cups\nFact: C: 4.5 cups / qt"
+  text = one_problem("Unit: cup cups\nStart: 8 tbsp\nAnswer in: cups\nFact: C: 4.5 cups / qt")
   expect key_text(read(text)) == """
     1. A: about 0.563 cups   exactly 0.5625 cups
       1 US_cup / 16 tbsp
@@ -207,11 +186,6 @@ test "a short chain can go through the table's cup to a problem's own" {
 
     """
 }
-
-// A sheet of one problem, with these lines from line 3.
-fn one_problem(lines: Str) -> Text { "Problem: A\nStory: B\n{lines}" }
-
-fn answer_to(lines: Str) -> Text { read(one_problem(lines))[0].key.answer }
 
 test "a problem that has its own cup can't say cups without saying whose" {
   rest = "Answer in: mL\nFact: Cup: 250 mL per cup"
@@ -240,7 +214,7 @@ test "a problem that has its own ounce reads and writes the table's as US_oz" {
   expect has_one_fault(one_problem(troy), 3, `"ounce"`)
   expect answer_to("{troy} ounces") == "62.2 g"
 
-  var student = Tutor.on_sheet([read(one_problem("{troy} ounces"))[0].question])
+  var student = tutor_for("{troy} ounces")
   expect not student.submit("16 oz / 1 lb")
   expect student.remark.text.contains(`"ounce"`) and student.remark.text.contains(`"US_oz"`)
   expect student.submit("16 US_oz / 1 lb")

@@ -1,6 +1,7 @@
 import random
 import ./answer
 import ./factor
+import ./helpers { follow_hint }
 import ./powers
 import ./question { Topic }
 import ./samples
@@ -71,7 +72,7 @@ test "the tutor speaks of a problem's own units by their names" {
   expect not tutor.submit("3 tablets2 / day")
   expect tutor.remark.text == `Check the power: "Dose" has tablet, not tablet².`
   expect not tutor.submit("2 tsp / egg") and tutor.remark.text.ends_with("2 tsp goes with 1 egg.")
-  expect tutor.submit("7 days / week") and tutor.submit("2 tsp / 2 tsp") and tutor.follow_hint()
+  expect tutor.submit("7 days / week") and tutor.submit("2 tsp / 2 tsp") and follow_hint(edit tutor)
   expect tutor.stage == :solved and tutor.remark.text.contains("can be done without tsp.")
 }
 
@@ -110,7 +111,7 @@ test "a squared factor isn't told to be cubed if its cube doesn't follow" {
 test "following the hints finishes a chain that went astray" {
   var tutor = on_gold_leaf()
   for typed in ["19.3 g / cm^3", "(12 in / ft)^2", "24 h / day"] { expect tutor.submit(typed) }
-  for _ in 0..tutor.work.way_to_finish().size { expect tutor.follow_hint() }
+  for _ in 0..tutor.work.way_to_finish().size { expect follow_hint(edit tutor) }
 
   expect tutor.stage == :solved and tutor.credit == 1
 }
@@ -118,8 +119,8 @@ test "following the hints finishes a chain that went astray" {
 test "a hint can be typed, even where the chain needs a higher power than a factor may have" {
   var tutor = on_gold_leaf()
   for typed in ["cm^3 / 19.3 g", "1 / 1e-7 m", "(100 cm / m)^9"] { expect tutor.submit(typed) }
-  expect tutor.follow_hint() and tutor.remark.tone == :good
-  expect tutor.follow_hint() and tutor.stage == :solved
+  expect follow_hint(edit tutor)
+  expect follow_hint(edit tutor) and tutor.stage == :solved
 }
 
 // Chains that wander, on every topic.
@@ -197,14 +198,6 @@ test "the remark on a conversion agrees with what it cancels" (topic: Topic, see
   }
 }
 
-// Asks for hints until they give a factor, and types that.
-fn Tutor.follow_hint(edit self) -> Bool {
-  @hint()
-  @hint()
-  hinted: Text = @remark.text.trim_prefix("Try ")
-  @submit(hinted)
-}
-
 test "a hinted factor draws no warning, wherever the chain has got to" (topic: Topic, seed: Int) {
   var rng = random.new(seed), tutor = on_topic(topic, edit rng)
   for _ in 0..rng.below(4) {
@@ -214,7 +207,7 @@ test "a hinted factor draws no warning, wherever the chain has got to" (topic: T
     expect tutor.offer(typed.with_power(power))
   }
 
-  while tutor.stage == :working { expect tutor.follow_hint() and tutor.remark.tone == :good }
+  while tutor.stage == :working { expect follow_hint(edit tutor) }
 }
 
 type SignedPower = Int where -4 <= it <= 4
@@ -238,7 +231,7 @@ test "a factor whose root doesn't follow can be entered, changed and finished fr
     tutor.flip_last()
   }
 
-  while tutor.stage == :working { expect tutor.follow_hint() }
+  while tutor.stage == :working { expect follow_hint(edit tutor) }
 }
 
 // Each fact of each topic, copied by a student who may get any of its powers or numbers wrong.

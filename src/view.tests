@@ -1,5 +1,6 @@
 // A Session runs the view with no terminal.
 import ./fraction { Fraction }
+import ./helpers
 import ./numeral
 import ./question
 import ./samples
@@ -599,7 +600,7 @@ test "the honey is weighed by its hints, with no warning, or in two factors" {
   var screen = press(edit app, edit session, skip + skip).text()
   for _ in 0..7 {
     _ = press(edit app, edit session, "??")
-    hinted: Text = app.tutor.remark.text.trim_prefix("Try ")
+    hinted = helpers.hinted_factor(app.tutor)
     screen = press(edit app, edit session, "{hinted}\r").text()
     expect app.tutor.remark.tone == :good
   }
