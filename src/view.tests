@@ -1,32 +1,13 @@
-// A Session runs the view with no terminal.
 import ./fraction { Fraction }
 import ./helpers
 import ./numeral
 import ./question
 import ./samples
-import ./sheet
+import ./screens {
+  Screen, clear, down, frame_after, give_up, gold_solution, page_down, page_up, screen_after, skip,
+  struck_in, up, wide_screen_after,
+}
 import ./units { Unit }
-
-// With this seed, the first question has 1 g of gold and a leaf of 100 nm.
-const seed = 22
-
-fn frame_after(keys: Str, size: (Int, Int) = (80, 24), start: Int = seed) -> tui.Frame {
-  var app = App.new(start), session = ui.Session.new(size)
-  session.send_keys(keys)
-  session.render((edit provider) => with ui.View = edit provider { show(edit app) })
-}
-
-fn screen_after(keys: Str) -> Text { frame_after(keys).text() }
-
-// This screen is wide enough to have any remark on one line.
-fn wide_screen_after(keys: Str, start: Int = seed) -> Text {
-  frame_after(keys, (120, 24), start).text()
-}
-
-const skip = "\x07\r"  // Gives up, and goes on to the next question.
-const up = "\x1b[A"
-const down = "\x1b[B"
-const solution = "1 cm3/19.3 g\r1/100 nm\r1e7 nm/cm\r(1 m/100 cm)^2\r"
 
 test "the first screen has the question, its facts and the start of the chain" {
   screen = screen_after("")
@@ -35,16 +16,14 @@ test "the first screen has the question, its facts and the start of the chain" {
 }
 
 test "every topic shows the units to answer in, and all of its facts" {
-  var app = App.new(seed)
+  var screen = Screen.new((200, 24))
   for _ in question.Topic.all {
-    var session = ui.Session.new((200, 24))
-    screen =
-      session.render((edit provider) => with ui.View = edit provider { show(edit app) }).text()
-    asked = app.tutor.work.question
-    expect screen.contains("{asked.story} Answer in {asked.target.text()}.")
-    expect screen.count("• ") == asked.facts.size
-    for fact in asked.facts { expect screen.contains("• {fact.text()} ") }
-    app.tutor.next_question()
+    shown = screen.press("").text()
+    asked = screen.app.tutor.work.question
+    expect shown.contains("{asked.story} Answer in {asked.target.text()}.")
+    expect shown.count("• ") == asked.facts.size
+    for fact in asked.facts { expect shown.contains("• {fact.text()} ") }
+    _ = screen.press(skip)
   }
 }
 
@@ -62,8 +41,7 @@ test "a remark is green, yellow or red" {
 test "a factor cancels units, and the rest show what's needed" {
   frame = frame_after("1 cm3/19.3 g\r")
   expect frame.text().contains("Units left cm³   Still needed m²/cm³   Exact value 10/193")
-  struck = frame.runs().flat_map(line => line.filter(run => run.style.strike).map(run => run.text))
-  expect struck == ["Units", "g", "g"]
+  expect struck_in(frame.runs()) == ["Units", "g", "g"]
 }
 
 test "a refused factor stays on the line to be mended" {
@@ -145,19 +123,19 @@ test "^ on an empty line squares an unsquared factor" {
 
 test "a conversion that gets rid of the rain's centimeters is right, though m piles up" {
   typed = skip + "2.4 cm\r1 m / 100 cm\r"
-  screen = wide_screen_after(typed, start: 82)
+  screen = wide_screen_after(typed, seed: 82)
   expect screen.contains("✓ True, and it cancels cm.") and screen.contains("Units left m³ ")
-  expect wide_screen_after(typed + "1000 L / 1 m^3\r", start: 82).contains("Answer: 1,440 L")
+  expect wide_screen_after(typed + "1000 L / 1 m^3\r", seed: 82).contains("Answer: 1,440 L")
 }
 
 test "each step from inches of rain to cubic meters gets a tick" {
   var typed: Text = skip
   for line in ["2 in", "2.54 cm / 1 in", "1 m / 100 cm"] {
     typed.add("{line}\r")
-    expect wide_screen_after(typed, start: 120).contains("✓ True")
+    expect wide_screen_after(typed, seed: 120).contains("✓ True")
   }
 
-  expect wide_screen_after(typed + "1000 L / 1 m^3\r", start: 120)
+  expect wide_screen_after(typed + "1000 L / 1 m^3\r", seed: 120)
     .contains("Answer: about 11,700 L   exactly 11,684 L")
 }
 
@@ -173,18 +151,18 @@ test "a conversion that only piles up is upside down, even if the short chain ha
   expect wide_screen_after(to_grams_per_cm + "1 m / 100 cm\r").contains(
     "! True, but upside down: cm piles up to cm² instead of cancelling. Press ↓ to flip it."
   )
-  expect wide_screen_after(skip + "(1 m / 1000 mm)^2\r", start: 28).contains(
+  expect wide_screen_after(skip + "(1 m / 1000 mm)^2\r", seed: 28).contains(
     "! True, but upside down: m piles up to m⁴ instead of cancelling. Press ↓ to flip it."
   )
 }
 
 test "a conversion that cancels part of the roof's area is unsquared, and not upside down" {
   typed = skip + "1000 mm / 1 m\r"
-  expect wide_screen_after(typed, start: 28).contains(
+  expect wide_screen_after(typed, seed: 28).contains(
     "! True, but it cancels only part of m². The whole factor has to be squared: press ^ to raise it."
   )
 
-  raised = wide_screen_after(typed + "^", start: 28)
+  raised = wide_screen_after(typed + "^", seed: 28)
   expect raised.contains("! True, though it's a longer way round.")
     and raised.contains("Units left mm² ")
 }
@@ -251,13 +229,13 @@ test "hours become seconds by way of mins and secs" {
 }
 
 test "a finished chain shows the answer, and Enter brings the next question" {
-  screen = screen_after(solution)
+  screen = screen_after(gold_solution)
   expect screen.contains("Answer: about 0.518 m²   exactly 100/193 m²")
-  expect screen_after(solution + "\r").contains("Question 2 · Solved 1")
+  expect screen_after(gold_solution + "\r").contains("Question 2 · Solved 1")
 }
 
 test "a finished chain is shown beside a short one" {
-  screen = screen_after(solution)
+  screen = screen_after(gold_solution)
   expect screen.contains("10⁷ nm")
     and screen.contains("A short chain")
     and screen.contains("10⁹ nm")
@@ -277,7 +255,7 @@ test "Tab swaps the chain for the unit table, until a factor is accepted" {
 }
 
 test "a new factor is brought into view after the chain was scrolled up" {
-  long = "1000 g/kg\rkg/1000 g\r".repeat(20) + "\x1b[5~".repeat(3)
+  long = "1000 g/kg\rkg/1000 g\r".repeat(20) + page_up.repeat(3)
   expect screen_after(long).contains("1 g × ")
   expect screen_after(long + "60 s/min\r").contains("60 s")
 }
@@ -288,45 +266,41 @@ test "a tall screen has both the chain and the table" {
 }
 
 test "giving up shows the short chain and its answer, and earns nothing" {
-  screen = screen_after("1 cm3/19.3 g\rhalf a thought\x07")
+  screen = screen_after("1 cm3/19.3 g\rhalf a thought{give_up}")
   expect screen.count("≈ 0.518 m²") == 1 and screen.contains("Answer: about 0.518 m²")
 
-  next = screen_after("half a thought\x07\r")
+  next = screen_after("half a thought{skip}")
   expect next.contains("Question 2 · Solved 0") and not next.contains("half a thought")
 }
 
 test "the screen can be any size" (columns: u8, rows: u8) {
-  expect frame_after(each("1 cm3/19.3 g\r1/1", solution), (columns, rows)).rows == rows
+  expect frame_after(each("1 cm3/19.3 g\r1/1", gold_solution), (columns, rows)).rows == rows
 }
 
 test "both chains and the answer fit on a standard screen, for every topic" {
-  var app = App.new(each(0..4)), session = ui.Session.new((80, 24))
+  var screen = Screen.new(seed: each(0..4))
   for _ in question.Topic.all {
-    for next in app.tutor.work.way_to_finish() { session.send_keys("{next.text()}\r") }
-    screen =
-      session.render((edit provider) => with ui.View = edit provider { show(edit app) }).text()
-    shown = "{Answer.of(app.tutor.work).rounded} {app.tutor.work.question.target.text()}"
-    expect screen.count("= {shown}") + screen.count("≈ {shown}") == 2
-      and screen.contains("Answer: ")
-
-    session.send_keys("\r")
-    _ = session.render((edit provider) => with ui.View = edit provider { show(edit app) })
+    typed = screen.app.tutor.work.way_to_finish().map(next => "{next.text()}\r")
+    solved = screen.press(typed.join("")).text()
+    work = screen.app.tutor.work
+    shown = "{Answer.of(work).rounded} {work.question.target.text()}"
+    expect solved.count("= {shown}") + solved.count("≈ {shown}") == 2
+      and solved.contains("Answer: ")
+    _ = screen.press("\r")
   }
 }
 
 // Reads a number from the screen as if a student had typed it.
 fn number_in(text: Str) -> Fraction { parse.known_factor(text).value() }
 
-test "the answer on the screen reads back as the chain's value, for every topic" (start: u8) {
-  var app = App.new(start), session = ui.Session.new((120, 24))
+test "the answer on the screen reads back as the chain's value, for every topic" (seed: u8) {
+  var screen = Screen.new((120, 24), seed)
   for _ in question.Topic.all {
-    session.send_keys("\x07")
-    screen =
-      session.render((edit provider) => with ui.View = edit provider { show(edit app) }).text()
-    value = chain.short_chain(app.tutor.work.question).value()
-    units = app.tutor.work.question.target.text()
+    ended = screen.press(give_up).text()
+    value = chain.short_chain(screen.app.tutor.work.question).value()
+    units = screen.app.tutor.work.question.target.text()
 
-    line = screen.lines().first_where(line => line.contains("Answer: ")) else panic("it's shown")
+    line = ended.lines().first_where(line => line.contains("Answer: ")) else panic("it's shown")
     (shown, exact) = match line.words().list()[..] {
       ["Answer:", number, after] if after == units => (number, number)
       ["Answer:", "about", number, after, "exactly", full, last]
@@ -338,10 +312,9 @@ test "the answer on the screen reads back as the chain's value, for every topic"
     expect number_in(shown).compare(numeral.rounded(value).value()) == 0
     is_exact = number_in(shown).compare(value) == 0
     expect line.contains("about") != is_exact
-    expect screen.contains("{if is_exact { "=" } else { "≈" }} {shown} {units}")
+    expect ended.contains("{if is_exact { "=" } else { "≈" }} {shown} {units}")
 
-    session.send_keys("\r")
-    _ = session.render((edit provider) => with ui.View = edit provider { show(edit app) })
+    _ = screen.press("\r")
   }
 }
 
@@ -357,9 +330,9 @@ const presses = [
   "^",
   up,
   down,
-  "\x07",
-  "\x15",
-  "\x1b[5~",
+  give_up,
+  clear,
+  page_up,
   "\x7f",
   "2",
   "/",
@@ -374,12 +347,11 @@ const presses = [
 ]
 
 test "whatever is pressed, credit is the number of chains that were finished" (choices: [u8; 24]) {
-  var app = App.new(seed), session = ui.Session.new((80, 24)), finished = Set<Int>()
+  var screen = Screen.new(), finished = Set<Int>()
   for choice in choices {
-    session.send_keys(presses[choice % presses.size])
-    _ = session.render((edit provider) => with ui.View = edit provider { show(edit app) })
-    if app.tutor.work.is_finished() { finished.add(app.tutor.question_number) }
-    expect app.tutor.credit == finished.size
+    _ = screen.press(presses[choice % presses.size])
+    if screen.app.tutor.work.is_finished() { finished.add(screen.app.tutor.question_number) }
+    expect screen.app.tutor.credit == finished.size
   }
 }
 
@@ -401,7 +373,6 @@ fn Entry.text(self) -> Text {
 }
 
 fn Key.presses(self) -> Text {
-  clear = "\x15"
   match self {
     :enter(typed) => "{typed.top} / {typed.bottom}\r{clear}"
     :flip => down
@@ -429,80 +400,52 @@ fn press_in_model(edit model: List<Entry>, key: Key) {
 }
 
 test "the keys change the chain as they would a plain list" (keys: [Key; 12]) {
-  var app = App.new(seed), session = ui.Session.new((200, 24)), model = List<Entry>()
+  var screen = Screen.new((200, 24)), model = List<Entry>()
   for key in keys {
-    session.send_keys(key.presses())
-    frame = session.render((edit provider) => with ui.View = edit provider { show(edit app) })
+    frame = screen.press(key.presses())
     press_in_model(edit model, key)
 
-    work = app.tutor.work
+    work = screen.app.tutor.work
     expect work.steps.map(step => step.factor.text()) == model.map(entry => entry.text())
     expect frame.text().contains(
       "Units left {work.units().text()}   Still needed {work.still_needed().text()}   Exact value {numeral.exact_text(work.value())}"
     )
 
     // The first line has the title, which is struck out too.
-    drawn =
-      drawing.chain_blocks(work.links()).flat_map(block => block.top + block.middle + block.bottom)
-    expect struck_in(frame.runs()[1..].flat_map(line => line)) == struck_in(drawn)
+    drawn = drawing.chain_blocks(work.links()).map(block => block.top + block.middle + block.bottom)
+    expect struck_in(frame.runs()[1..]).sorted() == struck_in(drawn).sorted()
   }
-}
-
-fn struck_in(runs: [Run]) -> List<Text> {
-  runs.filter(run => run.style.strike).map(run => run.text).sorted()
 }
 
 // A sheet.
 
-fn app_for(text: Str) -> App {
-  App.on_sheet(sheet.read(text).map(problem => problem.question))
-}
-
-fn press(edit app: App, edit session: ui.Session, keys: Str) -> tui.Frame {
-  session.send_keys(keys)
-  session.render((edit provider) => with ui.View = edit provider { show(edit app) })
-}
-
 test "a sheet's own units are drawn, struck out and remarked on" {
-  var app = app_for(samples.week3), session = ui.Session.new((80, 24))
-  first = press(edit app, edit session, "").text()
+  var screen = Screen.on_sheet(samples.week3)
+  first = screen.press("").text()
   expect first.contains("Question 1 of 3 · Solved 0") and first.contains("is that? Answer in mg.")
   expect first.contains("• Teaspoon: 5 mL per tsp")
     and first.contains("• Strength: 160 mg per 5 mL")
-  expect press(edit app, edit session, "1 tsp / 5 mL\r")
-    .text()
-    .contains("! True, but upside down: tsp")
-  expect struck_in(press(edit app, edit session, down).runs().flat_map(line => line))
-    == ["Units", "tsp", "tsp"]
-  expect press(edit app, edit session, "160 mg / 5 mL2\r")
+  expect screen.press("1 tsp / 5 mL\r").text().contains("! True, but upside down: tsp")
+  expect struck_in(screen.press(down).runs()) == ["Units", "tsp", "tsp"]
+  expect screen.press("160 mg / 5 mL2\r")
     .text()
     .contains(`✗ Check the power: "Strength" has mL, not mL².`)
-  expect press(edit app, edit session, "\x1532 mg / mL\r").text().contains("Answer: 320 mg\n")
+  expect screen.press("{clear}32 mg / mL\r").text().contains("Answer: 320 mg\n")
 }
 
 test "a sheet's next problem has nothing from the one before, and its last ends the sitting" {
-  var app = app_for(samples.week3), session = ui.Session.new((80, 24))
-  expect press(edit app, edit session, skip + "5 mL / tsp\r")
+  var screen = Screen.on_sheet(samples.week3)
+  expect screen.press(skip + "5 mL / tsp\r")
     .text()
     .contains("✗ Those units go together, but not with that number. 1 tsp = 4.92892159375 mL.")
-  expect press(edit app, edit session, "\x1532 mg / mL\r").text().contains("✗ Neither the table")
-  second = press(edit app, edit session, "\x151609.344 m / mi\r1 h / 3600 s\r").text()
+  expect screen.press("{clear}32 mg / mL\r").text().contains("✗ Neither the table")
+  second = screen.press("{clear}1609.344 m / mi\r1 h / 3600 s\r").text()
   expect second.contains("Answer: about 29.1 m/s   exactly 29.0576 m/s")
-  last = press(edit app, edit session, "\r?21 tablets / week\r").text()
+  last = screen.press("\r?21 tablets / week\r").text()
   expect last.contains("Question 3 of 3 · Solved 2") and last.contains("Enter finish")
-  expect not session.has_quit()
-  _ = press(edit app, edit session, "\r")
-  expect session.has_quit()
-}
-
-// Returns all that Page Down and Page Up bring into view.
-fn all_scrolled(edit app: App, edit session: ui.Session, keys: Str) -> Text {
-  var seen = press(edit app, edit session, keys).text()
-  for page in ["\x1b[6~", "\x1b[5~"] {
-    for _ in 0..30 { seen.add("\n" + press(edit app, edit session, page).text()) }
-  }
-
-  seen
+  expect not screen.session.has_quit()
+  _ = screen.press("\r")
+  expect screen.session.has_quit()
 }
 
 // Chinese wraps between any two characters. This joins the rows that have some, once each.
@@ -534,24 +477,24 @@ test "all of the longest problem, the table and a long chain can be read at 80 b
     text.add("\nFact: {label}: {number} {path[at + 1]} / {11 + at} {path[at]}")
   }
 
-  var app = app_for(text), session = ui.Session.new((80, 24))
-  var problem = all_scrolled(edit app, edit session, "")
+  var screen = Screen.on_sheet(text)
+  var problem = screen.all_scrolled("")
   if letter == "語" { problem = rejoined(problem) }
   for word in "{title} {story} {labels.join(" ")} {names.join(" ")}".words() {
     expect problem.contains(word)
   }
 
-  unit_table = all_scrolled(edit app, edit session, "\t")
+  unit_table = screen.all_scrolled("\t")
   for line in Unit.all.filter_map(unit => unit.line) { expect unit_table.contains(line) }
 
   // The last factor is refused, with a remark that names all six facts. Then the chain is finished.
-  factors =
-    app.tutor.work.way_to_finish().map(next => next.text(app.tutor.work.question.vocabulary))
+  factors = screen.app.tutor.work.way_to_finish()
+    .map(next => next.text(screen.app.tutor.work.question.vocabulary))
   expect factors.size == 8
-  open = factors[..7].join("\r") + "\r5 beats / {names[0]}\r\x15"
+  open = factors[..7].join("\r") + "\r5 beats / {names[0]}\r{clear}"
   for keys in [open, factors[7] + "\r"] {
-    seen = all_scrolled(edit app, edit session, keys)
-    work = app.tutor.work
+    seen = screen.all_scrolled(keys)
+    work = screen.app.tutor.work
     blocks = drawing.chain_blocks(work.links(), work.question.vocabulary)
     for piece in blocks.flat_map(block => block.pieces(75)) {
       for line in [piece.top, piece.middle, piece.bottom] {
@@ -560,19 +503,19 @@ test "all of the longest problem, the table and a long chain can be read at 80 b
     }
   }
 
-  expect app.tutor.stage == :solved
+  expect screen.app.tutor.stage == :solved
 }
 
 test "a sheet's screen can be any size" (columns: u8, rows: u8) {
-  var app = app_for(samples.week3), session = ui.Session.new((columns, rows))
-  expect press(edit app, edit session, each("\x1b[6~", "160 mg / tsp\r")).rows == rows
+  var screen = Screen.on_sheet(samples.week3, (columns, rows))
+  expect screen.press(each(page_down, "160 mg / tsp\r")).rows == rows
 }
 
 // The kitchen measures.
 
 fn in_kitchen(keys: Str) -> tui.Frame {
-  var app = app_for(samples.kitchen), session = ui.Session.new((80, 24))
-  press(edit app, edit session, keys)
+  var screen = Screen.on_sheet(samples.kitchen)
+  screen.press(keys)
 }
 
 test "cups become teaspoons in one factor, once it's flipped" {
@@ -583,7 +526,7 @@ test "cups become teaspoons in one factor, once it's flipped" {
 
   // These are the rows of the student's chain. The short chain has struck cups too.
   top = solved.text().lines().find_where(line => line.contains("48 tsp")) else panic("it's drawn")
-  expect struck_in(solved.runs()[top..top + 3].flat_map(line => line)) == ["cup", "cups"]
+  expect struck_in(solved.runs()[top..top + 3]) == ["cups", "cup"]
 }
 
 test "a rounded cup and a fluid ounce are refused, and a quart is a way round" {
@@ -596,17 +539,17 @@ test "a rounded cup and a fluid ounce are refused, and a quart is a way round" {
 }
 
 test "the honey is weighed by its hints, with no warning, or in two factors" {
-  var app = app_for(samples.kitchen), session = ui.Session.new((80, 24))
-  var screen = press(edit app, edit session, skip + skip).text()
+  var screen = Screen.on_sheet(samples.kitchen)
+  var hinted_to_end = screen.press(skip + skip).text()
   for _ in 0..7 {
-    _ = press(edit app, edit session, "??")
-    hinted = helpers.hinted_factor(app.tutor)
-    screen = press(edit app, edit session, "{hinted}\r").text()
-    expect app.tutor.remark.tone == :good
+    _ = screen.press("??")
+    hinted = helpers.hinted_factor(screen.app.tutor)
+    hinted_to_end = screen.press("{hinted}\r").text()
+    expect screen.app.tutor.remark.tone == :good
   }
 
   for shown in [
-    screen,
+    hinted_to_end,
     in_kitchen(skip + skip + "14.78676478125 mL / tbsp\r1.42 g / mL\r").text(),
   ] {
     expect shown.contains("Solved 1")
@@ -617,7 +560,7 @@ test "the honey is weighed by its hints, with no warning, or in two factors" {
 test "the kitchen measures work without a sheet" {
   frame = frame_after("1 oz / 28.349523125 g\r")
   expect frame.text().contains("Units left oz ")
-  expect struck_in(frame.runs().flat_map(line => line)) == ["Units", "g", "g"]
+  expect struck_in(frame.runs()) == ["Units", "g", "g"]
   expect screen_after("1 oz / 28 g\r").contains("✗ Those units go together, but not with that")
   expect screen_after("1 Cup / 16 tbsp\r").contains(`✗ There's no unit called "Cup".`)
 }
@@ -625,20 +568,19 @@ test "the kitchen measures work without a sheet" {
 test "all thirty lines of the table can be read at 80 by 24, for every topic" {
   lines = Unit.all.filter_map(unit => unit.line)
   expect lines.size == 30
-  var app = App.new(seed), session = ui.Session.new((80, 24))
+  var screen = Screen.new()
   for _ in question.Topic.all {
-    seen =
-      press(edit app, edit session, "\t").text() + press(edit app, edit session, "\x1b[6~").text()
+    seen = screen.press("\t").text() + screen.press(page_down).text()
     for line in lines { expect seen.contains(line) }
-    _ = press(edit app, edit session, skip)
+    _ = screen.press(skip)
   }
 }
 
 test "a problem's own tsp isn't the table's, which is shown and typed as US_tsp" {
-  var app = app_for(samples.week3), session = ui.Session.new((80, 24))
-  expect all_scrolled(edit app, edit session, "\t").contains("1 tbsp = 3 US_tsp")
-  expect press(edit app, edit session, "1 tbsp / 3 tsp\r").text().contains("✗ ")
-  frame = press(edit app, edit session, "\x151 tbsp / 3 US_tsp\r")
+  var screen = Screen.on_sheet(samples.week3)
+  expect screen.all_scrolled("\t").contains("1 tbsp = 3 US_tsp")
+  expect screen.press("1 tbsp / 3 tsp\r").text().contains("✗ ")
+  frame = screen.press("{clear}1 tbsp / 3 US_tsp\r")
   expect frame.text().contains("Units left tbsp·tsp/US_tsp ")
-  expect struck_in(frame.runs().flat_map(line => line)) == ["Units"]
+  expect struck_in(frame.runs()) == ["Units"]
 }
