@@ -1,7 +1,9 @@
 // The table's kitchen measures, and problems that take their words for units of their own.
 import extra/tui
-import ./helpers
-import ./samples
+import ./helpers { answer_to, has_one_fault, hinted_factor, one_problem, tutor_for }
+import ./samples { week3_with }
+import ./sheet
+import ./units { Unit }
 import ./screens { Screen, clear, down, frame_after, screen_after, skip, struck_in }
 
 // The table's measures.
@@ -44,7 +46,7 @@ test "the honey is weighed by its hints, with no warning, or in two factors" {
   var hinted_to_end = screen.press(skip + skip).text()
   for _ in 0..7 {
     _ = screen.press("??")
-    hinted = helpers.hinted_factor(screen.app.tutor)
+    hinted = hinted_factor(screen.app.tutor)
     hinted_to_end = screen.press("{hinted}\r").text()
     expect screen.app.tutor.remark.tone == :good
   }
@@ -59,6 +61,70 @@ test "the honey is weighed by its hints, with no warning, or in two factors" {
 }
 
 // A problem's own measures.
+
+test "any word for a kitchen measure can be a problem's own unit, in its key too" {
+  for name in [Unit.quart, :cup, :tablespoon, :teaspoon, :ounce].flat_map(unit => unit.names()) {
+    text = one_problem("Start: 2 {name}\nAnswer in: L\nFact: C: 250 mL / {name}")
+    expect sheet.key_text(sheet.read("{text}\nUnit: {name}"))
+      == "1. A: 0.500 L\n  250 mL / 1 {name}\n  1 L / 1,000 mL\n"
+  }
+}
+
+test "a problem that has its own cup can't say cups without saying whose" {
+  rest = "Answer in: mL\nFact: Cup: 250 mL per cup"
+  unclear = one_problem("Unit: cup\nStart: 2 cups\n{rest}")
+  expect has_one_fault(unclear, 4, `"cup"`) and has_one_fault(unclear, 4, `"US_cups"`)
+  expect answer_to("Unit: cup cups\nStart: 2 cups\n{rest}") == "500 mL"
+  expect answer_to("Unit: cup\nStart: 2 cup\n{rest}") == "500 mL"
+  expect answer_to("Unit: cup\nStart: 2 US_cups\n{rest}").starts_with("about 473 mL")
+  expect answer_to("Unit: cup\nStart: 2 tablespoons\n{rest}").starts_with("about 29.6 mL")
+}
+
+expect has_one_fault(week3_with([(5, "Start: 2 teaspoons")]), 5, `"tsp"`)
+
+test "a problem that has its own ounce reads and writes the table's as US_oz" {
+  troy = "Start: 2 ounces\nAnswer in: g\nFact: Troy: 31.1 g per ounce\nUnit: ounce"
+  expect has_one_fault(one_problem(troy), 3, `"ounce"`)
+  expect answer_to("{troy} ounces") == "62.2 g"
+
+  var student = tutor_for("{troy} ounces")
+  expect not student.submit("16 oz / 1 lb")
+  expect student.remark.text.contains(`"ounce"`) and student.remark.text.contains(`"US_oz"`)
+  expect student.submit("16 US_oz / 1 lb")
+
+  listed = sheet.read(one_problem("{troy} ounces".replace("in: g", "in: US_oz")))[0].key
+  expect listed.answer.starts_with("about 2.19 US_oz ")
+  expect listed.factors.last() == "16 US_oz / 1 lb"
+}
+
+test "two words for one measure can be two units, and a third is then neither" {
+  spoons = "Unit: teaspoon\nUnit: tsp\nStart: 2 tsp\nAnswer in: teaspoon\n"
+    + "Fact: Large: 5 mL per teaspoon\nFact: Small: 4 mL per tsp"
+  expect answer_to(spoons) == "1.60 teaspoon"
+  unclear = one_problem(spoons.replace("in: teaspoon", "in: teaspoons"))
+  expect has_one_fault(unclear, 6, `"teaspoon" or "tsp"`)
+}
+
+test "a short chain can go through the table's cup to a problem's own" {
+  text = one_problem("Unit: cup cups\nStart: 8 tbsp\nAnswer in: cups\nFact: C: 4.5 cups / qt")
+  expect sheet.key_text(sheet.read(text)) == """
+    1. A: about 0.563 cups   exactly 0.5625 cups
+      1 US_cup / 16 tbsp
+      1 qt / 4 US_cups
+      4.5 cups / 1 qt
+
+    """
+}
+
+test "the problems around one that has its own cup still have the table's" {
+  own = one_problem("Unit: cup\nStart: 2 cup\nAnswer in: mL\nFact: Cup: 250 mL per cup")
+  plain = one_problem("Start: 1 qt\nAnswer in: cups")
+  listed = sheet.read("{plain}\n{own}\n{plain}")
+  expect listed[1].key.answer == "500 mL"
+  for at in [0, 2] {
+    expect listed[at].key.answer == "4.00 cups" and listed[at].key.factors == ["4 cups / 1 qt"]
+  }
+}
 
 test "a problem's own tsp isn't the table's, which is shown and typed as US_tsp" {
   var screen = Screen.on_sheet(samples.week3)

@@ -12,17 +12,33 @@ with Env = FakeEnv.new(),
   Stdout, Console = FakeStdout.new(),
   Terminal = FakeTerminal.new()
 
+fn run_with(text: Str, options: Str = "") -> u8 {
+  run_as_written()
+  Fs.files["week3.txt"] = copy text.bytes
+  Env.arguments = "--sheet week3.txt {options}".words().map(word => "{word}")
+  main()
+}
+
+// The command line.
+
+test "a seed that isn't a number is a usage error" {
+  Env.arguments = ["gold"]
+  expect main() == 2
+}
+
+test "--key alone, or a sheet with a seed, is a usage error" {
+  Env.arguments = each("--key", "22 --key", "22 --sheet week3.txt").words().map(word => "{word}")
+  expect main() == 2
+}
+
+// Leaving the tutor, without a sheet.
+
 test "Ctrl-Q quits, and the terminal is put back" {
   // If the key were lost, the program would rightly keep running.
   run_as_written()
   Stdin.after(2s, "\x11")
   expect main() == 0 and Terminal.mode is :normal
   expect Stdout.out.contains("Gold leaf")
-}
-
-test "a seed that isn't a number is a usage error" {
-  Env.arguments = ["gold"]
-  expect main() == 2
 }
 
 test "Ctrl-C isn't a success" {
@@ -51,12 +67,7 @@ test "without a sheet, nothing is printed after the screen" {
   expect main() == code and not Stdout.out.contains("Solved 0 of")
 }
 
-fn run_with(text: Str, options: Str = "") -> u8 {
-  run_as_written()
-  Fs.files["week3.txt"] = copy text.bytes
-  Env.arguments = "--sheet week3.txt {options}".words().map(word => "{word}")
-  main()
-}
+// A sheet's results.
 
 test "Enter after the last problem ends the sitting, and prints the results" {
   Stdin.after(1s, "\x07\r1609.344 m / mi\r1 h / 3600 s\r\r?21 tablets / week\r\r")
@@ -123,6 +134,8 @@ test "a signal ends a sheet with no results" {
   expect Signals.exit_signal == signal and not Stdout.out.contains("1. Cough syrup")
 }
 
+// A sheet's key.
+
 test "the key needs no terminal, and its factors solve the sheet" {
   Terminal.attached = false
   expect run_with(week3, "--key") == 0
@@ -160,6 +173,8 @@ test "a key goes through the kitchen measures" {
     """
 }
 
+// A sheet's faults.
+
 test "a fact can't relate two kitchen measures" {
   text = kitchen.replace("Answer in: tsp\n", "Answer in: tsp\nFact: Spoons: 48 tsp / cup\n")
   expect run_with(text, each("", "--key")) == 1 and Stdout.out.is_empty() and Log.lines.size == 1
@@ -186,9 +201,4 @@ test "a file that can't be read, or has no problems, is named" {
   name = each("missing.txt", "latin1.txt", "empty.txt")
   Env.arguments = ["--sheet", name]
   expect main() == 1 and Log.lines.size == 1 and Log.lines[0].starts_with("{name}: ")
-}
-
-test "--key alone, or a sheet with a seed, is a usage error" {
-  Env.arguments = each("--key", "22 --key", "22 --sheet week3.txt").words().map(word => "{word}")
-  expect main() == 2
 }

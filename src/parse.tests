@@ -3,6 +3,8 @@ import ./samples { full_vocabulary }
 
 fn reread(typed: Str) -> Text { factor(typed).text() }
 
+// Bars, numbers and powers.
+
 test "a factor can be typed in many ways" {
   typed = each(
     "1 cm^3 / 19.3 g",
@@ -20,6 +22,12 @@ test "the slash is the bar of the fraction" {
   expect reread("4 J / g s") == "4 J / 1 g·s" and reread("$3.50/gal") == "3.50 dollars / 1 gal"
 }
 
+test "numbers" {
+  expect reread("5,280 ft") == "5,280 ft" and reread(".5 L") == "0.5 L"
+  expect reread("3.00x10^8 m") == "3.00×10⁸ m" and reread("1E+9 nm") == "10⁹ nm"
+  expect reread("24 * 3600 s") == "86,400 s" and reread("10⁻⁹ m") == "10⁻⁹ m"
+}
+
 test "a power covers what it's attached to" {
   expect reread("(1 m / 100 cm)^2") == "(1 m / 100 cm)²"
   expect reread("((1 m) / (100 cm))²") == "(1 m / 100 cm)²"
@@ -30,12 +38,6 @@ test "a power covers what it's attached to" {
   expect reread("1 m^2 / 100 cm^2") == "1 m² / 100 cm²"
 }
 
-test "numbers" {
-  expect reread("5,280 ft") == "5,280 ft" and reread(".5 L") == "0.5 L"
-  expect reread("3.00x10^8 m") == "3.00×10⁸ m" and reread("1E+9 nm") == "10⁹ nm"
-  expect reread("24 * 3600 s") == "86,400 s" and reread("10⁻⁹ m") == "10⁻⁹ m"
-}
-
 test "a number or a power can be in parentheses" {
   expect reread("1 mol / (6.022 x 10^23) atoms") == "1 mol / 6.022×10²³ atoms"
   expect reread("10^(9) nm / m") == "10⁹ nm / 1 m" and reread("10^(-9) m / nm") == "10⁻⁹ m / 1 nm"
@@ -44,54 +46,7 @@ test "a number or a power can be in parentheses" {
   expect reread("(10⁹)² nm² / 1 m²") == "10¹⁸ nm² / 1 m²"
 }
 
-test "a negative power can be written in any way that a positive one can" {
-  power = each("^-3", "-3", "⁻³", "^(-3)", "**-3", "−3", " ^ -3", "^-1 cm-2")
-  expect factor("19.3 g{each(" ", "·", " x ")}cm{power}") == factor("19.3 g / cm³")
-}
-
-test "a unit with a negative power crosses the bar, and numbers stay where they are" {
-  expect reread("1 / 19.3 g cm^-3") == "1 cm³ / 19.3 g" and reread("100 nm^-1") == "100 / 1 nm"
-  expect reread("s-1") == "1 / 1 s" and reread("1 / s-1") == "1 s"
-  expect reread("2 g^-1 / 3 s^-2") == "2 s² / 3 g" and reread("4 J g-1 / s") == "4 J / 1 g·s"
-  expect reread("$3.50 gal-1") == "3.50 dollars / 1 gal" and reread("cm3 cm-1") == "1 cm³ / 1 cm"
-  expect reread("(0.01 m cm⁻¹)^2") == "(0.01 m / 1 cm)²"
-  expect reread("1 / (100 cm m-1)^2 s-1") == "1 m²·s / 10,000 cm²"
-}
-
-test "the limit on a power is on each side once the units have moved" {
-  expect reread("cm^9 cm^-9") == "1 cm⁹ / 1 cm⁹" and reread("cm^8 / g cm^-1") == "1 cm⁹ / 1 g"
-  expect reread("(cm^-5)^2") == "(1 / 1 cm⁵)²"
-  expect factor(
-    each("1 cm^-10", "1 cm^9 / 1 g cm^-1", "cm^-9 / cm", "cm-5 cm-5", "(cm^-5)^2 / s")
-  ) fails :bad_power
-}
-
-test "a negative power on the whole factor flips it" {
-  expect factor("(100 nm){each("^-1", "⁻¹", "^(-1)", "**-1")}") == factor("1 / 100 nm")
-  expect factor("(100 cm / 1 m)^-2") == factor("(1 m / 100 cm)^2")
-  expect factor("(19.3 g cm^-3)^-9") == factor("(1 cm^3 / 19.3 g)^9")
-  expect factor(each("(100 nm)^0", "(100 nm)^-0", "(100 nm)^-10")) fails :bad_power
-}
-
-test "a number or a part of a factor can't have a negative power" {
-  expect factor(
-    each("100^-1 m", "(100)^-1 m", "1 / (100 nm)^-1", "(100 nm)^-1 / s", "(cm)^-3 g")
-  ) fails :bad_power
-}
-
-test "typos" {
-  expect factor(each("", "1 m /", "/ 2 s")) fails :empty_side
-  expect factor("1 furlong") fails :unknown_unit("furlong")
-  expect factor(each("-1 m", "1 m 2", "1.2.3 m", "1 m)", ".", "1 m *", "é")) fails :unexpected(_)
-  expect factor("(1 / 100) nm") fails :unexpected("nm")
-  expect factor("1 m / 2 s / 3 g") fails :second_bar
-  expect factor("1 m = 100 cm") fails :equals_sign
-  expect factor(each("(1 m / 100 cm", "1 / (100 cm", "1 / 10^(9")) fails :unclosed
-  expect factor(each("2,54 cm", "0,001 m", "1,0000 m", "1, m")) fails :bad_comma
-  expect factor(each("0 m / 0 cm", "1 m / 0.0 cm")) fails :zero
-  expect factor(each("m^0", "m^-0", "s-", "m^", "m^10", "m^9 m", "(m^5)^2 / s")) fails :bad_power
-  expect Typo.unknown_unit("KG").message().ends_with("Did you mean kg?")
-}
+// Words for units.
 
 test "a problem's own units are read only with its vocabulary" {
   expect factor("2eggs per tablets^-2 tsp", full_vocabulary).text(full_vocabulary)
@@ -106,6 +61,22 @@ test "a marked unit is read as one word, and isn't the problem's own" {
   expect factor("2US_qt2 per US", words).text(words) == "2 US_qt² / 1 qt"
   expect factor("2 US_qt") fails :unknown_unit("US_qt")
   expect factor("2 quarts", words) fails :unclear_unit("quarts")
+}
+
+// What's refused.
+
+test "typos" {
+  expect factor(each("", "1 m /", "/ 2 s")) fails :empty_side
+  expect factor("1 furlong") fails :unknown_unit("furlong")
+  expect factor(each("-1 m", "1 m 2", "1.2.3 m", "1 m)", ".", "1 m *", "é")) fails :unexpected(_)
+  expect factor("(1 / 100) nm") fails :unexpected("nm")
+  expect factor("1 m / 2 s / 3 g") fails :second_bar
+  expect factor("1 m = 100 cm") fails :equals_sign
+  expect factor(each("(1 m / 100 cm", "1 / (100 cm", "1 / 10^(9")) fails :unclosed
+  expect factor(each("2,54 cm", "0,001 m", "1,0000 m", "1, m")) fails :bad_comma
+  expect factor(each("0 m / 0 cm", "1 m / 0.0 cm")) fails :zero
+  expect factor(each("m^0", "m^-0", "s-", "m^", "m^10", "m^9 m", "(m^5)^2 / s")) fails :bad_power
+  expect Typo.unknown_unit("KG").message().ends_with("Did you mean kg?")
 }
 
 test "numbers that would take too long are refused" {
@@ -123,21 +94,15 @@ test "digits after the point don't count against the power of ten" {
   expect factor(each("1e-100", "1.5e-100", "1e-99*0.1")) fails :too_many_digits
 }
 
-test "any text is read or refused" (text: Text) {
-  _ = factor(text) catch _ {}
+test "a product's limits don't depend on its order" {
+  expect reread(each("1e99 x 1e-99 x 1e99", "1e99 x 1e99 x 1e-99")) == "10⁹⁹"
+  expect reread("2" + " x $1".repeat(9)) == "2 dollars⁹"
+  expect factor("2" + " x $1".repeat(10)) fails :bad_power
+  expect factor("9" + " x 9".repeat(200)) fails :too_many_digits
 }
 
-const pieces = [
-  "1", "0", "10", "2.54", "5,280", "e", "-", "9", "^", "²", "(", ")", "/", " ", "*", "x", "m", "cm",
-  "beats", "$", "per", ".", "⁻¹",
-]
-
-// A factor that's taken back is put on the input line as its text.
-test "whatever is read can be read again from its text" (choices: [u8; 7], count: u8) {
-  typed = choices[..count % 8].map(choice => pieces[choice % pieces.size]).join("")
-  first = factor(typed) catch _ { return }
-  second = factor(first.text())
-  expect second.value().compare(first.value()) == 0 and second.units() == first.units()
+test "any text is read or refused" (text: Text) {
+  _ = factor(text) catch _ {}
 }
 
 // Factors that are written out here by hand, in each notation, up to the limits on what's typed.
@@ -187,6 +152,21 @@ test "a factor is read as what was typed" (
   expect again.value().compare(meant.value()) == 0 and again.units() == meant.units()
 }
 
+// Reading back the text that the tutor writes for a factor.
+
+const pieces = [
+  "1", "0", "10", "2.54", "5,280", "e", "-", "9", "^", "²", "(", ")", "/", " ", "*", "x", "m", "cm",
+  "beats", "$", "per", ".", "⁻¹",
+]
+
+// A factor that's taken back is put on the input line as its text.
+test "whatever is read can be read again from its text" (choices: [u8; 7], count: u8) {
+  typed = choices[..count % 8].map(choice => pieces[choice % pieces.size]).join("")
+  first = factor(typed) catch _ { return }
+  second = factor(first.text())
+  expect second.value().compare(first.value()) == 0 and second.units() == first.units()
+}
+
 // Numbers of every length, with the point anywhere in them or near either end.
 
 type DigitCount = Int where 1 <= it <= 99
@@ -208,6 +188,43 @@ test "a factor's text is read as the same factor, either way up and to any power
   for (one, other) in [(again.top, typed.top), (again.bottom, typed.bottom)] {
     expect one.terms == other.terms and one.number.value().compare(other.number.value()) == 0
   }
+}
+
+// Negative powers.
+
+test "a negative power can be written in any way that a positive one can" {
+  power = each("^-3", "-3", "⁻³", "^(-3)", "**-3", "−3", " ^ -3", "^-1 cm-2")
+  expect factor("19.3 g{each(" ", "·", " x ")}cm{power}") == factor("19.3 g / cm³")
+}
+
+test "a unit with a negative power crosses the bar, and numbers stay where they are" {
+  expect reread("1 / 19.3 g cm^-3") == "1 cm³ / 19.3 g" and reread("100 nm^-1") == "100 / 1 nm"
+  expect reread("s-1") == "1 / 1 s" and reread("1 / s-1") == "1 s"
+  expect reread("2 g^-1 / 3 s^-2") == "2 s² / 3 g" and reread("4 J g-1 / s") == "4 J / 1 g·s"
+  expect reread("$3.50 gal-1") == "3.50 dollars / 1 gal" and reread("cm3 cm-1") == "1 cm³ / 1 cm"
+  expect reread("(0.01 m cm⁻¹)^2") == "(0.01 m / 1 cm)²"
+  expect reread("1 / (100 cm m-1)^2 s-1") == "1 m²·s / 10,000 cm²"
+}
+
+test "the limit on a power is on each side once the units have moved" {
+  expect reread("cm^9 cm^-9") == "1 cm⁹ / 1 cm⁹" and reread("cm^8 / g cm^-1") == "1 cm⁹ / 1 g"
+  expect reread("(cm^-5)^2") == "(1 / 1 cm⁵)²"
+  expect factor(
+    each("1 cm^-10", "1 cm^9 / 1 g cm^-1", "cm^-9 / cm", "cm-5 cm-5", "(cm^-5)^2 / s")
+  ) fails :bad_power
+}
+
+test "a negative power on the whole factor flips it" {
+  expect factor("(100 nm){each("^-1", "⁻¹", "^(-1)", "**-1")}") == factor("1 / 100 nm")
+  expect factor("(100 cm / 1 m)^-2") == factor("(1 m / 100 cm)^2")
+  expect factor("(19.3 g cm^-3)^-9") == factor("(1 cm^3 / 19.3 g)^9")
+  expect factor(each("(100 nm)^0", "(100 nm)^-0", "(100 nm)^-10")) fails :bad_power
+}
+
+test "a number or a part of a factor can't have a negative power" {
+  expect factor(
+    each("100^-1 m", "(100)^-1 m", "1 / (100 nm)^-1", "(100 nm)^-1 / s", "(cm)^-3 g")
+  ) fails :bad_power
 }
 
 // Units on either side of the slash, with powers of either sign, against the same factor with a
@@ -254,6 +271,15 @@ test "negative powers are read or refused just as the factor with a slash is" (
     == reading_of("({top} / {bottom})^{power.abs()}")
 }
 
+// Prices.
+
+test "digits straight after a dollar sign are never a power" {
+  before = each("12 ", "12", "$", "$2 ", "12 kg ", "12 kg", "12 kg x ", "(12) ", "h / kg·")
+  expect factor("{before}${each(1..10)}") fails :unexpected(_)
+  expect reread(each("12 $^3", "12 $³", "12 x $**3")) == "12 dollars³"
+  expect reread("12 x $") == "12 dollars" and reread("12 h $-1") == "12 h / 1 dollar"
+}
+
 // Products of numbers and prices, against their numbers multiplied here. Two large powers of ten
 // can pass the limit before a small one brings the product back.
 
@@ -293,18 +319,4 @@ test "a product of numbers and prices means the same in any order" (product: Pro
   expect factor(typed) == Factor { top: meant }
   for bar in ["/", " per"] { expect factor("2 h{bar}{typed}").bottom == meant }
   expect factor("2 h / ({typed})").bottom == meant
-}
-
-test "a product's limits don't depend on its order" {
-  expect reread(each("1e99 x 1e-99 x 1e99", "1e99 x 1e99 x 1e-99")) == "10⁹⁹"
-  expect reread("2" + " x $1".repeat(9)) == "2 dollars⁹"
-  expect factor("2" + " x $1".repeat(10)) fails :bad_power
-  expect factor("9" + " x 9".repeat(200)) fails :too_many_digits
-}
-
-test "digits straight after a dollar sign are never a power" {
-  before = each("12 ", "12", "$", "$2 ", "12 kg ", "12 kg", "12 kg x ", "(12) ", "h / kg·")
-  expect factor("{before}${each(1..10)}") fails :unexpected(_)
-  expect reread(each("12 $^3", "12 $³", "12 x $**3")) == "12 dollars³"
-  expect reread("12 x $") == "12 dollars" and reread("12 h $-1") == "12 h / 1 dollar"
 }

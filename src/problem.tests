@@ -1,7 +1,7 @@
-import ./helpers { faults_in, has_one_fault }
+import ./helpers { answer_to, faults_in, has_one_fault, one_problem }
 
 // The heading is line 1.
-fn question_from(title: Str, texts: [Text]) -> Question {
+pub fn question_from(title: Str, texts: [Text]) -> Question {
   heading = "Problem: {title}"
   var lines = List<Line>()
   for at, text in texts { lines.push(Line { number: at + 2, text }) }
@@ -9,7 +9,9 @@ fn question_from(title: Str, texts: [Text]) -> Question {
 }
 
 // A sheet of one problem, with these lines from line 2.
-fn sheet_of(texts: [Text], title: Str = "Walk") -> Text { "Problem: {title}\n{texts.join("\n")}" }
+pub fn sheet_of(texts: [Text], title: Str = "Walk") -> Text {
+  "Problem: {title}\n{texts.join("\n")}"
+}
 
 // Unlike a sheet, this doesn't ask whether the problem can be finished.
 fn is_read(texts: [Text]) -> Bool {
@@ -18,7 +20,9 @@ fn is_read(texts: [Text]) -> Bool {
 }
 
 // These are lines 2 to 4.
-const walk: List<Text> = ["Story: How far?", "Start: 2 km", "Answer in: m"]
+pub const walk: List<Text> = ["Story: How far?", "Start: 2 km", "Answer in: m"]
+
+// The lines of a problem.
 
 test "a problem's lines come in any order" {
   var lines: List<Text> = [
@@ -67,6 +71,8 @@ test "a title, a story and a label have a length in characters, and no control c
   }
 }
 
+// Starts, answers and facts.
+
 test "the answer is in units alone" {
   good = each("m s^-1", "1/s", "m2", "(m/s)^2", "g/(cm³·s)", "$ per L")
   expect is_read(walk[..2] + ["Answer in: {good}"])
@@ -86,6 +92,16 @@ test "a fact or a start has no power on the whole" {
     1,
     "Story",
   )
+}
+
+test "12 x $3 is $36, and not 12 dollars cubed" {
+  rest = "Answer in: h\nFact: Wage: $15 / h\nFact: Shift: 8 h"
+  start = each("12 x $3", "12 * $3", "$3 x 12", "24 × $1.50", "2 x $3 x 6")
+  expect answer_to("Start: {start}\n{rest}") == "2.40 h"
+  expect answer_to("Start: 12 x $30\n{rest}") == "24.0 h"
+  expect has_one_fault(one_problem("Start: 12 $3\n{rest}"), 3, "can't read")
+  expect answer_to("Start: 3 $\n{rest}") == "0.200 h"
+  expect answer_to("Start: 12 $^3\n{rest}").starts_with("about 5.56×10⁻⁵ h")
 }
 
 test "a fact has a label and a factor" {
@@ -114,6 +130,8 @@ test "there can be six facts and four units" {
   own = ["a", "X", "Per", "abcdefghijkl sheep", "c"].map(name => "Unit: {name}")
   expect is_read(walk + own[..4]) and has_one_fault(sheet_of(walk + own), 9, "up to 4 new units")
 }
+
+// New units.
 
 test "a new unit's name is a new word of letters" {
   first = walk + ["Unit: cup cups", "Unit: sheep sheep"]
@@ -169,60 +187,4 @@ test "a kitchen measure's name isn't read as the table's if its own line is refu
     2,
     "the table already relates",
   )
-}
-
-// Returns the reason for refusing this as a start, or else checks that it's read as if typed.
-fn refusal_of(amount: Str) -> Text? {
-  asked = question_from("A", [walk[0], "Start: {amount}", walk[2]]) catch fault {
-    expect fault.line == 3
-      and has_one_fault(sheet_of(walk + ["Fact: A: {amount}"]), 5, fault.reason)
-    return fault.reason
-  }
-
-  expect asked.start == parse.factor(amount)
-  expect question_from("A", walk + ["Fact: A: {amount}"]).facts[0].factor == asked.start
-  none
-}
-
-const numbers = ["1", "0.5", "1,000", "2e3", "2E-3", "10^3", "2 x 3", "2x3", "2²×3", "(2)^2", "x 3"]
-const with_units = ["1 cm3", "cm^3", "2 s-1", "2 x µm2", "$6", "$6 x 2", "(2 m)^2", "2 m"]
-
-test "a slash between digits is refused just when there's only a number above it" {
-  (above, is_number) =
-    each((numbers[each(0..numbers.size)], true), (with_units[each(0..with_units.size)], false))
-  bar = each("/", " /", "/ ", " per ", "÷")
-  (below, is_digit) = each(("4 g", true), ("4 g^-1", true), ("g", false), ("(4 g)", false))
-  reason = refusal_of(each("{above}{bar}{below}", "({above}{bar}{below})").replace("(x", "x ("))
-  expect (reason is not none) == (is_number and bar == "/" and is_digit)
-  if reason is some(said) { expect said.contains("decimal") and said.contains(`"per"`) }
-}
-
-test "a recipe's fraction gets the same advice where it couldn't be read at all" {
-  expect refusal_of(each("1 1/2 cups", "(1/4) in", "1/2 cup / day"))?.contains("decimal") == true
-}
-
-expect ["120/min", "1 cm3/19.3 g", "$6/1000 sheets"].all(amount => refusal_of(amount) is none)
-
-const powers_of_ten = ["10^8", "10⁸", "10^-3", "10⁻³", "10**2", "10^(2)", "10 ^ 2"]
-
-const other_digits = [
-  "3", "05", "10", "100", "105", "10.5", "10e2", "1e2", "100^2", "2²", "02·10²³",
-]
-
-test "a raised dot between digits is refused unless a power of ten follows" {
-  (after, is_ten) = each(
-    (powers_of_ten[each(0..powers_of_ten.size)], true),
-    (other_digits[each(0..other_digits.size)], false),
-  )
-  sign = each("·", "⋅", " ·", "⋅ ", "×", "*")
-  number = "{each("19", "$1", "2·10^3")}{sign}{after}"
-  reason = refusal_of(each("{number} g·s", "1 s / {number} g"))
-  expect (reason is not none) == (sign is "·" | "⋅" and not is_ten)
-  if reason is some(said) {
-    expect said.contains("a point for decimals") and said.contains("× to multiply")
-  }
-}
-
-test "a raised point beside a zero isn't blamed on the zero" {
-  expect refusal_of(each("0·5 g", "19·0 g"))?.contains("a point for decimals") == true
 }

@@ -1,7 +1,7 @@
 import random
 import ./answer
 import ./factor
-import ./helpers { follow_hint }
+import ./helpers { follow_hint, tutor_for }
 import ./powers
 import ./question { Topic }
 import ./samples
@@ -9,121 +9,12 @@ import ./units { Unit }
 
 fn on_gold_leaf() -> Tutor { Tutor { ..Tutor.new(1), work: samples.gold_chain([]) } }
 
-test "a long chain earns the same credit as a short one" {
-  var tutor = on_gold_leaf()
-  for _ in 0..each(0, 20) {
-    expect tutor.submit("1000 g / kg") and tutor.submit("kg / 1000 g")
-  }
-
-  expect tutor.credit == 0 and tutor.submit("1 m^2 / 1.93 g")
-  expect tutor.credit == 1 and tutor.stage == :solved
-}
-
-test "the right units with a wrong number earn nothing" {
-  var tutor = on_gold_leaf()
-  expect not tutor.submit(each("1 m^2 / 2 g", "1 m^2 //"))
-  expect tutor.credit == 0 and tutor.work.steps.is_empty() and tutor.remark.tone == :refusal
-}
-
-test "a student can type what a sheet can't have" {
-  var tutor = Tutor.new(22)
-  expect tutor.submit(each("1/100 nm", "60·60 s / h"))
-}
-
-test "a price can come after a times sign" {
-  var tutor = Tutor.new(22)
-  for _ in 0..2 { tutor.next_question() }
-  expect tutor.submit("6.4 x $1.89 / 100 km") and tutor.stage == :solved
-  expect answer.in_words(tutor.work).1 == "   exactly 59.2704 dollars"
-
-  for _ in 0..3 { tutor.next_question() }
-  expect tutor.submit("2 x $6 / 1000 sheets")
-  expect tutor.work.last_factor().text() == "12 dollars / 1,000 sheets"
-  expect tutor.remark.tone == :warning and tutor.remark.text.contains("doesn't need")
-}
-
-test "a finished chain can't be changed or finished again" {
-  var tutor = on_gold_leaf()
-  expect tutor.submit("1 m^2 / 1.93 g")
-  expect tutor.take_back() is none and not tutor.submit("2 / 2")
-  expect tutor.credit == 1 and tutor.work.steps.size == 1
-}
-
-test "typing the short chain solves every question" (seed: Int) {
-  var tutor = Tutor.new(seed)
-  for number in 1..=Topic.all.size {
-    for next in tutor.work.way_to_finish() { expect tutor.submit(next.text()) }
-    expect tutor.credit == number and tutor.question_number == number
-    tutor.next_question()
-  }
-}
-
-test "raising a factor three times leaves it as it was" {
-  var tutor = on_gold_leaf()
-  expect tutor.submit("m / 100 cm")
-  for power in [2, 3, 1] {
-    tutor.raise_last()
-    expect tutor.work.steps.map(step => step.factor.power) == [power]
-  }
-}
-
-test "the tutor speaks of a problem's own units by their names" {
-  var tutor = Tutor { ..Tutor.new(1), work: Chain.new(samples.tablets()) }
-  expect not tutor.submit("3 tablets2 / day")
-  expect tutor.remark.text == `Check the power: "Dose" has tablet, not tablet².`
-  expect not tutor.submit("2 tsp / egg") and tutor.remark.text.ends_with("2 tsp goes with 1 egg.")
-  expect tutor.submit("7 days / week") and tutor.submit("2 tsp / 2 tsp") and follow_hint(edit tutor)
-  expect tutor.stage == :solved and tutor.remark.text.contains("can be done without tsp.")
-}
-
-test "a sheet's problem has neither the facts nor the units of the one before" {
-  var tutor = Tutor.on_sheet([samples.tablets(), samples.gold(), samples.tablets()])
-  expect tutor.submit("3 tablets / day")
-  tutor.next_question()
-  expect not tutor.submit("3 tablets / day") and tutor.remark.text.contains("no unit called")
-  expect tutor.submit("100 nm")
-  tutor.next_question()
-  expect not tutor.submit("100 nm") and not tutor.has_next()
-}
-
 // 4 L per 100 km is an area, and the square of 0.2 mm. That length doesn't follow, nor does its
 // cube.
 fn on_square_fact() -> Tutor {
   asked = question.Question(:road_trip, "", "120 km", "L", [("Fuel used", "4.0 L / 100 km")])
   Tutor { ..Tutor.new(1), work: Chain.new(asked) }
 }
-
-test "a squared factor stays as it is if its cube doesn't follow" {
-  var tutor = on_square_fact()
-  expect tutor.submit("(1 / 0.2 mm)^2")
-
-  tutor.raise_last()
-  expect tutor.work.steps.map(step => step.factor.text()) == ["(1 / 0.2 mm)²"]
-  expect tutor.remark.tone == :refusal
-}
-
-test "a squared factor isn't told to be cubed if its cube doesn't follow" {
-  var tutor = on_square_fact()
-  expect tutor.submit("1 L / 1e6 mm^3") and tutor.submit("(0.2 mm)^2")
-  expect tutor.remark == Remark { tone: :good, text: "True, and it cancels mm." }
-}
-
-test "following the hints finishes a chain that went astray" {
-  var tutor = on_gold_leaf()
-  for typed in ["19.3 g / cm^3", "(12 in / ft)^2", "24 h / day"] { expect tutor.submit(typed) }
-  for _ in 0..tutor.work.way_to_finish().size { expect follow_hint(edit tutor) }
-
-  expect tutor.stage == :solved and tutor.credit == 1
-}
-
-test "a hint can be typed, even where the chain needs a higher power than a factor may have" {
-  var tutor = on_gold_leaf()
-  for typed in ["cm^3 / 19.3 g", "1 / 1e-7 m", "(100 cm / m)^9"] { expect tutor.submit(typed) }
-  expect follow_hint(edit tutor)
-  expect follow_hint(edit tutor) and tutor.stage == :solved
-}
-
-// Chains that wander, on every topic.
 
 fn on_topic(topic: Topic, edit rng: random.Rng) -> Tutor {
   Tutor { ..Tutor.new(1), work: Chain.new(question.generate(topic, edit rng)) }
@@ -154,6 +45,161 @@ fn related_line(units: Powers, edit rng: random.Rng) -> Factor {
 fn either_way_up(sources: [Factor], edit rng: random.Rng) -> Factor {
   sources[rng.below(sources.size)].with_power(if rng.below(2) == 0 { 1 } else { -1 })
 }
+
+type SignedPower = Int where -4 <= it <= 4
+
+// Credit.
+
+test "a long chain earns the same credit as a short one" {
+  var tutor = on_gold_leaf()
+  for _ in 0..each(0, 20) {
+    expect tutor.submit("1000 g / kg") and tutor.submit("kg / 1000 g")
+  }
+
+  expect tutor.credit == 0 and tutor.submit("1 m^2 / 1.93 g")
+  expect tutor.credit == 1 and tutor.stage == :solved
+}
+
+test "the right units with a wrong number earn nothing" {
+  var tutor = on_gold_leaf()
+  expect not tutor.submit(each("1 m^2 / 2 g", "1 m^2 //"))
+  expect tutor.credit == 0 and tutor.work.steps.is_empty() and tutor.remark.tone == :refusal
+}
+
+test "a finished chain can't be changed or finished again" {
+  var tutor = on_gold_leaf()
+  expect tutor.submit("1 m^2 / 1.93 g")
+  expect tutor.take_back() is none and not tutor.submit("2 / 2")
+  expect tutor.credit == 1 and tutor.work.steps.size == 1
+}
+
+test "typing the short chain solves every question" (seed: Int) {
+  var tutor = Tutor.new(seed)
+  for number in 1..=Topic.all.size {
+    for next in tutor.work.way_to_finish() { expect tutor.submit(next.text()) }
+    expect tutor.credit == number and tutor.question_number == number
+    tutor.next_question()
+  }
+}
+
+test "a price can come after a times sign" {
+  var tutor = Tutor.new(22)
+  for _ in 0..2 { tutor.next_question() }
+  expect tutor.submit("6.4 x $1.89 / 100 km") and tutor.stage == :solved
+  expect answer.in_words(tutor.work).1 == "   exactly 59.2704 dollars"
+
+  for _ in 0..3 { tutor.next_question() }
+  expect tutor.submit("2 x $6 / 1000 sheets")
+  expect tutor.work.last_factor().text() == "12 dollars / 1,000 sheets"
+  expect tutor.remark.tone == :warning and tutor.remark.text.contains("doesn't need")
+}
+
+// Raising the last factor.
+
+test "raising a factor three times leaves it as it was" {
+  var tutor = on_gold_leaf()
+  expect tutor.submit("m / 100 cm")
+  for power in [2, 3, 1] {
+    tutor.raise_last()
+    expect tutor.work.steps.map(step => step.factor.power) == [power]
+  }
+}
+
+test "a squared factor stays as it is if its cube doesn't follow" {
+  var tutor = on_square_fact()
+  expect tutor.submit("(1 / 0.2 mm)^2")
+
+  tutor.raise_last()
+  expect tutor.work.steps.map(step => step.factor.text()) == ["(1 / 0.2 mm)²"]
+  expect tutor.remark.tone == :refusal
+}
+
+test "a squared factor isn't told to be cubed if its cube doesn't follow" {
+  var tutor = on_square_fact()
+  expect tutor.submit("1 L / 1e6 mm^3") and tutor.submit("(0.2 mm)^2")
+  expect tutor.remark == Remark { tone: :good, text: "True, and it cancels mm." }
+}
+
+test "a factor whose root doesn't follow can be entered, changed and finished from" (
+  lengths: SignedPower,
+  squares: SignedPower,
+) {
+  var tutor = on_square_fact()
+  (length, root) = each(("1000 mm / m", "0.2 mm"), ("1000 m / km", "0.0002 m"))
+  if lengths != 0 {
+    expect tutor.offer(parse.known_factor(length).with_power(lengths))
+  }
+
+  if squares != 0 {
+    expect tutor.offer(parse.known_factor(root).with_power(2 * squares))
+  }
+
+  for _ in 0..3 {
+    tutor.raise_last()
+    tutor.flip_last()
+  }
+
+  while tutor.stage == :working { expect follow_hint(edit tutor) }
+}
+
+// Hints.
+
+test "following the hints finishes a chain that went astray" {
+  var tutor = on_gold_leaf()
+  for typed in ["19.3 g / cm^3", "(12 in / ft)^2", "24 h / day"] { expect tutor.submit(typed) }
+  for _ in 0..tutor.work.way_to_finish().size { expect follow_hint(edit tutor) }
+
+  expect tutor.stage == :solved and tutor.credit == 1
+}
+
+test "a hint can be typed, even where the chain needs a higher power than a factor may have" {
+  var tutor = on_gold_leaf()
+  for typed in ["cm^3 / 19.3 g", "1 / 1e-7 m", "(100 cm / m)^9"] { expect tutor.submit(typed) }
+  expect follow_hint(edit tutor)
+  expect follow_hint(edit tutor) and tutor.stage == :solved
+}
+
+test "a hint draws no warning where a conversion that's needed would only pile up" {
+  rest =
+    each("Start: 5 m\nAnswer in: m2/s\nFact: C: 3 cm/s", "Start: 5 m s\nAnswer in: m2 s2 / cm min")
+  var student = tutor_for(rest)
+  while student.stage == :working { expect follow_hint(edit student) }
+}
+
+test "a hinted factor draws no warning, wherever the chain has got to" (topic: Topic, seed: Int) {
+  var rng = random.new(seed), tutor = on_topic(topic, edit rng)
+  for _ in 0..rng.below(4) {
+    if tutor.stage != :working { break }
+    (typed, _) = any_true_factor(tutor.work, edit rng)
+    power = if rng.below(4) == 0 { rng.between(1, 9) } else { typed.power }
+    expect tutor.offer(typed.with_power(power))
+  }
+
+  while tutor.stage == :working { expect follow_hint(edit tutor) }
+}
+
+// A sheet's problems.
+
+test "the tutor speaks of a problem's own units by their names" {
+  var tutor = Tutor { ..Tutor.new(1), work: Chain.new(samples.tablets()) }
+  expect not tutor.submit("3 tablets2 / day")
+  expect tutor.remark.text == `Check the power: "Dose" has tablet, not tablet².`
+  expect not tutor.submit("2 tsp / egg") and tutor.remark.text.ends_with("2 tsp goes with 1 egg.")
+  expect tutor.submit("7 days / week") and tutor.submit("2 tsp / 2 tsp") and follow_hint(edit tutor)
+  expect tutor.stage == :solved and tutor.remark.text.contains("can be done without tsp.")
+}
+
+test "a sheet's problem has neither the facts nor the units of the one before" {
+  var tutor = Tutor.on_sheet([samples.tablets(), samples.gold(), samples.tablets()])
+  expect tutor.submit("3 tablets / day")
+  tutor.next_question()
+  expect not tutor.submit("3 tablets / day") and tutor.remark.text.contains("no unit called")
+  expect tutor.submit("100 nm")
+  tutor.next_question()
+  expect not tutor.submit("100 nm") and not tutor.has_next()
+}
+
+// Conversions in chains that wander, on every topic.
 
 // What a student sees when the factor is entered.
 data Outcome { remark: Remark, strikes_out: Bool, removes_unit: Bool, adds_unit: Bool }
@@ -196,42 +242,6 @@ test "the remark on a conversion agrees with what it cancels" (topic: Topic, see
 
     expect tutor.offer(typed)
   }
-}
-
-test "a hinted factor draws no warning, wherever the chain has got to" (topic: Topic, seed: Int) {
-  var rng = random.new(seed), tutor = on_topic(topic, edit rng)
-  for _ in 0..rng.below(4) {
-    if tutor.stage != :working { break }
-    (typed, _) = any_true_factor(tutor.work, edit rng)
-    power = if rng.below(4) == 0 { rng.between(1, 9) } else { typed.power }
-    expect tutor.offer(typed.with_power(power))
-  }
-
-  while tutor.stage == :working { expect follow_hint(edit tutor) }
-}
-
-type SignedPower = Int where -4 <= it <= 4
-
-test "a factor whose root doesn't follow can be entered, changed and finished from" (
-  lengths: SignedPower,
-  squares: SignedPower,
-) {
-  var tutor = on_square_fact()
-  (length, root) = each(("1000 mm / m", "0.2 mm"), ("1000 m / km", "0.0002 m"))
-  if lengths != 0 {
-    expect tutor.offer(parse.known_factor(length).with_power(lengths))
-  }
-
-  if squares != 0 {
-    expect tutor.offer(parse.known_factor(root).with_power(2 * squares))
-  }
-
-  for _ in 0..3 {
-    tutor.raise_last()
-    tutor.flip_last()
-  }
-
-  while tutor.stage == :working { expect follow_hint(edit tutor) }
 }
 
 // Each fact of each topic, copied by a student who may get any of its powers or numbers wrong.
