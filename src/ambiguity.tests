@@ -32,6 +32,12 @@ test "a quarter of an inch isn't taken for 1 per 4 inches" {
   expect has_one_fault(one_problem("Start: 1/2 cup\nAnswer in: tsp"), 3, "decimal")
 }
 
+test "a fraction with no slash between digits has its inches below the bar" {
+  (thickness, area) = each(("1÷4 in", "7.21875"), ("1/.5 in", "57.75"), ("10²/4 in", "721.875"))
+  expect answer_to("Start: 2 cups\nAnswer in: in^2\nFact: Thickness: {thickness}")
+    .ends_with("   exactly {area} in²")
+}
+
 const numbers = ["1", "0.5", "1,000", "2e3", "2E-3", "10^3", "2 x 3", "2x3", "2²×3", "(2)^2", "x 3"]
 const with_units = ["1 cm3", "cm^3", "2 s-1", "2 x µm2", "$6", "$6 x 2", "(2 m)^2", "2 m"]
 

@@ -1,6 +1,6 @@
 // Which problems have a key, and that it solves them.
 import random
-import ./helpers { faults_in, follow_hint, has_one_fault, one_problem }
+import ./helpers { answer_to, faults_in, follow_hint, has_one_fault, one_problem }
 import ./samples { week3_with }
 import ./sheet
 
@@ -32,6 +32,22 @@ test "a short chain whose powers run into the millions is refused without being 
   }
 
   expect has_one_fault(text, 1, "couldn't be typed")
+}
+
+fn key_to(lines: Str) -> Key { sheet.read(one_problem(lines))[0].key }
+
+test "a key may leave a fact out" {
+  dose = "Answer in: g\nFact: Dose: 15 mg / kgbody"
+  expect answer_to("Unit: kgbody\nStart: 20 kgbody\n{dose}") == "0.300 g"
+  slip = key_to("Unit: kgbody\nStart: 20 kg\n{dose}")
+  expect slip.answer == "20,000 g" and slip.factors == ["1,000 g / 1 kg"]
+}
+
+test "a key may use a fact several times" {
+  fuel = "Start: 30 mi/gal\nAnswer in: L/km"
+  expect has_one_fault(one_problem(fuel), 1, "can't be finished")
+  trip = key_to("{fuel}\nFact: Trip: 300 km")
+  expect trip.answer.starts_with("about 1.03×10³⁵ L/km ") and trip.factors[0] == "(300 km)⁴"
 }
 
 // Problems with few units, so that many can be finished, and their facts get in each other's way.

@@ -2,7 +2,8 @@
 import ./drawing
 import ./numeral
 import ./screens {
-  Screen, clear, down, frame_after, give_up, page_up, screen_after, skip, struck_in, up,
+  Screen, clear, down, escape, frame_after, give_up, page_up, screen_after, skip, struck_in,
+  unwrapped, up,
 }
 import ./units { Unit }
 
@@ -51,6 +52,16 @@ test "Up replaces whatever is being typed" {
   expect screen.contains("Units left g ") and screen.contains("Exact value 1\n")
 }
 
+test "Esc drops a factor that was taken back" {
+  var screen = Screen.new()
+  expect screen.press("1 cm3 / 19.3 g\r{up}")
+    .text()
+    .contains("› Taken back. Edit it, or press Esc to drop it.\n")
+  dropped = screen.press(escape).text()
+  expect dropped.contains("× number unit / number unit\n") and dropped.contains("Units left g ")
+  expect screen.press("1 cm3 / 19.3 g\r").text().contains("Units left cm³ ")
+}
+
 test "a factor that's taken back can be entered again, however near the limits it is" {
   longest = "7".repeat(99)
   typed = each(
@@ -71,6 +82,11 @@ test "Down flips what's being typed, if there is any, and leaves the chain alone
   expect screen.contains("× 1 / 100 nm") and screen.contains("Units left cm³ ")
 }
 
+test "Down leaves a line that can't be read as it's typed" {
+  screen = screen_after("1 cm3 / 19.3 g\r100 furlongs{down}")
+  expect screen.contains("× 100 furlongs\n") and screen.contains("Units left cm³ ")
+}
+
 test "^ on an empty line squares an unsquared factor" {
   unsquared = "1 cm3/19.3 g\r1/100 nm\r1e7 nm/cm\r1 m/100 cm\r"
   expect screen_after(unsquared).contains("cancels only part of cm²")
@@ -86,6 +102,21 @@ test "a squared thickness that's entered again is still cubed by ^" {
 test "? gives a factor's units, and then its numbers" {
   expect screen_after("?").contains("Use one of the facts to make a factor in cm³/g.")
   expect screen_after("??").contains("Try 1 cm³ / 19.3 g")
+}
+
+test "a hint can come from the table, and giving up after it leads to the next question" {
+  var screen = Screen.new()
+  for (keys, remark) in [
+    ("1 cm3 / 19.3 g\r1 / 100 nm\r", "✓ True. Nothing cancels yet."),
+    ("?", "› Use the table to make a factor in nm/m. Press ? again for its numbers."),
+    ("?", "› Try 10⁹ nm / 1 m"),
+    (give_up, "› No credit for this one. Follow how the short chain cancels, and try the next."),
+    ("\r", "› Which unit has to go first?"),
+  ] {
+    expect unwrapped(screen.press(keys)).contains(remark)
+  }
+
+  expect screen.press("").text().contains("Question 2 · Solved 0")
 }
 
 test "Tab swaps the chain for the unit table, until a factor is accepted" {

@@ -2,7 +2,7 @@
 import sockets { FakeSignals }
 import system { FakeDisk, FakeEnv, FakeLog, FakeStdin, FakeStdout }
 import unix { FakeTerminal, SignalKind }
-import ./samples { kitchen, week3, week3_with }
+import ./samples { cough_syrup, kitchen, week3, week3_with }
 
 with Env = FakeEnv.new(),
   Fs, Disk, FileInfo, FileControl = FakeDisk.new(),
@@ -93,7 +93,7 @@ test "Ctrl-C prints the results so far, and still isn't a success" {
     ("", "1. Cough syrup: not finished\nSolved 0 of 1\n"),
   )
   Stdin.after(1s, "{keys}\x03")
-  expect run_with(week3.cut_text("\n\n").0) == 130 and Terminal.mode is :normal
+  expect run_with(cough_syrup) == 130 and Terminal.mode is :normal
   expect Stdout.out.ends_with(printed)
 }
 

@@ -188,3 +188,29 @@ test "a kitchen measure's name isn't read as the table's if its own line is refu
     "the table already relates",
   )
 }
+
+test "a line is judged only as far as a name whose own line is refused" {
+  refused = "Unit: {each("cup", "jug")} cups mugs"
+  expect has_one_fault(sheet_of(["Start: 0 cups", refused]), 2, "can't have a zero")
+  expect has_one_fault(sheet_of(["Start: 2 pots / cups", refused]), 2, `no unit called "pots"`)
+  expect has_one_fault(sheet_of(["Start: 2 cups / {each("0", "pots")}", refused]), 3, "Give the")
+}
+
+test "a word that isn't a unit gets advice on how to make it one" {
+  (lines, reason) = each(
+    (
+      "Start: 2 KG\nAnswer in: g",
+      `There's no unit called "KG". Did you mean kg? A "Unit:" line makes a new unit.`,
+    ),
+    (
+      "Start: 2 ounces\nAnswer in: g\nFact: Troy: 31.1 g per ounce\nUnit: ounce",
+      `"ounces" could be this problem's own unit or the table's. Write "ounce" for its own, or `
+        + `"US_ounces" for the table's. A "Unit:" line can give both a name and its plural.`,
+    ),
+    (
+      "Start: 2 US_cups\nAnswer in: mL\nUnit: cup cups mugs",
+      `There's no unit called "US_cups" in the table or the facts. A "Unit:" line makes a new unit.`,
+    ),
+  )
+  expect faults_in(one_problem(lines)) == ["3: {reason}"]
+}

@@ -1,6 +1,6 @@
 // What the tutor says about a factor, as it's shown on the screen.
 import extra/tui
-import ./screens { down, frame_after, screen_after, skip, wide_screen_after }
+import ./screens { down, frame_after, screen_after, skip, unwrapped, wide_screen_after }
 
 fn color_of(words: Str, keys: Str) -> tui.Color? {
   runs = frame_after(keys).runs().flat_map(line => line)
@@ -28,6 +28,24 @@ test "ms isn't meters, or meters and seconds" {
 
 test "the tutor says why a factor is refused" {
   expect screen_after("100 m/1 cm\r").contains("✗ Upside down")
+}
+
+test "each reason for refusing a factor has its own words" {
+  (typed, remark) = each(
+    ("1 g", "The chain already starts with 1 g. What would cancel its units?"),
+    ("5 g", "5 g isn't one of the facts. A factor has the same amount above and below."),
+    ("2", "Those units go together, but not with that number. The top has to equal the bottom."),
+    (
+      "1 m4 / 100 cm4",
+      "The length is raised to the power 4, so its conversion has to be raised to the power 4 too. "
+        + "1 m⁴ = 10⁸ cm⁴.",
+    ),
+    (
+      "2,54 cm / 1 in",
+      "Commas go between thousands, as in 5,280. For decimals use a point, as in 2.54.",
+    ),
+  )
+  expect unwrapped(frame_after("{typed}\r")).contains("Exact value 1 ✗ {remark} × {typed} ")
 }
 
 test "a fact with a miscopied power is refused, and stays on the line" {

@@ -72,6 +72,9 @@ pub const week3 = """
   Unit: tablet tablets
   """
 
+// This is the sheet in README.md.
+pub const cough_syrup: Text = week3.cut_text("\n\n").0
+
 // Returns week3 with these lines in place of those that have their numbers.
 pub fn week3_with(changes: [(Int, Str)]) -> Text {
   var lines = week3.lines()

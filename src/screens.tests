@@ -11,6 +11,7 @@ pub const up = "\x1b[A"
 pub const down = "\x1b[B"
 pub const page_up = "\x1b[5~"
 pub const page_down = "\x1b[6~"
+pub const escape = "\x1b"
 pub const clear = "\x15"
 pub const give_up = "\x07"
 pub const skip = "\x07\r"  // Gives up, and goes on to the next question.
@@ -53,6 +54,9 @@ pub fn screen_after(keys: Str) -> Text { frame_after(keys).text() }
 pub fn wide_screen_after(keys: Str, seed: Int = gold_seed) -> Text {
   frame_after(keys, (120, 24), seed).text()
 }
+
+// The screen's words with one space between each, so that a remark is whole even if it wraps.
+pub fn unwrapped(frame: Frame) -> Text { frame.text().words().list().join(" ") }
 
 // What's struck out on these lines, in order. A whole screen has "Units" first, from its title.
 pub fn struck_in(lines: [List<Run>]) -> List<Text> {

@@ -40,6 +40,22 @@ test "a sheet's screen can be any size" (columns: u8, rows: u8) {
   expect screen.press(each(page_down, "160 mg / tsp\r")).rows == rows
 }
 
+test "a problem that leaves no room for the chain is shown a page at a time" {
+  var screen = Screen.on_sheet(samples.cough_syrup, (80, 14))
+  first = screen.press("").text()
+  expect first.contains("A dose is 2 tsp. How much of the drug is that? Answer in mg.")
+  expect first.contains("Lines 1 to 1 of 3. Page Up and Page Down show the rest.")
+  second = screen.press(page_down).text()
+  expect second.contains("• Teaspoon: 5 mL per tsp") and second.contains("Lines 2 to 2 of 3.")
+}
+
+test "a factor that's wider than the screen goes on in the next row" {
+  var screen = Screen.on_sheet(samples.cough_syrup)
+  sevens = "7".repeat(99)
+  shown = screen.press("{sevens} / {sevens}\r").text()
+  expect shown.contains("✓ True") and shown.count("7") == 2 * 99 and not shown.contains("…")
+}
+
 // Chinese wraps between any two characters. This joins the rows that have some, once each.
 fn rejoined(screens: Str) -> Text {
   var rows = List<Text>()

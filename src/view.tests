@@ -40,6 +40,14 @@ test "a new factor is brought into view after the chain was scrolled up" {
   expect screen_after(long + "60 s/min\r").contains("60 s")
 }
 
+test "a factor that's wider than the screen is cut off" {
+  sevens = "7".repeat(99)
+  screen = screen_after("{sevens} / {sevens}\r")
+  rows = screen.lines().filter(line => line.starts_with("│") and line.contains("…"))
+  expect screen.contains("✓ True") and rows.size == 3
+  expect rows[0].contains("777") and rows[1].contains("───") and rows[2].contains("777")
+}
+
 test "all thirty lines of the table can be read at 80 by 24, for every topic" {
   lines = Unit.all.filter_map(unit => unit.line)
   expect lines.size == 30
@@ -113,6 +121,15 @@ test "the answer on the screen reads back as the chain's value, for every topic"
 test "a tall screen has both the chain and the table" {
   screen = frame_after("", (100, 36)).text()
   expect screen.contains("Your chain") and screen.contains("1 in = 2.54 cm")
+}
+
+test "a short screen still has the whole question" {
+  screen = frame_after("", (80, 14)).text()
+  expect screen.contains(
+    "How much wall will 1 g of gold cover, once it is beaten into leaf? Answer in"
+  )
+  expect screen.contains("│ m². ") and screen.count("• ") == 2 and not screen.contains("Lines ")
+  expect screen.contains("Density of gold: 19.3 g per cm³") and screen.contains("leaf: 100 nm")
 }
 
 test "the input and the tutor's remark survive on a small screen" {
