@@ -1,4 +1,3 @@
-// Numbers that could mean two things, which a start or a fact can't have.
 import ./helpers { answer_to, has_one_fault, one_problem }
 import ./parse
 import ./problem { question_from, sheet_of, walk }

@@ -6,6 +6,7 @@ import scan { Scanner }
 import ./factor { Factor, Side }
 import ./numeral { Numeral }
 import ./powers { Power, Term }
+import ./tokens { eat_times_sign, eat_word, is_at_number, read_word }
 import ./units { Unit, Vocabulary }
 
 // Without these limits, a few keys could ask for a number with billions of digits.
@@ -66,7 +67,7 @@ pub fn factor(typed: Str, vocabulary: Vocabulary = Vocabulary {}) -> Factor {
 }
 
 pub fn reading(typed: Str, vocabulary: Vocabulary) -> Reading {
-  text = in_ascii_notation(typed)
+  text = tokens.in_ascii_notation(typed)
   if text.has('=') { fail Typo.equals_sign }
   if text.count("/") > 1 { fail Typo.second_bar }
 
@@ -88,74 +89,9 @@ pub fn reading(typed: Str, vocabulary: Vocabulary) -> Reading {
   Reading { factor: fraction.with_power(power), has_number, has_whole_power }
 }
 
-// A unit with one of these names would be misread, as in "2 x 3", "2e3" and "5 m per s".
-pub fn is_reserved(word: Str) -> Bool { word is "x" | "e" | "E" | "per" }
-
-// As "1/4 in" has. It's read as 1 per 4 inches, but may be meant as a quarter of an inch.
-pub fn has_recipe_fraction(typed: Str) -> Bool {
-  (above, some(below)) = typed.cut('/') else return false
-  is_between_digits(above, below) and not has_unit(above)
-}
-
-// As "19·3" has. It's read as 57, but may be meant as 19.3.
-pub fn has_raised_point(typed: Str) -> Bool {
-  text = typed.replace("⋅", "·")
-  parts = text.split_text("·")
-  for at in 1..parts.size {
-    if is_between_digits(parts[at - 1], parts[at]) and not starts_with_power_of_ten(parts[at]) {
-      return true
-    }
-  }
-
-  false
-}
-
-fn starts_with_power_of_ten(typed: Str) -> Bool {
-  text = in_ascii_notation(typed)
-  var scanner = scan.new(text)
-  scanner.eat("10") and scanner.eat_token("^")
-}
-
-fn is_between_digits(before: Str, after: Str) -> Bool {
-  before.bytes.last() is some('0'..='9') and after.bytes.first() is some('0'..='9')
-}
-
-fn has_unit(text: Str) -> Bool {
-  if text.has('$') { return true }
-  var scanner = scan.new(text)
-  loop {
-    word = read_word(edit scanner)
-    if not word.is_empty() and not is_reserved(word) { return true }
-    if word.is_empty() and scanner.next() is none { return false }
-  }
-}
-
 // For factors in the program's own text.
 pub fn known_factor(text: Str) -> Factor {
   factor(text) catch typo { panic("{text}: {typo.message()}") }
-}
-
-// Rewrites the signs that the tutor displays, so that whatever it shows can be typed or pasted.
-fn in_ascii_notation(typed: Str) -> Text {
-  var text = "", is_raised = false
-  for char in typed.chars {
-    raised = if char == '⁻' { "-" } else { numeral.superscript_digits.find(char).map(n => "{n}") }
-    if raised is some(sign) {
-      text.add(if is_raised { sign } else { "^{sign}" })
-    } else {
-      if is_raised { text.push(' ') }
-      text.push_char(match char {
-        '×' | '·' | '⋅' => '*'
-        '÷' => '/'
-        '−' => '-'
-        else => if char.is_space() { ' ' } else { char }
-      })
-    }
-
-    is_raised = raised is not none
-  }
-
-  text.replace("**", "^")
 }
 
 // Tells "(1 m / 100 cm)^2" and "(100 nm)^2" from "(1 m) / (100 cm)" and "(100)^2 nm^2".
@@ -368,37 +304,6 @@ fn side_has_number(scanner: Scanner) -> Bool {
   var ahead = copy scanner
   _ = ahead.eat_token("(")
   is_at_number(ahead)
-}
-
-// A price, such as "$3", counts as a number.
-fn is_at_number(scanner: Scanner) -> Bool {
-  var ahead = copy scanner
-  _ = ahead.eat_token("$")
-  ahead.skip_to_token() is some('0'..='9' | '.')
-}
-
-fn eat_times_sign(edit scanner: Scanner) -> Bool {
-  scanner.eat_token("*") or eat_word(edit scanner, "x")
-}
-
-fn eat_word(edit scanner: Scanner, word: Str) -> Bool {
-  var ahead = scanner
-  if read_word(edit ahead) != word { return false }
-  scanner = ahead
-  true
-}
-
-// A word ends where a price begins, so "$3" is never the unit $ with a power.
-fn read_word(edit scanner: Scanner) -> Text {
-  _ = scanner.skip_to_token()
-  start = scanner.offset()
-  _ = scanner.eat(units.us_mark)
-  while scanner.peek() is some('a'..='z' | 'A'..='Z' | '$' | 'µ' | 'μ')
-      and not is_at_number(scanner) {
-    _ = scanner.next()
-  }
-
-  scanner.text_since(start)
 }
 
 fn unexpected(scanner: Scanner) -> Typo {

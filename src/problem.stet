@@ -1,11 +1,13 @@
 // Reads one problem of a sheet. It sees only that problem's lines, so nothing can carry over from
 // another.
 import unicode
+import ./ambiguity
 import ./factor { Factor }
 import ./knowledge { Knowledge }
 import ./parse { Reading }
 import ./powers { Powers }
 import ./question { Fact, Question }
+import ./tokens
 import ./units { OwnName, Vocabulary }
 
 const max_title = 40
@@ -129,7 +131,7 @@ fn add_unit(edit vocabulary: Vocabulary, line: Line, names: [Str]) {
       )
     }
 
-    if parse.is_reserved(name) or vocabulary.is_taken(name) {
+    if tokens.is_reserved(name) or vocabulary.is_taken(name) {
       fail line.fault(
         "\"{name}\" already means something in a factor, so a new unit can't have that name."
       )
@@ -171,20 +173,7 @@ fn new_fact(line: Line, text: Str, above: [Fact], vocabulary: Vocabulary) -> Fac
 }
 
 fn plain_factor(line: Line, text: Str, vocabulary: Vocabulary) -> Factor {
-  if parse.has_recipe_fraction(text) {
-    fail line.fault(
-      `A fraction such as 1/4 in could mean two things. Write a decimal, as in "0.25 in", or "per" `
-        + `if that's what is meant, as in "1 per 4 in".`
-    )
-  }
-
-  if parse.has_raised_point(text) {
-    fail line.fault(
-      `A raised dot between digits could mean two things. Use a point for decimals, as in "19.3", `
-        + `and × to multiply, as in "19 × 3".`
-    )
-  }
-
+  if ambiguity.find(text) is some(doubt) { fail line.fault(doubt.message()) }
   found = reading(line, text, vocabulary)
   if found.has_whole_power {
     fail line.fault("A fact or a start can't have a power on the whole. Multiply it out.")
