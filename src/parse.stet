@@ -58,15 +58,21 @@ pub fn Typo.message(self, vocabulary: Vocabulary = Vocabulary {}) -> Text {
   }
 }
 
-// What a factor doesn't show about how it was written: (s)^-1, 1 s^-1 and s^-1 are the same factor.
-// The 1 in 1/s only holds the place above the bar, so it doesn't count as a number.
-pub data Reading { factor: Factor, has_number: Bool, has_whole_power: Bool }
+// A factor, with what it doesn't show about how it was typed: (s)^-1, 1 s^-1 and s^-1 are the same
+// factor. The 1 in 1/s only holds the place above the bar, so it doesn't count as a number.
+pub data TypedFactor { factor: Factor, has_number: Bool, has_whole_power: Bool }
+
+// What's typed on one side of the slash. `number` is none if it has units alone.
+data Amount { number: Numeral? = none, terms: Terms = Terms {} }
+
+// Units in the order that they were typed. `below` has those whose powers were negative.
+data Terms { above: List<Term> = [], below: List<Term> = [] }
 
 pub fn factor(typed: Str, vocabulary: Vocabulary = Vocabulary {}) -> Factor {
-  reading(typed, vocabulary).factor
+  as_typed(typed, vocabulary).factor
 }
 
-pub fn reading(typed: Str, vocabulary: Vocabulary) -> Reading {
+pub fn as_typed(typed: Str, vocabulary: Vocabulary) -> TypedFactor {
   text = tokens.in_ascii_notation(typed)
   if text.has('=') { fail Typo.equals_sign }
   if text.count("/") > 1 { fail Typo.second_bar }
@@ -74,24 +80,58 @@ pub fn reading(typed: Str, vocabulary: Vocabulary) -> Reading {
   var scanner = scan.new(text)
   _ = eat_times_sign(edit scanner)
   is_wrapped = is_in_parentheses(scanner.rest.trim()) and scanner.eat_token("(")
-  var has_number = side_has_number(scanner), fraction = read_side(edit scanner, vocabulary)
-  if scanner.eat_token("/") or eat_word(edit scanner, "per") {
-    has_number = (has_number and fraction != Factor { top: Side {} }) or side_has_number(scanner)
-    divisor = read_side(edit scanner, vocabulary)
-    fraction.bottom.number = divisor.top.number
-    add_units(edit fraction, divisor, -1)
-  }
+  top = read_side(edit scanner, vocabulary)
+  has_bar = scanner.eat_token("/") or eat_word(edit scanner, "per")
+  bottom = if has_bar { read_side(edit scanner, vocabulary) } else { Amount {} }
+  has_number_above = top.number is not none and not (has_bar and top.is_bare_one())
+  has_number = has_number_above or bottom.number is not none
+  fraction = top.over(bottom)
 
-  has_whole_power = is_wrapped and scanner.rest.has('^')
-  power = if is_wrapped { read_closing(edit scanner) } else { 1 }
+  power = if is_wrapped { read_closing(edit scanner) } else { none }
   if scanner.skip_to_token() is not none { fail unexpected(scanner) }
 
-  Reading { factor: fraction.with_power(power), has_number, has_whole_power }
+  TypedFactor {
+    factor: fraction.with_power(power else 1),
+    has_number,
+    has_whole_power: power is not none,
+  }
 }
 
 // For factors in the program's own text.
 pub fn known_factor(text: Str) -> Factor {
   factor(text) catch typo { panic("{text}: {typo.message()}") }
+}
+
+fn Amount.is_bare_one(self) -> Bool { @number == Numeral.one() and @terms.is_empty() }
+
+// Numbers stay on their own side of the bar, and units go where their powers put them.
+fn Amount.over(take self, take bottom: Amount) -> Factor {
+  @terms.multiply(bottom.terms, -1)
+  Factor {
+    top: Side { number: @number else Numeral.one(), terms: @terms.above },
+    bottom: Side { number: bottom.number else Numeral.one(), terms: @terms.below },
+  }
+}
+
+fn Terms.is_empty(self) -> Bool { @above.is_empty() and @below.is_empty() }
+
+// Multiplies by `other` raised to `power`.
+fn Terms.multiply(edit self, other: Terms, power: Int) {
+  for term in other.above { @add(term.unit, term.power * power) }
+  for term in other.below { @add(term.unit, -term.power * power) }
+}
+
+// A unit below isn't cancelled against the same unit above.
+fn Terms.add(edit self, unit: Unit, power: Int) {
+  require power != 0
+
+  edit side = if power > 0 { @above } else { @below }
+  match side.find_where(term => term.unit == unit) {
+    some(at) => side[at].power += power.abs()
+    none => side.push(Term { unit, power: power.abs() })
+  }
+
+  if side.any(term => term.power > max_power) { fail Typo.bad_power }
 }
 
 // Tells "(1 m / 100 cm)^2" and "(100 nm)^2" from "(1 m) / (100 cm)" and "(100)^2 nm^2".
@@ -110,24 +150,23 @@ fn is_in_parentheses(text: Str) -> Bool {
   true
 }
 
-// Reads "100 cm", "(100 cm)^2" or "(100)^2 cm^2". The result has the number on top, and only
-// units with negative powers below.
-fn read_side(edit scanner: Scanner, vocabulary: Vocabulary) -> Factor {
+// Reads "100 cm", "(100 cm)^2" or "(100)^2 cm^2".
+fn read_side(edit scanner: Scanner, vocabulary: Vocabulary) -> Amount {
   if not scanner.eat_token("(") { return read_amount(edit scanner, vocabulary) }
-  amount = read_amount(edit scanner, vocabulary)
-  power = positive(read_closing(edit scanner))
+  inner = read_amount(edit scanner, vocabulary)
+  power = positive(read_closing(edit scanner) else 1)
 
-  var raised = Factor { top: Side {} }
-  add_units(edit raised, amount, power)
-  read_terms(edit scanner, edit raised, vocabulary)
-  raised.top.number = within_limits(amount.top.number.pow(power))
+  var raised = Amount {}
+  raised.terms.multiply(inner.terms, power)
+  read_terms(edit scanner, edit raised.terms, vocabulary)
+  if inner.number is some(number) { raised.number = within_limits(number.pow(power)) }
   raised
 }
 
-// Reads a closing parenthesis, and returns the power after it.
-fn read_closing(edit scanner: Scanner) -> Int {
+// Reads a closing parenthesis, and returns the power after it, if there is one.
+fn read_closing(edit scanner: Scanner) -> Int? {
   expect_closing(edit scanner)
-  if scanner.eat_token("^") { read_power(edit scanner) } else { 1 }
+  if scanner.eat_token("^") { read_power(edit scanner) } else { none }
 }
 
 fn expect_closing(edit scanner: Scanner) {
@@ -135,17 +174,16 @@ fn expect_closing(edit scanner: Scanner) {
   fail if scanner.is_at_end() { Typo.unclosed } else { unexpected(scanner) }
 }
 
-fn read_amount(edit scanner: Scanner, vocabulary: Vocabulary) -> Factor {
-  var amount = Factor { top: Side {} }
-  has_number = is_at_number(scanner)
-  if has_number {
+fn read_amount(edit scanner: Scanner, vocabulary: Vocabulary) -> Amount {
+  var amount = Amount {}
+  if is_at_number(scanner) {
     amount = read_product(edit scanner)
   } else if scanner.eat_token("$") {
-    add_term(edit amount, :dollar, 1)
+    amount.terms.add(:dollar, 1)
   }
 
-  read_terms(edit scanner, edit amount, vocabulary)
-  if not has_number and amount.top.terms.is_empty() and amount.bottom.terms.is_empty() {
+  read_terms(edit scanner, edit amount.terms, vocabulary)
+  if amount.number is none and amount.terms.is_empty() {
     fail if scanner.skip_to_token() is none | some('/') {
       Typo.empty_side
     } else {
@@ -156,29 +194,8 @@ fn read_amount(edit scanner: Scanner, vocabulary: Vocabulary) -> Factor {
   amount
 }
 
-fn read_terms(edit scanner: Scanner, edit fraction: Factor, vocabulary: Vocabulary) {
-  while read_term(edit scanner, vocabulary) is some((unit, power)) {
-    add_term(edit fraction, unit, power)
-  }
-}
-
-// Multiplies by the units that are written in `other`, raised to `power`.
-fn add_units(edit fraction: Factor, other: Factor, power: Int) {
-  for term in other.top.terms { add_term(edit fraction, term.unit, term.power * power) }
-  for term in other.bottom.terms { add_term(edit fraction, term.unit, -term.power * power) }
-}
-
-// A negative power goes below the bar. It isn't cancelled against the same unit above.
-fn add_term(edit fraction: Factor, unit: Unit, power: Int) {
-  require power != 0
-
-  edit terms = if power > 0 { fraction.top.terms } else { fraction.bottom.terms }
-  match terms.find_where(term => term.unit == unit) {
-    some(at) => terms[at].power += power.abs()
-    none => terms.push(Term { unit, power: power.abs() })
-  }
-
-  if terms.any(term => term.power > max_power) { fail Typo.bad_power }
+fn read_terms(edit scanner: Scanner, edit terms: Terms, vocabulary: Vocabulary) {
+  while read_term(edit scanner, vocabulary) is some((unit, power)) { terms.add(unit, power) }
 }
 
 // Reads "cm", "cm^3", "cm3" or "cm-3". If there's no unit next, it reads nothing.
@@ -210,10 +227,10 @@ fn read_power(edit scanner: Scanner) -> Int {
 fn positive(power: Int) -> Power { Power.of(power) else fail Typo.bad_power }
 
 // Reads numbers and prices, as in "3.00 x 10^8" or "12 * $3".
-fn read_product(edit scanner: Scanner) -> Factor {
-  var amount = Factor { top: Side {} }, product = Numeral.one()
+fn read_product(edit scanner: Scanner) -> Amount {
+  var dollars = Terms {}, product = Numeral.one()
   loop {
-    if scanner.eat_token("$") { add_term(edit amount, :dollar, 1) }
+    if scanner.eat_token("$") { dollars.add(:dollar, 1) }
     next = read_raised_decimal(edit scanner)
     product = Numeral {
       digits: product.digits.mul(next.digits),
@@ -228,8 +245,7 @@ fn read_product(edit scanner: Scanner) -> Factor {
     scanner = ahead
   }
 
-  amount.top.number = within_limits(product)
-  amount
+  Amount { number: within_limits(product), terms: dollars }
 }
 
 // Reads "2.54", "1e-9", "10^-9" or "100^2".
@@ -298,12 +314,6 @@ fn within_limits(take number: Numeral) -> Numeral {
   }
 
   number
-}
-
-fn side_has_number(scanner: Scanner) -> Bool {
-  var ahead = copy scanner
-  _ = ahead.eat_token("(")
-  is_at_number(ahead)
 }
 
 fn unexpected(scanner: Scanner) -> Typo {

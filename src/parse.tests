@@ -113,12 +113,12 @@ type Tens = Int where -99 <= it <= 99
 type TypedPower = Int where 1 <= it <= 9
 type Notation = letter_e | times_ten | raised | calculator
 
-data Amount { digits: Digits, places: Places, tens: Tens, unit: Unit, power: TypedPower }
+data Quantity { digits: Digits, places: Places, tens: Tens, unit: Unit, power: TypedPower }
 
 // At least one digit comes before the point.
-fn Amount.places_used(self) -> Int { min(@places, "{@digits}".size - 1) }
+fn Quantity.places_used(self) -> Int { min(@places, "{@digits}".size - 1) }
 
-fn Amount.typed(self, notation: Notation) -> Text {
+fn Quantity.typed(self, notation: Notation) -> Text {
   written = "{@digits}"
   point = written.size - @places_used()
   number = if point == written.size { written } else { "{written[..point]}.{written[point..]}" }
@@ -131,7 +131,7 @@ fn Amount.typed(self, notation: Notation) -> Text {
   }
 }
 
-fn Amount.side(self) -> Side {
+fn Quantity.side(self) -> Side {
   Side {
     number: Numeral { digits: Nat.from_u64(@digits), exponent: @tens - @places_used() },
     terms: [Term { unit: @unit, power: @power }],
@@ -139,8 +139,8 @@ fn Amount.side(self) -> Side {
 }
 
 test "a factor is read as what was typed" (
-  top: Amount,
-  bottom: Amount,
+  top: Quantity,
+  bottom: Quantity,
   power: TypedPower,
   notation: Notation,
 ) {
@@ -244,7 +244,7 @@ fn Written.typed(self, notation: Notation) -> Text {
   }
 }
 
-fn reading_of(typed: Str) -> Factor? {
+fn factor_unless_too_high(typed: Str) -> Factor? {
   factor(typed) catch :bad_power { none }
 }
 
@@ -267,8 +267,8 @@ test "negative powers are read or refused just as the factor with a slash is" (
   if power < 0 { swap(edit top, edit bottom) }
   above = before.map(term => term.typed(notation)).join("")
   below = after.map(term => term.typed(notation)).join("")
-  expect reading_of("(19.3{above} / 2.50{below})^{power}")
-    == reading_of("({top} / {bottom})^{power.abs()}")
+  expect factor_unless_too_high("(19.3{above} / 2.50{below})^{power}")
+    == factor_unless_too_high("({top} / {bottom})^{power.abs()}")
 }
 
 // Prices.

@@ -4,7 +4,7 @@ import unicode
 import ./ambiguity
 import ./factor { Factor }
 import ./knowledge { Knowledge }
-import ./parse { Reading }
+import ./parse { TypedFactor }
 import ./powers { Powers }
 import ./question { Fact, Question }
 import ./tokens
@@ -174,7 +174,7 @@ fn new_fact(line: Line, text: Str, above: [Fact], vocabulary: Vocabulary) -> Fac
 
 fn plain_factor(line: Line, text: Str, vocabulary: Vocabulary) -> Factor {
   if ambiguity.find(text) is some(doubt) { fail line.fault(doubt.message()) }
-  found = reading(line, text, vocabulary)
+  found = read_factor(line, text, vocabulary)
   if found.has_whole_power {
     fail line.fault("A fact or a start can't have a power on the whole. Multiply it out.")
   }
@@ -185,13 +185,13 @@ fn plain_factor(line: Line, text: Str, vocabulary: Vocabulary) -> Factor {
 fn units_alone(line: Line, text: Str, vocabulary: Vocabulary) -> Powers {
   advice = line.fault(`Give units alone, with no number, as in "Answer in: m/s".`)
   if text.is_empty() { fail advice }
-  found = reading(line, text, vocabulary)
+  found = read_factor(line, text, vocabulary)
   if found.has_number { fail advice }
   found.factor.units()
 }
 
-fn reading(line: Line, text: Str, vocabulary: Vocabulary) -> Reading {
-  parse.reading(text, vocabulary) catch typo {
+fn read_factor(line: Line, text: Str, vocabulary: Vocabulary) -> TypedFactor {
+  parse.as_typed(text, vocabulary) catch typo {
     message = typo.message(vocabulary)
     (name, advice) = match typo {
       :unknown_unit(word) => (word, `A "Unit:" line makes a new unit.`)
