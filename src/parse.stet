@@ -69,10 +69,18 @@ data Amount { number: Numeral? = none, terms: Terms = Terms {} }
 data Terms { above: List<Term> = [], below: List<Term> = [] }
 
 pub fn factor(typed: Str, vocabulary: Vocabulary = Vocabulary {}) -> Factor {
-  as_typed(typed, vocabulary).factor
+  as_typed(typed, word => unit_in(vocabulary, word)).factor
 }
 
-pub fn as_typed(typed: Str, vocabulary: Vocabulary) -> TypedFactor {
+pub fn unit_in(vocabulary: Vocabulary, word: Str) -> Unit {
+  vocabulary.unit_named(word) else {
+    if vocabulary.namesakes(word).is_empty() { fail Typo.unknown_unit(word) }
+    fail Typo.unclear_unit(word)
+  }
+}
+
+// Passes each word for a unit to `look_up`, from left to right, and stops at the first failure.
+pub fn as_typed<E>(typed: Str, look_up: fn(Str) -> Unit fails E | Typo) -> TypedFactor {
   text = tokens.in_ascii_notation(typed)
   if text.has('=') { fail Typo.equals_sign }
   if text.count("/") > 1 { fail Typo.second_bar }
@@ -80,9 +88,9 @@ pub fn as_typed(typed: Str, vocabulary: Vocabulary) -> TypedFactor {
   var scanner = scan.new(text)
   _ = eat_times_sign(edit scanner)
   is_wrapped = is_in_parentheses(scanner.rest.trim()) and scanner.eat_token("(")
-  top = read_side(edit scanner, vocabulary)
+  top = read_side(edit scanner, look_up)
   has_bar = scanner.eat_token("/") or eat_word(edit scanner, "per")
-  bottom = if has_bar { read_side(edit scanner, vocabulary) } else { Amount {} }
+  bottom = if has_bar { read_side(edit scanner, look_up) } else { Amount {} }
   has_number_above = top.number is not none and not (has_bar and top.is_bare_one())
   has_number = has_number_above or bottom.number is not none
   fraction = top.over(bottom)
@@ -151,14 +159,14 @@ fn is_in_parentheses(text: Str) -> Bool {
 }
 
 // Reads "100 cm", "(100 cm)^2" or "(100)^2 cm^2".
-fn read_side(edit scanner: Scanner, vocabulary: Vocabulary) -> Amount {
-  if not scanner.eat_token("(") { return read_amount(edit scanner, vocabulary) }
-  inner = read_amount(edit scanner, vocabulary)
+fn read_side<E>(edit scanner: Scanner, look_up: fn(Str) -> Unit fails E | Typo) -> Amount {
+  if not scanner.eat_token("(") { return read_amount(edit scanner, look_up) }
+  inner = read_amount(edit scanner, look_up)
   power = positive(read_closing(edit scanner) else 1)
 
   var raised = Amount {}
   raised.terms.multiply(inner.terms, power)
-  read_terms(edit scanner, edit raised.terms, vocabulary)
+  read_terms(edit scanner, edit raised.terms, look_up)
   if inner.number is some(number) { raised.number = within_limits(number.pow(power)) }
   raised
 }
@@ -174,7 +182,7 @@ fn expect_closing(edit scanner: Scanner) {
   fail if scanner.is_at_end() { Typo.unclosed } else { unexpected(scanner) }
 }
 
-fn read_amount(edit scanner: Scanner, vocabulary: Vocabulary) -> Amount {
+fn read_amount<E>(edit scanner: Scanner, look_up: fn(Str) -> Unit fails E | Typo) -> Amount {
   var amount = Amount {}
   if is_at_number(scanner) {
     amount = read_product(edit scanner)
@@ -182,7 +190,7 @@ fn read_amount(edit scanner: Scanner, vocabulary: Vocabulary) -> Amount {
     amount.terms.add(:dollar, 1)
   }
 
-  read_terms(edit scanner, edit amount.terms, vocabulary)
+  read_terms(edit scanner, edit amount.terms, look_up)
   if amount.number is none and amount.terms.is_empty() {
     fail if scanner.skip_to_token() is none | some('/') {
       Typo.empty_side
@@ -194,22 +202,22 @@ fn read_amount(edit scanner: Scanner, vocabulary: Vocabulary) -> Amount {
   amount
 }
 
-fn read_terms(edit scanner: Scanner, edit terms: Terms, vocabulary: Vocabulary) {
-  while read_term(edit scanner, vocabulary) is some((unit, power)) { terms.add(unit, power) }
+fn read_terms<E>(
+  edit scanner: Scanner,
+  edit terms: Terms,
+  look_up: fn(Str) -> Unit fails E | Typo,
+) {
+  while read_term(edit scanner, look_up) is some((unit, power)) { terms.add(unit, power) }
 }
 
 // Reads "cm", "cm^3", "cm3" or "cm-3". If there's no unit next, it reads nothing.
-fn read_term(edit scanner: Scanner, vocabulary: Vocabulary) -> (Unit, Int)? {
+fn read_term<E>(edit scanner: Scanner, look_up: fn(Str) -> Unit fails E | Typo) -> (Unit, Int)? {
   var ahead = scanner
   _ = eat_times_sign(edit ahead)
   name = read_word(edit ahead)
   if name.is_empty() or name == "per" { return none }
 
-  unit = vocabulary.unit_named(name) else {
-    if vocabulary.namesakes(name).is_empty() { fail Typo.unknown_unit(name) }
-    fail Typo.unclear_unit(name)
-  }
-
+  unit = look_up(name)
   has_power =
     (ahead.peek_byte() is some(next) and (next.is_digit() or next == '-')) or ahead.eat_token("^")
   power = if has_power { read_power(edit ahead) } else { 1 }

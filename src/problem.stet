@@ -4,11 +4,11 @@ import unicode
 import ./ambiguity
 import ./factor { Factor }
 import ./knowledge { Knowledge }
-import ./parse { TypedFactor }
+import ./parse { TypedFactor, Typo }
 import ./powers { Powers }
 import ./question { Fact, Question }
 import ./tokens
-import ./units { OwnName, Vocabulary }
+import ./units { OwnName, Unit, Vocabulary }
 
 const max_title = 40
 const max_story = 300
@@ -35,37 +35,35 @@ type Parts {
   facts: List<Fact> = [],
 }
 
-// A factor has this word, which isn't a unit.
-data UnknownUnit { name: Text, fault: Fault }
+// What a problem's "Unit:" lines give. `fault` is the first of their faults, and `refused` has the
+// names on all the faulty ones.
+type NewUnits {
+  vocabulary: Vocabulary = Vocabulary {},
+  fault: Fault? = none,
+  refused: Set<Text> = Set(),
+}
+
+// A line can't be judged until the "Unit:" line for one of its words is mended.
+data AwaitsUnit {}
 
 // Fails with the first faulty line, or else at `heading`, which is the "Problem:" line.
 pub fn read(heading: Line, lines: [Line]) -> Question {
   title = prose(heading, "title", heading.after("Problem") else panic("it's a heading"), max_title)
 
   // The new units come first, since a line above may use them.
-  var vocabulary = Vocabulary {}, unit_fault: Fault? = none
-  for line in lines {
-    names = line.after("Unit") else continue
-    add_unit(edit vocabulary, line, unicode.words(names)) catch fault {
-      if unit_fault is none { unit_fault = fault }
-      for name in unicode.words(names) { vocabulary.refused.add(name) }
-    }
-  }
-
+  new_units = NewUnits.of(lines)
   var parts = Parts {}
   for line in lines {
-    if unit_fault is some(fault) and fault.line == line.number { fail fault }
+    if new_units.fault is some(fault) and fault.line == line.number { fail fault }
 
-    // If the unit was refused, it's the "Unit:" line that has to be mended.
-    parts.add(line, vocabulary) catch UnknownUnit { name, fault } {
-      if not vocabulary.refused.has(name) { fail fault }
-    }
+    // A line that's passed over does no harm, since the faulty "Unit:" line is still to come.
+    parts.add(line, new_units) catch AwaitsUnit(_) {}
   }
 
   story = parts.story else fail missing(heading, "Story")
   start = parts.start else fail missing(heading, "Start")
   target = parts.target else fail missing(heading, "Answer in")
-  Question.of(title, story, vocabulary, start, target, parts.facts)
+  Question.of(title, story, new_units.vocabulary, start, target, parts.facts)
     else panic("each fact was checked against those above it")
 }
 
@@ -77,18 +75,18 @@ fn repeated(line: Line, word: Str) -> Fault {
   line.fault("A problem has just one \"{word}:\" line, and this is its second.")
 }
 
-fn Parts.add(edit self, line: Line, vocabulary: Vocabulary) {
+fn Parts.add(edit self, line: Line, new_units: NewUnits) {
   if line.after("Story") is some(story) {
     if @story is not none { fail repeated(line, "Story") }
     @story = prose(line, "story", story, max_story)
   } else if line.after("Start") is some(start) {
     if @start is not none { fail repeated(line, "Start") }
-    @start = plain_factor(line, start, vocabulary)
+    @start = plain_factor(line, start, new_units)
   } else if line.after("Answer in") is some(target) {
     if @target is not none { fail repeated(line, "Answer in") }
-    @target = units_alone(line, target, vocabulary)
+    @target = units_alone(line, target, new_units)
   } else if line.after("Fact") is some(fact) {
-    @facts.push(new_fact(line, fact, @facts, vocabulary))
+    @facts.push(new_fact(line, fact, @facts, new_units))
   } else if line.after("Unit") is none {
     fail line.fault(
       `A line has to begin with "Problem:", "Story:", "Start:", "Answer in:", "Fact:" or "Unit:".`
@@ -109,6 +107,25 @@ fn prose(line: Line, what: Str, text: Str, max_characters: Int) -> Text {
   }
 
   text
+}
+
+fn NewUnits.of(lines: [Line]) -> NewUnits {
+  var found = NewUnits {}
+  for line in lines {
+    names = unicode.words(line.after("Unit") else continue)
+    add_unit(edit found.vocabulary, line, names) catch fault {
+      if found.fault is none { found.fault = fault }
+      for name in names { found.refused.add(name) }
+    }
+  }
+
+  found
+}
+
+// A refused name such as "cup" was meant for a new unit, so it isn't read as the table's.
+fn NewUnits.look_up(self, word: Str) -> Unit {
+  if @refused.has(word) and not @vocabulary.is_taken(word) { fail AwaitsUnit {} }
+  parse.unit_in(@vocabulary, word)
 }
 
 fn add_unit(edit vocabulary: Vocabulary, line: Line, names: [Str]) {
@@ -141,7 +158,7 @@ fn add_unit(edit vocabulary: Vocabulary, line: Line, names: [Str]) {
   vocabulary.own.push(OwnName { singular: names[0], plural: names[names.size - 1] })
 }
 
-fn new_fact(line: Line, text: Str, above: [Fact], vocabulary: Vocabulary) -> Fact {
+fn new_fact(line: Line, text: Str, above: [Fact], new_units: NewUnits) -> Fact {
   if above.size == max_facts {
     fail line.fault("A problem can have up to {max_facts} facts, and this is one more.")
   }
@@ -154,7 +171,7 @@ fn new_fact(line: Line, text: Str, above: [Fact], vocabulary: Vocabulary) -> Fac
   }
 
   label = prose(line, "label", unicode.trim(before), max_label)
-  given = plain_factor(line, text[before.size + 1..], vocabulary)
+  given = plain_factor(line, text[before.size + 1..], new_units)
   if Knowledge.of([given]) is none {
     fail line.fault(
       "This fact's units cancel, or the table already relates them. If they measure different "
@@ -172,9 +189,9 @@ fn new_fact(line: Line, text: Str, above: [Fact], vocabulary: Vocabulary) -> Fac
   Fact { label, factor: given }
 }
 
-fn plain_factor(line: Line, text: Str, vocabulary: Vocabulary) -> Factor {
+fn plain_factor(line: Line, text: Str, new_units: NewUnits) -> Factor {
   if ambiguity.find(text) is some(doubt) { fail line.fault(doubt.message()) }
-  found = read_factor(line, text, vocabulary)
+  found = read_factor(line, text, new_units)
   if found.has_whole_power {
     fail line.fault("A fact or a start can't have a power on the whole. Multiply it out.")
   }
@@ -182,23 +199,21 @@ fn plain_factor(line: Line, text: Str, vocabulary: Vocabulary) -> Factor {
   found.factor
 }
 
-fn units_alone(line: Line, text: Str, vocabulary: Vocabulary) -> Powers {
+fn units_alone(line: Line, text: Str, new_units: NewUnits) -> Powers {
   advice = line.fault(`Give units alone, with no number, as in "Answer in: m/s".`)
   if text.is_empty() { fail advice }
-  found = read_factor(line, text, vocabulary)
+  found = read_factor(line, text, new_units)
   if found.has_number { fail advice }
   found.factor.units()
 }
 
-fn read_factor(line: Line, text: Str, vocabulary: Vocabulary) -> TypedFactor {
-  parse.as_typed(text, vocabulary) catch typo {
-    message = typo.message(vocabulary)
-    (name, advice) = match typo {
-      :unknown_unit(word) => (word, `A "Unit:" line makes a new unit.`)
-      :unclear_unit(word) => (word, `A "Unit:" line can give both a name and its plural.`)
-      else => fail line.fault(message)
-    }
-
-    fail UnknownUnit { name, fault: line.fault("{message} {advice}") }
+fn read_factor(line: Line, text: Str, new_units: NewUnits) -> TypedFactor {
+  parse.as_typed(text, word => new_units.look_up(word)) catch Typo(typo) {
+    message = typo.message(new_units.vocabulary)
+    fail line.fault(match typo {
+      :unknown_unit(_) => message + ` A "Unit:" line makes a new unit.`
+      :unclear_unit(_) => message + ` A "Unit:" line can give both a name and its plural.`
+      else => message
+    })
   }
 }

@@ -83,9 +83,7 @@ pub fn Unit.named(name: Str) -> Unit? {
 pub data OwnName { singular: Text, plural: Text }
 
 // The words for units in one problem: those that are always known, and `own` for `own_units`.
-// `refused` has the names on its faulty "Unit:" lines, which weren't meant as kitchen measures.
-pub data Vocabulary { own: List<OwnName> = [], refused: Set<Text> = Set() }
-  where own.size <= own_units.size
+pub data Vocabulary { own: List<OwnName> = [] } where own.size <= own_units.size
 
 // This goes before every word for a kitchen measure once a problem has taken any of them, as in
 // "US_cup". An own name has only letters, so the two can't be confused.
@@ -106,7 +104,6 @@ pub fn Vocabulary.unit_named(self, name: Str) -> Unit? {
 
   if @own.find_where(own => own.has(name)) is some(at) { return own_units[at] }
   unit = try Unit.named(name.trim_prefix(us_mark))
-  if kitchen_units.has(unit) and @refused.has(name) { return none }
   if name.starts_with(us_mark) == @needs_mark(unit) { unit } else { none }
 }
 
