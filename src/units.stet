@@ -58,7 +58,7 @@ pub table Unit | symbol: Str | plural: Str | other_names: Str           | line: 
 
 pub const own_units: List<Unit> = [:own_1, :own_2, :own_3, :own_4]
 
-// Sheets gave these names to their own units before the table had them, so they still may.
+// These are the only units of the table whose words a problem may take for units of its own.
 const kitchen_units: List<Unit> = [:quart, :cup, :tablespoon, :teaspoon, :ounce]
 const kitchen_names = kitchen_units.flat_map(unit => unit.names().map(name => (unit, name)))
 
@@ -135,13 +135,14 @@ pub fn Vocabulary.name(self, unit: Unit, is_plural: Bool = false) -> Text {
 
 // The table's lines, in this problem's words.
 pub fn Vocabulary.table_entries(self) -> List<Text> {
-  marked = Unit.all.filter(unit => @needs_mark(unit))
-  Unit.all.filter_map(unit => unit.line).map(line => {
-    words = line.words().map(word => {
-      is_marked = marked.any(unit => word == unit.symbol or word == unit.plural)
-      if is_marked { us_mark + word } else { "{word}" }
-    })
+  Unit.all
+    .filter_map(unit => unit.line)
+    .map(line => line.words().map(word => @reworded(word)).join(" "))
+}
 
-    words.join(" ")
-  })
+// Of all the words in the table's lines, only those for kitchen measures depend on the problem.
+fn Vocabulary.reworded(self, word: Str) -> Text {
+  unit =
+    kitchen_units.first_where(unit => word == unit.symbol or word == unit.plural) else return word
+  @name(unit, is_plural: word == unit.plural)
 }
