@@ -129,12 +129,7 @@ fn route_to_answer(units: Powers, asked: Question) -> List<Factor> {
   asked.known.route(asked.target.over(units)) else panic("a valid chain can be finished")
 }
 
-pub fn explain(
-  advice: Advice,
-  typed: Factor,
-  before: Powers,
-  vocabulary: Vocabulary = Vocabulary {},
-) -> Text {
+pub fn explain(advice: Advice, typed: Factor, before: Powers, vocabulary: Vocabulary) -> Text {
   claim says_upside_down(result) == (advice == :upside_down)
 
   match advice {

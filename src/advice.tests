@@ -3,6 +3,7 @@ import ./chain { Chain }
 import ./parse
 import ./question { Topic }
 import ./samples { gold, gold_chain }
+import ./units { no_own_units }
 
 fn advice_on(earlier: [Str], typed: Str) -> Advice {
   assess(parse.known_factor(typed), gold_chain(earlier).units(), gold())
@@ -14,8 +15,12 @@ test "a true factor can be upside down" {
   expect advice_on([], each("19.3 g / cm^3", "1000 g / kg")) == :upside_down
   expect advice_on(["cm^3 / 19.3 g"], "100 nm") == :upside_down
   expect advice_on(to_square_cm, "(100 cm / m)^2") == :upside_down
-  expect explain(:upside_down, parse.known_factor("19.3 g / cm^3"), gold().start.units())
-    .contains("g piles up to g²")
+  expect explain(
+    :upside_down,
+    parse.known_factor("19.3 g / cm^3"),
+    gold().start.units(),
+    no_own_units,
+  ).contains("g piles up to g²")
 }
 
 test "a true factor can leave a length unsquared" {

@@ -2,6 +2,7 @@ import ./helpers { answer_to, has_one_fault, one_problem }
 import ./parse
 import ./problem { question_from, sheet_of, walk }
 import ./tutor { Tutor }
+import ./units { no_own_units }
 
 // Returns the reason for refusing this as a start, or else checks that it's read as if typed.
 fn refusal_of(amount: Str) -> Text? {
@@ -11,7 +12,7 @@ fn refusal_of(amount: Str) -> Text? {
     return fault.reason
   }
 
-  expect asked.start == parse.factor(amount)
+  expect asked.start == parse.factor(amount, no_own_units)
   expect question_from("A", walk + ["Fact: A: {amount}"]).facts[0].factor == asked.start
   none
 }

@@ -3,10 +3,11 @@ import ./numeral
 import ./parse
 import ./question { Topic }
 import ./samples { gold, gold_chain }
+import ./units { no_own_units }
 
 test "the short chain for gold leaf" {
   short = short_chain(gold())
-  expect short.links().map(link => link.text())
+  expect short.links().map(link => link.text(no_own_units))
     == ["1 g", "1 cm³ / 19.3 g", "1 / 100 nm", "10⁹ nm / 1 m", "(1 m / 100 cm)³"]
   expect numeral.exact_text(short.answer()) == "100/193"
 }
@@ -33,7 +34,7 @@ test "chains that go different ways have the same exact answer" {
 test "a refused factor changes nothing" {
   var work = gold_chain(["1 cm^3 / 19.3 g"])
   expect not work.add(parse.known_factor("1 m^3 / 100 cm^3"))
-  expect work.steps.size == 1 and work.still_needed().text() == "m²/cm³"
+  expect work.steps.size == 1 and work.still_needed().text(no_own_units) == "m²/cm³"
 }
 
 test "the starting amount isn't a factor, and can't be taken back" {

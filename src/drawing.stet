@@ -29,7 +29,7 @@ const palette: List<Color> = [
   :numbered(141),
 ]
 
-pub fn chain_blocks(chain: [Factor], vocabulary: Vocabulary = Vocabulary {}) -> List<Block> {
+pub fn chain_blocks(chain: [Factor], vocabulary: Vocabulary) -> List<Block> {
   claim result.size == chain.size
   claim every at, marks in cancel.marks_by_factor(chain) {
     draws(result[at], chain[at], marks, vocabulary)
@@ -54,7 +54,7 @@ pub fn chain_blocks(chain: [Factor], vocabulary: Vocabulary = Vocabulary {}) -> 
 }
 
 // Shows how the line that's being typed will be read.
-pub fn draft_block(draft: Factor, vocabulary: Vocabulary = Vocabulary {}) -> Block {
+pub fn draft_block(draft: Factor, vocabulary: Vocabulary) -> Block {
   style = Style { italic: true }
   top = [Run { text: raised_text(draft.top, draft.power, vocabulary), style }]
   bottom = [Run { text: raised_text(draft.bottom, draft.power, vocabulary), style }]
@@ -62,7 +62,7 @@ pub fn draft_block(draft: Factor, vocabulary: Vocabulary = Vocabulary {}) -> Blo
 }
 
 // An empty place in the chain, with the units that the remaining factors have to supply.
-pub fn needed_block(needed: Powers, vocabulary: Vocabulary = Vocabulary {}) -> Block {
+pub fn needed_block(needed: Powers, vocabulary: Vocabulary) -> Block {
   top = [Run { text: "? {powers.terms_text(needed.above(), vocabulary)}".trim(), style: faint }]
   bottom = [Run { text: "? {powers.terms_text(needed.below(), vocabulary)}".trim(), style: faint }]
   after_sign("×", stacked(top, "┄", bottom))

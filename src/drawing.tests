@@ -1,7 +1,8 @@
 import ./parse
+import ./units { no_own_units }
 
 fn drawn(chain: [Str], columns: Size = 80) -> List<Line> {
-  flow(chain_blocks(chain.map(link => parse.known_factor(link))), columns)
+  flow(chain_blocks(chain.map(link => parse.known_factor(link)), no_own_units), columns)
 }
 
 fn plain(lines: [Line]) -> List<Text> {
@@ -42,7 +43,7 @@ test "a factor reads back from its drawing, with its power on each part" (
   (top, bottom) = (each("1", "2.54", "5,280", "3.00e8"), each("1", "10", "0.35", "1e-7"))
   link =
     parse.known_factor("({top} m^{above} / {bottom} {each("s^{below}", "s^{below} g")})^{power}")
-  lines = plain(flow(chain_blocks([link]), 80))
+  lines = plain(flow(chain_blocks([link], no_own_units), 80))
   reread = parse.known_factor("{lines[0]} / {lines[2]}")
   expect reread.value().compare(link.value()) == 0 and reread.units() == link.units()
 }
@@ -57,15 +58,16 @@ test "a chain wraps between factors" {
 
 test "the gap shows the units that are needed" {
   needed = parse.known_factor("m^2 / g s").units()
-  expect plain(flow([needed_block(needed)], 80)) == ["  ? m²", "× ┄┄┄┄┄", "  ? g·s"]
+  expect plain(flow([needed_block(needed, no_own_units)], 80)) == ["  ? m²", "× ┄┄┄┄┄", "  ? g·s"]
 }
 
 test "a draft's power is shown on each part" {
   draft = parse.known_factor("(1e9 nm / m)^2")
-  expect plain(flow([draft_block(draft)], 80)) == ["  (10⁹)² nm²", "× ┄┄┄┄┄┄┄┄┄┄", "     1 m²"]
+  expect plain(flow([draft_block(draft, no_own_units)], 80))
+    == ["  (10⁹)² nm²", "× ┄┄┄┄┄┄┄┄┄┄", "     1 m²"]
 }
 
 test "a factor that's too wide is cut into pieces, and loses nothing" {
-  wide = chain_blocks([parse.known_factor("123,456 m²·s / 7 g")])[0]
+  wide = chain_blocks([parse.known_factor("123,456 m²·s / 7 g")], no_own_units)[0]
   expect plain(flow(wide.pieces(8), 8)) == ["123,456", "────────", "    7 g", "m²·s", "────", ""]
 }

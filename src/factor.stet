@@ -86,13 +86,13 @@ pub fn as_one(factors: [Factor]) -> Factor {
 }
 
 // As in "2.54 cm" and "72 beats".
-pub fn Side.text(self, vocabulary: Vocabulary = Vocabulary {}) -> Text {
+pub fn Side.text(self, vocabulary: Vocabulary) -> Text {
   if @terms.is_empty() { return @number.text() }
   "{@number.text()} {powers.terms_text(@terms, vocabulary, is_plural: not @number.is_one())}"
 }
 
 // As in "1 in / 2.54 cm" and "(1 m / 100 cm)³".
-pub fn Factor.text(self, vocabulary: Vocabulary = Vocabulary {}) -> Text {
+pub fn Factor.text(self, vocabulary: Vocabulary) -> Text {
   top = @top.text(vocabulary)
   fraction = if @bottom == Side {} { top } else { "{top} / {@bottom.text(vocabulary)}" }
   if @power == 1 { fraction } else { "({fraction}){numeral.superscript(@power)}" }

@@ -5,7 +5,7 @@ import ./screens {
   Screen, clear, down, escape, frame_after, give_up, page_up, screen_after, skip, struck_in,
   unwrapped, up,
 }
-import ./units { Unit }
+import ./units { Unit, no_own_units }
 
 // Enter, and what can be typed before it.
 
@@ -219,13 +219,15 @@ test "the keys change the chain as they would a plain list" (keys: [Key; 12]) {
     press_in_model(edit model, key)
 
     work = screen.app.tutor.work
-    expect work.steps.map(step => step.factor.text()) == model.map(entry => entry.text())
+    expect work.steps.map(step => step.factor.text(no_own_units))
+      == model.map(entry => entry.text())
     expect frame.text().contains(
-      "Units left {work.units().text()}   Still needed {work.still_needed().text()}   Exact value {numeral.exact_text(work.value())}"
+      "Units left {work.units().text(no_own_units)}   Still needed {work.still_needed().text(no_own_units)}   Exact value {numeral.exact_text(work.value())}"
     )
 
     // The first line has the title, which is struck out too.
-    drawn = drawing.chain_blocks(work.links()).map(block => block.top + block.middle + block.bottom)
+    drawn = drawing.chain_blocks(work.links(), no_own_units)
+      .map(block => block.top + block.middle + block.bottom)
     expect struck_in(frame.runs()[1..]).sorted() == struck_in(drawn).sorted()
   }
 }

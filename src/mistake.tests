@@ -1,6 +1,7 @@
 import random
 import ./question { Topic }
 import ./samples { full_vocabulary, gold }
+import ./units { no_own_units }
 
 fn mistake_in(typed: Str) -> Mistake {
   expect gold().known.justify(parse.known_factor(typed)) is none
@@ -133,7 +134,7 @@ test "a fact is unsquared exactly if its length was converted too few times" (
     for written in 1..=4 {
       for converted in 0..=4 {
         top = "{fact.top.number.text()}{" * {from.meters}".repeat(converted)}"
-        bottom = "{"{to.meters} * ".repeat(converted)}{fact.bottom.text()}"
+        bottom = "{"{to.meters} * ".repeat(converted)}{fact.bottom.text(no_own_units)}"
         typed = parse.known_factor("{top} {to.unit.symbol}^{written} / {bottom}")
         if asked.known.justify(typed) is not none { continue }
 

@@ -7,7 +7,7 @@ import ./factor { Factor, Side }
 import ./numeral { Numeral }
 import ./powers { Power, Term }
 import ./tokens { eat_times_sign, eat_word, is_at_number, read_word }
-import ./units { Unit, Vocabulary }
+import ./units { Unit, Vocabulary, no_own_units }
 
 // Without these limits, a few keys could ask for a number with billions of digits.
 pub const max_power = 9
@@ -31,7 +31,7 @@ pub type Typo =
   | bad_power
   | too_many_digits
 
-pub fn Typo.message(self, vocabulary: Vocabulary = Vocabulary {}) -> Text {
+pub fn Typo.message(self, vocabulary: Vocabulary) -> Text {
   match self {
     :empty_side => "Type a number and a unit on each side of the slash, as in 1 m / 100 cm."
     :unknown_unit(name) => match vocabulary.units()
@@ -68,7 +68,7 @@ data Amount { number: Numeral? = none, terms: Terms = Terms {} }
 // Units in the order that they were typed. `below` has those whose powers were negative.
 data Terms { above: List<Term> = [], below: List<Term> = [] }
 
-pub fn factor(typed: Str, vocabulary: Vocabulary = Vocabulary {}) -> Factor {
+pub fn factor(typed: Str, vocabulary: Vocabulary) -> Factor {
   as_typed(typed, word => unit_in(vocabulary, word)).factor
 }
 
@@ -107,7 +107,7 @@ pub fn as_typed<E>(typed: Str, look_up: fn(Str) -> Unit fails E | Typo) -> Typed
 
 // For factors in the program's own text.
 pub fn known_factor(text: Str) -> Factor {
-  factor(text) catch typo { panic("{text}: {typo.message()}") }
+  factor(text, no_own_units) catch typo { panic("{text}: {typo.message(no_own_units)}") }
 }
 
 fn Amount.is_bare_one(self) -> Bool { @number == Numeral.one() and @terms.is_empty() }

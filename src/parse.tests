@@ -1,7 +1,9 @@
 import random
 import ./samples { full_vocabulary }
 
-fn reread(typed: Str) -> Text { factor(typed).text() }
+fn read(typed: Str) -> Factor { factor(typed, no_own_units) }
+
+fn reread(typed: Str) -> Text { read(typed).text(no_own_units) }
 
 // Bars, numbers and powers.
 
@@ -51,58 +53,58 @@ test "a number or a power can be in parentheses" {
 test "a problem's own units are read only with its vocabulary" {
   expect factor("2eggs per tablets^-2 tsp", full_vocabulary).text(full_vocabulary)
     == "2 eggs·tablets² / 1 tsp"
-  expect factor("5 mL / egg") fails :unknown_unit("egg")
-  expect factor("5 mL / tsp").units() != factor("5 mL / tsp", full_vocabulary).units()
+  expect read("5 mL / egg") fails :unknown_unit("egg")
+  expect read("5 mL / tsp").units() != factor("5 mL / tsp", full_vocabulary).units()
   expect Typo.unknown_unit("TSP").message(full_vocabulary).ends_with("Did you mean tsp?")
 }
 
 test "a marked unit is read as one word, and isn't the problem's own" {
   words = Vocabulary { own: [units.OwnName { singular: "qt", plural: "US" }] }
   expect factor("2US_qt2 per US", words).text(words) == "2 US_qt² / 1 qt"
-  expect factor("2 US_qt") fails :unknown_unit("US_qt")
+  expect read("2 US_qt") fails :unknown_unit("US_qt")
   expect factor("2 quarts", words) fails :unclear_unit("quarts")
 }
 
 // What's refused.
 
 test "typos" {
-  expect factor(each("", "1 m /", "/ 2 s")) fails :empty_side
-  expect factor("1 furlong") fails :unknown_unit("furlong")
-  expect factor(each("-1 m", "1 m 2", "1.2.3 m", "1 m)", ".", "1 m *", "é")) fails :unexpected(_)
-  expect factor("(1 / 100) nm") fails :unexpected("nm")
-  expect factor("1 m / 2 s / 3 g") fails :second_bar
-  expect factor("1 m = 100 cm") fails :equals_sign
-  expect factor(each("(1 m / 100 cm", "1 / (100 cm", "1 / 10^(9")) fails :unclosed
-  expect factor(each("2,54 cm", "0,001 m", "1,0000 m", "1, m")) fails :bad_comma
-  expect factor(each("0 m / 0 cm", "1 m / 0.0 cm")) fails :zero
-  expect factor(each("m^0", "m^-0", "s-", "m^", "m^10", "m^9 m", "(m^5)^2 / s")) fails :bad_power
-  expect Typo.unknown_unit("KG").message().ends_with("Did you mean kg?")
+  expect read(each("", "1 m /", "/ 2 s")) fails :empty_side
+  expect read("1 furlong") fails :unknown_unit("furlong")
+  expect read(each("-1 m", "1 m 2", "1.2.3 m", "1 m)", ".", "1 m *", "é")) fails :unexpected(_)
+  expect read("(1 / 100) nm") fails :unexpected("nm")
+  expect read("1 m / 2 s / 3 g") fails :second_bar
+  expect read("1 m = 100 cm") fails :equals_sign
+  expect read(each("(1 m / 100 cm", "1 / (100 cm", "1 / 10^(9")) fails :unclosed
+  expect read(each("2,54 cm", "0,001 m", "1,0000 m", "1, m")) fails :bad_comma
+  expect read(each("0 m / 0 cm", "1 m / 0.0 cm")) fails :zero
+  expect read(each("m^0", "m^-0", "s-", "m^", "m^10", "m^9 m", "(m^5)^2 / s")) fails :bad_power
+  expect Typo.unknown_unit("KG").message(no_own_units).ends_with("Did you mean kg?")
 }
 
 test "numbers that would take too long are refused" {
   expect reread("1e99 m / 1e-99 s") == "10⁹⁹ m / 10⁻⁹⁹ s"
-  expect factor(
+  expect read(
     each("1e100", "1e99999999999999999999", "1e99*1e99", "(1e20)^9 / s")
   ) fails :too_many_digits
-  expect factor(
+  expect read(
     each("7".repeat(100), "1{"0".repeat(999)}", "0.{"0".repeat(999)}1")
   ) fails :too_many_digits
 }
 
 test "digits after the point don't count against the power of ten" {
   expect reread("1.5e-99 m") == "1.5×10⁻⁹⁹ m"
-  expect factor(each("1e-100", "1.5e-100", "1e-99*0.1")) fails :too_many_digits
+  expect read(each("1e-100", "1.5e-100", "1e-99*0.1")) fails :too_many_digits
 }
 
 test "a product's limits don't depend on its order" {
   expect reread(each("1e99 x 1e-99 x 1e99", "1e99 x 1e99 x 1e-99")) == "10⁹⁹"
   expect reread("2" + " x $1".repeat(9)) == "2 dollars⁹"
-  expect factor("2" + " x $1".repeat(10)) fails :bad_power
-  expect factor("9" + " x 9".repeat(200)) fails :too_many_digits
+  expect read("2" + " x $1".repeat(10)) fails :bad_power
+  expect read("9" + " x 9".repeat(200)) fails :too_many_digits
 }
 
 test "any text is read or refused" (text: Text) {
-  _ = factor(text) catch _ {}
+  _ = read(text) catch _ {}
 }
 
 // Factors that are written out here by hand, in each notation, up to the limits on what's typed.
@@ -162,8 +164,8 @@ const pieces = [
 // A factor that's taken back is put on the input line as its text.
 test "whatever is read can be read again from its text" (choices: [u8; 7], count: u8) {
   typed = choices[..count % 8].map(choice => pieces[choice % pieces.size]).join("")
-  first = factor(typed) catch _ { return }
-  second = factor(first.text())
+  first = read(typed) catch _ { return }
+  second = read(first.text(no_own_units))
   expect second.value().compare(first.value()) == 0 and second.units() == first.units()
 }
 
@@ -194,7 +196,7 @@ test "a factor's text is read as the same factor, either way up and to any power
 
 test "a negative power can be written in any way that a positive one can" {
   power = each("^-3", "-3", "⁻³", "^(-3)", "**-3", "−3", " ^ -3", "^-1 cm-2")
-  expect factor("19.3 g{each(" ", "·", " x ")}cm{power}") == factor("19.3 g / cm³")
+  expect read("19.3 g{each(" ", "·", " x ")}cm{power}") == read("19.3 g / cm³")
 }
 
 test "a unit with a negative power crosses the bar, and numbers stay where they are" {
@@ -209,20 +211,20 @@ test "a unit with a negative power crosses the bar, and numbers stay where they 
 test "the limit on a power is on each side once the units have moved" {
   expect reread("cm^9 cm^-9") == "1 cm⁹ / 1 cm⁹" and reread("cm^8 / g cm^-1") == "1 cm⁹ / 1 g"
   expect reread("(cm^-5)^2") == "(1 / 1 cm⁵)²"
-  expect factor(
+  expect read(
     each("1 cm^-10", "1 cm^9 / 1 g cm^-1", "cm^-9 / cm", "cm-5 cm-5", "(cm^-5)^2 / s")
   ) fails :bad_power
 }
 
 test "a negative power on the whole factor flips it" {
-  expect factor("(100 nm){each("^-1", "⁻¹", "^(-1)", "**-1")}") == factor("1 / 100 nm")
-  expect factor("(100 cm / 1 m)^-2") == factor("(1 m / 100 cm)^2")
-  expect factor("(19.3 g cm^-3)^-9") == factor("(1 cm^3 / 19.3 g)^9")
-  expect factor(each("(100 nm)^0", "(100 nm)^-0", "(100 nm)^-10")) fails :bad_power
+  expect read("(100 nm){each("^-1", "⁻¹", "^(-1)", "**-1")}") == read("1 / 100 nm")
+  expect read("(100 cm / 1 m)^-2") == read("(1 m / 100 cm)^2")
+  expect read("(19.3 g cm^-3)^-9") == read("(1 cm^3 / 19.3 g)^9")
+  expect read(each("(100 nm)^0", "(100 nm)^-0", "(100 nm)^-10")) fails :bad_power
 }
 
 test "a number or a part of a factor can't have a negative power" {
-  expect factor(
+  expect read(
     each("100^-1 m", "(100)^-1 m", "1 / (100 nm)^-1", "(100 nm)^-1 / s", "(cm)^-3 g")
   ) fails :bad_power
 }
@@ -245,7 +247,7 @@ fn Written.typed(self, notation: Notation) -> Text {
 }
 
 fn factor_unless_too_high(typed: Str) -> Factor? {
-  factor(typed) catch :bad_power { none }
+  read(typed) catch :bad_power { none }
 }
 
 type FewWritten = List<Written> where it.size <= 4
@@ -275,7 +277,7 @@ test "negative powers are read or refused just as the factor with a slash is" (
 
 test "digits straight after a dollar sign are never a power" {
   before = each("12 ", "12", "$", "$2 ", "12 kg ", "12 kg", "12 kg x ", "(12) ", "h / kg·")
-  expect factor("{before}${each(1..10)}") fails :unexpected(_)
+  expect read("{before}${each(1..10)}") fails :unexpected(_)
   expect reread(each("12 $^3", "12 $³", "12 x $**3")) == "12 dollars³"
   expect reread("12 x $") == "12 dollars" and reread("12 h $-1") == "12 h / 1 dollar"
 }
@@ -307,7 +309,7 @@ test "a product of numbers and prices means the same in any order" (product: Pro
   for part in product { whole *= part.digits }
   (exponent, prices) = (product.sum(part => part.tens), product.count(part => part.is_price))
   if exponent > 99 or exponent + "{whole}".size - 1 < -99 {
-    expect factor(typed) fails :too_many_digits
+    expect read(typed) fails :too_many_digits
     return
   }
 
@@ -316,7 +318,7 @@ test "a product of numbers and prices means the same in any order" (product: Pro
     terms: if prices == 0 { [] } else { [Term { unit: :dollar, power: prices }] },
   }
 
-  expect factor(typed) == Factor { top: meant }
-  for bar in ["/", " per"] { expect factor("2 h{bar}{typed}").bottom == meant }
-  expect factor("2 h / ({typed})").bottom == meant
+  expect read(typed) == Factor { top: meant }
+  for bar in ["/", " per"] { expect read("2 h{bar}{typed}").bottom == meant }
+  expect read("2 h / ({typed})").bottom == meant
 }

@@ -58,7 +58,7 @@ pub fn Powers.above(self) -> List<Term> {
 pub fn Powers.below(self) -> List<Term> { Powers.new().over(self).above() }
 
 // As in "m²", "km/h" and "cm³/(nm·s)".
-pub fn Powers.text(self, vocabulary: Vocabulary = Vocabulary {}) -> Text {
+pub fn Powers.text(self, vocabulary: Vocabulary) -> Text {
   above = @above()
   below = @below()
   if @is_empty() { return "no units" }
@@ -71,7 +71,7 @@ pub fn Powers.text(self, vocabulary: Vocabulary = Vocabulary {}) -> Text {
   }
 }
 
-pub fn Term.text(self, vocabulary: Vocabulary = Vocabulary {}, is_plural: Bool = false) -> Text {
+pub fn Term.text(self, vocabulary: Vocabulary, is_plural: Bool = false) -> Text {
   claim result == spelling.raised_unit(@unit, @power, is_plural, vocabulary)
 
   name = vocabulary.name(@unit, is_plural)

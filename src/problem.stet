@@ -38,7 +38,7 @@ type Parts {
 // What a problem's "Unit:" lines give. `fault` is the first of their faults, and `refused` has the
 // names on all the faulty ones.
 type NewUnits {
-  vocabulary: Vocabulary = Vocabulary {},
+  vocabulary: Vocabulary = units.no_own_units,
   fault: Fault? = none,
   refused: Set<Text> = Set(),
 }

@@ -1,4 +1,5 @@
 import ./helpers { answer_to, faults_in, has_one_fault, one_problem }
+import ./units { no_own_units }
 
 // The heading is line 1.
 pub fn question_from(title: Str, texts: [Text]) -> Question {
@@ -35,7 +36,8 @@ test "a problem's lines come in any order" {
   lines.swap(each(0..5), each(0..5))
   asked = question_from("A: B", lines)
   expect asked.title == "A: B" and asked.story == "How many: tablets?"
-  expect asked.start.text() == "2 weeks" and asked.target.text(asked.vocabulary) == "tablets"
+  expect asked.start.text(no_own_units) == "2 weeks"
+    and asked.target.text(asked.vocabulary) == "tablets"
   expect asked.facts.map(fact => fact.text(asked.vocabulary)) == ["Strength: 0.25 g per tablet"]
 }
 

@@ -27,7 +27,7 @@ pub table Topic | title: Str {
 pub data Fact { label: Text, factor: Factor }
 
 // As in "Density of gold: 19.3 g per cm³". It's made from the factor, so the two can't disagree.
-pub fn Fact.text(self, vocabulary: Vocabulary = Vocabulary {}) -> Text {
+pub fn Fact.text(self, vocabulary: Vocabulary) -> Text {
   Factor { top, bottom, .. } = @factor
   if bottom == Side {} { return "{@label}: {top.text(vocabulary)}" }
   per = if bottom.number.is_one() {
@@ -76,7 +76,7 @@ pub fn Question.new(
   Question.of(
     topic.title,
     story,
-    Vocabulary {},
+    units.no_own_units,
     parse.known_factor(start),
     parse.known_factor(target).units(),
     facts.map(((label, text)) => Fact { label, factor: parse.known_factor(text) }),

@@ -1,4 +1,4 @@
-import ./units { Unit }
+import ./units { Unit, no_own_units }
 
 // The size of each unit in SI units, written without looking at the unit table.
 table si_size(unit: Unit) -> F64 {
@@ -59,14 +59,15 @@ test "every question has a route, which agrees with the physics" {
       by_formula(topic, in_si([asked.start]), asked.facts.map(fact => in_si([fact.factor])))
     expect (in_si([asked.start] + route) / expected - 1.0).abs() < 1e-12
     expect 2 <= route.size <= 6
-    expect asked.story.contains(asked.start.top.text())
-    expect asked.start.bottom.text() == if asked.story.contains(" a second") { "1 s" } else { "1" }
+    expect asked.story.contains(asked.start.top.text(no_own_units))
+    expect asked.start.bottom.text(no_own_units)
+      == if asked.story.contains(" a second") { "1 s" } else { "1" }
   }
 }
 
 test "facts are worded from their factors" {
   facts = [("Density", "19.3 g / cm^3"), ("Depth", "100 nm"), ("Price", "$6 / 500 sheets")]
-  expect Question(:gold_leaf, "", "1 g", "m^2", facts).facts.map(fact => fact.text())
+  expect Question(:gold_leaf, "", "1 g", "m^2", facts).facts.map(fact => fact.text(no_own_units))
     == ["Density: 19.3 g per cm³", "Depth: 100 nm", "Price: 6 dollars per 500 sheets"]
 }
 

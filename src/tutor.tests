@@ -5,7 +5,7 @@ import ./helpers { follow_hint, tutor_for }
 import ./powers
 import ./question { Topic }
 import ./samples
-import ./units { Unit }
+import ./units { Unit, no_own_units }
 
 fn on_gold_leaf() -> Tutor { Tutor { ..Tutor.new(1), work: samples.gold_chain([]) } }
 
@@ -76,7 +76,7 @@ test "a finished chain can't be changed or finished again" {
 test "typing the short chain solves every question" (seed: Int) {
   var tutor = Tutor.new(seed)
   for number in 1..=Topic.all.size {
-    for next in tutor.work.way_to_finish() { expect tutor.submit(next.text()) }
+    for next in tutor.work.way_to_finish() { expect tutor.submit(next.text(no_own_units)) }
     expect tutor.credit == number and tutor.question_number == number
     tutor.next_question()
   }
@@ -90,7 +90,7 @@ test "a price can come after a times sign" {
 
   for _ in 0..3 { tutor.next_question() }
   expect tutor.submit("2 x $6 / 1000 sheets")
-  expect tutor.work.last_factor().text() == "12 dollars / 1,000 sheets"
+  expect tutor.work.last_factor().text(no_own_units) == "12 dollars / 1,000 sheets"
   expect tutor.remark.tone == :warning and tutor.remark.text.contains("doesn't need")
 }
 
@@ -110,7 +110,7 @@ test "a squared factor stays as it is if its cube doesn't follow" {
   expect tutor.submit("(1 / 0.2 mm)^2")
 
   tutor.raise_last()
-  expect tutor.work.steps.map(step => step.factor.text()) == ["(1 / 0.2 mm)²"]
+  expect tutor.work.steps.map(step => step.factor.text(no_own_units)) == ["(1 / 0.2 mm)²"]
   expect tutor.remark.tone == :refusal
 }
 
@@ -280,8 +280,8 @@ test "one wrong power in a fact is pointed at, and changing it as told is accept
           (bottom.terms[0], lower)
         }
 
-        written = powers.Term { ..given, power: wrong }.text()
-        said = "Check the power: \"{fact.label}\" has {given.text()}, not {written}."
+        written = powers.Term { ..given, power: wrong }.text(no_own_units)
+        said = "Check the power: \"{fact.label}\" has {given.text(no_own_units)}, not {written}."
         expect tutor.remark == Remark { tone: :refusal, text: said } and tutor.work.steps.is_empty()
         expect tutor.submit(
           "({copy_of(top, above, times)} / {copy_of(bottom, below, times)}){power}"

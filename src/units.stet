@@ -83,7 +83,9 @@ pub fn Unit.named(name: Str) -> Unit? {
 pub data OwnName { singular: Text, plural: Text }
 
 // The words for units in one problem: those that are always known, and `own` for `own_units`.
-pub data Vocabulary { own: List<OwnName> = [] } where own.size <= own_units.size
+pub data Vocabulary { own: List<OwnName> } where own.size <= own_units.size
+
+pub const no_own_units = Vocabulary { own: [] }
 
 // This goes before every word for a kitchen measure once a problem has taken any of them, as in
 // "US_cup". An own name has only letters, so the two can't be confused.

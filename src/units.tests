@@ -50,7 +50,7 @@ test "every unit is read from the names that it's written with" (unit: Unit, is_
   expect full_vocabulary.unit_named(full_vocabulary.name(unit, is_plural)) == unit
 }
 
-expect Vocabulary {}.unit_named("egg") is none and full_vocabulary.unit_named("tsps") is none
+expect no_own_units.unit_named("egg") is none and full_vocabulary.unit_named("tsps") is none
 
 test "the kitchen measures are read by their names" {
   expect kitchen_units.map(unit => unit.names().join(" ")) == [
@@ -63,7 +63,7 @@ test "the kitchen measures are read by their names" {
 }
 
 test "the kitchen's lines come after the gallon's and the pound's" {
-  lines = Vocabulary {}.table_entries().join("; ")
+  lines = no_own_units.table_entries().join("; ")
   expect lines.contains("231 in³; 1 gal = 4 qt; 1 qt = 4 cups; 1 cup = 16 tbsp; 1 tbsp = 3 tsp; ")
   expect lines.contains("453.59237 g; 1 lb = 16 oz; ")
 }
@@ -82,13 +82,13 @@ test "a unit of the table is marked where a problem has taken its name, and only
     == ["1 gal = 4 US_qt", "1 US_qt = 4 cups"]
 }
 
-expect Vocabulary {}.table_entries() == Unit.all.filter_map(unit => unit.line.map(line => "{line}"))
+expect no_own_units.table_entries() == Unit.all.filter_map(unit => unit.line.map(line => "{line}"))
 
 test "whichever word is taken, its measure needs the mark, and no other unit changes" {
   choices = kitchen_units.flat_map(unit => unit.names())
   taken = choices[each(0..choices.size)]
   words = each(taking(taken, "jugs"), taking("jug", taken))
-  for unit in Vocabulary {}.units() {
+  for unit in no_own_units.units() {
     is_marked = unit.names().has(taken)
     (right, wrong) = if is_marked { ("US_", "") } else { ("", "US_") }
     expect words.name(unit) == right + unit.symbol

@@ -6,7 +6,7 @@ import ./question
 import ./screens {
   Screen, frame_after, give_up, gold_solution, page_down, page_up, screen_after, skip, struck_in,
 }
-import ./units { Unit }
+import ./units { Unit, no_own_units }
 
 // A question that's being worked on.
 
@@ -21,9 +21,9 @@ test "every topic shows the units to answer in, and all of its facts" {
   for _ in question.Topic.all {
     shown = screen.press("").text()
     asked = screen.app.tutor.work.question
-    expect shown.contains("{asked.story} Answer in {asked.target.text()}.")
+    expect shown.contains("{asked.story} Answer in {asked.target.text(no_own_units)}.")
     expect shown.count("• ") == asked.facts.size
-    for fact in asked.facts { expect shown.contains("• {fact.text()} ") }
+    for fact in asked.facts { expect shown.contains("• {fact.text(no_own_units)} ") }
     _ = screen.press(skip)
   }
 }
@@ -78,10 +78,10 @@ test "a finished chain is shown beside a short one" {
 test "both chains and the answer fit on a standard screen, for every topic" {
   var screen = Screen.new(seed: each(0..4))
   for _ in question.Topic.all {
-    typed = screen.app.tutor.work.way_to_finish().map(next => "{next.text()}\r")
+    typed = screen.app.tutor.work.way_to_finish().map(next => "{next.text(no_own_units)}\r")
     solved = screen.press(typed.join("")).text()
     work = screen.app.tutor.work
-    shown = "{Answer.of(work).rounded} {work.question.target.text()}"
+    shown = "{Answer.of(work).rounded} {work.question.target.text(no_own_units)}"
     expect solved.count("= {shown}") + solved.count("≈ {shown}") == 2
       and solved.contains("Answer: ")
     _ = screen.press("\r")
@@ -96,7 +96,7 @@ test "the answer on the screen reads back as the chain's value, for every topic"
   for _ in question.Topic.all {
     ended = screen.press(give_up).text()
     value = chain.short_chain(screen.app.tutor.work.question).value()
-    units = screen.app.tutor.work.question.target.text()
+    units = screen.app.tutor.work.question.target.text(no_own_units)
 
     line = ended.lines().first_where(line => line.contains("Answer: ")) else panic("it's shown")
     (shown, exact) = match line.words().list()[..] {
