@@ -1,10 +1,11 @@
 // What the tutor says about a factor that's true. It's in the chain, but it may not be helping.
+import ./effect { brings_in_any, cancels_any, removes_any }
 import ./factor { Factor }
 import ./knowledge
 import ./mistake
 import ./powers { Powers, Term }
 import ./question { Question }
-import ./units { Unit, Vocabulary }
+import ./units { Vocabulary }
 
 pub type Advice =
   | upside_down
@@ -29,17 +30,19 @@ pub fn assess(typed: Factor, before: Powers, asked: Question) -> Advice {
     result != :upside_down and (result == :on_track or brings_in_any(typed, before))
   }
 
-  this_way = Effect.of(typed, before)
-  other_way = Effect.of(typed.flipped(), before)
-  only_flipped_cancels = other_way.cancels and not this_way.cancels
-  only_this_cancels = this_way.cancels and not other_way.cancels
-  only_this_removes = this_way.removes_unit and not other_way.removes_unit
+  only_flipped_cancels = effect.only_piles_up(typed, before)
+  only_this_cancels = effect.only_piles_up(typed.flipped(), before)
+  only_this_removes =
+    effect.removes_unit(typed, before) and not effect.removes_unit(typed.flipped(), before)
 
   // A fact has one right way up, whatever it cancels. A conversion can help either way up, so what
   // it cancels counts for more than where it leads.
   is_conversion = knowledge.is_conversion(typed)
   if is_conversion and only_flipped_cancels { return :upside_down }
-  if is_conversion and only_this_removes and not this_way.brings_in_unit { return :on_track }
+  if is_conversion and only_this_removes and not effect.brings_in_unit(typed, before) {
+    return :on_track
+  }
+
   is_right_way_up = is_conversion and (only_this_cancels or only_this_removes)
 
   added = typed.units()
@@ -54,7 +57,7 @@ pub fn assess(typed: Factor, before: Powers, asked: Question) -> Advice {
 
   // Raising a factor that leads away only leads further, but it's still how to cancel the rest of
   // a length, unless that would bring back a unit that's gone.
-  is_half_done = leads_away and not this_way.removes_unit
+  is_half_done = leads_away and not effect.removes_unit(typed, before)
   once = typed.with_power(1).units()
   can_be_raised = asked.known.route(once) is not none  // The root of an area may not follow.
   for term in before.above() + before.below() {
@@ -68,25 +71,6 @@ pub fn assess(typed: Factor, before: Powers, asked: Question) -> Advice {
   }
 
   if now > was { :detour } else { :on_track }
-}
-
-// What a factor does to a chain's units. It removes a unit if it leaves none of it.
-data Effect { cancels: Bool, removes_unit: Bool, brings_in_unit: Bool }
-
-fn Effect.of(typed: Factor, before: Powers) -> Effect {
-  claim result.cancels == cancels_any(typed, before)
-  claim result.removes_unit == removes_any(typed, before)
-  claim result.brings_in_unit == brings_in_any(typed, before)
-
-  prove every unit: Unit { Unit.all[Int(unit)] == unit }
-  added = typed.units()
-  Effect {
-    cancels: Unit.all.any(
-      unit => before.of(unit) != 0 and added.of(unit).sign() == -before.of(unit).sign()
-    ),
-    removes_unit: Unit.all.any(unit => before.of(unit) != 0 and added.of(unit) == -before.of(unit)),
-    brings_in_unit: Unit.all.any(unit => before.of(unit) == 0 and added.of(unit) != 0),
-  }
 }
 
 // Each fact is judged by itself, since using one well doesn't make up for misusing another.
@@ -133,7 +117,7 @@ pub fn explain(advice: Advice, typed: Factor, before: Powers, vocabulary: Vocabu
   claim says_upside_down(result) == (advice == :upside_down)
 
   match advice {
-    :upside_down => match piled_up(typed, before) {
+    :upside_down => match effect.piled_up(typed, before) {
       some(term) => "True, but upside down: {vocabulary.name(term.unit)} piles up to {term.text(vocabulary)} instead of cancelling. Press ↓ to flip it."
       none => "True, but upside down: it leads away from the answer's units. Press ↓ to flip it."
     }
@@ -142,8 +126,7 @@ pub fn explain(advice: Advice, typed: Factor, before: Powers, vocabulary: Vocabu
     :mixed_facts => "True, but one of the facts in it is the wrong way up. Press ↑ to take it back."
     :detour => "True, though it's a longer way round. Carry on, or press ↑ to take it back."
     :on_track => {
-      added = typed.units()
-      cancelled = Unit.all.filter(unit => added.of(unit) * before.of(unit) < 0)
+      cancelled = effect.cancelled_units(typed, before)
       names = cancelled.map(unit => vocabulary.name(unit, is_plural: true)).join(" and ")
       if cancelled.is_empty() {
         "True. Nothing cancels yet."
@@ -155,35 +138,3 @@ pub fn explain(advice: Advice, typed: Factor, before: Powers, vocabulary: Vocabu
 }
 
 pub spec fn says_upside_down(text: Str) -> Bool { appears_at(text, "True, but upside down", 0) }
-
-// Returns a unit that the factor puts on the side of the bar where the chain already had it.
-fn piled_up(typed: Factor, before: Powers) -> Term? {
-  added = typed.units()
-  unit = try Unit.all.first_where(unit => added.of(unit) * before.of(unit) > 0)
-  Term { unit, power: (added.of(unit) + before.of(unit)).abs() }
-}
-
-// What a factor does to a chain whose units were `before`.
-
-spec fn power_after(typed: Factor, before: Powers, unit: Unit) -> Int {
-  before.of(unit) + factor.power_in(typed, unit)
-}
-
-pub spec fn cancels_any(typed: Factor, before: Powers) -> Bool {
-  any unit: Unit {
-    (before.of(unit) > 0 and power_after(typed, before, unit) < before.of(unit))
-      or (before.of(unit) < 0 and power_after(typed, before, unit) > before.of(unit))
-  }
-}
-
-pub spec fn removes_any(typed: Factor, before: Powers) -> Bool {
-  any unit: Unit {
-    before.of(unit) != 0 and power_after(typed, before, unit) == 0
-  }
-}
-
-pub spec fn brings_in_any(typed: Factor, before: Powers) -> Bool {
-  any unit: Unit {
-    before.of(unit) == 0 and power_after(typed, before, unit) != 0
-  }
-}

@@ -1,6 +1,7 @@
 // A student's chain of factors for one question. Its fields can change only here.
 part proofs/chain
 
+import ./effect
 import ./factor { Factor }
 import ./fraction { Fraction }
 import ./knowledge
@@ -128,22 +129,21 @@ pub fn Chain.good_next_factor(self) -> Factor {
 
   // Units such as m²·s²/(cm·min) can leave only conversions that would each be called upside down.
   // Together they finish the chain, and that draws no warning.
-  if way.size == 1 or not only_piles_up(next, @units(), @question.known.facts) { return next }
+  if way.size == 1 or not looks_upside_down(next, @units(), @question.known.facts) { return next }
   (whole, vocabulary) = (factor.as_one(way), @question.vocabulary)
   _ = parse.factor(whole.text(vocabulary), vocabulary) catch _ { return next }
   whole
 }
 
-fn only_piles_up(next: Factor, units: Powers, facts: [Factor]) -> Bool {
-  not knowledge.is_among(next, facts)
-    and cancelled_by(next.units(), units) == 0
-    and cancelled_by(next.flipped().units(), units) > 0
+// `next` is a fact or a line of the table. A fact on the way to finish is never upside down.
+fn looks_upside_down(next: Factor, units: Powers, facts: [Factor]) -> Bool {
+  not knowledge.is_among(next, facts) and effect.only_piles_up(next, units)
 }
 
 // A fact comes as soon as it fits, and then whatever leaves the fewest units loose. A conversion
 // that looks upside down comes last, when it may have something to cancel.
 fn urgency(next: Factor, units: Powers, facts: [Factor]) -> (Int, Int) {
-  cancels = cancelled_by(next.units(), units) > 0
+  cancels = effect.cancels(next, units)
   has_one_side = next.top.terms.is_empty() or next.bottom.terms.is_empty()
   rank = if cancels and knowledge.is_among(next, facts) {
     3
@@ -151,7 +151,7 @@ fn urgency(next: Factor, units: Powers, facts: [Factor]) -> (Int, Int) {
     2
   } else if cancels {
     1
-  } else if only_piles_up(next, units, facts) {
+  } else if looks_upside_down(next, units, facts) {
     -1
   } else {
     0
@@ -159,14 +159,6 @@ fn urgency(next: Factor, units: Powers, facts: [Factor]) -> (Int, Int) {
 
   left = units.times(next.units())
   (rank, -Unit.all.sum(unit => left.of(unit).abs()))
-}
-
-// Counts what a factor with units `added` would strike out, where cm³ counts as three.
-fn cancelled_by(added: Powers, units: Powers) -> Int {
-  Unit.all.sum(unit => {
-    (had, brought) = (units.of(unit), added.of(unit))
-    if had.sign() == -brought.sign() { min(had.abs(), brought.abs()) } else { 0 }
-  })
 }
 
 // The tutor's own solution, which goes through the same checks as a student's.

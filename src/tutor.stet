@@ -3,6 +3,7 @@
 import ./advice
 import ./chain { Chain, all_but_last, factors_in }
 import ./comparison
+import ./effect
 import ./factor { Factor }
 import ./knowledge
 import ./mistake
@@ -176,11 +177,11 @@ fn remark_on_last(work: Chain) -> Remark {
 spec fn agrees_with_cancelling(remark: Remark, typed: Factor, before: Powers) -> Bool {
   is_upside_down = advice.says_upside_down(remark.text)
   (cancels, flipped_cancels) =
-    (advice.cancels_any(typed, before), advice.cancels_any(typed.flipped(), before))
+    (effect.cancels_any(typed, before), effect.cancels_any(typed.flipped(), before))
   if flipped_cancels and not cancels { return is_upside_down and remark.tone == :warning }
 
-  if advice.removes_any(typed, before) and not advice.removes_any(typed.flipped(), before) {
-    return not is_upside_down and (remark.tone == :good or advice.brings_in_any(typed, before))
+  if effect.removes_any(typed, before) and not effect.removes_any(typed.flipped(), before) {
+    return not is_upside_down and (remark.tone == :good or effect.brings_in_any(typed, before))
   }
 
   cancels == flipped_cancels or not is_upside_down
