@@ -2,7 +2,6 @@
 import ./effect { brings_in_any, cancels_any, removes_any }
 import ./factor { Factor }
 import ./knowledge
-import ./mistake
 import ./powers { Powers, Term }
 import ./question { Question }
 import ./units { Vocabulary }
@@ -30,47 +29,71 @@ pub fn assess(typed: Factor, before: Powers, asked: Question) -> Advice {
     result != :upside_down and (result == :on_track or brings_in_any(typed, before))
   }
 
-  only_flipped_cancels = effect.only_piles_up(typed, before)
-  only_this_cancels = effect.only_piles_up(typed.flipped(), before)
-  only_this_removes =
-    effect.removes_unit(typed, before) and not effect.removes_unit(typed.flipped(), before)
-
   // A fact has one right way up, whatever it cancels. A conversion can help either way up, so what
   // it cancels counts for more than where it leads.
   is_conversion = knowledge.is_conversion(typed)
-  if is_conversion and only_flipped_cancels { return :upside_down }
-  if is_conversion and only_this_removes and not effect.brings_in_unit(typed, before) {
-    return :on_track
+  if is_conversion and effect.only_piles_up(typed, before) { return :upside_down }
+  if is_conversion and only_simplifies(typed, before) { return :on_track }
+  if misuse_of_facts(typed.units(), before, asked) is some(misuse) { return misuse }
+
+  course = course_of(typed, before, asked)
+  if course == :away and not (is_conversion and is_right_way_up(typed, before)) {
+    return :upside_down
   }
 
-  is_right_way_up = is_conversion and (only_this_cancels or only_this_removes)
+  if unsquared_length(typed, course, before, asked) is some(term) { return :unsquared(term) }
+  if course == :direct { :on_track } else { :detour }
+}
 
-  added = typed.units()
-  if misuse_of_facts(added, before, asked) is some(misuse) { return misuse }
+// It's the only way up that cancels anything, or the only one that gets rid of a unit.
+fn is_right_way_up(conversion: Factor, before: Powers) -> Bool {
+  effect.only_piles_up(conversion.flipped(), before) or removes_only_this_way(conversion, before)
+}
 
-  was = distance(before, asked)
-  now = distance(before.times(added), asked)
-  flipped = distance(before.over(added), asked)
+fn only_simplifies(conversion: Factor, before: Powers) -> Bool {
+  removes_only_this_way(conversion, before) and not effect.brings_in_unit(conversion, before)
+}
 
-  leads_away = now > was and (flipped < was or only_flipped_cancels)
-  if leads_away and not is_right_way_up { return :upside_down }
+fn removes_only_this_way(conversion: Factor, before: Powers) -> Bool {
+  effect.removes_unit(conversion, before) and not effect.removes_unit(conversion.flipped(), before)
+}
+
+// Where a factor leads.
+type Course =
+  | direct      // It leaves no more to do than there was.
+  | away        // It leaves more, and flipped it would leave less or be the only way up to cancel.
+  | roundabout  // It leaves more, but there's no such reason to flip it.
+
+fn course_of(typed: Factor, before: Powers, asked: Question) -> Course {
+  (added, was) = (typed.units(), distance(before, asked))
+  if distance(before.times(added), asked) <= was { return :direct }
+  if distance(before.over(added), asked) < was or effect.only_piles_up(typed, before) {
+    return :away
+  }
+
+  :roundabout
+}
+
+// Returns an area or a volume that the factor cancels only in part, and should be raised for.
+fn unsquared_length(typed: Factor, course: Course, before: Powers, asked: Question) -> Term? {
+  once = typed.with_power(1).units()
+  if asked.known.route(once) is none { return none }  // The root of an area may not follow.
 
   // Raising a factor that leads away only leads further, but it's still how to cancel the rest of
   // a length, unless that would bring back a unit that's gone.
-  is_half_done = leads_away and not effect.removes_unit(typed, before)
-  once = typed.with_power(1).units()
-  can_be_raised = asked.known.route(once) is not none  // The root of an area may not follow.
+  is_half_done = course == :away and not effect.removes_unit(typed, before)
+  after = before.times(typed.units())
   for term in before.above() + before.below() {
-    if can_be_raised
-        and mistake.is_length(term.unit)
-        and typed.power < term.power <= 3
+    if typed.power < term.power <= 3
         and once.of(term.unit) == -before.of(term.unit).sign()
-        and (is_half_done or distance(before.times(once, term.power), asked) < now) {
-      return :unsquared(term)
+        and knowledge.is_length(term.unit)
+        and (is_half_done
+          or distance(before.times(once, term.power), asked) < distance(after, asked)) {
+      return term
     }
   }
 
-  if now > was { :detour } else { :on_track }
+  none
 }
 
 // Each fact is judged by itself, since using one well doesn't make up for misusing another.
@@ -121,7 +144,7 @@ pub fn explain(advice: Advice, typed: Factor, before: Powers, vocabulary: Vocabu
       some(term) => "True, but upside down: {vocabulary.name(term.unit)} piles up to {term.text(vocabulary)} instead of cancelling. Press ↓ to flip it."
       none => "True, but upside down: it leads away from the answer's units. Press ↓ to flip it."
     }
-    :unsquared(term) => "True, but it cancels only part of {term.text(vocabulary)}. The whole factor has to be {mistake.raised_word(term.power)}: press ^ to raise it."
+    :unsquared(term) => "True, but it cancels only part of {term.text(vocabulary)}. The whole factor has to be {powers.raised_word(term.power)}: press ^ to raise it."
     :unneeded_fact => "True, but it uses a fact that the answer doesn't need, or doesn't need again. Press ↑ to take it back."
     :mixed_facts => "True, but one of the facts in it is the wrong way up. Press ↑ to take it back."
     :detour => "True, though it's a longer way round. Carry on, or press ↑ to take it back."

@@ -10,7 +10,7 @@ import ./equality
 import ./factor { Factor }
 import ./gauge { Gauge, Weight }
 import ./parse
-import ./powers { Powers }
+import ./powers { Powers, Term }
 import ./units { Unit }
 
 // A fraction, and a gauge that reads zero for all of the later ones. Its reading decides how many
@@ -131,6 +131,11 @@ pub fn in_base_units(units: Powers) -> Powers {
   var rest = units
   _ = take_out(edit rest, table_pivots)
   rest
+}
+
+pub fn is_length(unit: Unit) -> Bool {
+  base = in_base_units(Powers.from_terms([Term { unit, power: 1 }]))
+  base == Powers.from_terms([Term { unit: :meter, power: 1 }])
 }
 
 // Returns true if a factor that follows does so from the table alone, with none of the facts.

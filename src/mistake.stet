@@ -4,7 +4,7 @@ part proofs/mistake
 import ./equality
 import ./factor { Factor, Side }
 import ./fraction { Fraction }
-import ./knowledge
+import ./knowledge { is_length }
 import ./numeral
 import ./parse
 import ./powers { Power, Powers, Term }
@@ -14,9 +14,9 @@ import ./units { Unit }
 pub type Mistake =
   | repeats_start
   | miscopied(Miscopy)
-  | upside_down(Factor)  // The numbers are swapped. This holds the factor that was meant.
-  | uneven_powers        // As in 1 m² / 100 cm.
-  | unsquared(Power)     // As in 1 m² / 100 cm². This holds the power of the length.
+  | swapped_numbers(Factor)  // As in 100 m / 1 cm. This holds the factor that was meant.
+  | uneven_powers            // As in 1 m² / 100 cm.
+  | unsquared(Power)         // As in 1 m² / 100 cm². This holds the power of the length.
   | rounded
   | wrong_number
   | unrelated
@@ -48,7 +48,7 @@ pub fn diagnose(refused: Factor, asked: Question) -> Mistake {
     bottom: Side { ..typed.bottom, number: typed.top.number },
   }
 
-  if asked.known.justify(swapped) is not none { return :upside_down(swapped) }
+  if asked.known.justify(swapped) is not none { return :swapped_numbers(swapped) }
 
   facts = route.filter(reason => knowledge.is_among(reason, asked.known.facts))
   if unraised_power(typed, facts, asked) is some(power) { return :unsquared(power) }
@@ -126,11 +126,6 @@ fn is_same_amount(one: Side, other: Side) -> Bool {
     and one.number.value().compare(other.number.value()) == 0
 }
 
-pub fn is_length(unit: Unit) -> Bool {
-  base = knowledge.in_base_units(Powers.from_terms([Term { unit, power: 1 }]))
-  base == Powers.from_terms([Term { unit: :meter, power: 1 }])
-}
-
 fn has_uneven_powers(typed: Factor) -> Bool {
   ([above], [below]) = (typed.top.terms[..], typed.bottom.terms[..]) else return false
   is_length(above.unit) and is_length(below.unit) and above.power != below.power
@@ -175,26 +170,18 @@ pub fn explain(refused: Factor, asked: Question) -> Text {
     :repeats_start =>
       "The chain already starts with {asked.start.text(vocabulary)}. What would cancel its units?"
     :miscopied(Miscopy { fact, written, given }) => "Check the power: {quoted(fact)} has {given.text(vocabulary)}, not {written.text(vocabulary)}."
-    :upside_down(meant) =>
+    :swapped_numbers(meant) =>
       "Upside down: each number is with the other's unit. Did you mean {meant.text(vocabulary)}?"
     :uneven_powers =>
       "The two lengths have different powers. Raise the whole factor, as in (1 m / 100 cm)^2."
     :unsquared(power) => {
-      raised = raised_word(power)
+      raised = powers.raised_word(power)
       "The length is {raised}, so its conversion has to be {raised} too. {correction(typed, asked)}"
     }
     :rounded => "Close, but factors have to be exact. {correction(typed, asked)}"
     :wrong_number => "Those units go together, but not with that number. {correction(typed, asked)}"
     :unrelated if typed.bottom.terms.is_empty() or typed.top.terms.is_empty() => "{typed.text(vocabulary)} isn't one of the facts. A factor has the same amount above and below."
     :unrelated => "Neither the table nor the facts say that {typed.top.text(vocabulary)} goes with {typed.bottom.text(vocabulary)}."
-  }
-}
-
-pub fn raised_word(power: Power) -> Text {
-  match power {
-    2 => "squared"
-    3 => "cubed"
-    else => "raised to the power {power}"
   }
 }
 

@@ -12,7 +12,7 @@ fn said_of(typed: Str) -> Text { explain(parse.known_factor(typed), gold()) }
 
 test "swapped numbers are upside down" {
   expect mistake_in(each("100 m / 1 cm", "(100 m / cm)^2", "19.3 cm^3 / g", "100 / nm"))
-    is :upside_down(_)
+    is :swapped_numbers(_)
   expect said_of("1 g / 19.3 cm^3").ends_with("Did you mean 19.3 g / 1 cm³?")
 }
 

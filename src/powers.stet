@@ -81,3 +81,11 @@ pub fn Term.text(self, vocabulary: Vocabulary, is_plural: Bool = false) -> Text 
 pub fn terms_text(terms: [Term], vocabulary: Vocabulary, is_plural: Bool = false) -> Text {
   terms.map(term => term.text(vocabulary, is_plural)).join("·")
 }
+
+pub fn raised_word(power: Power) -> Text {
+  match power {
+    2 => "squared"
+    3 => "cubed"
+    else => "raised to the power {power}"
+  }
+}
