@@ -1,10 +1,10 @@
-// The numbers that are shown for a finished chain. This is the only place where a value is rounded.
+// The answer that's shown for a finished chain. This is the only place where a value is rounded.
 import ./chain { Chain }
 import ./numeral { Numeral }
 import ./spelling
 
 // `exact` is none if rounding lost nothing.
-pub data Answer { rounded: Text, exact: Text? }
+pub data Answer { rounded: Text, exact: Text?, units: Text }
 
 pub fn Answer.of(finished: Chain) -> Answer {
   require finished.is_finished()
@@ -19,16 +19,25 @@ pub fn Answer.of(finished: Chain) -> Answer {
   value = finished.answer()
   figures = numeral.rounded(value)
   is_exact = figures.value().compare(value) == 0
-  Answer { rounded: figures.text(), exact: if is_exact { none } else { numeral.exact_text(value) } }
-}
-
-// As in "about 29.1 m/s" and "   exactly 29.0576 m/s". The second is empty if rounding lost
-// nothing.
-pub fn in_words(finished: Chain) -> (Text, Text) {
-  Answer { rounded, exact } = Answer.of(finished)
-  units = finished.question.target.text(finished.question.vocabulary)
-  match exact {
-    none => ("{rounded} {units}", "")
-    some(value) => ("about {rounded} {units}", "   exactly {value} {units}")
+  Answer {
+    rounded: figures.text(),
+    exact: if is_exact { none } else { numeral.exact_text(value) },
+    units: finished.question.target.text(finished.question.vocabulary),
   }
 }
+
+// As in "29.1 m/s".
+pub fn Answer.amount(self) -> Text { "{@rounded} {@units}" }
+
+// The sign that goes between the chain and the amount.
+pub fn Answer.sign(self) -> Str {
+  if @exact is none { "=" } else { "≈" }
+}
+
+// As in "about 29.1 m/s" and "320 mg".
+pub fn Answer.in_words(self) -> Text {
+  if @exact is none { @amount() } else { "about {@amount()}" }
+}
+
+// As in "exactly 29.0576 m/s". Returns none if rounding lost nothing.
+pub fn Answer.exact_words(self) -> Text? { @exact.map(value => "exactly {value} {@units}") }

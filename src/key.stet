@@ -1,6 +1,6 @@
 // The answer key for a problem. It's made by typing the short chain into the tutor, as a student
 // would, so a problem that has a key can be solved.
-import ./answer
+import ./answer { Answer }
 import ./chain { Chain }
 import ./parse
 import ./question { Question }
@@ -27,8 +27,12 @@ pub fn Key.of(asked: Question) -> Key {
   }
 
   if student.stage != :solved { panic("the short chain solves the problem") }
-  (rounded, exact) = answer.in_words(student.work)
-  Key { answer: rounded + exact, factors }
+  Key { answer: on_one_line(Answer.of(student.work)), factors }
+}
+
+fn on_one_line(found: Answer) -> Text {
+  exact = found.exact_words() else return found.in_words()
+  "{found.in_words()}   {exact}"
 }
 
 pub fn Obstacle.message(self, asked: Question) -> Text {

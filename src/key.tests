@@ -94,8 +94,7 @@ fn expect_refused_or_solved(seed: Int, own: Str, names: [Str]) {
 
     while by_hints.stage == :working { expect follow_hint(edit by_hints) }
     for student in [by_key, by_hints] {
-      (rounded, exact) = answer.in_words(student.work)
-      expect student.credit == 1 and rounded + exact == listed.answer
+      expect student.credit == 1 and on_one_line(Answer.of(student.work)) == listed.answer
     }
   }
 }

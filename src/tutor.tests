@@ -1,5 +1,5 @@
 import random
-import ./answer
+import ./answer { Answer }
 import ./factor
 import ./helpers { follow_hint, tutor_for }
 import ./powers
@@ -86,7 +86,7 @@ test "a price can come after a times sign" {
   var tutor = Tutor.new(22)
   for _ in 0..2 { tutor.next_question() }
   expect tutor.submit("6.4 x $1.89 / 100 km") and tutor.stage == :solved
-  expect answer.in_words(tutor.work).1 == "   exactly 59.2704 dollars"
+  expect Answer.of(tutor.work).exact_words() == "exactly 59.2704 dollars"
 
   for _ in 0..3 { tutor.next_question() }
   expect tutor.submit("2 x $6 / 1000 sheets")

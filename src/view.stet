@@ -275,7 +275,7 @@ fn result_screen(edit app: App) {
 
     ui.column(
       height: height,
-      () => answer_line(if app.tutor.stage == :solved { work } else { short }),
+      () => answer_line(Answer.of(if app.tutor.stage == :solved { work } else { short })),
     )
     remark(app.tutor.remark.tone, app.tutor.remark.text)
   })
@@ -293,9 +293,8 @@ fn result_screen(edit app: App) {
 fn closed_chain(work: Chain) -> List<Block> {
   vocabulary = work.question.vocabulary
   ending = if work.is_finished() {
-    Answer { rounded, exact } = Answer.of(work)
-    shown = "{rounded} {work.question.target.text(vocabulary)}"
-    drawing.result_block(if exact is none { "=" } else { "≈" }, shown, success)
+    found = Answer.of(work)
+    drawing.result_block(found.sign(), found.amount(), success)
   } else {
     drawing.needed_block(work.still_needed(), vocabulary)
   }
@@ -303,9 +302,10 @@ fn closed_chain(work: Chain) -> List<Block> {
   drawing.chain_blocks(work.links(), vocabulary) + [ending]
 }
 
-fn answer_line(finished: Chain) {
-  (rounded, exact) = answer.in_words(finished)
-  ui.styled_text([Run { text: "Answer: {rounded}", style: success }, Run { text: exact }])
+fn answer_line(found: Answer) {
+  var line: Line = [Run { text: "Answer: {found.in_words()}", style: success }]
+  if found.exact_words() is some(exact) { line.push(Run { text: "   {exact}" }) }
+  ui.styled_text(line)
 }
 
 // Two rows are kept for a remark, so that the screen doesn't jump with each one.
