@@ -14,8 +14,8 @@ pub type Line = List<Run>
 pub data Block { top: Line = [], middle: Line, bottom: Line = [] }
 
 const gap = 3
-const faint = Style { dim: true }
-const strong = Style { bold: true }
+pub const faint = Style { dim: true }
+pub const strong = Style { bold: true }
 
 // Units take these in the order that they appear, so adding a factor never changes a color.
 const palette: List<Color> = [

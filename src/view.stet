@@ -3,27 +3,41 @@ import extra/term_ui as ui
 import extra/tui { Run, Style }
 import ./answer { Answer }
 import ./chain { Chain }
-import ./drawing { Block, Line }
+import ./drawing { Block, Line, faint, strong }
 import ./numeral
 import ./parse
 import ./question { Question }
 import ./tutor { Tone, Tutor }
 
+// An exact answer to a sheet's problem can have thousands of digits. The key has them all.
+const max_answer_rows = 4
+
+// All that differs in the layout on a sheet. The deck's questions fit the screen, but a sheet's can
+// be too long to leave room for the chain, and can have one factor that's wider than the screen.
+table Layout | pages_question: Bool | splits_wide_factors: Bool | answer_height: ui.Length {
+  deck       | false                | false                     | :auto
+  sheet      | true                 | true                      | :at_most(max_answer_rows)
+}
+
+fn Layout.flow(self, blocks: [Block], columns: Size, row_gap: Size) -> List<Line> {
+  if not @splits_wide_factors { return drawing.flow(blocks, columns, row_gap) }
+  drawing.flow(blocks.flat_map(block => block.pieces(columns)), columns, row_gap)
+}
+
 pub type App {
   pub readonly tutor: Tutor,
+  layout: Layout,
   draft: Text = "",
   shows_table: Bool = false,
   problem_scroll: Size = 0,
 }
 
-pub fn App.new(seed: Int) -> App { App { tutor: Tutor.new(seed) } }
+pub fn App.new(seed: Int) -> App { App { tutor: Tutor.new(seed), layout: :deck } }
 
 pub fn App.on_sheet(take questions: List<Question>) -> App {
-  App { tutor: Tutor.on_sheet(questions) }
+  App { tutor: Tutor.on_sheet(questions), layout: :sheet }
 }
 
-const faint = Style { dim: true }
-const strong = Style { bold: true }
 const success = Style { color: :green, bold: true }
 
 table mark_for(tone: Tone) -> (Str, Style) {
@@ -38,7 +52,7 @@ pub fn show(edit app: App) {
   if ui.is_pressed(:char('q'), mods: :ctrl) { ui.quit() }
 
   header(app.tutor)
-  if app.tutor.sheet_size() is none {
+  if not app.layout.pages_question {
     question_panel(app.tutor)
     return stage_screen(edit app)
   }
@@ -127,19 +141,10 @@ fn problem_panel(edit app: App, columns: Size, rows: Size) {
 // The columns that a panel's border takes around its title.
 const title_margin = 6
 
-// An exact answer to a sheet's problem can have thousands of digits. The key has them all.
-const max_answer_rows = 4
-
 // The panel under the problem needs five rows, to show a whole fraction.
 fn rows_below_problem(sitting: Tutor, columns: Size) -> Int {
   remark_rows = max(tui.wrap([Run { text: sitting.remark.text }], max(columns - 4, 1)).size, 2)
   5 + remark_rows + if sitting.stage == :working { 3 } else { max_answer_rows + 1 }
-}
-
-// A sheet's long names and numbers can make one factor wider than the screen.
-fn flow(sitting: Tutor, blocks: [Block], columns: Size, row_gap: Size) -> List<Line> {
-  if sitting.sheet_size() is none { return drawing.flow(blocks, columns, row_gap) }
-  drawing.flow(blocks.flat_map(block => block.pieces(columns)), columns, row_gap)
 }
 
 // With this many rows, the chain and the unit table both fit. With fewer, Tab swaps them.
@@ -151,7 +156,7 @@ const panel_margin = 5
 fn work_screen(edit app: App) {
   ui.with_size((columns, rows) => {
     has_room = rows >= rows_for_both
-    if has_room or not app.shows_table { chain_panel(app.tutor, app.draft) }
+    if has_room or not app.shows_table { chain_panel(app) }
     if has_room or app.shows_table { table_panel(app.tutor, columns, fills: not has_room) }
 
     ui.column(padding: (1, 0), () => {
@@ -210,11 +215,11 @@ fn handle_key(edit app: App, event: tui.Event) -> Bool {
   true
 }
 
-fn chain_panel(sitting: Tutor, draft: Str) {
+fn chain_panel(app: App) {
   // The name changes with the chain, so that a new factor scrolls back into view.
-  ui.component("chain of {sitting.work.steps.size}", () => {
+  ui.component("chain of {app.tutor.work.steps.size}", () => {
     scrolling_panel("Your chain", follows_end: true, (columns, row_gap) => {
-      flow(sitting, open_chain(sitting.work, draft), columns, row_gap)
+      app.layout.flow(open_chain(app.tutor.work, app.draft), columns, row_gap)
     })
   })
 }
@@ -260,23 +265,15 @@ fn result_screen(edit app: App) {
   short = chain.short_chain(work.question)
   scrolling_panel("Your chain, and a short one", follows_end: false, (columns, row_gap) => {
     heading: Line = [Run { text: "A short chain", style: Style { dim: true, underline: true } }]
-    flow(app.tutor, closed_chain(work), columns, row_gap)
+    app.layout.flow(closed_chain(work), columns, row_gap)
       + List.filled(row_gap, Line())
       + [heading]
-      + flow(app.tutor, closed_chain(short), columns, row_gap)
+      + app.layout.flow(closed_chain(short), columns, row_gap)
   })
 
   ui.column(padding: (1, 0), () => {
-    height: ui.Length = if app.tutor.sheet_size() is none {
-      :auto
-    } else {
-      :at_most(max_answer_rows)
-    }
-
-    ui.column(
-      height: height,
-      () => answer_line(Answer.of(if app.tutor.stage == :solved { work } else { short })),
-    )
+    found = Answer.of(if app.tutor.stage == :solved { work } else { short })
+    ui.column(height: app.layout.answer_height, () => answer_line(found))
     remark(app.tutor.remark.tone, app.tutor.remark.text)
   })
 
