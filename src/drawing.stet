@@ -13,6 +13,8 @@ pub type Line = List<Run>
 // Three lines that stay together when a chain wraps.
 pub data Block { top: Line = [], middle: Line, bottom: Line = [] }
 
+pub const block_rows = 3
+
 const gap = 3
 pub const faint = Style { dim: true }
 pub const strong = Style { bold: true }
@@ -107,12 +109,12 @@ pub fn flow(blocks: [Block], columns: Size, row_gap: Size = 0) -> List<Line> {
   for block in blocks {
     width = block.width()
     if lines.is_empty() or used + width > columns {
-      lines.grow_by(if lines.is_empty() { 3 } else { row_gap + 3 }, [])
+      lines.grow_by(if lines.is_empty() { block_rows } else { row_gap + block_rows }, [])
       used = 0
     }
 
     for row, line in [block.top, block.middle, block.bottom] {
-      lines[lines.size - 3 + row].extend(line + [spaces(width - tui.row_width(line) + 1)])
+      lines[lines.size - block_rows + row].extend(line + [spaces(width - tui.row_width(line) + 1)])
     }
 
     used += width + 1

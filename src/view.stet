@@ -5,12 +5,29 @@ import ./answer { Answer }
 import ./chain { Chain }
 import ./drawing { Block, Line, faint, strong }
 import ./numeral
+import ./page { Page }
 import ./parse
 import ./question { Question }
 import ./tutor { Tone, Tutor }
 
+// The rows that each part of the screen takes. A remark keeps two, so that the screen doesn't jump
+// with each one.
+const border_rows = 2
+const units_line_rows = 1
+const min_remark_rows = 2
+const input_rows = 1
+const key_bar_rows = 1
+
 // An exact answer to a sheet's problem can have thousands of digits. The key has them all.
 const max_answer_rows = 4
+
+// With this many rows, the chain and the unit table both fit. With fewer, Tab swaps them.
+const rows_for_both = 24
+
+const title_margin = 6  // The columns that a panel's border takes around its title.
+const panel_margin = 5  // The columns that a panel's borders, padding and scrollbar take.
+const mark_columns = 2  // The columns before a remark, for its mark.
+const remark_margin = mark_columns + 2  // That, and the padding on each side.
 
 // All that differs in the layout on a sheet. The deck's questions fit the screen, but a sheet's can
 // be too long to leave room for the chain, and can have one factor that's wider than the screen.
@@ -29,7 +46,7 @@ pub type App {
   layout: Layout,
   draft: Text = "",
   shows_table: Bool = false,
-  problem_scroll: Size = 0,
+  question_scroll: Size = 0,
 }
 
 pub fn App.new(seed: Int) -> App { App { tutor: Tutor.new(seed), layout: :deck } }
@@ -52,15 +69,15 @@ pub fn show(edit app: App) {
   if ui.is_pressed(:char('q'), mods: :ctrl) { ui.quit() }
 
   header(app.tutor)
-  if not app.layout.pages_question {
+  if app.layout.pages_question {
+    ui.with_size((columns, rows) => {
+      paged_question(edit app, columns, rows)
+      stage_screen(edit app)
+    })
+  } else {
     question_panel(app.tutor)
-    return stage_screen(edit app)
-  }
-
-  ui.with_size((columns, rows) => {
-    problem_panel(edit app, columns, rows)
     stage_screen(edit app)
-  })
+  }
 }
 
 fn stage_screen(edit app: App) {
@@ -110,48 +127,54 @@ fn question_panel(sitting: Tutor) {
   })
 }
 
-// A sheet's problem may be too long to leave room for the chain. Page Up and Page Down then scroll
-// it, as well as the chain or the table.
-fn problem_panel(edit app: App, columns: Size, rows: Size) {
-  title = app.tutor.work.question.title
-  var paragraphs = paragraphs_of(app.tutor)
+// Shows as much of the question as leaves room for the rest of the screen.
+fn paged_question(edit app: App, columns: Size, rows: Size) {
+  lines = question_lines(app.tutor, columns)
+  room = rows - border_rows - rows_below_question(app.tutor, columns)
+  shown = Page.of(lines.size, room, app.question_scroll)
+  page_panel(app.tutor.work.question.title, lines, shown)
+  ui.intercept_keys(event => turn_page(edit app, shown, event))
+}
+
+// A title that's too long for the panel's border is given again inside it.
+fn question_lines(sitting: Tutor, columns: Size) -> List<Line> {
+  title = sitting.work.question.title
+  var paragraphs = paragraphs_of(sitting)
   if tui.display_width(title) > columns - title_margin {
     paragraphs.insert(0, [Run { text: title, style: strong }])
   }
 
-  lines = paragraphs.flat_map(paragraph => tui.wrap(paragraph, max(columns - panel_margin, 1)))
-  room = max(rows - 2 - rows_below_problem(app.tutor, columns), 2)
-  shown = if lines.size <= room { lines.size } else { room - 1 }
-  first = min(app.problem_scroll, lines.size - shown)
+  paragraphs.flat_map(paragraph => tui.wrap(paragraph, max(columns - panel_margin, 1)))
+}
+
+// The least that `stage_screen` needs, with one whole fraction in its panel.
+fn rows_below_question(sitting: Tutor, columns: Size) -> Int {
+  wrapped_remark = tui.wrap([Run { text: sitting.remark.text }], max(columns - remark_margin, 1))
+  remark_rows = max(wrapped_remark.size, min_remark_rows)
+  stage_rows = if sitting.stage == :working {
+    units_line_rows + input_rows
+  } else {
+    max_answer_rows
+  }
+
+  border_rows + drawing.block_rows + stage_rows + remark_rows + key_bar_rows
+}
+
+fn page_panel(title: Str, lines: [Line], shown: Page) {
   ui.panel(title, padding: (1, 0), () => {
-    for line in lines[first..first + shown] { ui.styled_text(line, wraps: false) }
-    if shown < lines.size {
-      place = "Lines {first + 1} to {first + shown} of {lines.size}"
-      ui.label("{place}. Page Up and Page Down show the rest.", style: faint)
+    for line in lines[shown.first..shown.end] { ui.styled_text(line, wraps: false) }
+    if not shown.is_whole() {
+      ui.label("{shown.place()}. Page Up and Page Down show the rest.", style: faint)
     }
   })
-
-  ui.intercept_keys(event => {
-    if event is :key(:page_down, _) { app.problem_scroll = first + shown }
-    if event is :key(:page_up, _) { app.problem_scroll = max(first - shown, 0) }
-    false
-  })
 }
 
-// The columns that a panel's border takes around its title.
-const title_margin = 6
-
-// The panel under the problem needs five rows, to show a whole fraction.
-fn rows_below_problem(sitting: Tutor, columns: Size) -> Int {
-  remark_rows = max(tui.wrap([Run { text: sitting.remark.text }], max(columns - 4, 1)).size, 2)
-  5 + remark_rows + if sitting.stage == :working { 3 } else { max_answer_rows + 1 }
+// Returns false, so that the same key scrolls the chain or the table too.
+fn turn_page(edit app: App, shown: Page, event: tui.Event) -> Bool {
+  if event is :key(:page_down, _) { app.question_scroll = shown.end }
+  if event is :key(:page_up, _) { app.question_scroll = shown.previous_first() }
+  false
 }
-
-// With this many rows, the chain and the unit table both fit. With fewer, Tab swaps them.
-const rows_for_both = 24
-
-// The columns that a panel's borders, padding and scrollbar take.
-const panel_margin = 5
 
 fn work_screen(edit app: App) {
   ui.with_size((columns, rows) => {
@@ -227,7 +250,12 @@ fn chain_panel(app: App) {
 fn table_panel(sitting: Tutor, screen_columns: Size, fills: Bool) {
   vocabulary = sitting.work.question.vocabulary
   lines = drawing.unit_table(max(screen_columns - panel_margin, 0), vocabulary)
-  height: ui.Length = if fills { :fill } else { :fixed(min(lines.size + 2, rows_for_both / 2)) }
+  height: ui.Length = if fills {
+    :fill
+  } else {
+    :fixed(min(lines.size + border_rows, rows_for_both / 2))
+  }
+
   ui.column(
     height: height,
     () => scrolling_panel("Unit table", follows_end: false, (_, _) => lines),
@@ -283,7 +311,7 @@ fn result_screen(edit app: App) {
   if ui.is_pressed(:enter) {
     if not has_next { return ui.quit() }
     app.tutor.next_question()
-    (app.draft, app.shows_table, app.problem_scroll) = ("", false, 0)
+    (app.draft, app.shows_table, app.question_scroll) = ("", false, 0)
   }
 }
 
@@ -305,11 +333,14 @@ fn answer_line(found: Answer) {
   ui.styled_text(line)
 }
 
-// Two rows are kept for a remark, so that the screen doesn't jump with each one.
 fn remark(tone: Tone, text: Str) {
   (mark, style) = mark_for(tone)
   ui.row(() => {
-    ui.column(width: :fixed(2), height: :fixed(2), () => ui.label(mark, style: style))
+    ui.column(
+      width: :fixed(mark_columns),
+      height: :fixed(min_remark_rows),
+      () => ui.label(mark, style: style),
+    )
     ui.text(text, style: style, width: :fill)
   })
 }
