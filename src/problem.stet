@@ -3,6 +3,7 @@
 import unicode
 import ./ambiguity
 import ./factor { Factor }
+import ./key { Key }
 import ./knowledge { Knowledge }
 import ./parse { TypedFactor, Typo }
 import ./powers { Powers }
@@ -15,6 +16,8 @@ const max_story = 300
 const max_label = 40
 const max_facts = 6
 const max_name = 12
+
+pub data Problem { question: Question, key: Key }
 
 // `text` has no spaces around it.
 pub data Line { number: Int, text: Str }
@@ -47,7 +50,13 @@ type NewUnits {
 data AwaitsUnit {}
 
 // Fails with the first faulty line, or else at `heading`, which is the "Problem:" line.
-pub fn read(heading: Line, lines: [Line]) -> Question {
+pub fn read(heading: Line, lines: [Line]) -> Problem {
+  asked = read_question(heading, lines)
+  key = Key.of(asked) catch obstacle { fail heading.fault(obstacle.message(asked)) }
+  Problem { question: asked, key }
+}
+
+fn read_question(heading: Line, lines: [Line]) -> Question {
   title = prose(heading, "title", heading.after("Problem") else panic("it's a heading"), max_title)
 
   // The new units come first, since a line above may use them.

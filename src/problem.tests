@@ -6,7 +6,7 @@ pub fn question_from(title: Str, texts: [Text]) -> Question {
   heading = "Problem: {title}"
   var lines = List<Line>()
   for at, text in texts { lines.push(Line { number: at + 2, text }) }
-  read(Line { number: 1, text: heading }, lines)
+  read_question(Line { number: 1, text: heading }, lines)
 }
 
 // A sheet of one problem, with these lines from line 2.

@@ -1,12 +1,8 @@
 // Reads a sheet of problems that a teacher or a student wrote.
 import unicode
-import ./key { Key }
-import ./problem { Fault, Line }
-import ./question { Question }
+import ./problem { Fault, Line, Problem }
 
 const max_problems = 100
-
-pub data Problem { question: Question, key: Key }
 
 // There's one fault for the file, or else one for each faulty problem.
 pub data Refusal { faults: List<Fault> }
@@ -15,7 +11,7 @@ pub fn read(text: Str) -> List<Problem> {
   var problems = List<Problem>(), faults = List<Fault>()
   found = sections(text) catch fault { fail Refusal { faults: [fault] } }
   for section in found {
-    problems.push(read_problem(section)) catch fault { faults.push(fault) }
+    problems.push(problem.read(section.heading, section.lines)) catch fault { faults.push(fault) }
   }
 
   if not faults.is_empty() { fail Refusal { faults } }
@@ -54,12 +50,6 @@ fn sections(text: Str) -> List<Section> {
   }
 
   found
-}
-
-fn read_problem(section: Section) -> Problem {
-  question = problem.read(section.heading, section.lines)
-  key = Key.of(question) catch obstacle { fail section.heading.fault(obstacle.message(question)) }
-  Problem { question, key }
 }
 
 pub fn key_text(problems: [Problem]) -> Text {
