@@ -22,5 +22,5 @@ pub fn compare(finished: Chain) -> Text {
 }
 
 fn mentions(work: Chain, unit: Unit) -> Bool {
-  work.links().any(link => (link.top.terms + link.bottom.terms).any(term => term.unit == unit))
+  work.links().any(link => link.terms().any(term => term.unit == unit))
 }

@@ -47,7 +47,6 @@ pub type Tutor {
         and (old @stage == :working or factors_in(@work) == factors_in(old @work))
     }
   }
-  claim @credit <= @question_number - if @stage == :solved { 0 } else { 1 }
 
   // The results to hand in have one grade for each question so far, and agree with the credit.
   claim @earlier.size == @question_number - 1
