@@ -4,19 +4,22 @@ import ./factor { Factor }
 import ./powers { Powers, Term }
 import ./units { Unit }
 
-// The units that the factor strikes out, even in part.
-pub fn cancelled_units(typed: Factor, before: Powers) -> List<Unit> {
-  claim result.is_empty() == not cancels_any(typed, before)
+// A unit is struck out, at least in part, if it's added on the other side of the bar.
+fn is_cancelled(unit: Unit, added: Powers, before: Powers) -> Bool {
+  before.of(unit) != 0 and added.of(unit).sign() == -before.of(unit).sign()
+}
 
-  prove every unit: Unit { Unit.all[Int(unit)] == unit }
+pub fn cancelled_units(typed: Factor, before: Powers) -> List<Unit> {
   added = typed.units()
-  Unit.all.filter(unit => before.of(unit) != 0 and added.of(unit).sign() == -before.of(unit).sign())
+  Unit.all.filter(unit => is_cancelled(unit, added, before))
 }
 
 pub fn cancels(typed: Factor, before: Powers) -> Bool {
   claim result == cancels_any(typed, before)
 
-  not cancelled_units(typed, before).is_empty()
+  prove every unit: Unit { Unit.all[Int(unit)] == unit }
+  added = typed.units()
+  Unit.all.any(unit => is_cancelled(unit, added, before))
 }
 
 // Returns true if the factor cancels nothing, but would if it were flipped.
