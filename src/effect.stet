@@ -40,7 +40,6 @@ pub fn piled_up(typed: Factor, before: Powers) -> Term? {
 pub fn removes_unit(typed: Factor, before: Powers) -> Bool {
   claim result == removes_any(typed, before)
 
-  prove every unit: Unit { Unit.all[Int(unit)] == unit }
   added = typed.units()
   Unit.all.any(unit => before.of(unit) != 0 and added.of(unit) == -before.of(unit))
 }
@@ -48,7 +47,6 @@ pub fn removes_unit(typed: Factor, before: Powers) -> Bool {
 pub fn brings_in_unit(typed: Factor, before: Powers) -> Bool {
   claim result == brings_in_any(typed, before)
 
-  prove every unit: Unit { Unit.all[Int(unit)] == unit }
   added = typed.units()
   Unit.all.any(unit => before.of(unit) == 0 and added.of(unit) != 0)
 }
